@@ -1,5 +1,4 @@
-// Reads a sheet from a picture, in which # is skin.
-pub fn sheet(rows: [Str]) -> List<Bool> { rows.flat_map(row => row.bytes.map(c => c == '#')) }
+import ./sheets { sheet }
 
 fn kinds(rows: [Str]) -> List<Bool> {
   take_census(sheet(rows), rows[0].size).regions.map(region => region.is_skin)
