@@ -1,0 +1,33 @@
+// One line of the pen, from where it touched the board to where it was lifted.
+import json { Json }
+import ./geometry { Point, resampled }
+
+pub const board_width = 1200
+pub const board_height = 500
+
+pub data Spot { x: Int, y: Int } where 0 <= x <= board_width and 0 <= y <= board_height
+Spot is Json
+
+// The nearest spot on the board, for a pen that may have run off its edge.
+pub fn Spot.nearest(point: Point) -> Spot {
+  Spot {
+    x: point.x.round().to_int_clamped(0, board_width),
+    y: point.y.round().to_int_clamped(0, board_height),
+  }
+}
+
+pub fn Spot.point(self) -> Point { Point { x: F64(@x), y: F64(@y) } }
+
+pub const full_air = 1000
+pub type Air = Int where 0 <= it <= full_air
+
+// A stroke has a pin once its letter has been corrected by hand. Strokes with the same pin are one
+// letter, and strokes with different pins never are.
+pub data Stroke { spots: List<Spot>, pin: Int? = none, extra_air: Air = 0 }
+  where not spots.is_empty()
+
+Stroke is Json
+
+pub fn Stroke.points(self, step: F64) -> List<Point> {
+  resampled(@spots.map(spot => spot.point()), step)
+}
