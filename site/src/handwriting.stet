@@ -1,0 +1,168 @@
+// Judges, from their shapes alone, which strokes belong together. Every distance here is a share of
+// the writing's typical height, so that small writing is read as large writing is.
+import ./geometry { Bounds, Point, bounds_of, distance_to_line, length_of }
+import ./stroke { Stroke }
+
+// A dot is anything small, such as an accent. A bar is flat. Both are marks, which need a body.
+pub type Kind = body | dot | bar
+
+pub data Shape { kind: Kind, points: List<Point>, bounds: Bounds }
+
+const largest_dot = 0.3
+const longest_bar = 1.5
+const widest_stem = 0.3
+const touching = 0.075
+
+// Tall strokes count for more, so dots and crossbars hardly change the answer.
+pub fn typical_height(strokes: [Stroke]) -> F64 {
+  heights = strokes.map(stroke => bounds_of(stroke.spots.map(spot => spot.point())).height())
+  (heights.sum(height => height * height) / max(heights.sum(), 1.0)).clamp(60.0, 400.0)
+}
+
+pub fn shapes_of(strokes: [Stroke]) -> List<Shape> {
+  claim result.size == strokes.size
+
+  height = typical_height(strokes)
+  strokes.map(stroke => shape_of(stroke.points(height / 40.0).map(point => point / height)))
+}
+
+fn shape_of(take points: List<Point>) -> Shape {
+  bounds = bounds_of(points)
+  (width, height) = (bounds.width(), bounds.height())
+  is_flat = height < 0.45 * width and height < largest_dot
+  kind: Kind = if is_flat and 0.2 < width < longest_bar {
+    :bar
+  } else if max(width, height) < largest_dot {
+    :dot
+  } else {
+    :body
+  }
+
+  Shape { kind, points, bounds }
+}
+
+fn Shape.ends(self) -> [Point; 2] { [@points[0], @points[@points.size - 1]] }
+
+// A plain upright line, as in an l or either side of an H.
+fn Shape.is_stem(self) -> Bool {
+  @bounds.width() < widest_stem * @bounds.height() and length_of(@points) < 1.25 * @bounds.height()
+}
+
+// The point of this shape that's nearest to the other, and how near that is.
+fn Shape.approach(self, other: Shape) -> (Point, F64) {
+  point = @points.min_by(point => distance_to_line(point, other.points)) else panic("no points")
+  (point, distance_to_line(point, other.points))
+}
+
+// The body that a mark most plausibly belongs to.
+pub fn host_of(shapes: [Shape], mark: Shape) -> Int? {
+  claim (result is none) == not shapes.any(shape => shape.kind == :body)
+  claim if result is some(host) { 0 <= host < shapes.size and shapes[host].kind == :body }
+  claim if result is some(host) {
+    every shape in shapes {
+      if shape.kind == :body { doubt(mark, shapes[host]) <= doubt(mark, shape) }
+    }
+  }
+
+  var best: Int? = none, least = 0
+  for index, shape in shapes {
+    if shape.kind != :body { continue }
+    score = doubt(mark, shape)
+    if best is none or score < least {
+      best = index
+      least = score
+    }
+  }
+
+  best
+}
+
+// How unlikely it is that a mark was meant for this body, in thousandths of the writing's height.
+pub fn doubt(mark: Shape, body: Shape) -> Int {
+  (point, gap) = mark.approach(body)
+  share = if mark.kind == :bar {
+    gap + doubt_along_bar((point.x - mark.bounds.left) / mark.bounds.width())
+  } else if gap < touching {
+    gap
+  } else {
+    touching + doubt_of_dot(mark.bounds.middle(), body)
+  }
+
+  (share * 1000.0).to_int_clamped()
+}
+
+// A bar usually crosses its letter, as in a t, or starts from it, as in an E. If only its far end
+// reaches a body, it has probably just run into the next letter.
+fn doubt_along_bar(share: F64) -> F64 {
+  if share > 0.85 { 0.14 } else if share < 0.15 { 0.05 } else { 0.0 }
+}
+
+// A dot belongs over the top of something, and for choice over something narrow. A tall neighbor
+// is often nearer than its own i, but rises past it.
+fn doubt_of_dot(dot: Point, body: Shape) -> F64 {
+  top = body.points.min_by(point => point.y) else panic("no points")
+  aside = max(0.0, max(body.bounds.left - dot.x, dot.x - body.bounds.right))
+  above = top.y - dot.y
+  below = dot.y - body.bounds.bottom
+  upright = if above > 0.0 { 0.2 * above } else { 0.4 + 0.2 * max(below, 0.0) }
+  is_narrow = body.bounds.width() < 0.55 * body.bounds.height()
+  0.7 * aside + 0.3 * (top.x - dot.x).abs() + upright + (if is_narrow { 0.0 } else { 0.25 })
+}
+
+// The pairs of bodies that are parts of one letter.
+pub fn joins_of(shapes: [Shape]) -> List<(Int, Int)> {
+  var joins = List<(Int, Int)>()
+  for later, shape in shapes {
+    if shape.kind == :bar and stems_bridged_by(shape, shapes) is some(stems) { joins.push(stems) }
+    if shape.kind != :body { continue }
+    for earlier, other in shapes[..later] {
+      if other.kind == :body and are_one_letter(shape, other) { joins.push((earlier, later)) }
+    }
+  }
+
+  joins
+}
+
+fn are_one_letter(a: Shape, b: Shape) -> Bool {
+  if not a.bounds.grown(2.0 * touching).meets(b.bounds) { return false }
+
+  (_, gap) = a.approach(b)
+  narrower = min(a.bounds.width(), b.bounds.width())
+  if a.bounds.shared_width(b.bounds) > max(0.5 * narrower, touching) { return gap < 2.0 * touching }
+
+  // Two wide shapes that only brush sides, as in "oo", are still two letters.
+  ends_meet = a.ends().any(end => distance_to_line(end, b.ends()) < touching)
+  ends_meet or (gap < touching and narrower < widest_stem)
+}
+
+// The two stems of an H, if this is its bar. It meets both well away from their ends, and
+// overshoots them about equally, which the bar of a t that runs into an l doesn't.
+fn stems_bridged_by(bar: Shape, shapes: [Shape]) -> (Int, Int)? {
+  var crossings = List<(F64, Int)>()
+  for index, stem in shapes {
+    if stem.kind != :body
+        or not stem.is_stem()
+        or not stem.bounds.grown(touching).meets(bar.bounds) {
+      continue
+    }
+
+    (point, gap) = stem.approach(bar)
+    share = (point.y - stem.bounds.top) / stem.bounds.height()
+    if gap < touching and 0.25 < share < 0.8 { crossings.push((point.x, index)) }
+  }
+
+  [(left_x, left), (right_x, right)] = crossings.sorted() else return none
+  lopsidedness = (left_x - bar.bounds.left) - (bar.bounds.right - right_x)
+  if lopsidedness.abs() > 0.15 or has_top_bar(shapes[left], shapes) { return none }
+  (left, right)
+}
+
+// The stem of an E or an F has one, and that of an H doesn't.
+fn has_top_bar(stem: Shape, shapes: [Shape]) -> Bool {
+  top = stem.points.min_by(point => point.y) else panic("no points")
+  shapes.any(
+    bar => bar.kind == :bar
+      and bar.ends()
+        .any(end => end.distance_to(top) < 2.0 * touching and end.x < bar.bounds.middle().x)
+  )
+}
