@@ -1,0 +1,130 @@
+// All that someone has made: the strokes, their corrections, and the air in them. The letters and
+// their shapes are worked out from this, and never stored.
+import json { Json }
+import ./geometry { length_of }
+import ./grouping { Letter, Owner, owners_of }
+import ./stroke { Air, Stroke, full_air }
+
+pub data Banner { strokes: List<Stroke> = [], air: Air = 0 }
+Banner is Json
+
+// Moves the picked strokes to the letter that has the stroke `target`, or with none, to a letter of
+// their own. It pins the letters that they leave and join, so that this lasts.
+pub fn Banner.regroup(edit self, picked: [Int], target: Int?) {
+  require every i in picked { 0 <= i < @strokes.size }
+  require if target is some(t) { 0 <= t < @strokes.size }
+  spec before = owners_of(old @strokes)
+  claim @air == old @air and @strokes.size == old @strokes.size
+  claim every i, stroke in old @strokes { @strokes[i] == Stroke { ..stroke, pin: @strokes[i].pin } }
+
+  // A picked stroke now shares its pin with the others and the target's letter, and nothing else.
+  claim every a in picked {
+    @strokes[a].pin is not none and every b in 0..@strokes.size {
+      (@strokes[b].pin == @strokes[a].pin)
+        == (picked.has(b) or (target is some(t) and before[b] == before[t]))
+    }
+  }
+
+  // Earlier corrections stand, for every stroke that wasn't picked.
+  claim every a, first in old @strokes {
+    every b, second in old @strokes {
+      if first.pin is not none
+          and second.pin is not none
+          and not picked.has(a)
+          and not picked.has(b) {
+        @strokes[a].pin is not none
+          and (@strokes[a].pin == @strokes[b].pin) == (first.pin == second.pin)
+      }
+    }
+  }
+
+  pins = pins_after(owners_of(@strokes), picked, target)
+  for i in 0..@strokes.size { @strokes[i].pin = pins[i] }
+}
+
+fn pins_after(owners: [Owner], picked: [Int], target: Int?) -> List<Int?> {
+  proved require every i in picked { 0 <= i < owners.size }
+  proved require if target is some(t) { 0 <= t < owners.size }
+  claim result.size == owners.size
+  claim every i, pin in result { is_pin_after(owners, picked, target, i, pin) }
+
+  // A letter's pin is the position of its first stroke, which no other letter can have.
+  destination = if target is some(t) { first_with(owners, owners[t]) } else { owners.size }
+  var pins = List<Int?>()
+  for i, owner in owners {
+    invariant pins.size == i
+      and every k, pin in pins { is_pin_after(owners, picked, target, k, pin) }
+
+    own = first_with(owners, owner)
+    is_involved = own == destination or picked.any(it => owners[it] == owner)
+    pins.push(
+      if picked.has(i) {
+        destination
+      } else if is_involved or owner is :pinned(_) {
+        own
+      } else {
+        none
+      }
+    )
+  }
+
+  pins
+}
+
+fn first_with(owners: [Owner], owner: Owner) -> Int {
+  owners.find(owner) else panic("no stroke has this owner")
+}
+
+spec fn is_pin_after(owners: [Owner], picked: [Int], target: Int?, i: Int, pin: Int?) -> Bool {
+  require 0 <= i < owners.size and if target is some(t) { 0 <= t < owners.size }
+
+  if picked.has(i) {
+    pin == if target is some(t) { owners.find(owners[t]) } else { some(owners.size) }
+  } else {
+    pin == owners.find(owners[i])
+      or (pin is none
+        and owners[i] is :guessed(_)
+        and not (target is some(t) and owners[t] == owners[i]))
+  }
+}
+
+// Hands the whole grouping back to the page.
+pub fn Banner.unpin(edit self) {
+  for edit stroke in @strokes { stroke.pin = none }
+}
+
+pub fn Banner.rub_out(edit self, picked: [Int]) {
+  var kept = List<Stroke>()
+  for index, stroke in @strokes {
+    if not picked.has(index) { kept.push(stroke) }
+  }
+
+  @strokes = kept
+}
+
+// A letter has the extra air of its longest stroke, so moving a dot doesn't take the air along.
+pub fn Banner.extra_air_of(self, letter: Letter) -> Air {
+  longest = letter.strokes.max_by(i => length_of(@strokes[i].spots.map(spot => spot.point())))
+  @strokes[longest else return 0].extra_air
+}
+
+// The air goes to the whole name, or if there's a letter, to that one as extra.
+pub fn Banner.air_in(self, letter: Letter?) -> Air {
+  if letter is some(one) { @extra_air_of(one) } else { @air }
+}
+
+// A negative amount lets air out.
+pub fn Banner.pump(edit self, letter: Letter?, amount: Int) {
+  // Air never touches the writing or its corrections.
+  claim @strokes.size == old @strokes.size
+  claim every i, stroke in old @strokes {
+    @strokes[i].spots == stroke.spots and @strokes[i].pin == stroke.pin
+  }
+
+  air = (@air_in(letter) + amount).clamp(0, full_air)
+  if letter is some(one) {
+    for index in one.strokes { @strokes[index].extra_air = air }
+  } else {
+    @air = air
+  }
+}

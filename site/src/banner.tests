@@ -1,0 +1,76 @@
+import ./alphabet { written }
+import ./grouping { letters_of }
+import ./lettering { sample_name, strokes_of }
+
+fn groups(banner: Banner) -> List<List<Int>> {
+  letters_of(banner.strokes).map(letter => letter.strokes)
+}
+
+fn katie() -> Banner { Banner { strokes: sample_name() } }
+
+test "a dot can be given to another letter, and only those two letters are pinned" {
+  var banner = katie()
+  banner.regroup([7], 8)
+  expect groups(banner) == [[0, 1], [2, 3], [4, 5], [6], [7, 8]]
+  expect letters_of(banner.strokes).map(letter => letter.is_pinned)
+    == [false, false, false, true, true]
+  banner.unpin()
+  expect banner == katie()
+}
+
+test "a stroke that's split off stays apart, even when a new stroke ties it to its old letter" {
+  var banner = katie()
+  banner.regroup([1], none)
+  banner.strokes.extend(strokes_of("M 205 105 L 338 112 L 300 20"))
+  expect groups(banner)[..2] == [[0, 9], [1]]
+}
+
+test "a dot that was moved by hand ignores a better stem that's written later" {
+  var banner = katie()
+  banner.regroup([7], 8)
+  banner.rub_out([6])
+  banner.strokes.extend(strokes_of("M 793 200 L 793 392"))
+  expect groups(banner)[3..] == [[8], [6, 7]]
+}
+
+type Place = Int where 0 <= it < 12
+
+fn are_together(banner: Banner, a: Int, b: Int) -> Bool {
+  groups(banner).any(group => group.has(a) and group.has(b))
+}
+
+test "a correction moves the stroke that was picked, and no other" (moves: [(Place, Place?); 3]) {
+  var banner = Banner { strokes: written("HAtik").strokes[..12].list() }
+  for (picked, target) in moves {
+    before = owners_of(banner.strokes)
+    banner.regroup([picked], target)
+    after = owners_of(banner.strokes)
+    for a in 0..12 {
+      for b in 0..12 {
+        if a != picked and b != picked { expect (after[a] == after[b]) == (before[a] == before[b]) }
+      }
+    }
+
+    if target is some(other) {
+      expect are_together(banner, picked, other)
+    } else {
+      expect groups(banner).has([picked])
+    }
+  }
+}
+
+test "air stops at empty and at full" {
+  var banner = katie()
+  banner.pump(none, 1500)
+  expect banner.air == 1000
+  banner.pump(none, -1500)
+  expect banner.air == 0
+}
+
+test "extra air goes to one letter, and stays there when its dot is moved" {
+  var banner = katie()
+  banner.pump(letters_of(banner.strokes)[3], 400)
+  banner.regroup([7], 8)
+  expect letters_of(banner.strokes).map(letter => banner.extra_air_of(letter)) == [0, 0, 0, 400, 0]
+  expect banner.air == 0
+}
