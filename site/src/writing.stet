@@ -1,0 +1,86 @@
+// The first step: writing the name.
+import icons { Icon }
+import ./colors { paint_of }
+import ./geometry { Point }
+import ./outline { path_along, path_of, trace }
+import ./stroke { Spot, Stroke, board_height, board_width }
+import ./studio
+
+// Only the pointer that began a stroke can add to it, so a resting palm draws nothing.
+data Pen { pointer: Int, spots: List<Spot> }
+
+fn spot_of(event: PointerEvent) -> Spot {
+  Spot.nearest(Point { x: event.x, y: event.y } * (F64(board_width) / event.width))
+}
+
+pub view Board() {
+  var pen: Pen? = none
+
+  fn put_down(event: PointerEvent) {
+    if event.button == 0 and @pen is none {
+      @pen = Pen { pointer: event.id, spots: [spot_of(event)] }
+    }
+  }
+
+  fn move(event: PointerEvent) {
+    if edit @pen is some(held)
+        and held.pointer == event.id
+        and held.spots.last() != spot_of(event) {
+      held.spots.push(spot_of(event))
+    }
+  }
+
+  fn lift(event: PointerEvent, is_kept: Bool) {
+    if @pen is some(held) and held.pointer == event.id {
+      if is_kept { studio.write(Stroke { spots: held.spots }) }
+      @pen = none
+    }
+  }
+
+  <svg
+    class="board writing"
+    viewBox="0 0 {board_width} {board_height}"
+    role="img"
+    aria-label="Writing board"
+    on.pointerdown={put_down(event)}
+    on.pointermove={move(event)}
+    on.pointerup={lift(event, true)}
+    on.pointercancel={lift(event, false)}
+  >
+    <path class="rule" d="M 40 390 H 1160"/>
+    <path class="rule faint" d="M 40 110 H 1160 M 40 240 H 1160"/>
+    if studio.letters.is_empty() and @pen is none {
+      <text class="invitation" x="600" y="330">"Write a name here"</text>
+    }
+    <Skins/>
+    if @pen is some(held) {
+      <path class="wet-ink" d="{path_along(held.spots.map(spot => spot.point()))}h0"/>
+    }
+  </svg>
+}
+
+// The letters as they were written, each in its skin.
+pub view Skins() {
+  <g transform="scale({studio.cell_size})">
+    for index, letter in studio.wrapped key index {
+      <g class="letter">
+        <path
+          class="skin"
+          d={path_of(trace(letter.depth))}
+          fill={paint_of(index).tint}
+          stroke={paint_of(index).shade}
+        />
+        for i, line in letter.lines key i { <path class="line" d="{path_along(line)}h0"/> }
+      </g>
+    }
+  </g>
+}
+
+pub view Controls() {
+  <p class="hint">
+    "Write in separate print letters, with a mouse, a pen or a finger. Each letter gets its own color."
+  </p>
+  <button disabled={studio.letters.is_empty()} on.click={studio.clear()}>
+    <Icon name={icons.eraser}/>"Clear the board"
+  </button>
+}
