@@ -17,6 +17,15 @@ fn whole(x: F64, most: Size = 1_000_000) -> Size { x.to_int_clamped(0, most) }
 
 pub fn Grid.size(self) -> Size { @width * @height }
 
+pub fn Grid.bounds(self) -> Bounds {
+  Bounds {
+    left: @origin.x,
+    top: @origin.y,
+    right: @origin.x + F64(@width - 1),
+    bottom: @origin.y + F64(@height - 1),
+  }
+}
+
 pub fn Grid.point(self, cell: Int) -> Point {
   Point { x: @origin.x + F64(cell % @width), y: @origin.y + F64(cell / @width) }
 }

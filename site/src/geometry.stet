@@ -61,6 +61,15 @@ pub fn Bounds.grown(self, by: F64) -> Bounds {
   Bounds { left: @left - by, top: @top - by, right: @right + by, bottom: @bottom + by }
 }
 
+pub fn Bounds.shifted(self, across: F64) -> Bounds {
+  Bounds { ..self, left: @left + across, right: @right + across }
+}
+
+// This is zero for a point in the box.
+pub fn Bounds.distance_to(self, point: Point) -> F64 {
+  point.distance_to(Point { x: point.x.clamp(@left, @right), y: point.y.clamp(@top, @bottom) })
+}
+
 // These are negative if there's a gap between the boxes.
 pub fn Bounds.shared_width(self, other: Bounds) -> F64 {
   min(@right, other.right) - max(@left, other.left)

@@ -1,7 +1,7 @@
 // Turns a field into the lines that are drawn. It joins cells exactly as regions.stet does, so a
 // skin gets one loop for each piece and one for each hole, and no two loops cross.
 import ./field { Field }
-import ./geometry { Point }
+import ./geometry { Point, length_of }
 import ./regions { ring }
 
 // A closed line. The inside is on its right, so it runs clockwise round a piece, and the other way
@@ -47,6 +47,8 @@ fn crossing(field: Field, level: F64, inside: Int, outside: Int) -> Point {
   share = (field.values[inside] - level) / (field.values[inside] - field.values[outside])
   field.grid.point(inside).toward(field.grid.point(outside), share.clamp(0.05, 0.95))
 }
+
+pub fn Loop.length(self) -> F64 { length_of(@points + @points[..1]) }
 
 // This is negative for a hole.
 pub fn Loop.area(self) -> F64 {

@@ -8,7 +8,7 @@ import ./stroke { Stroke }
 pub const cells_high = 64.0
 
 // The grid leaves this much room round a letter for it to swell into.
-pub const margin = 27.0
+pub const margin = 28.0
 
 const snug_radius = 2.4
 const point_spacing = 0.8
@@ -57,7 +57,7 @@ fn ties(lines: [List<Point>]) -> List<List<Point>> {
     for from_end in [line, line.reversed()] {
       end = from_end[0]
       far_along = from_end[min(from_end.size, 30)..]
-      nearest = (others + far_along).min_by(point => point.distance_to(end)) else continue
+      nearest = (copy others + far_along).min_by(point => point.distance_to(end)) else continue
       if nearest.distance_to(end) < longest_tie {
         found.push(List.filled_by(10, i => end.toward(nearest, F64(i) / 10.0)))
       }

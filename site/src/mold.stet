@@ -1,0 +1,51 @@
+// All that can be worked out about a letter's swelling before any air goes in. This is the slow
+// part, and it's done once, so that each frame of pumping is quick.
+import ./field { Field }
+import ./folds { folds_of, shore_of }
+import ./geometry { Bounds, Point, bounds_of, resampled }
+import ./outline { trace }
+import ./wrapping { Wrapped, margin }
+
+pub data Mold {
+  wrapped: Wrapped,
+  // How far each cell is outside the snug skin. It's blurred, which rounds off a swollen letter.
+  distance: Field,
+  // How far each cell is from the nearest fold.
+  to_fold: List<F64>,
+  // For each region of the skin, the greatest distance in it.
+  region_depths: List<F64>,
+  // The cells that the letter could ever cover, nearest first.
+  reach: List<Int>,
+  // A few points along its lines, and the box round them, for spacing it from its neighbors.
+  bones: List<Point>,
+  bounds: Bounds,
+}
+
+pub fn mold_of(wrapped: Wrapped) -> Mold {
+  claim identical(result.wrapped, wrapped)
+
+  (grid, skin) = (wrapped.depth.grid, wrapped.skin)
+  shore = shore_of(trace(wrapped.depth))
+  nearest = grid.nearest(shore.points)
+  signed = List.filled_by(
+    grid.size(),
+    cell => nearest.distances[cell] * (if skin.cells[cell] { -1.0 } else { 1.0 }),
+  )
+  distance = Field { grid, values: signed }.blurred(2).blurred(2)
+
+  var region_depths = List.filled(skin.regions.size, -margin), reach = List<Int>()
+  for cell, number in skin.numbers {
+    region_depths[number] = max(region_depths[number], distance.values[cell])
+    if not skin.cells[cell] and signed[cell] < margin - 2.0 { reach.push(cell) }
+  }
+
+  reach.sort_by(cell => signed[cell])
+  to_fold = grid.nearest(folds_of(Field { grid, values: signed }, shore, nearest)).distances
+  bones = wrapped.lines.flat_map(line => resampled(line, 3.0))
+  Mold { wrapped, distance, to_fold, region_depths, reach, bones, bounds: bounds_of(bones) }
+}
+
+// How far any point is outside the snug skin, even one that's off the grid.
+pub fn Mold.distance_from(self, point: Point) -> F64 {
+  @distance.at(point) + @distance.grid.bounds().distance_to(point)
+}

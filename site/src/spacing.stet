@@ -1,0 +1,92 @@
+// Slides swelling letters along their row. Tight ones shoulder each other aside, and loose ones
+// huddle up, so that however a name was spaced, its letters end up fat and pressed together.
+import ./geometry { Bounds }
+import ./mold { Mold }
+import ./swelling { Stance, full_swell }
+import ./wrapping { cells_high }
+
+// Neighbors are given this share of the room that they'd need to swell freely.
+const squeeze = 0.54
+const word_space = 0.45 * cells_high
+
+pub fn stances_of(molds: [Mold], swells: [F64]) -> List<Stance> {
+  require swells.size == molds.size
+  claim result.size == molds.size
+
+  var stances = swells.map(swell => Stance { swell, shift: 0.0 })
+  for row in rows_of(molds) {
+    shifts = shifts_along(row.map(i => Standing { mold: molds[i], swell: swells[i] }))
+
+    // The row grows from its middle.
+    for place, i in row {
+      stances[i].shift = shifts[place] - shifts[row.size - 1] / 2.0
+    }
+  }
+
+  stances
+}
+
+// The letters of each line of writing, which come in from left to right and stay in that order.
+fn rows_of(molds: [Mold]) -> List<List<Int>> {
+  var rows = List<List<Int>>(), boxes = List<Bounds>()
+  for i, mold in molds {
+    box = mold.bounds
+    if boxes.find_where(it => it.shared_height(box) >= 0.4 * min(it.height(), box.height()))
+        is some(row) {
+      rows[row].push(i)
+      boxes[row] = boxes[row].union(box)
+    } else {
+      rows.push([i])
+      boxes.push(box)
+    }
+  }
+
+  rows
+}
+
+type Standing { mold: read Mold, swell: F64 }
+
+fn shifts_along(row: [Standing]) -> List<F64> {
+  gaps = List.filled_by(row.size - 1, i => -row[i].mold.bounds.shared_width(row[i + 1].mold.bounds))
+  usual_gap = gaps.sorted().get((gaps.size - 1) / 2) else 0.0
+  var shifts: List<F64> = [0.0]
+  for i in 1..row.size {
+    starts_word = gaps[i - 1] > max(2.2 * usual_gap, word_space)
+    wanted =
+      (push_between(row[i - 1], row[i]) else 0.0) + (if starts_word { word_space } else { 0.0 })
+    var shift = shifts[i - 1] + wanted * firmness(row[i - 1], row[i])
+
+    // It has to clear earlier letters too, such as a T that overhangs its neighbor.
+    for earlier in 0..i - 1 {
+      push = push_between(row[earlier], row[i]) else continue
+      shift = max(shift, shifts[earlier] + min(push, push * firmness(row[earlier], row[i])))
+    }
+
+    shifts.push(shift)
+  }
+
+  shifts
+}
+
+// How far the right letter would have to move to be snug against the left one. It's none if they
+// pass over each other.
+fn push_between(left: Standing, right: Standing) -> F64? {
+  apart = squeeze * (left.swell + right.swell) + 7.0
+  var push = -F64.infinity()
+  for a in left.mold.bones {
+    for b in right.mold.bones {
+      down = a.y - b.y
+      if down.abs() < apart {
+        push = max(push, a.x - b.x + (apart * apart - down * down).sqrt())
+      }
+    }
+  }
+
+  if push.is_finite() { push } else { none }
+}
+
+// With no air, letters stay where they were written. This rises quickly from that 0 to 1.
+fn firmness(a: Standing, b: Standing) -> F64 {
+  slack = 1.0 - min(1.0, (a.swell + b.swell) / (2.0 * full_swell))
+  1.0 - slack * slack * slack
+}

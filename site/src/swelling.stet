@@ -1,0 +1,123 @@
+// Swells letters against one another. Arithmetic proposes a shape for each, and its Skin takes as
+// much of that as it can without gaining or losing a hole.
+import ./field { Field }
+import ./geometry { Bounds, Point }
+import ./mold { Mold }
+import ./skin { Skin }
+
+// How far the pump can swell a letter, and how much further its extra air can.
+pub const full_swell = 16.0
+pub const extra_swell = 8.0
+
+// However hard its letter is pumped, a hole keeps this share of its depth, and at least this much.
+const hole_share = 0.27
+const least_hole_depth = 1.3
+
+// Half the width of the gap in a crease, and of that between two letters.
+const crease_gap = 0.72
+const letter_gap = 0.35
+
+// How far a letter swells, and how far it has slid along to make room.
+pub data Stance { swell: F64, shift: F64 }
+
+// `depth` is above zero in just the cells that the skin covers. `clearance` is how far each cell is
+// on this letter's side of the wall between it and its neighbors. Neither includes the shift.
+pub data Balloon { stance: Stance, skin: Skin, depth: Field, clearance: Field }
+
+pub fn swell_all(molds: [Mold], stances: [Stance]) -> List<Balloon> {
+  require stances.size == molds.size
+
+  // Swelling never changes the number of letters, or the number of holes or pieces in any of them.
+  claim result.size == molds.size
+  claim every i, balloon in result { is_same_letter(molds[i].wrapped.skin, balloon.skin) }
+
+  List.filled_by(molds.size, i => swell(molds[i], stances[i], clearance_of(i, molds, stances)))
+}
+
+spec fn is_same_letter(snug: Skin, swollen: Skin) -> Bool {
+  swollen.hole_count() == snug.hole_count()
+    and swollen.piece_count() == snug.piece_count()
+    // No neighbor, however full, can squash away any of what was written.
+    and swollen.cells.size == snug.cells.size
+    and every cell in 0..snug.cells.size {
+      if snug.cells[cell] { swollen.cells[cell] }
+    }
+}
+
+fn swell(mold: Mold, stance: Stance, take clearance: Field) -> Balloon {
+  claim is_same_letter(mold.wrapped.skin, result.skin)
+
+  var depth = proposed_depth(mold, stance.swell, clearance), skin = copy mold.wrapped.skin
+  skin.grow(mold.reach.filter(cell => depth.values[cell] > 0.0))
+  for cell, is_covered in skin.cells {
+    value = depth.values[cell]
+    if is_covered != (value > 0.0) {
+      depth.values[cell] = if is_covered { 0.5 } else { -1.0 - value }
+    }
+  }
+
+  Balloon { stance, skin, depth, clearance }
+}
+
+fn proposed_depth(mold: Mold, swell: F64, clearance: Field) -> Field {
+  (snug, skin) = (mold.wrapped.depth, mold.wrapped.skin)
+  rounding = 0.01 + 0.5 * swell
+  var depth = copy snug
+  for cell in mold.reach {
+    distance = mold.distance.values[cell]
+    if distance > swell + 2.0 { continue }
+
+    // The first region is the air outside.
+    region = skin.numbers[cell]
+    to_crease = mold.to_fold[cell] - crease_gap
+    alone = if region == 0 {
+      rounded_min(swell - distance, to_crease, rounding)
+    } else {
+      min(swell_into_hole(swell, mold.region_depths[region]) - distance, to_crease)
+    }
+
+    pressed = rounded_min(alone, clearance.values[cell] - letter_gap, rounding)
+    depth.values[cell] = max(pressed, snug.values[cell])
+  }
+
+  depth
+}
+
+// A hole closes ever more slowly as it nears its limit.
+fn swell_into_hole(swell: F64, hole_depth: F64) -> F64 {
+  room = hole_depth - max(hole_share * hole_depth, least_hole_depth)
+  if room > 0.0 { room * swell / (room * room + swell * swell).sqrt() } else { room }
+}
+
+// Like min, but it turns from one value to the other in a curve, over about `rounding`.
+fn rounded_min(a: F64, b: F64, rounding: F64) -> F64 {
+  overlap = max(0.0, rounding - (a - b).abs())
+  min(a, b) - overlap * overlap / (4.0 * rounding)
+}
+
+// The wall between two letters divides the gap in proportion to how far each has swollen.
+fn clearance_of(own: Int, molds: [Mold], stances: [Stance]) -> Field {
+  (mold, stance) = (molds[own], stances[own])
+  grid = mold.distance.grid
+  var values = List.filled(grid.size(), 99.0)
+  for other, neighbor in molds {
+    if other == own or not room_for(mold, stance).meets(room_for(neighbor, stances[other])) {
+      continue
+    }
+
+    share = (stance.swell + 3.0) / (stance.swell + stances[other].swell + 6.0)
+    offset = Point { x: stance.shift - stances[other].shift }
+    for cell, distance in mold.distance.values {
+      if distance > stance.swell + 2.0 { continue }
+      theirs = neighbor.distance_from(grid.point(cell) + offset)
+      values[cell] = min(values[cell], theirs * share - distance * (1.0 - share))
+    }
+  }
+
+  Field { grid, values }
+}
+
+// The box within which a letter can press on another.
+fn room_for(mold: Mold, stance: Stance) -> Bounds {
+  mold.bounds.shifted(stance.shift).grown(2.0 * stance.swell + 4.0)
+}
