@@ -41,6 +41,24 @@ h1 { margin: 0; font-size: 1.3rem; font-weight: 800; color: var(--gold) }
 .history button { color: var(--paper) }
 .history button:hover { background: #ffffff22 }
 
+[role="tablist"] { gap: 4px; padding: 4px; border: 0; border-radius: 99px; background: #0005; box-shadow: none; counter-reset: step }
+
+[role="tab"] {
+  margin: 0;
+  padding: 7px 18px;
+  border: 0;
+  border-radius: 99px;
+  color: var(--paper);
+  font-size: 1rem;
+  font-weight: 700;
+  box-shadow: none;
+}
+
+[role="tab"]::before { counter-increment: step; content: counter(step) / ""; opacity: 0.65 }
+[role="tab"]::after { content: none }
+[role="tab"][aria-selected="true"] { background: var(--gold); color: var(--ink) }
+[role="tabpanel"] { display: grid; grid-template-columns: minmax(0, 1fr); gap: 14px; padding: 0; margin: 0 }
+
 .paper {
   position: relative;
   border-radius: 8px;
@@ -70,6 +88,7 @@ h1 { margin: 0; font-size: 1.3rem; font-weight: 800; color: var(--gold) }
 .wet-ink { fill: none; stroke: var(--ink); stroke-width: 4 }
 
 .controls {
+  position: relative;
   display: flex;
   flex-wrap: wrap;
   gap: 12px;
@@ -81,3 +100,40 @@ h1 { margin: 0; font-size: 1.3rem; font-weight: 800; color: var(--gold) }
 }
 
 .hint { flex: 1 1 18rem; margin: 0 }
+
+.pumping .letter { cursor: pointer; touch-action: none }
+.outline { stroke-width: 1.5 }
+
+.pump {
+  height: auto;
+  padding: 8px 22px 8px 14px;
+  border: 3px solid var(--ink);
+  border-radius: 20px;
+  background: var(--gold);
+  color: var(--ink);
+  font-size: 1.25rem;
+  font-weight: 800;
+  box-shadow: 0 5px 0 var(--ink);
+}
+
+.pump:active { translate: 0 4px; box-shadow: 0 1px 0 var(--ink) }
+.pump, .valve { touch-action: none; user-select: none; -webkit-user-select: none }
+.pump svg { width: 76px; height: 76px; stroke: var(--ink); stroke-width: 3.5; stroke-linecap: round }
+
+@media (prefers-reduced-motion: no-preference) {
+  .working .plunger { animation: plunge 0.2s ease-in-out infinite alternate }
+}
+
+@keyframes plunge { to { translate: 0 21px } }
+
+.pressure { display: grid; gap: 6px; justify-items: center; min-width: 8.5rem }
+.pressure p { margin: 0 }
+.pressure output { font-size: 1.6rem; font-weight: 800; font-variant-numeric: tabular-nums }
+
+.favors { display: flex; flex: 1 1 20rem; flex-flow: row wrap; gap: 4px 14px; min-width: 0; margin: 0; padding: 0; border: 0 }
+.favors legend { margin-bottom: 6px; padding: 0; font-size: 0.9rem; font-weight: 400 }
+.favors label { display: grid; gap: 2px; justify-items: center; width: 68px }
+.favors svg { width: 40px; height: 30px; fill: none; stroke-width: 10; stroke-linecap: round; stroke-linejoin: round }
+.favors input { width: 100%; accent-color: inherit }
+
+.onward { display: grid; gap: 8px }

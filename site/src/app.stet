@@ -1,6 +1,8 @@
 // Swelling Bubble Letters: write a name in thin lines, and pump it up.
 import icons { Icon }
-import ./studio
+import widgets/tabs
+import ./pumping
+import ./studio { Step }
 import ./writing
 
 live tally = if studio.wrapped.is_empty() {
@@ -14,6 +16,7 @@ view Page() {
   <main>
     <header>
       <h1>"Swelling Bubble Letters"</h1>
+      <Steps/>
       <div class="history">
         <button class="ghost" disabled={not studio.can_undo} on.click={studio.undo()}>
           <Icon name={icons.undo_2}/>"Undo"
@@ -23,10 +26,36 @@ view Page() {
         </button>
       </div>
     </header>
-    <div class="paper">
-      <writing.Board/>
-      <p class="tally" role="status">{@tally}</p>
-    </div>
-    <div class="controls"><writing.Controls/></div>
+    <tabs.Panel id="steps">
+      <div class="paper">
+        match studio.step {
+          :write => <writing.Board/>
+          :pump => <pumping.Board/>
+        }
+        <p class="tally" role="status">{@tally}</p>
+      </div>
+      <div class="controls">
+        match studio.step {
+          :write => <writing.Controls/>
+          :pump => <pumping.Controls/>
+        }
+      </div>
+    </tabs.Panel>
   </main>
+}
+
+view Steps() {
+  // There's nothing to do but write until there's a letter.
+  live closed = if studio.letters.is_empty() { Step.all[1..].map(step => Int(step)) } else { [] }
+
+  <tabs.Tabs
+    id="steps"
+    aria-label="Steps"
+    items={Step.all}
+    selected={studio.step}
+    disabled={@closed}
+    on.select={studio.go_to(value)}
+  >
+    view label(step) { {step.title} }
+  </tabs.Tabs>
 }

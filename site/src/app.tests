@@ -5,7 +5,7 @@ with test_tabs
 
 fn empty_board() -> BrowserTab {
   tab = open_tab("/")
-  tab.click("Clear the board")
+  tab.click("Write your own name")
   tab
 }
 

@@ -22,6 +22,7 @@ pub fn Point.turned(self) -> Point { Point { x: -@y, y: @x } }
 pub fn Point.toward(self, other: Point, share: F64) -> Point { self + (other - self) * share }
 
 pub data Bounds { left: F64, top: F64, right: F64, bottom: F64 }
+Bounds is vector
 
 pub fn bounds_of(points: [Point]) -> Bounds {
   require not points.is_empty()
@@ -64,6 +65,17 @@ pub fn Bounds.grown(self, by: F64) -> Bounds {
 pub fn Bounds.shifted(self, across: F64) -> Bounds {
   Bounds { ..self, left: @left + across, right: @right + across }
 }
+
+// The smallest box round this one that's `aspect` times as wide as it's high.
+pub fn Bounds.framed(self, aspect: F64) -> Bounds {
+  half_width = max(@width(), @height() * aspect) / 2.0
+  half = Point { x: half_width, y: half_width / aspect }
+  bounds_of([@middle() - half, @middle() + half])
+}
+
+pub fn Bounds.toward(self, other: Bounds, share: F64) -> Bounds { self + (other - self) * share }
+
+pub fn Bounds.view_box(self) -> Text { [@left, @top, @width(), @height()].map(it => it.to_fixed(2)).join(" ") }
 
 // This is zero for a point in the box.
 pub fn Bounds.distance_to(self, point: Point) -> F64 {
@@ -112,4 +124,10 @@ pub fn distance_to_line(point: Point, line: [Point]) -> F64 {
   var least = F64.infinity()
   for other in line { least = min(least, point.distance_to(other)) }
   least
+}
+
+pub fn union_of(boxes: [Bounds]) -> Bounds? {
+  var all = try boxes.first()
+  for box in boxes { all = all.union(box) }
+  all
 }

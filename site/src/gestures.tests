@@ -1,5 +1,7 @@
 // What the page tests do with a pointer, and read back from the page.
-import test_tabs { BrowserTab, css }
+import test_tabs { BrowserTab, css, open_blank_tab, wait }
+import ./geometry { Point }
+import ./outline { Loop }
 
 // Draws through these points of the board.
 pub fn draw(tab: BrowserTab, points: [(F64, F64)]) {
@@ -12,3 +14,36 @@ pub fn draw(tab: BrowserTab, points: [(F64, F64)]) {
 }
 
 pub fn tally(tab: BrowserTab) -> Text { tab.texts(css(".tally")).join("") }
+
+// Opens the page on the sample name, once that has filled up. Few frames make for quick tests.
+pub fn open_sample() -> BrowserTab {
+  tab = open_blank_tab()
+  tab.set_frame_rate(5)
+  tab.visit("/")
+  wait(2s)
+  tab
+}
+
+pub fn hold(tab: BrowserTab, target: Str, time: Duration) {
+  tab.hover(target)
+  tab.pointer_down()
+  wait(time)
+  tab.pointer_up()
+}
+
+// Reads the `d` of a path that's made of closed loops of straight lines.
+pub fn loops_in(path: Str) -> List<Loop> {
+  path.split('Z').list().filter(it => not it.is_empty()).map(it => {
+    Loop { points: it.replace("M", "").split('L').list().map(point_in) }
+  })
+}
+
+fn point_in(pair: Str) -> Point {
+  [x, y] = pair.words().list().filter_map(word => word.to_float()) else panic("not a point")
+  Point { x, y }
+}
+
+// The outline of the nth swollen letter, counting from 1.
+pub fn outline_of(tab: BrowserTab, number: Int) -> List<Loop> {
+  loops_in(tab.attribute(css(".letter:nth-of-type({number}) .outline"), "d") else panic("no outline"))
+}

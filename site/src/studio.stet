@@ -3,10 +3,10 @@
 import storage
 import extra/undo
 import ./banner { Banner }
-import ./grouping { letters_of }
+import ./grouping { Letter, letters_of }
 import ./handwriting { typical_height }
 import ./lettering { sample_name }
-import ./stroke { Stroke }
+import ./stroke { Stroke, full_air }
 import ./wrapping { cells_high, wrap }
 
 live saved =
@@ -15,8 +15,25 @@ live saved =
 pub var banner = @saved.value
 var history = undo.History<Banner>.new(max_steps: 200)
 
+pub table Step | title: Str {
+  write | "Write"
+  pump | "Pump"
+}
+
+pub var step: Step = if @banner.strokes.is_empty() { :write } else { :pump }
+
+// Air that's going into the whole name or one letter, at `rate` a second. It joins the banner when
+// it stops, so that one hold of the pump is one step to undo.
+pub data Flow { letter: Letter?, amount: F64, rate: F64 }
+
+pub var flow: Flow? = none
+
+// The banner as it's shown, with any air that's still flowing.
+pub live shown = with_flow(@banner, @flow)
+
 pub live can_undo = @history.can_undo()
 pub live can_redo = @history.can_redo()
+pub live is_sample = @writing == sample_name()
 
 // Air has no part in how letters are grouped and wrapped, so pumping doesn't work that out again.
 live writing = @banner.strokes.map(stroke => Stroke { ..stroke, extra_air: 0 })
@@ -25,23 +42,77 @@ pub live letters = letters_of(@writing)
 pub live cell_size = typical_height(@writing) / cells_high
 pub live wrapped = @letters.map(letter => wrap(letter.strokes.map(i => @writing[i]), @cell_size))
 
+fn with_flow(take before: Banner, air: Flow?) -> Banner {
+  if air is some(going) { before.pump(going.letter, going.amount.round().to_int_clamped(-full_air, full_air)) }
+  before
+}
+
+// Whatever was under way is about letters that may no longer be there.
+fn start_afresh() {
+  @flow = none
+  if @banner.strokes.is_empty() { @step = :write }
+}
+
 fn adopt() {
   @banner = @saved.value
   @history.clear()
+  start_afresh()
 }
 
 fn change(make_change: fn(edit Banner)) {
   @history.change(edit @banner, make_change)
+  save()
+}
+
+fn save() {
   @saved.set(@banner)
+  start_afresh()
+}
+
+pub fn undo() {
+  if @history.undo(edit @banner) { save() }
+}
+
+pub fn redo() {
+  if @history.redo(edit @banner) { save() }
+}
+
+pub fn go_to(next: Step) {
+  stop_flow()
+  @step = next
 }
 
 pub fn write(stroke: Stroke) { change(it => it.strokes.push(stroke)) }
 pub fn clear() { change(it => it = Banner {}) }
 
-pub fn undo() {
-  if @history.undo(edit @banner) { @saved.set(@banner) }
+pub fn set_flow(take air: Flow) {
+  if @flow is some(going) and going.letter != air.letter { stop_flow() }
+  @flow = air
 }
 
-pub fn redo() {
-  if @history.redo(edit @banner) { @saved.set(@banner) }
+pub fn stop_flow() {
+  if @flow is none { return }
+  after = copy @shown
+  change(it => it = after)
+}
+
+task keep_flowing {
+  run while @flow is not none
+
+  var last_frame = await Window.next_frame()
+  loop {
+    now = await Window.next_frame()
+
+    // A hidden tab gets no frames, so a long gap counts as a short one.
+    if edit @flow is some(going) { going.amount += going.rate * min(now - last_frame, 250.0) / 1000.0 }
+    last_frame = now
+  }
+}
+
+// A key or a button that's let go in another window is never reported.
+task stop_when_away {
+  loop {
+    await Window.wait_for(["blur"])
+    stop_flow()
+  }
 }

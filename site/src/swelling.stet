@@ -4,6 +4,7 @@ import ./field { Field }
 import ./geometry { Bounds, Point }
 import ./mold { Mold }
 import ./skin { Skin }
+import ./stroke { Air, full_air }
 
 // How far the pump can swell a letter, and how much further its extra air can.
 pub const full_swell = 16.0
@@ -16,6 +17,10 @@ const least_hole_depth = 1.3
 // Half the width of the gap in a crease, and of that between two letters.
 const crease_gap = 0.72
 const letter_gap = 0.35
+
+pub fn swell_for(air: Air, extra_air: Air) -> F64 {
+  (full_swell * F64(air) + extra_swell * F64(extra_air)) / F64(full_air)
+}
 
 // How far a letter swells, and how far it has slid along to make room.
 pub data Stance { swell: F64, shift: F64 }

@@ -1,0 +1,89 @@
+// The step in which the name is pumped up.
+import icons { Icon }
+import ./colors { ink, paint_of }
+import ./grouping { Letter }
+import ./inflation
+import ./outline { path_along, path_of, trace }
+import ./pump { HoldButton, Pump }
+import ./studio { Flow }
+
+pub view Board() {
+  <svg
+    class="board pumping"
+    viewBox={inflation.frame.view_box()}
+    role="img"
+    aria-label="The swollen name"
+    on.contextmenu.prevent={}
+  >
+    for index, balloon in inflation.balloons key index {
+      <g
+        class="letter"
+        transform="translate({balloon.stance.shift.to_fixed(2)} 0)"
+        on.pointerdown={if event.button == 0 { pump.press(studio.letters[index], :inward) }}
+        on.pointermove={}
+        on.pointerup={studio.stop_flow()}
+        on.pointercancel={studio.stop_flow()}
+      >
+        <path
+          class="outline"
+          d={path_of(trace(balloon.depth))}
+          fill={paint_of(index).fill}
+          stroke={ink}
+        />
+      </g>
+    }
+  </svg>
+}
+
+pub view Controls() {
+  <HoldButton class="pump" direction={:inward}><Pump/>"Hold to pump"</HoldButton>
+  <div class="pressure">
+    <p><output aria-label="Air" aria-live="off">"{studio.shown.air / 10}%"</output>" full"</p>
+    <HoldButton class="valve" direction={:outward}>
+      <Icon name={icons.wind}/>"Let air out"
+    </HoldButton>
+  </div>
+  <fieldset class="favors">
+    <legend>"Hold any letter to give it extra air, or use its slider."</legend>
+    for index, letter in studio.letters key index { <Favor index={index} letter={letter}/> }
+  </fieldset>
+  <div class="onward">
+    if studio.is_sample {
+      <button class="primary" on.click={studio.clear()}>
+        <Icon name={icons.pencil}/>"Write your own name"
+      </button>
+    }
+  </div>
+}
+
+view Favor(index: Int, letter: Letter) {
+  live percent = studio.shown.extra_air_of(letter) / 10
+
+  fn slide_to(wanted: Int) {
+    studio.set_flow(Flow {
+      letter,
+      amount: F64(wanted * 10 - studio.banner.extra_air_of(letter)),
+      rate: 0.0,
+    })
+  }
+
+  <label style.accent-color={paint_of(index).shade}>
+    if inflation.molds.get(index) is some(mold) {
+      <svg viewBox={mold.bounds.grown(7.0).view_box()} aria-hidden="true">
+        for i, line in mold.wrapped.lines key i {
+          <path d="{path_along(line)}h0" stroke={paint_of(index).shade}/>
+        }
+      </svg>
+    }
+    <input
+      type="range"
+      min="0"
+      max="100"
+      aria-label="Extra air for letter {index + 1}"
+      value={@percent}
+      on.input={slide_to(value)}
+      on.change={studio.stop_flow()}
+      on.pointerup={studio.stop_flow()}
+    />
+  </label>
+}

@@ -1,0 +1,94 @@
+import test_tabs { BrowserTab, css, wait }
+import ./gestures { hold, open_sample, outline_of, tally }
+
+with test_tabs
+
+fn air(tab: BrowserTab) -> Int {
+  tab.texts(css("output")).join("").replace("%", "").to_int() else panic("no percentage")
+}
+
+fn area(tab: BrowserTab, number: Int) -> F64 { outline_of(tab, number).sum(it => it.area()) }
+
+// The pieces and the holes of each letter of "Katie", as they're drawn.
+fn drawn_counts(tab: BrowserTab) -> List<(Int, Int)> {
+  [1, 2, 3, 4, 5].map(number => {
+    loops = outline_of(tab, number)
+    (loops.count(it => it.area() > 0.0), loops.count(it => it.area() < 0.0))
+  })
+}
+
+const katie: List<(Int, Int)> = [(1, 0), (1, 1), (1, 0), (2, 0), (1, 1)]
+
+test "the name swells and shrinks while a button is held, and keeps its letters and holes" {
+  tab = open_sample()
+  expect air(tab) == 75
+  before = area(tab, 2)
+  hold(tab, "Hold to pump", 2s)
+  expect air(tab) == 100 and area(tab, 2) > 1.15 * before
+  expect drawn_counts(tab) == katie and tally(tab) == "5 letters, 2 holes"
+  hold(tab, "Let air out", 4s)
+  expect air(tab) == 0 and area(tab, 2) < 0.4 * before and drawn_counts(tab) == katie
+}
+
+test "a tap gives a puff, and air stops when the pump is let go" {
+  tab = open_sample()
+  tab.click("Hold to pump")
+  wait(2s)
+  expect air(tab) == 78
+}
+
+test "one hold is one step to undo, and outlasts a reload" {
+  tab = open_sample()
+  hold(tab, "Let air out", 1s)
+  after = air(tab)
+  expect 42 <= after <= 48
+  tab.click("Undo")
+  expect air(tab) == 75 and tab.is_disabled("Undo")
+  tab.click("Redo")
+  tab.reload()
+  expect air(tab) == after
+}
+
+test "the space bar works the pump, until it's let go or the focus leaves" {
+  tab = open_sample()
+  tab.press_in("Let air out", "space")
+  wait(1s)
+  expect air(tab) == 72
+  tab.key_down("space")
+  wait(1s)
+  tab.focus("Hold to pump")
+  after = air(tab)
+  wait(1s)
+  expect 39 <= after <= 45 and air(tab) == after
+}
+
+test "an interrupted touch stops the pump" {
+  tab = open_sample()
+  tab.finger_down("Let air out", 20.0, 10.0)
+  tab.cancel_touch()
+  wait(2s)
+  expect air(tab) == 72
+}
+
+test "holding a letter gives extra air to that one alone" {
+  tab = open_sample()
+  (stem, neighbor) = (area(tab, 4), area(tab, 3))
+  hold(tab, css(".letter:nth-of-type(4)"), 4s)
+  expect [1, 2, 3, 4, 5].map(n => tab.value("Extra air for letter {n}"))
+    == ["0", "0", "0", "100", "0"]
+  expect air(tab) == 75 and area(tab, 4) > 1.5 * stem and area(tab, 3) < 1.05 * neighbor
+  expect drawn_counts(tab) == katie
+}
+
+test "a slider sets a letter's extra air, and takes it back" {
+  tab = open_sample()
+  before = outline_of(tab, 5)
+  tab.type("Extra air for letter 5", "100")
+  expect outline_of(tab, 5) != before and drawn_counts(tab) == katie
+  tab.type("Extra air for letter 5", "40")
+  tab.reload()
+  expect tab.value("Extra air for letter 5") == "40"
+  tab.type("Extra air for letter 5", "0")
+  wait(2s)
+  expect outline_of(tab, 5) == before
+}
