@@ -102,7 +102,10 @@ h1 { margin: 0; font-size: 1.3rem; font-weight: 800; color: var(--gold) }
 .hint { flex: 1 1 18rem; margin: 0 }
 
 .pumping .letter { cursor: pointer; touch-action: none }
-.outline { stroke-width: 1.5 }
+.outline { fill: none; stroke: var(--ink); stroke-width: 1.3 }
+.shade { fill: none }
+.shines { fill: white; opacity: 0.92 }
+.creases { fill: var(--ink); opacity: 0.6 }
 
 .pump {
   height: auto;
@@ -134,6 +137,6 @@ h1 { margin: 0; font-size: 1.3rem; font-weight: 800; color: var(--gold) }
 .favors legend { margin-bottom: 6px; padding: 0; font-size: 0.9rem; font-weight: 400 }
 .favors label { display: grid; gap: 2px; justify-items: center; width: 68px }
 .favors svg { width: 40px; height: 30px; fill: none; stroke-width: 10; stroke-linecap: round; stroke-linejoin: round }
-.favors input { width: 100%; accent-color: inherit }
+.favors input { width: 100% }
 
 .onward { display: grid; gap: 8px }

@@ -75,7 +75,9 @@ pub fn Bounds.framed(self, aspect: F64) -> Bounds {
 
 pub fn Bounds.toward(self, other: Bounds, share: F64) -> Bounds { self + (other - self) * share }
 
-pub fn Bounds.view_box(self) -> Text { [@left, @top, @width(), @height()].map(it => it.to_fixed(2)).join(" ") }
+pub fn Bounds.view_box(self) -> Text {
+  [@left, @top, @width(), @height()].map(it => it.to_fixed(2)).join(" ")
+}
 
 // This is zero for a point in the box.
 pub fn Bounds.distance_to(self, point: Point) -> F64 {
@@ -118,6 +120,19 @@ pub fn resampled(line: [Point], step: F64) -> List<Point> {
 
   if line.size > 1 { points.push(line[line.size - 1]) }
   points
+}
+
+// Evens out a line's wobbles, and leaves its ends where they are.
+pub fn smoothed(take line: List<Point>, passes: Int) -> List<Point> {
+  for _ in 0..passes {
+    var previous = line.first() else return line
+    for i in 1..line.size - 1 {
+      average = (previous + line[i] + line[i + 1]) / 3.0
+      previous = replace(edit line[i], average)
+    }
+  }
+
+  line
 }
 
 pub fn distance_to_line(point: Point, line: [Point]) -> F64 {

@@ -45,5 +45,7 @@ fn point_in(pair: Str) -> Point {
 
 // The outline of the nth swollen letter, counting from 1.
 pub fn outline_of(tab: BrowserTab, number: Int) -> List<Loop> {
-  loops_in(tab.attribute(css(".letter:nth-of-type({number}) .outline"), "d") else panic("no outline"))
+  loops_in(
+    tab.attribute(css(".letter:nth-of-type({number}) .outline"), "d") else panic("no outline")
+  )
 }

@@ -1,10 +1,11 @@
 // The swollen name, which follows from the banner, and the part of the paper that shows it.
+import ./figure { figures_of }
 import ./geometry { Bounds, union_of }
 import ./mold { mold_of }
 import ./spacing { stances_of }
 import ./stroke { board_height, board_width }
 import ./studio
-import ./swelling { Stance, full_swell, swell_all, swell_for }
+import ./swelling { Stance, full_swell, swell_for }
 
 const rising_ms = 900.0
 
@@ -12,19 +13,32 @@ const rising_ms = 900.0
 var rise = 0.0
 
 pub live molds = studio.wrapped.map(mold_of)
-live swells = studio.letters.map(letter => @rise * swell_for(studio.shown.air, studio.shown.extra_air_of(letter)))
+
+live swells = studio.letters.map(
+  letter => @rise * swell_for(studio.shown.air, studio.shown.extra_air_of(letter))
+)
+
 live stances = stances_of(@molds, @swells)
-pub live balloons = swell_all(@molds, @stances)
+pub live figures = figures_of(@molds, @stances)
 
-live board = Bounds { left: 0.0, top: 0.0, right: F64(board_width) / studio.cell_size, bottom: F64(board_height) / studio.cell_size }
+live board = Bounds {
+  left: 0.0,
+  top: 0.0,
+  right: F64(board_width) / studio.cell_size,
+  bottom: F64(board_height) / studio.cell_size,
+}
 
-// The frame has room for a full name from the start, so that letters grow and the paper doesn't shrink.
+// The frame has room for a full name from the start, so that letters grow and the paper doesn't
+// shrink.
 live room_when_full = room_for(stances_of(@molds, @molds.map(_ => full_swell)))
 live room = @room_when_full.union(room_for(@stances)).grown(10.0)
 pub live frame = @board.toward(@room.framed(F64(board_width) / F64(board_height)), @rise)
 
 fn room_for(places: [Stance]) -> Bounds {
-  boxes = List.filled_by(places.size, i => @molds[i].bounds.shifted(places[i].shift).grown(places[i].swell))
+  boxes = List.filled_by(
+    places.size,
+    i => @molds[i].bounds.shifted(places[i].shift).grown(places[i].swell),
+  )
   union_of(boxes) else @board
 }
 

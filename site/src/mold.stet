@@ -10,6 +10,8 @@ pub data Mold {
   wrapped: Wrapped,
   // How far each cell is outside the snug skin. It's blurred, which rounds off a swollen letter.
   distance: Field,
+  // The same, blurred much more, so that the wall between two letters has no kinks.
+  slack: Field,
   // How far each cell is from the nearest fold.
   to_fold: List<F64>,
   // For each region of the skin, the greatest distance in it.
@@ -33,6 +35,9 @@ pub fn mold_of(wrapped: Wrapped) -> Mold {
   )
   distance = Field { grid, values: signed }.blurred(2).blurred(2)
 
+  // Blurring raises the distance at the skin itself, so this takes that off again.
+  slack = Field { grid, values: distance.blurred(4).blurred(4).values.map(value => value - 2.5) }
+
   var region_depths = List.filled(skin.regions.size, -margin), reach = List<Int>()
   for cell, number in skin.numbers {
     region_depths[number] = max(region_depths[number], distance.values[cell])
@@ -42,10 +47,10 @@ pub fn mold_of(wrapped: Wrapped) -> Mold {
   reach.sort_by(cell => signed[cell])
   to_fold = grid.nearest(folds_of(Field { grid, values: signed }, shore, nearest)).distances
   bones = wrapped.lines.flat_map(line => resampled(line, 3.0))
-  Mold { wrapped, distance, to_fold, region_depths, reach, bones, bounds: bounds_of(bones) }
+  Mold { wrapped, distance, slack, to_fold, region_depths, reach, bones, bounds: bounds_of(bones) }
 }
 
-// How far any point is outside the snug skin, even one that's off the grid.
-pub fn Mold.distance_from(self, point: Point) -> F64 {
-  @distance.at(point) + @distance.grid.bounds().distance_to(point)
+// The slack at any point, even one that's off the grid.
+pub fn Mold.slack_at(self, point: Point) -> F64 {
+  @slack.at(point) + @slack.grid.bounds().distance_to(point)
 }

@@ -1,7 +1,7 @@
 // Turns a field into the lines that are drawn. It joins cells exactly as regions.stet does, so a
 // skin gets one loop for each piece and one for each hole, and no two loops cross.
 import ./field { Field }
-import ./geometry { Point, length_of }
+import ./geometry { Point, length_of, resampled, smoothed }
 import ./regions { ring }
 
 // A closed line. The inside is on its right, so it runs clockwise round a piece, and the other way
@@ -49,6 +49,15 @@ fn crossing(field: Field, level: F64, inside: Int, outside: Int) -> Point {
 }
 
 pub fn Loop.length(self) -> F64 { length_of(@points + @points[..1]) }
+
+// The same loop with its points evenly spaced, and the grid's small steps rubbed off.
+pub fn Loop.polished(self) -> Loop {
+  count = max(8.0, (@length() / 0.8).round())
+  even = resampled(@points + @points[..1], @length() / count)[..count.to_int_clamped(8)]
+  overlap = 3
+  wrapped = smoothed(even.last_items(overlap) + even + even[..overlap], overlap)
+  Loop { points: wrapped[overlap..overlap + even.size] }
+}
 
 // This is negative for a hole.
 pub fn Loop.area(self) -> F64 {

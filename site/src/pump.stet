@@ -4,8 +4,8 @@ import ./stroke { full_air }
 import ./studio { Flow }
 
 pub table Direction | sign: F64 {
-  inward | 1.0
-  outward | -1.0
+  inward            | 1.0
+  outward           | -1.0
 }
 
 // Even the shortest tap gives a puff, and three seconds or so fill the name.
@@ -15,7 +15,11 @@ const air_a_second = 300.0
 // Starts air flowing into or out of one letter, or with none, the whole name.
 pub fn press(letter: Letter?, direction: Direction) {
   studio.stop_flow()
-  studio.set_flow(Flow { letter, amount: puff * direction.sign, rate: air_a_second * direction.sign })
+  studio.set_flow(Flow {
+    letter,
+    amount: puff * direction.sign,
+    rate: air_a_second * direction.sign,
+  })
 }
 
 fn is_button_key(event: KeyEvent) -> Bool { event.key == " " or event.key == "Enter" }
@@ -62,7 +66,8 @@ pub view HoldButton(direction: Direction, children: view(), ...button) {
 
 // A bicycle pump, whose handle works while air goes in, and whose gauge shows how much there is.
 pub view Pump() {
-  live is_working = studio.flow is some(flow) and flow.rate > 0.0 and studio.shown.air_in(flow.letter) < full_air
+  live is_working =
+    studio.flow is some(flow) and flow.rate > 0.0 and studio.shown.air_in(flow.letter) < full_air
   live needle = -120.0 + 240.0 * F64(studio.shown.air) / F64(full_air)
 
   <svg viewBox="0 0 100 100" aria-hidden="true" class.working={@is_working}>

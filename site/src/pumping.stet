@@ -1,9 +1,10 @@
 // The step in which the name is pumped up.
 import icons { Icon }
-import ./colors { ink, paint_of }
+import ./colors { paint_of }
+import ./figure { Figure }
 import ./grouping { Letter }
 import ./inflation
-import ./outline { path_along, path_of, trace }
+import ./outline { path_along, path_of }
 import ./pump { HoldButton, Pump }
 import ./studio { Flow }
 
@@ -15,24 +16,44 @@ pub view Board() {
     aria-label="The swollen name"
     on.contextmenu.prevent={}
   >
-    for index, balloon in inflation.balloons key index {
+    <filter id="soft" x="-50%" y="-50%" width="200%" height="200%">
+      <feGaussianBlur stdDeviation="1.9"/>
+    </filter>
+    for index, figure in inflation.figures key index {
       <g
         class="letter"
-        transform="translate({balloon.stance.shift.to_fixed(2)} 0)"
         on.pointerdown={if event.button == 0 { pump.press(studio.letters[index], :inward) }}
         on.pointermove={}
         on.pointerup={studio.stop_flow()}
         on.pointercancel={studio.stop_flow()}
       >
-        <path
-          class="outline"
-          d={path_of(trace(balloon.depth))}
-          fill={paint_of(index).fill}
-          stroke={ink}
-        />
+        <Painted index={index} figure={figure}/>
       </g>
     }
   </svg>
+}
+
+view Painted(index: Int, figure: Figure) {
+  live outline = path_of(figure.outline)
+  live paint = paint_of(index)
+
+  <clipPath id="inside-{index}"><path d={@outline}/></clipPath>
+  <path d={@outline} fill={@paint.fill}/>
+  <g clip-path="url(#inside-{index})">
+    // A wide, soft stroke that's moved toward the light shades the far side most.
+    <path
+      class="shade"
+      d={@outline}
+      stroke={@paint.shade}
+      stroke-width={0.55 * figure.thickness}
+      transform="translate({-0.1 * figure.thickness} {-0.16 * figure.thickness})"
+      filter="url(#soft)"
+    />
+    <path class="glints" d={path_of(figure.glints)} fill={@paint.tint}/>
+    <path class="shines" d={path_of(figure.shines)}/>
+    <path class="creases" d={path_of(figure.creases)}/>
+  </g>
+  <path class="outline" d={@outline}/>
 }
 
 pub view Controls() {
@@ -67,7 +88,7 @@ view Favor(index: Int, letter: Letter) {
     })
   }
 
-  <label style.accent-color={paint_of(index).shade}>
+  <label>
     if inflation.molds.get(index) is some(mold) {
       <svg viewBox={mold.bounds.grown(7.0).view_box()} aria-hidden="true">
         for i, line in mold.wrapped.lines key i {

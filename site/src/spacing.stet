@@ -71,7 +71,9 @@ fn shifts_along(row: [Standing]) -> List<F64> {
 // How far the right letter would have to move to be snug against the left one. It's none if they
 // pass over each other.
 fn push_between(left: Standing, right: Standing) -> F64? {
-  apart = squeeze * (left.swell + right.swell) + 7.0
+  // A fuller letter is given only some of the extra room that it needs, and squashes its neighbor.
+  extra = (left.swell - right.swell).abs()
+  apart = squeeze * (left.swell + right.swell - 0.35 * extra) + 7.0
   var push = -F64.infinity()
   for a in left.mold.bones {
     for b in right.mold.bones {

@@ -16,8 +16,8 @@ pub var banner = @saved.value
 var history = undo.History<Banner>.new(max_steps: 200)
 
 pub table Step | title: Str {
-  write | "Write"
-  pump | "Pump"
+  write        | "Write"
+  pump         | "Pump"
 }
 
 pub var step: Step = if @banner.strokes.is_empty() { :write } else { :pump }
@@ -43,7 +43,10 @@ pub live cell_size = typical_height(@writing) / cells_high
 pub live wrapped = @letters.map(letter => wrap(letter.strokes.map(i => @writing[i]), @cell_size))
 
 fn with_flow(take before: Banner, air: Flow?) -> Banner {
-  if air is some(going) { before.pump(going.letter, going.amount.round().to_int_clamped(-full_air, full_air)) }
+  if air is some(going) {
+    before.pump(going.letter, going.amount.round().to_int_clamped(-full_air, full_air))
+  }
+
   before
 }
 
@@ -104,7 +107,10 @@ task keep_flowing {
     now = await Window.next_frame()
 
     // A hidden tab gets no frames, so a long gap counts as a short one.
-    if edit @flow is some(going) { going.amount += going.rate * min(now - last_frame, 250.0) / 1000.0 }
+    if edit @flow is some(going) {
+      going.amount += going.rate * min(now - last_frame, 250.0) / 1000.0
+    }
+
     last_frame = now
   }
 }

@@ -114,8 +114,8 @@ fn clearance_of(own: Int, molds: [Mold], stances: [Stance]) -> Field {
     offset = Point { x: stance.shift - stances[other].shift }
     for cell, distance in mold.distance.values {
       if distance > stance.swell + 2.0 { continue }
-      theirs = neighbor.distance_from(grid.point(cell) + offset)
-      values[cell] = min(values[cell], theirs * share - distance * (1.0 - share))
+      theirs = neighbor.slack_at(grid.point(cell) + offset)
+      values[cell] = min(values[cell], theirs * share - mold.slack.values[cell] * (1.0 - share))
     }
   }
 

@@ -105,6 +105,11 @@ test "a favored letter grows, and at its neighbors' expense" {
   expect not overlap(favored[0], favored[1]) and not overlap(favored[1], favored[2])
 }
 
+test "extra air in an otherwise empty name doesn't run over the neighbors" {
+  balloons = swollen(molds_of(written("tok").strokes), [0.0, each(2.0, 5.0, extra_swell), 0.0])
+  expect not overlap(balloons[0], balloons[1]) and not overlap(balloons[2], balloons[1])
+}
+
 data Scribble { turns: [(u8, u8); 6], swell: u8 }
 
 test "any scribbles are drawn with the pieces and holes that they began with" (

@@ -1,7 +1,7 @@
 // Wraps a letter's strokes in a snug skin. This is the one moment at which its pieces and holes are
 // decided. From here on, lengths are in cells, and typical writing is `cells_high` of them tall.
 import ./field { Field, Grid }
-import ./geometry { Point, bounds_of, length_of }
+import ./geometry { Point, bounds_of, length_of, smoothed }
 import ./skin { Skin }
 import ./stroke { Stroke }
 
@@ -10,7 +10,7 @@ pub const cells_high = 64.0
 // The grid leaves this much room round a letter for it to swell into.
 pub const margin = 28.0
 
-const snug_radius = 2.4
+pub const snug_radius = 2.4
 const point_spacing = 0.8
 const longest_tie = 7.0
 const smallest_hole = 0.8
@@ -20,9 +20,7 @@ pub data Wrapped { lines: List<List<Point>>, depth: Field, skin: Skin }
 
 // A cell is `cell_size` units of the board across.
 pub fn wrap(strokes: [Stroke], cell_size: F64) -> Wrapped {
-  lines = strokes.map(
-    it => steadied(it.points(point_spacing * cell_size).map(point => point / cell_size))
-  )
+  lines = strokes.map(stroke => line_of(stroke, cell_size))
   grid = Grid.covering(bounds_of(lines.flatten()).grown(margin + snug_radius))
   var depth = Field { grid, values: List.filled(grid.size(), -2.0) }
   for line in lines + ties(lines) {
@@ -37,14 +35,9 @@ fn skin_of(depth: Field) -> Skin {
   Skin(depth.values.map(value => value > 0.0), depth.grid.width)
 }
 
-// Smooths away the shake of a hand, and leaves the ends where they are.
-fn steadied(take line: List<Point>) -> List<Point> {
-  for _ in 0..8 {
-    before = copy line
-    for i in 1..line.size - 1 { line[i] = (before[i - 1] + before[i] + before[i + 1]) / 3.0 }
-  }
-
-  line
+// The stroke in cells, without the shake of the hand.
+fn line_of(stroke: Stroke, cell_size: F64) -> List<Point> {
+  smoothed(stroke.points(point_spacing * cell_size).map(point => point / cell_size), 14)
 }
 
 // A hand often stops just short, as at the top of an O. So an end that nearly reaches another part
