@@ -140,3 +140,13 @@ h1 { margin: 0; font-size: 1.3rem; font-weight: 800; color: var(--gold) }
 .favors input { width: 100% }
 
 .onward { display: grid; gap: 8px }
+
+.handle { fill: none; stroke: transparent; stroke-width: 34; outline: none; cursor: pointer }
+.handle:hover { stroke: #35143118 }
+.handle[aria-pressed="true"] { stroke: #35143155 }
+.handle:focus-visible { stroke: #2280de55 }
+.handle[aria-pressed="true"]:focus-visible { stroke: #12306e88 }
+
+.label { fill: none; stroke-width: 2.5; pointer-events: none }
+.label text { fill: var(--ink); stroke: none; font-size: 17px; font-weight: 700; text-anchor: middle }
+.label .pin { fill: #e5243b; stroke: var(--ink) }

@@ -1,8 +1,10 @@
 // Swelling Bubble Letters: write a name in thin lines, and pump it up.
 import icons { Icon }
+import widgets/shortcuts { Command }
 import widgets/tabs
 import ./pumping
 import ./studio { Step }
+import ./tidying
 import ./writing
 
 live tally = if studio.wrapped.is_empty() {
@@ -12,8 +14,27 @@ live tally = if studio.wrapped.is_empty() {
   "{studio.wrapped.size.with_noun("letter", "letters")}, {holes.with_noun("hole", "holes")}"
 }
 
+type Shortcut = undo | redo | let_go
+
+const commands: List<Command<Shortcut>> = [
+  Command { id: :undo, label: "Undo", keys: "mod+z" },
+  Command { id: :redo, label: "Redo", keys: "mod+shift+z" },
+  Command { id: :let_go, label: "Let go of the picked strokes", keys: "escape" },
+]
+
+var listener = shortcuts.Listener()
+
+fn press(event: KeyEvent) {
+  shortcut = @listener.press(event, commands) else return
+  match shortcut {
+    :undo => studio.undo()
+    :redo => studio.redo()
+    :let_go => studio.pick([])
+  }
+}
+
 view Page() {
-  <main>
+  <main on.keydown={press(event)}>
     <header>
       <h1>"Swelling Bubble Letters"</h1>
       <Steps/>
@@ -30,6 +51,7 @@ view Page() {
       <div class="paper">
         match studio.step {
           :write => <writing.Board/>
+          :tidy => <tidying.Board/>
           :pump => <pumping.Board/>
         }
         <p class="tally" role="status">{@tally}</p>
@@ -37,6 +59,7 @@ view Page() {
       <div class="controls">
         match studio.step {
           :write => <writing.Controls/>
+          :tidy => <tidying.Controls/>
           :pump => <pumping.Controls/>
         }
       </div>

@@ -17,6 +17,7 @@ var history = undo.History<Banner>.new(max_steps: 200)
 
 pub table Step | title: Str {
   write        | "Write"
+  tidy         | "Tidy"
   pump         | "Pump"
 }
 
@@ -27,6 +28,9 @@ pub var step: Step = if @banner.strokes.is_empty() { :write } else { :pump }
 pub data Flow { letter: Letter?, amount: F64, rate: F64 }
 
 pub var flow: Flow? = none
+
+// The strokes that have been picked to be moved, which are all in one letter.
+pub var picked: List<Int> = []
 
 // The banner as it's shown, with any air that's still flowing.
 pub live shown = with_flow(@banner, @flow)
@@ -53,6 +57,7 @@ fn with_flow(take before: Banner, air: Flow?) -> Banner {
 // Whatever was under way is about letters that may no longer be there.
 fn start_afresh() {
   @flow = none
+  @picked = []
   if @banner.strokes.is_empty() { @step = :write }
 }
 
@@ -82,11 +87,26 @@ pub fn redo() {
 
 pub fn go_to(next: Step) {
   stop_flow()
+  @picked = []
   @step = next
 }
 
 pub fn write(stroke: Stroke) { change(it => it.strokes.push(stroke)) }
 pub fn clear() { change(it => it = Banner {}) }
+
+pub fn unpin() { change(it => it.unpin()) }
+pub fn pick(take strokes: List<Int>) { @picked = strokes }
+
+// With no target, the picked strokes become a letter of their own.
+pub fn move_picked(target: Int?) {
+  strokes = copy @picked
+  change(it => it.regroup(strokes, target))
+}
+
+pub fn rub_out_picked() {
+  strokes = copy @picked
+  change(it => it.rub_out(strokes))
+}
 
 pub fn set_flow(take air: Flow) {
   if @flow is some(going) and going.letter != air.letter { stop_flow() }

@@ -83,6 +83,9 @@ pub view Controls() {
   <button disabled={studio.letters.is_empty()} on.click={studio.clear()}>
     <Icon name={icons.eraser}/>"Clear the board"
   </button>
+  <button disabled={studio.letters.is_empty()} on.click={studio.go_to(:tidy)}>
+    <Icon name={icons.pin}/>"Fix a mix-up"
+  </button>
   <button class="primary" disabled={studio.letters.is_empty()} on.click={studio.go_to(:pump)}>
     "Pump it up"<Icon name={icons.arrow_right}/>
   </button>

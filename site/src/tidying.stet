@@ -1,0 +1,103 @@
+// The step in which strokes are moved between letters by hand.
+import icons { Icon }
+import ./colors { paint_of }
+import ./geometry { bounds_of }
+import ./outline { path_along }
+import ./stroke { board_height, board_width }
+import ./studio
+import ./writing { Skins }
+
+live picked_letter = if studio.picked.first() is some(stroke) { letter_with(stroke) } else { none }
+
+live whole_letter: List<Int> = if @picked_letter is some(index) {
+  studio.letters[index].strokes
+} else {
+  []
+}
+
+fn letter_with(stroke: Int) -> Int? {
+  studio.letters.find_where(letter => letter.strokes.has(stroke))
+}
+
+// A tap within the picked letter changes what's picked, and a tap on another letter moves it there.
+fn tap(stroke: Int) {
+  if studio.picked.has(stroke) {
+    studio.pick(studio.picked.filter(other => other != stroke))
+  } else if studio.picked.is_empty() or @whole_letter.has(stroke) {
+    studio.pick(studio.picked + [stroke])
+  } else {
+    studio.move_picked(stroke)
+  }
+}
+
+pub view Board() {
+  <svg
+    class="board"
+    viewBox="0 0 {board_width} {board_height}"
+    role="group"
+    aria-label="Strokes"
+    on.click={if event.target_is_self { studio.pick([]) }}
+  >
+    <Skins/>
+    for index, letter in studio.letters key index {
+      <Label index={index} is_pinned={letter.is_pinned}/>
+    }
+    for index, stroke in studio.banner.strokes key index {
+      <path
+        class="handle"
+        d="{path_along(stroke.spots.map(spot => spot.point()))}h0.01"
+        role="button"
+        tabindex="0"
+        aria-label="Stroke {index + 1}, in letter {(letter_with(index) else 0) + 1}"
+        aria-pressed={studio.picked.has(index)}
+        on.click={tap(index)}
+        on.keydown.enter={tap(index)}
+        on.keydown.space.prevent={tap(index)}
+      />
+    }
+  </svg>
+}
+
+// A letter's number, with a pin if it was grouped by hand.
+view Label(index: Int, is_pinned: Bool) {
+  letter = studio.wrapped.get(index) else return
+  box = bounds_of(letter.lines.flatten().map(point => point * studio.cell_size))
+  y = min(box.bottom + 42.0, F64(board_height) - 20.0)
+
+  <g class="label" class.pinned={is_pinned} transform="translate({box.middle().x} {y})">
+    if is_pinned {
+      <path class="pin" d="M 11 -9 L 20 -20"/>
+      <circle class="pin" cx="22" cy="-22" r="6"/>
+    }
+    <circle r="15" fill={paint_of(index).tint} stroke={paint_of(index).shade}/>
+    <text y="6">"{index + 1}"</text>
+  </g>
+}
+
+pub view Controls() {
+  <p class="hint" aria-live="polite">
+    if studio.picked.is_empty() {
+      "Is a stroke in the wrong letter? Tap it, and then tap the letter that it belongs to. "
+      "Letters that you correct get a pin, and stay that way."
+    } else {
+      "{studio.picked.size.with_noun("stroke", "strokes")} picked. Now tap the letter to join, or choose here."
+    }
+  </p>
+  if studio.picked.is_empty() {
+    if studio.letters.any(letter => letter.is_pinned) {
+      <button on.click={studio.unpin()}><Icon name={icons.pin_off}/>"Take out the pins"</button>
+    }
+    <button class="primary" on.click={studio.go_to(:pump)}>
+      "Pump it up"<Icon name={icons.arrow_right}/>
+    </button>
+  } else {
+    is_whole = studio.picked.size == @whole_letter.size
+    <button disabled={is_whole} on.click={studio.pick(@whole_letter)}>
+      <Icon name={icons.lasso}/>"Pick its whole letter"
+    </button>
+    <button disabled={is_whole} on.click={studio.move_picked(none)}>
+      <Icon name={icons.scissors}/>"Make a new letter"
+    </button>
+    <button on.click={studio.rub_out_picked()}><Icon name={icons.eraser}/>"Rub out"</button>
+  }
+}

@@ -1,0 +1,90 @@
+import test_tabs { BrowserTab, css, wait }
+import ./gestures { draw, open_sample, outline_of, tally }
+
+with test_tabs
+
+fn open_tidying() -> BrowserTab {
+  tab = open_sample()
+  tab.click("Tidy")
+  tab
+}
+
+fn tap_at(tab: BrowserTab, x: F64, y: F64) { draw(tab, [(x, y)]) }
+
+fn tap_stroke(tab: BrowserTab, number: Int) {
+  tab.press_in(css(".handle:nth-of-type({number})"), "enter")
+}
+
+// The number of the letter that each stroke is in, as a screen reader is told.
+fn owners(tab: BrowserTab) -> Text {
+  List
+    .filled_by(tab.count(css(".handle")), i => {
+      (tab.name_of(css(".handle:nth-of-type({i + 1})")).cut_last(' ').1 else "").trim() + ""
+    })
+    .join("")
+}
+
+test "a dot is given to another letter by two taps, and stays there through all that follows" {
+  tab = open_tidying()
+  expect owners(tab) == "112233445" and tab.count(css(".pinned")) == 0
+  tap_at(tab, 793.0, 158.0)
+  tap_at(tab, 872.0, 318.0)
+  expect owners(tab) == "112233455" and tab.texts(css(".pinned text")) == ["4", "5"]
+
+  tab.click("Write")
+  draw(tab, [(1100.0, 120.0), (1100.0, 390.0)])
+  tab.reload()
+  wait(2s)
+  expect outline_of(tab, 4).size == 1 and outline_of(tab, 5).size == 3
+  tab.click("Tidy")
+  expect owners(tab) == "1122334556"
+
+  tab.click("Take out the pins")
+  expect owners(tab) == "1122334456"
+}
+
+test "a letter can be split in two, and two joined into one" {
+  tab = open_tidying()
+  tap_stroke(tab, 2)
+  tab.click("Make a new letter")
+  expect owners(tab) == "123344556" and tally(tab) == "6 letters, 2 holes"
+  tap_stroke(tab, 5)
+  tab.click("Pick its whole letter")
+  expect tab.has_text(css(".hint"), "2 strokes picked") and tab.is_disabled("Make a new letter")
+  tap_stroke(tab, 7)
+  expect owners(tab) == "123344445"
+}
+
+test "a second tap, or Escape, lets go of a stroke and changes nothing" {
+  tab = open_tidying()
+  tap_stroke(tab, 8)
+  expect tab.is_visible("Rub out")
+  tap_stroke(tab, 8)
+  expect not tab.is_visible("Rub out")
+  tap_stroke(tab, 8)
+  tab.press("escape")
+  tap_stroke(tab, 1)
+  expect owners(tab) == "112233445" and tab.is_disabled("Undo")
+}
+
+test "undoing lets go of what was picked, since it may be gone" {
+  tab = open_tidying()
+  tap_stroke(tab, 1)
+  tab.click("Rub out")
+  expect owners(tab) == "12233445"
+  tap_stroke(tab, 8)
+  tab.press("ctrl+z")
+  expect owners(tab) == "112233445" and tab.count(css("[aria-pressed=true]")) == 0
+  tab.press("ctrl+shift+z")
+  expect owners(tab) == "12233445"
+}
+
+test "rubbing out the last stroke goes back to the writing board" {
+  tab = open_tidying()
+  for _ in 0..9 {
+    tap_stroke(tab, 1)
+    tab.click("Rub out")
+  }
+
+  expect tab.is_visible("Write a name here") and tab.is_disabled("Pump it up")
+}
