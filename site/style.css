@@ -150,3 +150,16 @@ h1 { margin: 0; font-size: 1.3rem; font-weight: 800; color: var(--gold) }
 .label { fill: none; stroke-width: 2.5; pointer-events: none }
 .label text { fill: var(--ink); stroke: none; font-size: 17px; font-weight: 700; text-anchor: middle }
 .label .pin { fill: #e5243b; stroke: var(--ink) }
+
+.plan path { fill: none; vector-effect: non-scaling-stroke }
+.plan .outline { stroke-width: 2.5 }
+.plan .details { stroke: var(--ink); stroke-width: 1 }
+.measures path { stroke: #7a5a70 }
+.measures text { fill: #7a5a70; font-weight: 700; text-anchor: middle }
+
+.size { display: flex; gap: 8px; align-items: end }
+.size input { width: 8.5rem }
+.size select { width: auto }
+.with-details { flex: 1 1 auto; white-space: nowrap }
+.controls:has(.size) { align-items: end }
+.with-details { padding-bottom: 6px }

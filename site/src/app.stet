@@ -3,6 +3,7 @@ import icons { Icon }
 import widgets/shortcuts { Command }
 import widgets/tabs
 import ./pumping
+import ./saving
 import ./studio { Step }
 import ./tidying
 import ./writing
@@ -53,6 +54,7 @@ view Page() {
           :write => <writing.Board/>
           :tidy => <tidying.Board/>
           :pump => <pumping.Board/>
+          :save => <saving.Board/>
         }
         <p class="tally" role="status">{@tally}</p>
       </div>
@@ -61,6 +63,7 @@ view Page() {
           :write => <writing.Controls/>
           :tidy => <tidying.Controls/>
           :pump => <pumping.Controls/>
+          :save => <saving.Controls/>
         }
       </div>
     </tabs.Panel>

@@ -15,6 +15,8 @@ pub data Figure {
   thickness: F64,
 }
 
+pub fn Figure.details(self) -> List<Loop> { @shines + @glints + @creases }
+
 const toward_light = Point { x: -0.6, y: -0.8 }
 
 pub fn figures_of(molds: [Mold], stances: [Stance]) -> List<Figure> {

@@ -14,12 +14,12 @@ var rise = 0.0
 
 pub live molds = studio.wrapped.map(mold_of)
 
-live swells = studio.letters.map(
-  letter => @rise * swell_for(studio.shown.air, studio.shown.extra_air_of(letter))
-)
-
-live stances = stances_of(@molds, @swells)
+live swells = studio.letters.map(letter => swell_for(studio.shown.air, studio.shown.extra_air_of(letter)))
+live stances = stances_of(@molds, @swells.map(swell => @rise * swell))
 pub live figures = figures_of(@molds, @stances)
+
+// The letters with all of their air, even if they're still filling up on the screen.
+pub live finished = figures_of(@molds, stances_of(@molds, @swells))
 
 live board = Bounds {
   left: 0.0,

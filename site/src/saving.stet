@@ -1,0 +1,78 @@
+// The last step: taking the outlines away to paint.
+import icons { Icon }
+import storage
+import ./geometry { Bounds }
+import ./inflation
+import ./outline { path_of }
+import ./stencil { Plan, Stencil, Unit, Width, stencil_of }
+import ./stroke { board_height, board_width }
+
+live plan = storage.slot("plan", Plan {})
+live life_size = stencil_of(inflation.finished, @plan.value)
+
+fn download(name: Str, svg: Str) { Files.download(Files.from_bytes(name, "image/svg+xml", svg)) }
+
+pub view Board() {
+  stencil = @life_size else return
+  name = Bounds { left: 0.0, top: 0.0, right: stencil.width, bottom: stencil.height }
+  aspect = F64(board_width) / F64(board_height)
+  gap = name.framed(aspect).height() / 20.0
+  unit = @plan.value.unit
+
+  <svg
+    class="board plan"
+    viewBox={name.grown(3.0 * gap).framed(aspect).view_box()}
+    role="img"
+    aria-label="The outlines"
+  >
+    <Lines stencil={stencil}/>
+    <g class="measures" font-size={gap}>
+      <path d="M 0 {-0.5 * gap} v {-0.5 * gap} H {stencil.width} v {0.5 * gap}"/>
+      <path d="M {-0.5 * gap} 0 h {-0.5 * gap} V {stencil.height} h {0.5 * gap}"/>
+      <text x={stencil.width / 2.0} y={-1.4 * gap}>"{unit.measure(stencil.width)} wide"</text>
+      <text transform="translate({-1.4 * gap} {stencil.height / 2.0}) rotate(-90)">
+        "{unit.measure(stencil.height)} tall"
+      </text>
+    </g>
+  </svg>
+}
+
+view Lines(stencil: Stencil) {
+  for index, letter in stencil.letters key index {
+    <g class="letter">
+      <path class="outline" d={path_of(letter.outline)}/>
+      <path class="details" d={path_of(letter.details())}/>
+    </g>
+  }
+}
+
+pub view Controls() {
+  fn set_width(width: Width) { @plan.change(it => it.width = width) }
+  fn set_unit(unit: Unit) { @plan.set(@plan.value.in_unit(unit)) }
+
+  stencil = @life_size else return
+
+  <div class="size">
+    <label>
+      "Width of the name"
+      <input inputmode="numeric" value={@plan.value.width} on.change={set_width(value)}/>
+    </label>
+    <select aria-label="Unit" value={@plan.value.unit} on.change={set_unit(value)}>
+      for unit in Unit.all { <option value={unit.name}>{unit.name}</option> }
+    </select>
+  </div>
+  <label class="with-details">
+    <input
+      type="checkbox"
+      checked={@plan.value.has_details}
+      on.change={@plan.change(it => it.has_details = checked)}
+    />
+    "Creases and highlights"
+  </label>
+  <button on.click={download("name-colors.svg", stencil.colors_file())}>
+    <Icon name={icons.palette}/>"Save a color guide"
+  </button>
+  <button class="primary" on.click={download("name-outlines.svg", stencil.outlines_file())}>
+    <Icon name={icons.download}/>"Save the outlines"
+  </button>
+}

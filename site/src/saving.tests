@@ -1,0 +1,80 @@
+import test_tabs { BrowserTab, css }
+import ./geometry { bounds_of }
+import ./gestures { loops_in, open_sample, outline_of }
+import ./outline { Loop }
+
+with test_tabs
+
+fn open_saving() -> BrowserTab {
+  tab = open_sample()
+  tab.click("Get the outlines")
+  tab
+}
+
+fn saved_file(tab: BrowserTab, button: Str) -> Text {
+  tab.click(button)
+  tab.downloads().last()?.text() else panic("nothing was saved")
+}
+
+// The loops of each path in a file that has this class.
+fn paths_in(file: Str, class: Str) -> List<List<Loop>> {
+  file.lines().filter(line => line.contains(`class="` + class)).map(line => {
+    (_, rest) = line.cut_text(` d="`)
+    loops_in((rest else "").cut('"').0)
+  })
+}
+
+fn box_of(loops: [Loop]) -> Bounds { bounds_of(loops.flat_map(it => it.points)) }
+
+test "the saved outlines are the swollen letters, at the width that was asked for" {
+  tab = open_sample()
+  tab.type("Extra air for letter 2", "100")
+  shown = [1, 2, 3, 4, 5].map(number => outline_of(tab, number))
+  tab.click("Save")
+  tab.type("Width of the name", "200")
+  file = saved_file(tab, "Save the outlines")
+  saved = paths_in(file, "outline")
+
+  expect tab.downloads().map(it => it.name) == ["name-outlines.svg"]
+  expect file.contains(`width="2020.00mm"`) and file.contains(`viewBox="-10.00 -10.00 2020.00 `)
+  expect saved.map(loops => loops.size) == [1, 2, 1, 2, 2]
+  expect box_of(saved.flatten()).left == 0.0 and box_of(saved.flatten()).right == 2000.0
+
+  scale = 2000.0 / box_of(shown.flatten()).width()
+  for i, loops in saved {
+    expect (loops.sum(it => it.area()) / shown[i].sum(it => it.area())).is_near(scale * scale, 0.1)
+  }
+
+  height = scale * box_of(shown.flatten()).height() / 10.0
+  expect tab.texts(css(".measures text")) == ["200 cm wide", "{height.to_fixed(0)} cm tall"]
+}
+
+test "changing to inches keeps the size, and the choice outlasts a reload" {
+  tab = open_saving()
+  tab.type("Unit", "inches")
+  tab.reload()
+  tab.click("Save")
+  expect tab.value("Width of the name") == "47"
+  expect saved_file(tab, "Save the outlines").contains(`width="1213.80mm"`)
+}
+
+test "a width that makes no sense leaves the last good one in force" {
+  tab = open_saving()
+  tab.type("Width of the name", each("", "0", "wide"))
+  tab.press("enter")
+  expect tab.texts(css(".measures text"))[0] == "120 cm wide"
+}
+
+test "the creases and highlights can be left out" {
+  tab = open_saving()
+  expect paths_in(saved_file(tab, "Save the outlines"), "details").all(loops => loops.size > 2)
+  tab.click("Creases and highlights")
+  expect paths_in(saved_file(tab, "Save the outlines"), "details").map(loops => loops.size)
+    == [0, 0, 0, 0, 0]
+}
+
+test "the color guide has the letters' colors" {
+  file = saved_file(open_saving(), "Save a color guide")
+  expect file.contains(`<g id="letter-1">` + "\n" + `<path fill="#ff5d8f" d="M`)
+  expect file.contains(`<g id="letter-5">` + "\n" + `<path fill="#b388ff" d="M`)
+}

@@ -1,0 +1,100 @@
+// The outlines at the size that they'll be painted, as a file or as sheets of paper. Lengths here
+// are in millimeters, from the name's top left corner.
+import json { Json }
+import markup
+import ./colors { ink, paint_of }
+import ./figure { Figure }
+import ./geometry { Bounds, Point, bounds_of }
+import ./outline { Loop, path_of }
+
+pub table Unit | symbol: Str | millimeters: F64 {
+  centimeters | "cm" | 10.0
+  inches | "in" | 25.4
+}
+Unit is Json
+
+pub type Width = Int where 1 <= it <= 2000, "Enter a whole number from 1 to 2000."
+
+// `has_details` says whether the outlines come with their creases and highlights.
+pub data Plan { width: Width = 120, unit: Unit = :centimeters, has_details: Bool = true }
+Plan is Json
+
+// The same width in another unit, as nearly as a whole number can say it.
+pub fn Plan.in_unit(self, unit: Unit) -> Plan {
+  width = (F64(@width) * @unit.millimeters / unit.millimeters).round().to_int_clamped(1, 2000)
+  Plan { ..self, width, unit }
+}
+
+pub fn Unit.measure(self, millimeters: F64) -> Text { "{(millimeters / @millimeters).to_fixed(0)} {@symbol}" }
+
+// A file has a border, so that the outermost lines aren't cut in half.
+const border = 10.0
+
+pub data Stencil { width: F64, height: F64, letters: List<Figure> }
+
+// It's none if there are no letters.
+pub fn stencil_of(figures: [Figure], plan: Plan) -> Stencil? {
+  claim if result is some(stencil) { stencil.letters.size == figures.size }
+
+  points = figures.flat_map(figure => figure.outline.flat_map(it => it.points))
+  if points.is_empty() { return none }
+  box = bounds_of(points)
+  width = F64(plan.width) * plan.unit.millimeters
+  scale = width / box.width()
+  letters = figures.map(figure => Figure {
+    outline: enlarged(figure.outline, box, scale),
+    shines: if plan.has_details { enlarged(figure.shines, box, scale) } else { [] },
+    glints: if plan.has_details { enlarged(figure.glints, box, scale) } else { [] },
+    creases: if plan.has_details { enlarged(figure.creases, box, scale) } else { [] },
+    thickness: figure.thickness * scale,
+  })
+  Stencil { width, height: box.height() * scale, letters }
+}
+
+fn enlarged(loops: [Loop], box: Bounds, scale: F64) -> List<Loop> {
+  corner = Point { x: box.left, y: box.top }
+  loops.map(it => Loop { points: it.points.map(point => (point - corner) * scale) })
+}
+
+// Thin lines on nothing, to trace, project or cut. Each letter is a group of its own.
+pub fn Stencil.outlines_file(self) -> Text {
+  @file(List.filled_by(@letters.size, i => {
+    letter = @letters[i]
+    group: Html = """
+      <g id="letter-{i + 1}" fill="none" stroke="black" stroke-linejoin="round">
+      <path class="outline" stroke-width="1.2" d="{path_of(letter.outline)}"/>
+      <path class="details" stroke-width="0.5" d="{path_of(letter.details())}"/>
+      </g>
+      """
+    group
+  }))
+}
+
+// The same in flat colors, to paint from.
+pub fn Stencil.colors_file(self) -> Text {
+  @file(List.filled_by(@letters.size, i => {
+    (letter, paint) = (@letters[i], paint_of(i))
+    group: Html = """
+      <g id="letter-{i + 1}">
+      <path fill="{paint.fill}" d="{path_of(letter.outline)}"/>
+      <path fill="white" d="{path_of(letter.shines)}"/>
+      <path fill="{paint.tint}" d="{path_of(letter.glints)}"/>
+      <path fill="{ink}" d="{path_of(letter.creases)}"/>
+      <path fill="none" stroke="{ink}" stroke-width="{@brush_width().to_fixed(2)}" stroke-linejoin="round" d="{path_of(letter.outline)}"/>
+      </g>
+      """
+    group
+  }))
+}
+
+fn Stencil.brush_width(self) -> F64 { min(min(@width, @height) / 90.0, 2.0 * border) }
+
+fn Stencil.file(self, groups: [Html]) -> Text {
+  page = Bounds { left: 0.0, top: 0.0, right: @width, bottom: @height }.grown(border)
+  svg: Html = """
+    <svg xmlns="http://www.w3.org/2000/svg" width="{page.width().to_fixed(2)}mm" height="{page.height().to_fixed(2)}mm" viewBox="{page.view_box()}">
+    {groups}
+    </svg>
+    """
+  svg.text()
+}
