@@ -163,3 +163,22 @@ h1 { margin: 0; font-size: 1.3rem; font-weight: 800; color: var(--gold) }
 .with-details { flex: 1 1 auto; white-space: nowrap }
 .controls:has(.size) { align-items: end }
 .with-details { padding-bottom: 6px }
+
+.tile { stroke: #4cb8ff88; stroke-dasharray: 3 5 }
+.pages { display: none }
+
+@page { margin: 10mm }
+
+@media print {
+  body { background: none }
+  main:has(.pages) { display: block; width: auto; padding: 0 }
+  main:has(.pages) > :not(.pages), .controls, main > header { display: none }
+  .pages { display: block }
+  .pages > svg { position: absolute }
+  .pages figure { margin: 0; break-inside: avoid }
+  .pages figure + figure { break-before: page }
+  .pages figure svg { display: block; max-width: none; outline: 0.2mm dashed gray; outline-offset: -0.2mm }
+  .pages figcaption { margin: 1mm 0 0; font-size: 9pt }
+  #stencil .outline { stroke: black; stroke-width: 1.2 }
+  #stencil .details { fill: none; stroke: black; stroke-width: 0.4 }
+}

@@ -67,6 +67,7 @@ view Page() {
         }
       </div>
     </tabs.Panel>
+    if studio.step == :save { <saving.Pages/> }
   </main>
 }
 

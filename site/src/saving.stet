@@ -6,9 +6,16 @@ import ./inflation
 import ./outline { path_of }
 import ./stencil { Plan, Stencil, Unit, Width, stencil_of }
 import ./stroke { board_height, board_width }
+import ./tiling { most_pages, page_height, page_width, tiles_for }
 
 live plan = storage.slot("plan", Plan {})
 live life_size = stencil_of(inflation.finished, @plan.value)
+
+live tiles = if @life_size is some(stencil) {
+  tiles_for(stencil.width, stencil.height)
+} else {
+  none
+}
 
 fn download(name: Str, svg: Str) { Files.download(Files.from_bytes(name, "image/svg+xml", svg)) }
 
@@ -25,6 +32,13 @@ pub view Board() {
     role="img"
     aria-label="The outlines"
   >
+    for i, tile in @tiles else [] key i {
+      box = tile.bounds
+      <path
+        class="tile"
+        d="M {box.left} {box.top} H {min(box.right, stencil.width)} V {min(box.bottom, stencil.height)} H {box.left} Z"
+      />
+    }
     <Lines stencil={stencil}/>
     <g class="measures" font-size={gap}>
       <path d="M 0 {-0.5 * gap} v {-0.5 * gap} H {stencil.width} v {0.5 * gap}"/>
@@ -44,6 +58,28 @@ view Lines(stencil: Stencil) {
       <path class="details" d={path_of(letter.details())}/>
     </g>
   }
+}
+
+// These show only on paper.
+pub view Pages() {
+  stencil = @life_size else return
+
+  <div class="pages">
+    <svg width="0" height="0"><defs><g id="stencil"><Lines stencil={stencil}/></g></defs></svg>
+    for i, tile in @tiles else [] key i {
+      <figure>
+        <svg width="{page_width}mm" height="{page_height}mm" viewBox={tile.bounds.view_box()}>
+          <use href="#stencil"/>
+        </svg>
+        <figcaption>
+          "Row {tile.row}, column {tile.column}. Print at 100%, and trim along the dashes."
+        </figcaption>
+      </figure>
+    }
+    if @tiles is none {
+      <p>"The name is too large to print. Save the outlines for a print shop."</p>
+    }
+  </div>
 }
 
 pub view Controls() {
@@ -69,6 +105,14 @@ pub view Controls() {
     />
     "Creases and highlights"
   </label>
+  <button disabled={@tiles is none} on.click={Window.print()}>
+    <Icon name={icons.printer}/>
+    if @tiles is some(pages) {
+      "Print on {pages.size.with_noun("page", "pages")}"
+    } else {
+      "Over {most_pages} pages to print"
+    }
+  </button>
   <button on.click={download("name-colors.svg", stencil.colors_file())}>
     <Icon name={icons.palette}/>"Save a color guide"
   </button>

@@ -78,3 +78,26 @@ test "the color guide has the letters' colors" {
   expect file.contains(`<g id="letter-1">` + "\n" + `<path fill="#ff5d8f" d="M`)
   expect file.contains(`<g id="letter-5">` + "\n" + `<path fill="#b388ff" d="M`)
 }
+
+test "the name prints at full size, on pages that fit edge to edge" {
+  tab = open_saving()
+  tab.type("Width of the name", "60")
+  tab.press("enter")
+  expect tab.texts(css(".measures text")) == ["60 cm wide", "26 cm tall"]
+  expect tab.is_visible("Print on 8 pages") and tab.count(css(".tile")) == 8
+
+  tab.set_printing(true)
+  expect not tab.is_visible("Print on 8 pages")
+  expect tab.texts(css("figcaption"))[6].starts_with("Row 2, column 3.")
+  seventh = css("figure:nth-of-type(7) svg")
+  expect tab.attribute(seventh, "viewBox") == "360.00 240.00 180.00 240.00"
+  expect tab.bounding_box(seventh).width.is_near(180.0 / 25.4 * 96.0, 0.5)
+}
+
+test "a name that's too large to print says so, and can still be saved" {
+  tab = open_saving()
+  tab.type("Width of the name", "2000")
+  tab.press("enter")
+  expect tab.is_disabled("Over 300 pages to print")
+  expect saved_file(tab, "Save the outlines").contains(`width="20020.00mm"`)
+}
