@@ -20,11 +20,13 @@ body {
 
 main {
   display: grid;
-  gap: 14px;
+  grid-template-columns: minmax(0, 1fr);
+  gap: 18px;
   /* The banner and its controls fit the window together. */
-  width: min(100%, max(860px, (100dvh - 290px) * 2.4), 1500px);
+  width: min(100%, max(900px, (100dvh - 285px) * 2.4), 1560px);
   margin: 0 auto;
-  padding: 14px 18px;
+  padding: 18px;
+  background: none;
 }
 
 main > header {
@@ -36,6 +38,7 @@ main > header {
   color: var(--paper);
 }
 
+hgroup p { margin: 0; color: #f3cfe2; font-size: 0.875rem }
 h1 { margin: 0; font-size: 1.3rem; font-weight: 800; color: var(--gold) }
 
 .history button { color: var(--paper) }
@@ -59,10 +62,16 @@ h1 { margin: 0; font-size: 1.3rem; font-weight: 800; color: var(--gold) }
 [role="tab"][aria-selected="true"] { background: var(--gold); color: var(--ink) }
 [role="tabpanel"] { display: grid; grid-template-columns: minmax(0, 1fr); gap: 14px; padding: 0; margin: 0 }
 
+/* The banner hangs by an eyelet at each top corner. */
 .paper {
+  --eyelet: #4a1341 5px, #d9a441 5.5px 9px, transparent 9.5px;
   position: relative;
+  padding-bottom: 14px;
   border-radius: 8px;
-  background: var(--paper);
+  background:
+    radial-gradient(circle at 20px 20px, var(--eyelet)),
+    radial-gradient(circle at calc(100% - 20px) 20px, var(--eyelet)),
+    var(--paper);
   box-shadow: 0 14px 40px #0008;
 }
 
@@ -80,19 +89,13 @@ h1 { margin: 0; font-size: 1.3rem; font-weight: 800; color: var(--gold) }
   pointer-events: none;
 }
 
-.rule { stroke: #e3cfc0; stroke-width: 2 }
-.rule.faint { stroke-dasharray: 2 12 }
-.invitation { fill: #c4a9ae; font-size: 64px; font-weight: 700; text-anchor: middle }
-.skin { stroke-width: 0.45 }
-.line { fill: none; stroke: var(--ink); stroke-width: 0.9 }
-.wet-ink { fill: none; stroke: var(--ink); stroke-width: 4 }
-
 .controls {
   position: relative;
   display: flex;
   flex-wrap: wrap;
-  gap: 12px;
+  gap: 12px 16px;
   align-items: center;
+  min-height: 6rem;
   padding: 14px 20px;
   border-radius: 18px;
   background: var(--card);
@@ -100,6 +103,17 @@ h1 { margin: 0; font-size: 1.3rem; font-weight: 800; color: var(--gold) }
 }
 
 .hint { flex: 1 1 18rem; margin: 0 }
+
+/* Writing */
+
+.rule { stroke: #e3cfc0; stroke-width: 2 }
+.rule.faint { stroke-dasharray: 2 12 }
+.invitation { fill: #c4a9ae; font-size: 64px; font-weight: 700; text-anchor: middle }
+.skin { stroke-width: 0.45 }
+.line { fill: none; stroke: var(--ink); stroke-width: 0.9 }
+.wet-ink { fill: none; stroke: var(--ink); stroke-width: 4 }
+
+/* Pumping */
 
 .pumping .letter { cursor: pointer; touch-action: none }
 .outline { fill: none; stroke: var(--ink); stroke-width: 1.3 }
@@ -114,11 +128,12 @@ h1 { margin: 0; font-size: 1.3rem; font-weight: 800; color: var(--gold) }
   border-radius: 20px;
   background: var(--gold);
   color: var(--ink);
-  font-size: 1.25rem;
+  font-size: 1.15rem;
   font-weight: 800;
   box-shadow: 0 5px 0 var(--ink);
 }
 
+.pump:hover { background: #ffdc8a }
 .pump:active { translate: 0 4px; box-shadow: 0 1px 0 var(--ink) }
 .pump, .valve { touch-action: none; user-select: none; -webkit-user-select: none }
 .pump svg { width: 76px; height: 76px; stroke: var(--ink); stroke-width: 3.5; stroke-linecap: round }
@@ -133,13 +148,15 @@ h1 { margin: 0; font-size: 1.3rem; font-weight: 800; color: var(--gold) }
 .pressure p { margin: 0 }
 .pressure output { font-size: 1.6rem; font-weight: 800; font-variant-numeric: tabular-nums }
 
-.favors { display: flex; flex: 1 1 20rem; flex-flow: row wrap; gap: 4px 14px; min-width: 0; margin: 0; padding: 0; border: 0 }
+.favors { display: flex; flex: 1 1 15rem; flex-flow: row wrap; gap: 4px 10px; min-width: 0; margin: 0; padding: 0; border: 0 }
 .favors legend { margin-bottom: 6px; padding: 0; font-size: 0.9rem; font-weight: 400 }
-.favors label { display: grid; gap: 2px; justify-items: center; width: 68px }
+.favors label { display: grid; gap: 2px; justify-items: center; width: 58px }
 .favors svg { width: 40px; height: 30px; fill: none; stroke-width: 10; stroke-linecap: round; stroke-linejoin: round }
 .favors input { width: 100% }
 
 .onward { display: grid; gap: 8px }
+
+/* Tidying */
 
 .handle { fill: none; stroke: transparent; stroke-width: 34; outline: none; cursor: pointer }
 .handle:hover { stroke: #35143118 }
@@ -151,6 +168,8 @@ h1 { margin: 0; font-size: 1.3rem; font-weight: 800; color: var(--gold) }
 .label text { fill: var(--ink); stroke: none; font-size: 17px; font-weight: 700; text-anchor: middle }
 .label .pin { fill: #e5243b; stroke: var(--ink) }
 
+/* Saving */
+
 .plan path { fill: none; vector-effect: non-scaling-stroke }
 .plan .outline { stroke-width: 2.5 }
 .plan .details { stroke: var(--ink); stroke-width: 1 }
@@ -160,17 +179,42 @@ h1 { margin: 0; font-size: 1.3rem; font-weight: 800; color: var(--gold) }
 .size { display: flex; gap: 8px; align-items: end }
 .size input { width: 8.5rem }
 .size select { width: auto }
-.with-details { flex: 1 1 auto; white-space: nowrap }
-.controls:has(.size) { align-items: end }
-.with-details { padding-bottom: 6px }
+.controls:has(.size) { align-content: center; align-items: end }
+.with-details { flex: 1 1 auto; padding-bottom: 6px; white-space: nowrap }
 
 .tile { stroke: #4cb8ff88; stroke-dasharray: 3 5 }
 .pages { display: none }
 
+.turn-phone { display: none }
+
+@media screen and (max-width: 640px) {
+  main { gap: 10px; padding: 10px 8px }
+  h1 { font-size: 1.05rem }
+  main > header { gap: 8px 0 }
+  hgroup p { display: none }
+  .history button { gap: 0; min-width: 44px; min-height: 40px; font-size: 0 }
+  .history svg { width: 20px; height: 20px }
+  [role="tablist"] { order: 1; width: 100% }
+  [role="tab"] { flex: 1; justify-content: center; padding-inline: 6px; font-size: 0.9rem }
+  .paper { padding-bottom: 26px; background: var(--paper) }
+  .controls { gap: 12px 8px; padding: 14px }
+  .controls > button, .onward { flex: 1 1 auto }
+  .pump { padding: 6px 10px; font-size: 1rem }
+  .pump svg { width: 56px; height: 56px }
+  .pressure { min-width: 0 }
+  .turn-phone { display: block }
+}
+
+/* A phone on its side gives all of its height to the board. */
+@media screen and (max-height: 480px) {
+  main { gap: 6px; width: min(100%, (100dvh - 55px) * 2.4); padding-block: 6px }
+  hgroup { display: none }
+}
+
 @page { margin: 10mm }
 
 @media print {
-  body { background: none }
+  :root, body { background: none }
   main:has(.pages) { display: block; width: auto; padding: 0 }
   main:has(.pages) > :not(.pages), .controls, main > header { display: none }
   .pages { display: block }

@@ -35,9 +35,12 @@ fn press(event: KeyEvent) {
 }
 
 view Page() {
-  <main on.keydown={press(event)}>
+  <main class="light" on.keydown={press(event)}>
     <header>
-      <h1>"Swelling Bubble Letters"</h1>
+      <hgroup>
+        <h1>"Swelling Bubble Letters"</h1>
+        <p>"Write a name, pump it up, and paint it huge."</p>
+      </hgroup>
       <Steps/>
       <div class="history">
         <button class="ghost" disabled={not studio.can_undo} on.click={studio.undo()}>

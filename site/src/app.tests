@@ -57,3 +57,12 @@ test "a saved banner that can't be read gives way to the sample" {
   tab.visit("/")
   expect tally(tab) == "5 letters, 2 holes"
 }
+
+test "every step fits a phone" {
+  tab = open_tab("/")
+  tab.resize(360, 740)
+  for step in ["Write", "Tidy", "Pump", "Save"] {
+    tab.click(step)
+    expect not tab.overflows_horizontally(css("html"))
+  }
+}

@@ -79,7 +79,7 @@ fn shine_along(stretch: [Rim], inset: F64, half_width: F64) -> Loop? {
   thickness = stretch.sum(it => it.thickness) / F64(stretch.size)
   if length < 0.45 * thickness { return none }
   widest = min(half_width * thickness, 0.2 * length)
-  brush(spine, share => widest * (4.0 * share * (1.0 - share)).sqrt())
+  brush(spine, share => widest * (4.0 * share * (1.0 - share)).sqrt()).polished()
 }
 
 // The skin buckles toward each end of a flattened stretch, and more so as it's pressed harder.

@@ -14,7 +14,9 @@ var rise = 0.0
 
 pub live molds = studio.wrapped.map(mold_of)
 
-live swells = studio.letters.map(letter => swell_for(studio.shown.air, studio.shown.extra_air_of(letter)))
+live swells =
+  studio.letters.map(letter => swell_for(studio.shown.air, studio.shown.extra_air_of(letter)))
+
 live stances = stances_of(@molds, @swells.map(swell => @rise * swell))
 pub live figures = figures_of(@molds, @stances)
 

@@ -74,7 +74,9 @@ pub view Controls() {
         <Icon name={icons.pencil}/>"Write your own name"
       </button>
     }
-    <button class.primary={not studio.is_sample} on.click={studio.go_to(:save)}>"Get the outlines"<Icon name={icons.arrow_right}/></button>
+    <button class.primary={not studio.is_sample} on.click={studio.go_to(:save)}>
+      "Get the outlines"<Icon name={icons.arrow_right}/>
+    </button>
   </div>
 }
 

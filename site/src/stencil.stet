@@ -8,9 +8,10 @@ import ./geometry { Bounds, Point, bounds_of }
 import ./outline { Loop, path_of }
 
 pub table Unit | symbol: Str | millimeters: F64 {
-  centimeters | "cm" | 10.0
-  inches | "in" | 25.4
+  centimeters  | "cm"        | 10.0
+  inches       | "in"        | 25.4
 }
+
 Unit is Json
 
 pub type Width = Int where 1 <= it <= 2000, "Enter a whole number from 1 to 2000."
@@ -25,7 +26,9 @@ pub fn Plan.in_unit(self, unit: Unit) -> Plan {
   Plan { ..self, width, unit }
 }
 
-pub fn Unit.measure(self, millimeters: F64) -> Text { "{(millimeters / @millimeters).to_fixed(0)} {@symbol}" }
+pub fn Unit.measure(self, millimeters: F64) -> Text {
+  "{(millimeters / @millimeters).to_fixed(0)} {@symbol}"
+}
 
 // A file has a border, so that the outermost lines aren't cut in half.
 const border = 10.0
@@ -48,6 +51,7 @@ pub fn stencil_of(figures: [Figure], plan: Plan) -> Stencil? {
     creases: if plan.has_details { enlarged(figure.creases, box, scale) } else { [] },
     thickness: figure.thickness * scale,
   })
+
   Stencil { width, height: box.height() * scale, letters }
 }
 

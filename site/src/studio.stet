@@ -19,7 +19,7 @@ pub table Step | title: Str {
   write        | "Write"
   tidy         | "Tidy"
   pump         | "Pump"
-  save | "Save"
+  save         | "Save"
 }
 
 pub var step: Step = if @banner.strokes.is_empty() { :write } else { :pump }

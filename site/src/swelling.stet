@@ -15,7 +15,7 @@ const hole_share = 0.27
 const least_hole_depth = 1.3
 
 // Half the width of the gap in a crease, and of that between two letters.
-const crease_gap = 0.72
+const crease_gap = 0.85
 const letter_gap = 0.35
 
 pub fn swell_for(air: Air, extra_air: Air) -> F64 {

@@ -31,13 +31,7 @@ fn tap(stroke: Int) {
 }
 
 pub view Board() {
-  <svg
-    class="board"
-    viewBox="0 0 {board_width} {board_height}"
-    role="group"
-    aria-label="Strokes"
-    on.click={if event.target_is_self { studio.pick([]) }}
-  >
+  <svg class="board" viewBox="0 0 {board_width} {board_height}" role="group" aria-label="Strokes">
     <Skins/>
     for index, letter in studio.letters key index {
       <Label index={index} is_pinned={letter.is_pinned}/>

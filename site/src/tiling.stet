@@ -21,7 +21,11 @@ pub fn tiles_for(width: F64, height: F64) -> List<Tile>? {
 
 fn tile_at(row: Int, column: Int) -> Tile {
   (left, top) = (F64(column) * page_width, F64(row) * page_height)
-  Tile { row: row + 1, column: column + 1, bounds: Bounds { left, top, right: left + page_width, bottom: top + page_height } }
+  Tile {
+    row: row + 1,
+    column: column + 1,
+    bounds: Bounds { left, top, right: left + page_width, bottom: top + page_height },
+  }
 }
 
 expect tiles_for(360.0, 240.0)?.size == 2

@@ -79,6 +79,7 @@ pub view Skins() {
 pub view Controls() {
   <p class="hint">
     "Write in separate print letters, with a mouse, a pen or a finger. Each letter gets its own color."
+    <span class="turn-phone">"Turn your phone sideways for more room."</span>
   </p>
   <button disabled={studio.letters.is_empty()} on.click={studio.clear()}>
     <Icon name={icons.eraser}/>"Clear the board"
