@@ -146,3 +146,20 @@ pub fn union_of(boxes: [Bounds]) -> Bounds? {
   for box in boxes { all = all.union(box) }
   all
 }
+
+// Sorts boxes into lines of writing, and gives their positions in the order that they'd be read.
+pub fn rows_of(boxes: [Bounds]) -> List<List<Int>> {
+  var rows = List<(Bounds, List<Int>)>()
+
+  // The tallest go first, so that a row is there by the time that its small parts look for it.
+  for i in List.filled_by(boxes.size, i => i).sorted_by(i => -boxes[i].height()) {
+    box = boxes[i]
+    if edit rows.first_where(row => row.0.shared_height(box) >= 0.4 * box.height()) is some(row) {
+      row.1.push(i)
+    } else {
+      rows.push((box, [i]))
+    }
+  }
+
+  rows.sorted_by(row => row.0.top).map(row => row.1.sorted_by(i => boxes[i].middle().x))
+}

@@ -1,4 +1,5 @@
 // Sorts strokes into letters. Their shapes suggest a grouping, and pins overrule it.
+import ./geometry { Bounds, bounds_of, rows_of }
 import ./handwriting { Shape, host_of, joins_of, shapes_of }
 import ./stroke { Stroke }
 
@@ -57,17 +58,15 @@ fn merge(edit owners: List<Owner>, a: Int, b: Int) {
 // A letter's strokes, by their positions in the list of all of them.
 pub data Letter { strokes: List<Int>, is_pinned: Bool }
 
-// The letters from left to right.
+// The letters in the order that they'd be read.
 pub fn letters_of(strokes: [Stroke]) -> List<Letter> {
   var members = Map<Owner, List<Int>>()
   for index, owner in owners_of(strokes) { members.get_or_insert(owner, []).push(index) }
   letters =
     members.map((owner, indexes) => Letter { strokes: indexes, is_pinned: owner is :pinned(_) })
-  letters.sorted_by(letter => center_of(letter, strokes))
+  rows_of(letters.map(letter => bounds_of_letter(letter, strokes))).flatten().map(i => letters[i])
 }
 
-// Twice the middle of the letter's width, which keeps it a whole number.
-fn center_of(letter: Letter, strokes: [Stroke]) -> Int {
-  across = letter.strokes.flat_map(index => strokes[index].spots.map(spot => spot.x))
-  (across.min() else 0) + (across.max() else 0)
+fn bounds_of_letter(letter: Letter, strokes: [Stroke]) -> Bounds {
+  bounds_of(letter.strokes.flat_map(index => strokes[index].spots.map(spot => spot.point())))
 }

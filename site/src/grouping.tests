@@ -1,6 +1,8 @@
+import random
 import ./alphabet { alphabet, written }
 import ./geometry { Point }
 import ./lettering { sample_name, strokes_of }
+import ./stroke { Spot }
 
 fn groups(strokes: [Stroke]) -> List<List<Int>> {
   letters_of(strokes).map(letter => letter.strokes)
@@ -73,4 +75,33 @@ test "a new stroke can join a pinned letter, but can't tie two together" {
   strokes[0].pin = 7
   strokes[1].pin = 8
   expect groups(strokes) == [[0, 2], [1]]
+}
+
+test "two lines of writing are read one after the other" {
+  expect groups_in("M 20 110 L 20 190 M 60 110 L 60 190 M 0 0 L 0 80 M 40 0 L 40 80")
+    == [[2], [3], [0], [1]]
+}
+
+test "a slanting, careless hand is read too" {
+  set_time_limit(120s)
+  var rng = random.new(1), misread = List<Text>()
+  for _ in 0..300 {
+    word = List.filled_by(4, _ => "{alphabet[rng.below(alphabet.size)].name}").join("")
+    writing = written(word, gap: 22.0)
+    slant = 0.2 * rng.float()
+
+    // Each stroke misses its place by up to 3% of a capital's height.
+    strokes = writing.strokes.map(stroke => {
+      miss = Point { x: rng.float() - 0.5, y: rng.float() - 0.5 } * 12.0
+      Stroke {
+        spots: stroke.spots.map(
+          spot => Spot.nearest(spot.point() + miss + Point { x: slant * F64(400 - spot.y) })
+        ),
+      }
+    })
+
+    if groups(strokes) != writing.letters { misread.push(word) }
+  }
+
+  expect misread.join(" ") == ""
 }

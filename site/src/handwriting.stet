@@ -11,7 +11,8 @@ pub data Shape { kind: Kind, points: List<Point>, bounds: Bounds }
 const largest_dot = 0.3
 const longest_bar = 1.5
 const widest_stem = 0.3
-const touching = 0.075
+const touching = 0.11
+const nearby = 0.17
 
 // Tall strokes count for more, so dots and crossbars hardly change the answer.
 pub fn typical_height(strokes: [Stroke]) -> F64 {
@@ -124,15 +125,24 @@ pub fn joins_of(shapes: [Shape]) -> List<(Int, Int)> {
 }
 
 fn are_one_letter(a: Shape, b: Shape) -> Bool {
-  if not a.bounds.grown(2.0 * touching).meets(b.bounds) { return false }
+  if not a.bounds.grown(nearby).meets(b.bounds) { return false }
 
   (_, gap) = a.approach(b)
-  narrower = min(a.bounds.width(), b.bounds.width())
-  if a.bounds.shared_width(b.bounds) > max(0.5 * narrower, touching) { return gap < 2.0 * touching }
+  (narrow, wide) = if a.bounds.width() < b.bounds.width() {
+    (a.bounds, b.bounds)
+  } else {
+    (b.bounds, a.bounds)
+  }
+
+  // One is over or under the other, as in a Y, and not beside it.
+  is_within = wide.left + touching < narrow.middle().x < wide.right - touching
+  if is_within or wide.shared_width(narrow) > max(0.3 * narrow.width(), touching) {
+    return gap < nearby
+  }
 
   // Two wide shapes that only brush sides, as in "oo", are still two letters.
   ends_meet = a.ends().any(end => distance_to_line(end, b.ends()) < touching)
-  ends_meet or (gap < touching and narrower < widest_stem)
+  ends_meet or (gap < touching and narrow.width() < widest_stem)
 }
 
 // The two stems of an H, if this is its bar. It meets both well away from their ends, and
@@ -162,7 +172,6 @@ fn has_top_bar(stem: Shape, shapes: [Shape]) -> Bool {
   top = stem.points.min_by(point => point.y) else panic("no points")
   shapes.any(
     bar => bar.kind == :bar
-      and bar.ends()
-        .any(end => end.distance_to(top) < 2.0 * touching and end.x < bar.bounds.middle().x)
+      and bar.ends().any(end => end.distance_to(top) < nearby and end.x < bar.bounds.middle().x)
   )
 }

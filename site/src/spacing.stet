@@ -1,6 +1,6 @@
 // Slides swelling letters along their row. Tight ones shoulder each other aside, and loose ones
 // huddle up, so that however a name was spaced, its letters end up fat and pressed together.
-import ./geometry { Bounds }
+import ./geometry { rows_of }
 import ./mold { Mold }
 import ./swelling { Stance, full_swell }
 import ./wrapping { cells_high }
@@ -14,7 +14,7 @@ pub fn stances_of(molds: [Mold], swells: [F64]) -> List<Stance> {
   claim result.size == molds.size
 
   var stances = swells.map(swell => Stance { swell, shift: 0.0 })
-  for row in rows_of(molds) {
+  for row in rows_of(molds.map(mold => mold.bounds)) {
     shifts = shifts_along(row.map(i => Standing { mold: molds[i], swell: swells[i] }))
 
     // The row grows from its middle.
@@ -24,24 +24,6 @@ pub fn stances_of(molds: [Mold], swells: [F64]) -> List<Stance> {
   }
 
   stances
-}
-
-// The letters of each line of writing, which come in from left to right and stay in that order.
-fn rows_of(molds: [Mold]) -> List<List<Int>> {
-  var rows = List<List<Int>>(), boxes = List<Bounds>()
-  for i, mold in molds {
-    box = mold.bounds
-    if boxes.find_where(it => it.shared_height(box) >= 0.4 * min(it.height(), box.height()))
-        is some(row) {
-      rows[row].push(i)
-      boxes[row] = boxes[row].union(box)
-    } else {
-      rows.push([i])
-      boxes.push(box)
-    }
-  }
-
-  rows
 }
 
 type Standing { mold: read Mold, swell: F64 }

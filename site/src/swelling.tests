@@ -92,7 +92,7 @@ test "a space between words outlasts the swelling" {
 test "two lines of writing are spaced separately, and press on each other" {
   strokes =
     strokes_of("M 300 50 L 300 200 M 380 50 L 380 200 M 310 250 L 310 400 M 390 250 L 390 400")
-  [upper, lower, ..] = evenly_swollen(strokes, full_swell) else panic("there are four letters")
+  [upper, _, lower, _] = evenly_swollen(strokes, full_swell) else panic("there are four letters")
   expect upper.stance.shift.is_near(lower.stance.shift, 0.01)
   expect contact(upper, lower) > 5 and not overlap(upper, lower)
 }
