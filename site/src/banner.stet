@@ -94,6 +94,10 @@ pub fn Banner.unpin(edit self) {
 }
 
 pub fn Banner.rub_out(edit self, picked: [Int]) {
+  // The other strokes stay just as they were, pins and all.
+  claim every i, stroke in old @strokes { picked.has(i) or @strokes.has(stroke) }
+  claim every stroke in @strokes { (old @strokes).has(stroke) }
+
   var kept = List<Stroke>()
   for index, stroke in @strokes {
     if not picked.has(index) { kept.push(stroke) }

@@ -38,15 +38,28 @@ pub fn Skin.grow(edit self, take wanted: List<Int>) {
     if @cells[cell] { (old @cells)[cell] or (old wanted).has(cell) }
   }
 
+  // It doesn't stop while there's a wanted cell that it could cover.
+  claim every cell in old wanted { not can_cover(@cells, @width, cell) }
+
   // A cell that's refused may become safe once its neighbors are covered.
   loop {
+    invariant every a in old wanted { wanted.has(a) or (0 <= a < @cells.size and @cells[a]) }
     invariant every a in wanted { (old wanted).has(a) }
     invariant every a in 0..@cells.size {
       if @cells[a] { (old @cells)[a] or (old wanted).has(a) }
     }
 
     var refused = List<Int>()
-    for cell in wanted {
+    for at, cell in wanted {
+      invariant every a in old wanted {
+        refused.has(a) or wanted[at..].has(a) or (0 <= a < @cells.size and @cells[a])
+      }
+
+      invariant refused.size <= at
+      invariant if refused.size == at {
+        every a in refused { not can_cover(@cells, @width, a) }
+      }
+
       invariant every a in refused { (old wanted).has(a) }
       invariant every a in 0..@cells.size {
         if @cells[a] { (old @cells)[a] or (old wanted).has(a) }
@@ -60,9 +73,28 @@ pub fn Skin.grow(edit self, take wanted: List<Int>) {
   }
 }
 
+// The cell is air, and going round it, skin gives way to air just once.
+spec fn can_cover(cells: [Bool], width: Int, cell: Int) -> Bool {
+  width >= 2
+    and width < cell < cells.size - width - 1
+    and not cells[cell]
+    and shore(cells[cell + 1], cells[cell + width + 1])
+        + shore(cells[cell + width + 1], cells[cell + width])
+        + shore(cells[cell + width], cells[cell - 1])
+        + shore(cells[cell - 1], cells[cell - width - 1])
+        + shore(cells[cell - width - 1], cells[cell - width])
+        + shore(cells[cell - width], cells[cell + 1])
+      == 1
+}
+
+spec fn shore(is_skin: Bool, is_next_skin: Bool) -> Int {
+  if is_skin and not is_next_skin { 1 } else { 0 }
+}
+
 // Covers a cell of air if going round it meets one stretch of skin and one of air. The skin there
 // is then joined already, and the air stays joined without the cell.
 fn Skin.cover(edit self, cell: Int) -> Bool {
+  claim result == can_cover(old @cells, @width, cell) and (result or identical(self, old self))
   claim @hole_count() == old @hole_count() and @piece_count() == old @piece_count()
   claim @width == old @width and @cells.size == old @cells.size
   claim every other in 0..@cells.size {
@@ -111,19 +143,20 @@ fn only_shore(cells: [Bool], width: Size, cell: Int) -> (Int, Int)? {
       and not cells[in_air]
   }
 
+  claim if not cells[cell] { (result is not none) == can_cover(cells, width, cell) }
   claim if result is some((on_skin, _)) { is_only_shore(cells, width, cell, on_skin) }
 
   around = ring(width, cell)
-  var shore: (Int, Int)? = none
+  var found: (Int, Int)? = none
   for i in 0..6 {
     (here, next) = (around[i], around[(i + 1) % 6])
     if cells[here] and not cells[next] {
-      if shore is not none { return none }
-      shore = (here, next)
+      if found is not none { return none }
+      found = (here, next)
     }
   }
 
-  shore
+  found
 }
 
 spec fn is_only_shore(cells: [Bool], width: Size, cell: Int, on_skin: Int) -> Bool {
