@@ -1,5 +1,5 @@
 import test_tabs { BrowserTab, css, open_blank_tab, open_tab }
-import ./gestures { draw, tally }
+import ./gestures { draw, open_sample, tally }
 
 with test_tabs
 
@@ -65,4 +65,28 @@ test "every step fits a phone" {
     tab.click(step)
     expect not tab.overflows_horizontally(css("html"))
   }
+}
+
+test "writing goes on when the browser has no room to keep it" {
+  tab = empty_board()
+  tab.set_storage_full(true)
+  draw(tab, [(200.0, 120.0), (200.0, 390.0)])
+  draw(tab, [(400.0, 120.0), (400.0, 390.0)])
+  expect tally(tab) == "2 letters, 0 holes"
+}
+
+test "a lone dot, or a stroke that runs off the board, goes through every step" {
+  tab = empty_board()
+  draw(tab, each([(600.0, 250.0), (600.0, 250.0)], [(1100.0, 400.0), (1220.0, 540.0)]))
+  tab.click("Pump it up")
+  tab.click("Hold to pump")
+  tab.click("Get the outlines")
+  tab.click("Save the outlines")
+  expect tally(tab) == "1 letter, 0 holes" and not tab.downloads()[0].text().contains("NaN")
+}
+
+test "random use breaks nothing" {
+  set_time_limit(120s)
+  tab = open_sample()
+  tab.run_random_steps(80)
 }

@@ -87,8 +87,10 @@ pub fn Grid.nearest(self, points: [Point]) -> Nearest {
 
   for site, point in points {
     middle = @cell_near(point)
-    for cell in [middle, middle - 1, middle + 1, middle - @width, middle + @width] {
-      if 0 <= cell < @size() { found.offer(cell, @point(cell), site, points) }
+    for start in [middle - @width, middle, middle + @width] {
+      for cell in max(start - 1, 0)..min(start + 2, @size()) {
+        found.offer(cell, @point(cell), site, points)
+      }
     }
   }
 

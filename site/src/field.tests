@@ -25,3 +25,8 @@ test "the sweeps find each cell's nearest point, to within half a cell" (
     expect found.distances[cell].is_near(distance_to_line(grid.point(cell), points), 0.5)
   }
 }
+
+test "a point that's crowded out of its own cell is still found from a diagonal one" {
+  points = [Point { x: 0.375 }, Point { x: 1.375, y: 0.5 }, Point { x: 1.25, y: 1.0625 }]
+  expect Grid { origin: Point {}, width: 5, height: 5 }.nearest(points).sites[2] == 1
+}

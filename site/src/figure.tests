@@ -1,6 +1,8 @@
+import ./alphabet { alphabet }
 import ./geometry { bounds_of }
 import ./lettering { strokes_of }
 import ./mold { mold_of }
+import ./stroke { Spot, Stroke }
 import ./wrapping { wrap }
 
 // Two stems that are 64 cells high, at an x of 50 and of 75, so that the wall is at 62.5.
@@ -29,4 +31,43 @@ test "letters that press get creases and a glint, each on its own side of the wa
 test "creases lengthen as the letters press harder" {
   (gently, hard) = (stems(13.0)[0].creases[0], stems(16.0)[0].creases[0])
   expect bounds_of(hard.points).width() > 1.4 * bounds_of(gently.points).width()
+}
+
+fn side(from: Point, to: Point, point: Point) -> F64 { (to - from).turned().dot(point - from) }
+
+fn has_crossing(loops: [Loop]) -> Bool {
+  segments = loops.flat_map(
+    it => List.filled_by(it.points.size, i => (it.points[i], it.points[(i + 1) % it.points.size]))
+  )
+  segments.any(((a, b)) => segments.any(((c, d)) => {
+    a.distance_to(c) < 2.0
+      and side(a, b, c) * side(a, b, d) < 0.0
+      and side(c, d, a) * side(c, d, b) < 0.0
+  }))
+}
+
+// Polishing comes after the proved part, so this checks what's really drawn.
+fn expect_sound_outline(strokes: [Stroke], swell: F64) {
+  mold = mold_of(wrap(strokes, 4.0))
+  outline = figures_of([mold], [Stance { swell, shift: 0.0 }])[0].outline
+  expect outline.count(it => it.area() > 0.0) == mold.wrapped.skin.piece_count()
+  expect outline.count(it => it.area() < 0.0) == mold.wrapped.skin.hole_count()
+  expect not has_crossing(outline)
+}
+
+test "no letter's finished outline crosses itself, or loses a hole" {
+  set_time_limit(120s)
+  for glyph in alphabet {
+    for swell in [8.0, 16.0, 24.0] {
+      expect_sound_outline(strokes_of(glyph.path, scale: 2.2), swell)
+    }
+  }
+}
+
+test "nor does a scribble's" (turns: [(u8, u8); 7], swell: u8) {
+  set_time_limit(120s)
+  expect_sound_outline(
+    [Stroke { spots: turns.map(((x, y)) => Spot { x, y }) }],
+    F64(swell) * 24.0 / 255.0,
+  )
 }
