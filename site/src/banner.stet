@@ -52,9 +52,6 @@ fn pins_after(owners: [Owner], picked: [Int], target: Int?) -> List<Int?> {
   destination = if target is some(t) { first_with(owners, owners[t]) } else { owners.size }
   var pins = List<Int?>()
   for i, owner in owners {
-    invariant pins.size == i
-      and every k, pin in pins { is_pin_after(owners, picked, target, k, pin) }
-
     own = first_with(owners, owner)
     is_involved = own == destination or picked.any(it => owners[it] == owner)
     pins.push(

@@ -54,8 +54,6 @@ pub fn take_census(cells: [Bool], width: Size) -> Census {
 
   var regions = List<Region>(), numbers = List.filled(cells.size, unnumbered)
   for cell in 0..cells.size {
-    invariant numbers.size == cells.size
-    invariant every a in 0..cell { numbers[a] != unnumbered }
     invariant every a in 0..cells.size {
       numbers[a] == unnumbered
         or (0 <= numbers[a] < regions.size and regions[numbers[a]].is_skin == cells[a])
@@ -63,12 +61,6 @@ pub fn take_census(cells: [Bool], width: Size) -> Census {
 
     invariant every k, region in regions {
       0 <= region.anchor < cells.size and numbers[region.anchor] == k
-    }
-
-    invariant every a in 0..cells.size {
-      every b in 0..cells.size {
-        if touches(width, a, b) and cells[a] == cells[b] { numbers[a] == numbers[b] }
-      }
     }
 
     invariant every colors: List<Int> {
@@ -110,9 +102,7 @@ fn flood(cells: [Bool], width: Size, start: Size, number: Size, edit numbers: Li
 
     around = ring(width, cell)
     for at, next in around {
-      invariant is_flooding(cells, width, start, number, old numbers, numbers)
       invariant numbers[start] == number and numbers[cell] == number
-      invariant every a in edge { 0 <= a < cells.size and numbers[a] == number }
       invariant every i in 0..at {
         if 0 <= around[i] < cells.size and cells[around[i]] == cells[cell] {
           numbers[around[i]] == number

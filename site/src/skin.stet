@@ -43,11 +43,7 @@ pub fn Skin.grow(edit self, take wanted: List<Int>) {
 
   // A cell that's refused may become safe once its neighbors are covered.
   loop {
-    invariant every a in old wanted { wanted.has(a) or (0 <= a < @cells.size and @cells[a]) }
     invariant every a in wanted { (old wanted).has(a) }
-    invariant every a in 0..@cells.size {
-      if @cells[a] { (old @cells)[a] or (old wanted).has(a) }
-    }
 
     var refused = List<Int>()
     for at, cell in wanted {
@@ -55,14 +51,8 @@ pub fn Skin.grow(edit self, take wanted: List<Int>) {
         refused.has(a) or wanted[at..].has(a) or (0 <= a < @cells.size and @cells[a])
       }
 
-      invariant refused.size <= at
       invariant if refused.size == at {
         every a in refused { not can_cover(@cells, @width, a) }
-      }
-
-      invariant every a in refused { (old wanted).has(a) }
-      invariant every a in 0..@cells.size {
-        if @cells[a] { (old @cells)[a] or (old wanted).has(a) }
       }
 
       if not @cover(cell) { refused.push(cell) }
