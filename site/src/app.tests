@@ -90,3 +90,13 @@ test "random use breaks nothing" {
   tab = open_sample()
   tab.run_random_steps(80)
 }
+
+test "a line shows just where the pen went" {
+  tab = empty_board()
+  draw(tab, [(300.0, 100.0), (600.0, 400.0)])
+  (board, line) = (tab.bounding_box(css(".board")), tab.bounding_box(css(".line")))
+  scale = 1200.0 / board.width
+  expect ((line.x - board.x) * scale).is_near(300.0, 5.0)
+    and ((line.y - board.y) * scale).is_near(100.0, 5.0)
+  expect (line.width * scale).is_near(300.0, 10.0) and (line.height * scale).is_near(300.0, 10.0)
+}

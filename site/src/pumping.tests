@@ -1,5 +1,6 @@
 import test_tabs { BrowserTab, css, wait }
-import ./gestures { hold, open_sample, outline_of, tally }
+import ./geometry { bounds_of }
+import ./gestures { hold, loops_in, open_sample, outline_of, tally }
 
 with test_tabs
 
@@ -91,4 +92,42 @@ test "a slider sets a letter's extra air, and takes it back" {
   tab.type("Extra air for letter 5", "0")
   wait(2s)
   expect outline_of(tab, 5) == before
+}
+
+fn marks(tab: BrowserTab, number: Int, kind: Str) -> Int {
+  loops_in(tab.attribute(css(".letter:nth-of-type({number}) .{kind}"), "d") else "").size
+}
+
+test "creases and glints show where letters press, and go when the air does" {
+  tab = open_sample()
+
+  // The K has one neighbor to press on, and so has the e.
+  for number in [1, 5] {
+    expect (marks(tab, number, "creases"), marks(tab, number, "glints")) == (2, 1)
+  }
+
+  hold(tab, "Let air out", 4s)
+  expect [1, 2, 3, 4, 5].all(
+    number => marks(tab, number, "creases") + marks(tab, number, "glints") == 0
+  )
+}
+
+test "the fullest name is still all on the paper" {
+  tab = open_sample()
+  hold(tab, "Hold to pump", 2s)
+  for number in 1..=5 { tab.type("Extra air for letter {number}", "100") }
+  view_box = (tab.attribute(css(".board"), "viewBox") else "").words().list()
+  [left, top, width, height] = view_box.filter_map(it => it.to_float()) else panic("no viewBox")
+  name = bounds_of([1, 2, 3, 4, 5].flat_map(n => outline_of(tab, n).flat_map(it => it.points)))
+  expect left < name.left and name.right < left + width
+  expect top < name.top and name.bottom < top + height and name.height() > 0.8 * height
+}
+
+test "an interrupted touch on a letter stops its extra air" {
+  tab = open_sample()
+  middle = bounds_of(outline_of(tab, 3)[0].points).middle()
+  tab.finger_down(css(".board"), middle.x, middle.y)
+  tab.cancel_touch()
+  wait(2s)
+  expect tab.value("Extra air for letter 3") == "3"
 }
