@@ -55,7 +55,8 @@ Everything that the page shows, saves and prints is only tested.
 - Strokes that touch are usually one letter, so joined-up writing swells as one shape.
 - A dot stays apart from its stem, and a C never closes into an O.
 - Letters slide along their line as they swell, until they press together. A clear space between
-  words is kept. Lines of writing don't move apart, so letters whose strokes cross can overlap.
+  words is kept. Two lines of writing squash against each other, but don't move apart.
+- Letters whose strokes cross, as after a split by hand, overlap there unless they slide clear.
 - A new stroke can join a pinned letter. Only Undo, "Take out the pins" or another correction
   changes a pin.
 - Printing stops at 300 pages. The saved file has no such limit.
