@@ -49,3 +49,16 @@ pub fn outline_of(tab: BrowserTab, number: Int) -> List<Loop> {
     tab.attribute(css(".letter:nth-of-type({number}) .outline"), "d") else panic("no outline")
   )
 }
+
+pub fn saved_file(tab: BrowserTab, button: Str) -> Text {
+  tab.click(button)
+  tab.downloads().last()?.text() else panic("nothing was saved")
+}
+
+// The loops of each path in a file that has this class.
+pub fn paths_in(file: Str, class: Str) -> List<List<Loop>> {
+  file.lines().filter(line => line.contains(`class="` + class)).map(line => {
+    (_, rest) = line.cut_text(` d="`)
+    loops_in((rest else "").cut('"').0)
+  })
+}

@@ -1,6 +1,6 @@
 import test_tabs { BrowserTab, css }
 import ./geometry { bounds_of }
-import ./gestures { loops_in, open_sample, outline_of }
+import ./gestures { open_sample, outline_of, paths_in, saved_file }
 import ./outline { Loop }
 
 with test_tabs
@@ -9,19 +9,6 @@ fn open_saving() -> BrowserTab {
   tab = open_sample()
   tab.click("Get the outlines")
   tab
-}
-
-fn saved_file(tab: BrowserTab, button: Str) -> Text {
-  tab.click(button)
-  tab.downloads().last()?.text() else panic("nothing was saved")
-}
-
-// The loops of each path in a file that has this class.
-fn paths_in(file: Str, class: Str) -> List<List<Loop>> {
-  file.lines().filter(line => line.contains(`class="` + class)).map(line => {
-    (_, rest) = line.cut_text(` d="`)
-    loops_in((rest else "").cut('"').0)
-  })
 }
 
 fn box_of(loops: [Loop]) -> Bounds { bounds_of(loops.flat_map(it => it.points)) }

@@ -1,0 +1,75 @@
+// Letters as people write them, followed from the board to the pump, the files and the printer.
+import json
+import test_tabs { BrowserTab, css, open_blank_tab, wait }
+import ./banner { Banner }
+import ./gestures { hold, loops_in, outline_of, paths_in, saved_file, tally }
+import ./lettering { strokes_of }
+import ./outline { Loop }
+
+with test_tabs
+
+const stem = "M 300 110 L 300 390"
+
+// Opens the page on this writing, with no air in it.
+fn open_with(path: Str) -> BrowserTab {
+  tab = open_blank_tab()
+  tab.set_frame_rate(5)
+  tab.store(:local, "banner", json.encode(Banner { strokes: strokes_of(path) }))
+  tab.visit("/")
+  wait(2s)
+  tab
+}
+
+fn counts(loops: [Loop]) -> (Int, Int) {
+  (loops.count(it => it.area() > 0.0), loops.count(it => it.area() < 0.0))
+}
+
+// `letters` has the pieces and the holes of each, which must be the same with no air and with full.
+fn expect_letters(path: Str, letters: [(Int, Int)]) {
+  tab = open_with(path)
+  holes = letters.sum(it => it.1).with_noun("hole", "holes")
+  for air in ["0%", "100%"] {
+    expect tab.texts(css("output")) == [air]
+    expect tally(tab) == "{letters.size.with_noun("letter", "letters")}, {holes}"
+    expect List.filled_by(letters.size, i => counts(outline_of(tab, i + 1))) == letters
+
+    tab.click("Save")
+    expect paths_in(saved_file(tab, "Save the outlines"), "outline").map(counts) == letters
+    guide = saved_file(tab, "Save a color guide").replace(`fill="none"`, `class="edge"`)
+    expect paths_in(guide, "edge").map(counts) == letters
+    for i, letter in letters {
+      printed = tab.attribute(css("#stencil .letter:nth-of-type({i + 1}) .outline"), "d")
+      expect printed.map(it => counts(loops_in(it))) == letter
+    }
+
+    tab.click("Pump")
+    hold(tab, "Hold to pump", 4s)
+  }
+}
+
+test "an R that turns back just short of its stem has its hole" {
+  expect_letters("{stem} M 300 110 L 400 115 440 180 400 245 320 255 450 390", [(1, 1)])
+}
+
+test "a B that turns back just short of its stem has two holes" {
+  bowls = "M 300 110 L 400 115 440 175 400 235 320 250 410 265 455 325 410 385 300 390"
+  expect_letters("{stem} {bowls}", [(1, 2)])
+}
+
+test "a K that turns back just short of its stem is in one piece" {
+  expect_letters("{stem} M 450 110 L 320 255 460 390", [(1, 0)])
+}
+
+test "an R that turns back well short of its stem stays open" {
+  expect_letters("{stem} M 300 110 L 400 115 440 180 400 245 360 255 450 390", [(1, 0)])
+}
+
+test "a narrow V and M have no holes" {
+  expect_letters("M 100 110 L 145 390 190 110 M 300 390 L 310 110 370 300 430 110 440 390", [
+    (1, 0), (1, 0),
+  ])
+}
+
+test "a dot floats, even close over its stem" {
+  expect_letters("M 150 110 L 150 390 M 300 240 L 300 390 M 300 214", [(1, 0), (2, 0)])
+}
