@@ -45,15 +45,26 @@ no hole, closes none, and joins no two pieces.
 - Only tested: listing the letters from that grouping, and keeping pins through more writing and a
   reload.
 
+**A small gap in a letter is closed, and a wide one isn't.** This is only tested, on generated stems
+and arms of any tilt, on scribbles, and on shaky corners that must get no hole.
+
 Everything that the page shows, saves and prints is only tested.
 
 ## What the page decides
 
 - A letter's holes are settled when it's wrapped. A gap under about a tenth of the writing's height
-  is closed, as at the top of a hasty O, and specks of air left by going over a line are filled.
-  Those sizes follow the writing, so writing more can tip a borderline case. Pumping can't.
+  is closed, whether the pen stopped there, as at the top of a hasty O, or turned back there, as at
+  the waist of an R, a B or a K. A gap over an eighth stays open, and one in between may go either
+  way. The page can't know whether a gap was meant, so it goes by the size.
+- Where the pen went on, a gap is only closed if the air widens on both sides of it, to about a sixth
+  of the height. So the inside of a V or an M gets no hole, and nor does a very thin bowl. A stroke
+  under three tenths of the height each way could be a dot, so its turns are left as they are.
+- Specks of air left by going over a line are filled.
+- The writing's height is that of a typical stroke, which is less than a capital's if many strokes
+  are short. So writing more can tip a borderline case. Pumping can't.
 - Strokes that touch are usually one letter, so joined-up writing swells as one shape.
-- A dot stays apart from its stem, and a C never closes into an O.
+- A dot stays apart from its stem, unless it's so near that their skins touch, and pumping never
+  closes a C into an O.
 - Letters slide along their line as they swell, until they press together. A clear space between
   words is kept. Two lines of writing squash against each other, but don't move apart.
 - Letters whose strokes cross, as after a split by hand, overlap there unless they slide clear.

@@ -8,7 +8,7 @@ pub type Kind = body | dot | bar
 
 pub data Shape { kind: Kind, points: List<Point>, bounds: Bounds }
 
-const largest_dot = 0.3
+pub const largest_dot = 0.3
 const longest_bar = 1.5
 const widest_stem = 0.3
 const touching = 0.11

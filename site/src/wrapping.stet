@@ -2,6 +2,8 @@
 // decided. From here on, lengths are in cells, and typical writing is `cells_high` of them tall.
 import ./field { Field, Grid }
 import ./geometry { Point, bounds_of, length_of, smoothed }
+import ./handwriting { largest_dot }
+import ./regions { ring }
 import ./skin { Skin }
 import ./stroke { Stroke }
 
@@ -15,6 +17,12 @@ const point_spacing = 0.8
 const longest_tie = 7.0
 const smallest_hole = 0.8
 
+// Two lines that are within twice `loose_radius` have a gap between them. It's bridged if the air
+// on both sides of it gets as far as `smallest_pocket` from any line. They must differ by under 2,
+// since a depth goes no lower than -2.
+const loose_radius = 3.3
+const smallest_pocket = 5.0
+
 // `depth` is how far each cell is inside the skin, which is exact only near its edge.
 pub data Wrapped { lines: List<List<Point>>, depth: Field, skin: Skin }
 
@@ -23,11 +31,23 @@ pub fn wrap(strokes: [Stroke], cell_size: F64) -> Wrapped {
   lines = strokes.map(stroke => line_of(stroke, cell_size))
   grid = Grid.covering(bounds_of(lines.flatten()).grown(margin + snug_radius))
   var depth = Field { grid, values: List.filled(grid.size(), -2.0) }
-  for line in lines + ties(lines) {
-    for point in line { stamp(edit depth, point) }
+  for point in ties(lines).flatten() { stamp(edit depth, point) }
+
+  // Dots go on after the bridges, so that they float.
+  var pen = List<Point>(), dots = List<Point>()
+  for i, line in lines {
+    path = pen_path(strokes[i], cell_size)
+    box = bounds_of(path)
+    if max(box.width(), box.height()) < largest_dot * cells_high {
+      dots.extend(line)
+    } else {
+      pen.extend(path)
+      for point in line { stamp(edit depth, point) }
+    }
   }
 
-  fill_pinholes(edit depth)
+  for point in bridges(pen, depth) + dots { stamp(edit depth, point) }
+  fill_pinholes(edit depth, smallest_hole)
   Wrapped { lines, depth, skin: skin_of(depth) }
 }
 
@@ -38,6 +58,12 @@ fn skin_of(depth: Field) -> Skin {
 // The stroke in cells, without the shake of the hand.
 fn line_of(stroke: Stroke, cell_size: F64) -> List<Point> {
   smoothed(stroke.points(point_spacing * cell_size).map(point => point / cell_size), 14)
+}
+
+// Just where the pen went, in no order. Smoothing rounds off a turn, which widens a gap there.
+fn pen_path(stroke: Stroke, cell_size: F64) -> List<Point> {
+  points = stroke.points(point_spacing * cell_size) + stroke.spots.map(spot => spot.point())
+  points.map(point => point / cell_size)
 }
 
 // A hand often stops just short, as at the top of an O. So an end that nearly reaches another part
@@ -60,6 +86,36 @@ fn ties(lines: [List<Point>]) -> List<List<Point>> {
   found
 }
 
+// A hand may also turn back just short, as at the waist of a B. A looser skin would close every
+// such gap. So this lets the air press a loose skin back onto the snug one, without opening a hole
+// or parting a piece, and gives what's left: a thread across the narrowest part of each gap.
+fn bridges(pen: [Point], snug: Field) -> List<Point> {
+  if pen.is_empty() { return [] }
+
+  // Most of the margin isn't needed here, and leaving it out saves time.
+  grid = Grid.covering(snug.grid.bounds().grown(smallest_pocket + 1.0 - margin))
+  distances = grid.nearest(pen).distances
+  depths = List.filled_by(grid.size(), cell => snug.at(grid.point(cell)))
+  var loose = Field {
+    grid,
+    values: List.filled_by(grid.size(), cell => max(loose_radius - distances[cell], depths[cell])),
+  }
+
+  // The inside of a sharp corner only narrows, so it has no pocket to close off.
+  fill_pinholes(edit loose, smallest_pocket - loose_radius)
+
+  slack = List
+    .filled_by(grid.size(), cell => cell)
+    .filter(cell => loose.values[cell] > 0.0 and depths[cell] <= 0.0)
+  var air = Skin(loose.values.map(value => value <= 0.0), grid.width)
+  air.grow(slack.sorted_by(cell => -distances[cell]))
+
+  // The air never reaches a small hole that the loose skin filled, and that's no bridge.
+  slack
+    .filter(cell => not air.cells[cell] and ring(grid.width, cell).any(next => air.cells[next]))
+    .map(cell => grid.point(cell))
+}
+
 fn stamp(edit depth: Field, point: Point) {
   middle = depth.grid.cell_near(point)
   for row in -4..=4 {
@@ -72,11 +128,11 @@ fn stamp(edit depth: Field, point: Point) {
 }
 
 // Going back over a line leaves specks of air that nobody meant as holes.
-fn fill_pinholes(edit depth: Field) {
+fn fill_pinholes(edit depth: Field, least_depth: F64) {
   skin = skin_of(depth)
   var is_speck = skin.regions.map(region => not region.is_skin)
   for cell, number in skin.numbers {
-    if depth.values[cell] < -smallest_hole { is_speck[number] = false }
+    if depth.values[cell] < -least_depth { is_speck[number] = false }
   }
 
   for cell, number in skin.numbers {
