@@ -64,6 +64,27 @@ test "an R that turns back well short of its stem stays open" {
   expect_letters("{stem} M 300 110 L 400 115 440 180 400 245 360 255 450 390", [(1, 0)])
 }
 
+test "a Y is one letter in one piece, whichever arm is short, and if that stops short" {
+  expect_letters(
+    each(
+      "M 300 110 L 390 250 M 480 110 L 390 250 390 390",
+      "M 480 110 L 390 250 M 300 110 L 390 250 390 390",
+      "M 300 110 L 378 250 M 480 110 L 390 250 390 390",
+    ),
+    [(1, 0)],
+  )
+}
+
+// A circle with a radius of 75, begun at its top.
+fn circle(x: Int) -> Text {
+  "M {x} 240 C {x + 41} 240 {x + 75} 274 {x + 75} 315 C {x + 75} 356 {x + 41} 390 {x} 390 "
+    + "C {x - 41} 390 {x - 75} 356 {x - 75} 315 C {x - 75} 274 {x - 41} 240 {x} 240"
+}
+
+test "two round letters that brush sides are still two" {
+  expect_letters("M 150 110 L 150 390 {circle(300)} {circle(450)}", [(1, 0), (1, 1), (1, 1)])
+}
+
 test "a narrow V and M have no holes" {
   expect_letters("M 100 110 L 145 390 190 110 M 300 390 L 310 110 370 300 430 110 440 390", [
     (1, 0), (1, 0),
