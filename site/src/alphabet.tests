@@ -95,3 +95,6 @@ pub fn written(word: Str, scale: F64 = 2.0, gap: F64 = 18.0) -> Writing {
 
   writing
 }
+
+// Turns a generated byte into a measure, for tests that vary how a letter is written.
+pub fn between(low: F64, high: F64, share: u8) -> F64 { low + (high - low) * F64(share) / 255.0 }

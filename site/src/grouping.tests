@@ -1,8 +1,10 @@
 import random
-import ./alphabet { alphabet, written }
+import ./alphabet { alphabet, between, written }
 import ./geometry { Point }
+import ./handwriting { typical_height }
 import ./lettering { sample_name, strokes_of }
 import ./stroke { Spot }
+import ./wrapping { cells_high, wrap }
 
 fn groups(strokes: [Stroke]) -> List<List<Int>> {
   letters_of(strokes).map(letter => letter.strokes)
@@ -104,4 +106,95 @@ test "a slanting, careless hand is read too" {
   }
 
   expect misread.join(" ") == ""
+}
+
+// Which two of a Y's three branches are written without lifting the pen.
+type Pairing = left_and_stem | right_and_stem | both_arms
+
+data Fork {
+  pairing: Pairing,
+  size: u8,
+  depth: u8,
+  widths: (u8, u8),
+  is_cupped: Bool,
+  slant: u8,
+  // How far the lone branch stops short of the fork, or runs past it.
+  miss: u8,
+  is_backward: (Bool, Bool),
+  is_lone_branch_first: Bool,
+}
+
+// From the tip of an arm to the fork, which is at (0, 0) in a letter that's 100 high.
+fn Fork.arm(self, width: F64) -> List<Point> {
+  List.filled_by(9, i => {
+    out = 1.0 - F64(i) / 8.0
+    Point {
+      x: width * out,
+      y: -between(35.0, 60.0, @depth) * (if @is_cupped { out * out } else { out }),
+    }
+  })
+}
+
+fn Fork.stroke(self, line: [Point], is_backward: Bool) -> Stroke {
+  spots = line.map(point => {
+    slanted = point - Point { x: between(-0.2, 0.2, @slant) * point.y }
+    Spot.nearest(Point { x: 600.0, y: 250.0 } + slanted * between(1.2, 3.5, @size))
+  })
+
+  Stroke { spots: if is_backward { spots.reversed() } else { spots } }
+}
+
+fn Fork.strokes(self) -> List<Stroke> {
+  (left, right) = (@arm(-between(15.0, 50.0, @widths.0)), @arm(between(15.0, 50.0, @widths.1)))
+  stem: List<Point> = [Point { y: 100.0 - between(35.0, 60.0, @depth) }, Point {}]
+  (lone, long) = match @pairing {
+    :left_and_stem => (right, left + stem.reversed())
+    :right_and_stem => (left, right + stem.reversed())
+    :both_arms => (stem, left + right.reversed())
+  }
+
+  shift = lone[0].unit() * between(4.0, -4.0, @miss)
+  strokes: List<Stroke> = [
+    @stroke(lone.map(point => point + shift), @is_backward.0),
+    @stroke(long, @is_backward.1),
+  ]
+  if @is_lone_branch_first { strokes } else { strokes.reversed() }
+}
+
+test "a Y is one letter in one piece, however it's shaped and however it's written" (fork: Fork) {
+  set_time_limit(120s)
+  strokes = fork.strokes()
+  expect groups(strokes) == [[0, 1]]
+  skin = wrap(strokes, typical_height(strokes) / cells_high).skin
+  expect (skin.piece_count(), skin.hole_count()) == (1, 0)
+}
+
+test "round letters that brush are two, wherever the hand begins them and if it leaves them open" (
+  start: u8,
+  radii: (u8, u8),
+  opening: u8,
+) {
+  round = [(-1.0, radii.0), (1.0, radii.1)].map(((side, share)) => {
+    radius = between(60.0, 100.0, share)
+    Stroke {
+      spots: List.filled_by(33, i => {
+        angle = between(0.0, 6.3, start) - between(6.3, 5.0, opening) * F64(i) / 32.0
+        Spot.nearest(Point {
+          x: 600.0 + radius * (side + angle.cos()),
+          y: 250.0 + radius * angle.sin(),
+        })
+      }),
+    }
+  })
+
+  expect groups(round) == [[0], [1]]
+}
+
+test "a stroke that only runs into the next letter doesn't make a Y of it" {
+  // The arm of an r reaches a y, the foot of an L reaches a Y, and the leg of an A reaches a g.
+  expect groups_in("M 0 55 L 0 110 M 1 85 L 36 55 M 32 35 L 62 110 M 92 35 L 46 150")
+    == [[0, 1], [2, 3]]
+  expect groups_in("M 0 0 L 0 100 35 100 M 80 0 L 42 50 42 114") == [[0], [1]]
+  expect groups_in("M 35 0 L 0 100 M 35 0 L 70 100 M 120 80 C 55 60 55 140 120 115 L 120 160")
+    == [[0, 1], [2]]
 }

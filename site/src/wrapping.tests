@@ -1,4 +1,4 @@
-import ./alphabet { alphabet }
+import ./alphabet { alphabet, between }
 import ./lettering { strokes_of }
 import ./stroke { Spot }
 
@@ -34,8 +34,6 @@ test "two strokes that stop at the same place, just short of a third, are joined
 test "going back over a line leaves no hole" {
   expect counts("M 0 0 L 0 100 L 9 50 L 0 0") == (1, 0)
 }
-
-fn between(low: F64, high: F64, share: u8) -> F64 { low + (high - low) * F64(share) / 255.0 }
 
 // The size, the tilt and the direction in which something is written.
 data Hand { size: u8, tilt: u8, is_backward: Bool }
