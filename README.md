@@ -48,6 +48,9 @@ no hole, closes none, and joins no two pieces.
 **A small gap in a letter is closed, and a wide one isn't.** This is only tested, on generated stems
 and arms of any tilt, on scribbles, and on shaky corners that must get no hole.
 
+**Which strokes make one letter,** apart from dots, bars and pins, is only tested: on the same pairs of
+letters, on generated Ys, and on round letters that brush.
+
 Everything that the page shows, saves and prints is only tested.
 
 ## What the page decides
@@ -63,6 +66,11 @@ Everything that the page shows, saves and prints is only tested.
 - The writing's height is that of a typical stroke, which is less than a capital's if many strokes
   are short. So writing more can tip a borderline case. Pumping can't.
 - Strokes that touch are usually one letter, so joined-up writing swells as one shape.
+- Two wide strokes that are side by side are one letter only if their ends meet, or if they make a
+  fork, as in a Y: both are fairly straight, and one comes down to within about a tenth of the height
+  of the other, which goes on below it. So round letters that brush are two. A stroke is fairly
+  straight if it's under 1.3 times as long as the distance between its ends, so a Y with a big curl
+  may need joining in Tidy, and two letters that happen to make a fork need splitting there.
 - A dot stays apart from its stem, unless it's so near that their skins touch, and pumping never
   closes a C into an O.
 - Letters slide along their line as they swell, until they press together. A clear space between

@@ -49,6 +49,11 @@ fn Shape.is_stem(self) -> Bool {
   @bounds.width() < widest_stem * @bounds.height() and length_of(@points) < 1.25 * @bounds.height()
 }
 
+// It may bend, as a Y's long stroke does at the fork, but it doesn't curl round.
+fn Shape.is_fairly_straight(self) -> Bool {
+  length_of(@points) < 1.3 * @ends()[0].distance_to(@ends()[1])
+}
+
 // The point of this shape that's nearest to the other, and how near that is.
 fn Shape.approach(self, other: Shape) -> (Point, F64) {
   point = @points.min_by(point => distance_to_line(point, other.points)) else panic("no points")
@@ -134,7 +139,7 @@ fn are_one_letter(a: Shape, b: Shape) -> Bool {
     (b.bounds, a.bounds)
   }
 
-  // One is over or under the other, as in a Y, and not beside it.
+  // One is over or under the other, as in a Y that's a V on a stem, and not beside it.
   is_within = wide.left + touching < narrow.middle().x < wide.right - touching
   if is_within or wide.shared_width(narrow) > max(0.3 * narrow.width(), touching) {
     return gap < nearby
@@ -142,7 +147,16 @@ fn are_one_letter(a: Shape, b: Shape) -> Bool {
 
   // Two wide shapes that only brush sides, as in "oo", are still two letters.
   ends_meet = a.ends().any(end => distance_to_line(end, b.ends()) < touching)
-  ends_meet or (gap < touching and narrow.width() < widest_stem)
+  ends_meet
+    or (gap < touching and (narrow.width() < widest_stem or is_arm_of(a, b) or is_arm_of(b, a)))
+}
+
+// Whether a stroke comes down onto another, which goes on below it, as the short arm of a Y does.
+fn is_arm_of(arm: Shape, other: Shape) -> Bool {
+  (fork, _) = arm.approach(other)
+  arm.is_fairly_straight()
+    and other.is_fairly_straight()
+    and arm.bounds.middle().y < fork.y < other.bounds.bottom - nearby
 }
 
 // The two stems of an H, if this is its bar. It meets both well away from their ends, and
