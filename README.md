@@ -48,8 +48,8 @@ no hole, closes none, and joins no two pieces.
 **A small gap in a letter is closed, and a wide one isn't.** This is only tested, on generated stems
 and arms of any tilt, on scribbles, and on shaky corners that must get no hole.
 
-**Which strokes make one letter,** apart from dots, bars and pins, is only tested: on the same pairs of
-letters, on generated Ys, and on round letters that brush.
+**Which strokes make one letter,** apart from dots, bars and pins, is only tested: on every pair of
+52 letters, on generated Ys, and on round letters that brush.
 
 Everything that the page shows, saves and prints is only tested.
 
@@ -59,18 +59,19 @@ Everything that the page shows, saves and prints is only tested.
   is closed, whether the pen stopped there, as at the top of a hasty O, or turned back there, as at
   the waist of an R, a B or a K. A gap over an eighth stays open, and one in between may go either
   way. The page can't know whether a gap was meant, so it goes by the size.
-- Where the pen went on, a gap is only closed if the air widens on both sides of it, to about a sixth
-  of the height. So the inside of a V or an M gets no hole, and nor does a very thin bowl. A stroke
-  under three tenths of the height each way could be a dot, so its turns are left as they are.
+- Where the pen turned back or passed by, a gap is only closed if the air widens on both sides of
+  it, to about a sixth of the height. So the inside of a V or an M gets no hole, and nor does a very
+  thin bowl. A stroke under three tenths of the height each way could be a dot, so its turns are
+  left as they are.
 - Specks of air left by going over a line are filled.
 - The writing's height is that of a typical stroke, which is less than a capital's if many strokes
   are short. So writing more can tip a borderline case. Pumping can't.
 - Strokes that touch are usually one letter, so joined-up writing swells as one shape.
 - Two wide strokes that are side by side are one letter only if their ends meet, or if they make a
-  fork, as in a Y: both are fairly straight, and one comes down to within about a tenth of the height
-  of the other, which goes on below it. So round letters that brush are two. A stroke is fairly
-  straight if it's under 1.3 times as long as the distance between its ends, so a Y with a big curl
-  may need joining in Tidy, and two letters that happen to make a fork need splitting there.
+  fork, as in a Y: both are fairly straight, one comes down onto the other or stops under about a
+  tenth of the height short, and the other goes on below. So round letters that brush are two.
+  A stroke is fairly straight if it's under 1.3 times as long as the distance between its ends. So a
+  Y with a big curl may need joining in Tidy, and two letters that make a fork need splitting there.
 - A dot stays apart from its stem, unless it's so near that their skins touch, and pumping never
   closes a C into an O.
 - Letters slide along their line as they swell, until they press together. A clear space between
