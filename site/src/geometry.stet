@@ -149,10 +149,19 @@ pub fn union_of(boxes: [Bounds]) -> Bounds? {
 
 // Sorts boxes into lines of writing, and gives their positions in the order that they'd be read.
 pub fn rows_of(boxes: [Bounds]) -> List<List<Int>> {
+  // Each box is in just one row, once.
+  claim is_permutation(result.flat_map(row => row), range_list(0, boxes.size))
+
   var rows = List<(Bounds, List<Int>)>()
 
   // The tallest go first, so that a row is there by the time that its small parts look for it.
-  for i in List.filled_by(boxes.size, i => i).sorted_by(i => -boxes[i].height()) {
+  positions = List.filled_by(boxes.size, i => i)
+  prove positions == range_list(0, boxes.size)
+  by_height = positions.sorted_by(i => -boxes[i].height())
+  prove is_permutation(by_height, range_list(0, boxes.size))
+  for at, i in by_height {
+    invariant every x: Int { rows.sum(row => row.1.count_of(x)) == by_height[..at].count_of(x) }
+
     box = boxes[i]
     if edit rows.first_where(row => row.0.shared_height(box) >= 0.4 * box.height()) is some(row) {
       row.1.push(i)
@@ -161,5 +170,16 @@ pub fn rows_of(boxes: [Bounds]) -> List<List<Int>> {
     }
   }
 
-  rows.sorted_by(row => row.0.top).map(row => row.1.sorted_by(i => boxes[i].middle().x))
+  downward = rows.sorted_by(row => row.0.top)
+  prove every x: Int { downward.sum(row => row.1.count_of(x)) == by_height.count_of(x) }
+  read_out = downward.map(row => row.1.sorted_by(i => boxes[i].middle().x))
+  prove every k in 0..downward.size { is_permutation(read_out[k], downward[k].1) }
+  prove every x: Int { read_out.sum(row => row.count_of(x)) == downward.sum(row => row.1.count_of(x)) }
+  prove every x: Int { read_out.flat_map(row => row).count_of(x) == by_height.count_of(x) } by { count_in_rows(read_out, x) }
+  prove is_permutation(read_out.flat_map(row => row), by_height)
+  read_out
+}
+
+proof fn count_in_rows(rows: [List<Int>], x: Int) {
+  claim rows.flat_map(row => row).count_of(x) == rows.sum(row => row.count_of(x))
 }

@@ -14,6 +14,13 @@ pub fn owners_of(strokes: [Stroke]) -> List<Owner> {
     if stroke.pin is some(pin) { result[i] == :pinned(pin) }
   }
 
+  // Nor can it make up a pin.
+  claim every owner in result {
+    if owner is :pinned(pin) {
+      any stroke in strokes { stroke.pin == pin }
+    }
+  }
+
   // Any other dot or crossbar is in the letter that it most plausibly belongs to.
   claim every i, shape in shapes_of(strokes) {
     if shape.kind != :body
@@ -45,6 +52,8 @@ fn merge(edit owners: List<Owner>, a: Int, b: Int) {
     if owner is :pinned(_) { owners[i] == owner }
   }
 
+  claim every owner in owners { (old owners).has(owner) }
+
   (kept, dropped) = if owners[b] is :pinned(_) {
     (owners[b], owners[a])
   } else {
@@ -60,11 +69,116 @@ pub data Letter { strokes: List<Int>, is_pinned: Bool }
 
 // The letters in the order that they'd be read.
 pub fn letters_of(strokes: [Stroke]) -> List<Letter> {
+  claim is_partition(result, strokes.size)
+
+  // Strokes with the same pin are in one letter, and strokes with different pins never are.
+  claim every a, first in strokes {
+    every b, second in strokes {
+      if first.pin is not none and second.pin is not none {
+        are_together(result, a, b) == (first.pin == second.pin)
+      }
+    }
+  }
+
+  // A letter shows a pin just if one of its strokes has one.
+  claim every letter in result {
+    letter.is_pinned
+      == any i in letter.strokes { strokes.get(i) is some(stroke) and stroke.pin is not none }
+  }
+
+  // A dot or a crossbar with no pin is in the letter that it most plausibly belongs to.
+  claim every i, shape in shapes_of(strokes) {
+    if shape.kind != :body
+        and strokes[i].pin is none
+        and host_of(shapes_of(strokes), shape) is some(host) {
+      are_together(result, i, host)
+    }
+  }
+
+  // Listing the letters joins no others, and parts none.
+  claim follows_owners(result, owners_of(strokes))
+
+  owners = owners_of(strokes)
+  letters = letters_by_owner(owners)
+  order = rows_of(letters.map(letter => bounds_of_letter(letter, strokes))).flatten()
+  in_order = order.map(i => letters[i])
+  proof order_is_no_matter(letters, order, in_order, owners)
+  proof together_by_owner(in_order, owners)
+  in_order
+}
+
+// Each stroke is in exactly one letter, once. No letter is empty, or has anything else.
+pub spec fn is_partition(letters: [Letter], stroke_count: Int) -> Bool {
+  (every i in 0..stroke_count {
+    any letter in letters { letter.strokes.has(i) }
+  })
+    and (every j, first in letters {
+      every k, second in letters {
+        j == k or every i in first.strokes { not second.strokes.has(i) }
+      }
+    })
+    and every letter in letters { is_letter(letter.strokes, stroke_count) }
+}
+
+spec fn is_letter(indexes: [Int], stroke_count: Int) -> Bool {
+  not indexes.is_empty()
+    and (every i in indexes { 0 <= i < stroke_count })
+    and every at in 1..indexes.size { indexes[at - 1] < indexes[at] }
+}
+
+pub spec fn are_together(letters: [Letter], a: Int, b: Int) -> Bool {
+  any letter in letters { letter.strokes.has(a) and letter.strokes.has(b) }
+}
+
+// Each letter has all the strokes of one owner, and no others.
+pub spec fn follows_owners(letters: [Letter], owners: [Owner]) -> Bool {
+  every letter in letters {
+    every a in letter.strokes {
+      0 <= a < owners.size
+        and letter.is_pinned == (owners[a] is :pinned(_))
+        and every b, owner in owners { letter.strokes.has(b) == (owner == owners[a]) }
+    }
+  }
+}
+
+fn letters_by_owner(owners: [Owner]) -> List<Letter> {
+  claim is_partition(result, owners.size)
+  claim follows_owners(result, owners)
+
   var members = Map<Owner, List<Int>>()
-  for index, owner in owners_of(strokes) { members.get_or_insert(owner, []).push(index) }
-  letters =
-    members.map((owner, indexes) => Letter { strokes: indexes, is_pinned: owner is :pinned(_) })
-  rows_of(letters.map(letter => bounds_of_letter(letter, strokes))).flatten().map(i => letters[i])
+  for index, owner in owners {
+    invariant every i in 0..index { members.get(owners[i]) is some(indexes) and indexes.has(i) }
+    invariant every _, indexes in members { is_letter(indexes, index) }
+    invariant every whose, indexes in members {
+      every i in indexes { owners.get(i) == whose }
+    }
+
+    members.get_or_insert(owner, []).push(index)
+  }
+
+  members.map((owner, indexes) => Letter { strokes: indexes, is_pinned: owner is :pinned(_) })
+}
+
+proof fn order_is_no_matter(letters: [Letter], order: [Int], in_order: [Letter], owners: [Owner]) {
+  require is_partition(letters, owners.size) and follows_owners(letters, owners)
+  require is_permutation(order, range_list(0, letters.size))
+  require in_order.size == order.size and every k, i in order { letters.get(i) == in_order[k] }
+  claim is_partition(in_order, owners.size) and follows_owners(in_order, owners)
+
+  permutation_has_same_items(order, range_list(0, letters.size))
+  permutation_distinct(order, range_list(0, letters.size), i => i)
+  prove every j in 0..order.size {
+    every k in 0..order.size { j == k or order[j] != order[k] }
+  }
+
+  prove every i in 0..letters.size { order.has(i) } by { prove range_list(0, letters.size)[i] == i }
+}
+
+pub proof fn together_by_owner(letters: [Letter], owners: [Owner]) {
+  require is_partition(letters, owners.size) and follows_owners(letters, owners)
+  claim every a in 0..owners.size {
+    every b in 0..owners.size { are_together(letters, a, b) == (owners[a] == owners[b]) }
+  }
 }
 
 fn bounds_of_letter(letter: Letter, strokes: [Stroke]) -> Bounds {
