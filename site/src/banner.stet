@@ -2,11 +2,19 @@
 // their shapes are worked out from this, and never stored.
 import json { Json }
 import ./geometry { length_of }
-import ./grouping { Letter, Owner, owners_of }
-import ./stroke { Air, Stroke, full_air }
+import ./grouping { Letter, Owner, letters_of, owners_of }
+import ./stroke { Air, Spot, Stroke, full_air }
 
 pub data Banner { strokes: List<Stroke> = [], air: Air = 0 }
 Banner is Json
+
+// A new stroke has no pin, and leaves the others' alone.
+pub fn Banner.write(edit self, spots: List<Spot>) {
+  require not spots.is_empty()
+  claim @air == old @air and @strokes == old @strokes + [Stroke { spots }]
+
+  @strokes.push(Stroke { spots })
+}
 
 // Moves the picked strokes to the letter that has the stroke `target`, or with none, to a letter of
 // their own. It pins the letters that they leave and join, so that this lasts.
@@ -34,6 +42,26 @@ pub fn Banner.regroup(edit self, picked: [Int], target: Int?) {
           and not picked.has(b) {
         @strokes[a].pin is not none
           and (@strokes[a].pin == @strokes[b].pin) == (first.pin == second.pin)
+      }
+    }
+  }
+
+  // The letter that it left is pinned too, so no later guess can undo the parting.
+  claim every a in picked {
+    every b in 0..@strokes.size {
+      if before[b] == before[a] { @strokes[b].pin is not none }
+    }
+  }
+
+  // The letters that are shown follow suit.
+  claim if letters_of(old @strokes) returns was and letters_of(@strokes) returns now {
+    every a in picked {
+      every b in 0..@strokes.size {
+        if picked.has(b) or (target is some(t) and grouping.are_together(was, b, t)) {
+          grouping.are_together(now, a, b)
+        } else if grouping.are_together(was, a, b) {
+          not grouping.are_together(now, a, b)
+        }
       }
     }
   }
@@ -81,16 +109,25 @@ spec fn is_pin_after(owners: [Owner], picked: [Int], target: Int?, i: Int, pin: 
     pin == owners.find(owners[i])
       or (pin is none
         and owners[i] is :guessed(_)
+        and (every a in picked { owners.get(a) != owners[i] })
         and not (target is some(t) and owners[t] == owners[i]))
   }
 }
 
 // Hands the whole grouping back to the page.
 pub fn Banner.unpin(edit self) {
+  claim @air == old @air and @strokes.size == old @strokes.size
+  claim every i, stroke in old @strokes { @strokes[i] == Stroke { ..stroke, pin: none } }
+
   for edit stroke in @strokes { stroke.pin = none }
 }
 
 pub fn Banner.rub_out(edit self, picked: [Int]) {
+  // Just the picked strokes go, and the rest keep their order.
+  claim @strokes
+    == range_list(0, old @strokes.size).filter(i => not picked.has(i)).map(i => (old @strokes)[i])
+  claim @air == old @air
+
   // The other strokes stay just as they were, pins and all.
   claim every i, stroke in old @strokes { picked.has(i) or @strokes.has(stroke) }
   claim every stroke in @strokes { (old @strokes).has(stroke) }

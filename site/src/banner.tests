@@ -1,5 +1,4 @@
 import ./alphabet { written }
-import ./grouping { letters_of }
 import ./lettering { sample_name, strokes_of }
 
 fn groups(banner: Banner) -> List<List<Int>> {

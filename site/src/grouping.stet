@@ -174,7 +174,7 @@ proof fn order_is_no_matter(letters: [Letter], order: [Int], in_order: [Letter],
   prove every i in 0..letters.size { order.has(i) } by { prove range_list(0, letters.size)[i] == i }
 }
 
-pub proof fn together_by_owner(letters: [Letter], owners: [Owner]) {
+proof fn together_by_owner(letters: [Letter], owners: [Owner]) {
   require is_partition(letters, owners.size) and follows_owners(letters, owners)
   claim every a in 0..owners.size {
     every b in 0..owners.size { are_together(letters, a, b) == (owners[a] == owners[b]) }

@@ -6,7 +6,7 @@ import ./banner { Banner }
 import ./grouping { Letter, letters_of }
 import ./handwriting { typical_height }
 import ./lettering { sample_name }
-import ./stroke { Stroke, full_air }
+import ./stroke { Spot, Stroke, full_air }
 import ./wrapping { cells_high, wrap }
 
 live saved =
@@ -92,7 +92,7 @@ pub fn go_to(next: Step) {
   @step = next
 }
 
-pub fn write(stroke: Stroke) { change(it => it.strokes.push(stroke)) }
+pub fn write(spots: List<Spot>) { change(it => it.write(spots)) }
 pub fn clear() { change(it => it = Banner {}) }
 
 pub fn unpin() { change(it => it.unpin()) }

@@ -3,7 +3,7 @@ import icons { Icon }
 import ./colors { paint_of }
 import ./geometry { Point }
 import ./outline { path_along, path_of, trace }
-import ./stroke { Spot, Stroke, board_height, board_width }
+import ./stroke { Spot, board_height, board_width }
 import ./studio
 
 // Only the pointer that began a stroke can add to it, so a resting palm draws nothing.
@@ -32,7 +32,7 @@ pub view Board() {
 
   fn lift(event: PointerEvent, is_kept: Bool) {
     if @pen is some(held) and held.pointer == event.id {
-      if is_kept { studio.write(Stroke { spots: held.spots }) }
+      if is_kept { studio.write(held.spots) }
       @pen = none
     }
   }
