@@ -2,11 +2,18 @@
 import icons { Icon }
 import widgets/shortcuts { Command }
 import widgets/tabs
+import ./grouping
+import ./layout
 import ./pumping
 import ./saving
 import ./studio { Step }
 import ./tidying
+import ./wrapping
 import ./writing
+
+// The page has one way to list letters and wrap them, and that never sees any air.
+claim never uses grouping.letters_of except [layout.layout_of]
+claim never uses wrapping.wrap except [layout.layout_of]
 
 live tally = if studio.wrapped.is_empty() {
   "No letters yet"

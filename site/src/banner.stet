@@ -154,9 +154,14 @@ pub fn Banner.air_in(self, letter: Letter?) -> Air {
 // A negative amount lets air out.
 pub fn Banner.pump(edit self, letter: Letter?, amount: Int) {
   // Air never touches the writing or its corrections.
-  claim @strokes.size == old @strokes.size
+  claim differ_only_in_air(old self, self)
+
+  // It goes where it's sent, until that's full or empty, and nowhere else.
+  spec level = max(0, min((old self).air_in(letter) + amount, full_air))
+  claim @air == if letter is none { level } else { old @air }
   claim every i, stroke in old @strokes {
-    @strokes[i].spots == stroke.spots and @strokes[i].pin == stroke.pin
+    @strokes.get(i)?.extra_air
+      == if letter is some(one) and one.strokes.has(i) { level } else { stroke.extra_air }
   }
 
   air = (@air_in(letter) + amount).clamp(0, full_air)
@@ -164,5 +169,11 @@ pub fn Banner.pump(edit self, letter: Letter?, amount: Int) {
     for index in one.strokes { @strokes[index].extra_air = air }
   } else {
     @air = air
+  }
+}
+
+pub spec fn differ_only_in_air(a: Banner, b: Banner) -> Bool {
+  a.strokes.size == b.strokes.size and every i, stroke in a.strokes {
+    b.strokes[i].spots == stroke.spots and b.strokes[i].pin == stroke.pin
   }
 }

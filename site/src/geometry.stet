@@ -160,7 +160,9 @@ pub fn rows_of(boxes: [Bounds]) -> List<List<Int>> {
   by_height = positions.sorted_by(i => -boxes[i].height())
   prove is_permutation(by_height, range_list(0, boxes.size))
   for at, i in by_height {
-    invariant every x: Int { rows.sum(row => row.1.count_of(x)) == by_height[..at].count_of(x) }
+    invariant every x: Int {
+      rows.sum(row => row.1.count_of(x)) == by_height[..at].count_of(x)
+    }
 
     box = boxes[i]
     if edit rows.first_where(row => row.0.shared_height(box) >= 0.4 * box.height()) is some(row) {
@@ -171,11 +173,22 @@ pub fn rows_of(boxes: [Bounds]) -> List<List<Int>> {
   }
 
   downward = rows.sorted_by(row => row.0.top)
-  prove every x: Int { downward.sum(row => row.1.count_of(x)) == by_height.count_of(x) }
+  prove every x: Int {
+    downward.sum(row => row.1.count_of(x)) == by_height.count_of(x)
+  }
+
   read_out = downward.map(row => row.1.sorted_by(i => boxes[i].middle().x))
   prove every k in 0..downward.size { is_permutation(read_out[k], downward[k].1) }
-  prove every x: Int { read_out.sum(row => row.count_of(x)) == downward.sum(row => row.1.count_of(x)) }
-  prove every x: Int { read_out.flat_map(row => row).count_of(x) == by_height.count_of(x) } by { count_in_rows(read_out, x) }
+  prove every x: Int {
+    read_out.sum(row => row.count_of(x)) == downward.sum(row => row.1.count_of(x))
+  }
+
+  prove every x: Int {
+    read_out.flat_map(row => row).count_of(x) == by_height.count_of(x)
+  } by {
+    count_in_rows(read_out, x)
+  }
+
   prove is_permutation(read_out.flat_map(row => row), by_height)
   read_out
 }

@@ -3,11 +3,10 @@
 import storage
 import extra/undo
 import ./banner { Banner }
-import ./grouping { Letter, letters_of }
-import ./handwriting { typical_height }
+import ./grouping { Letter }
+import ./layout { layout_of, writing_of }
 import ./lettering { sample_name }
-import ./stroke { Spot, Stroke, full_air }
-import ./wrapping { cells_high, wrap }
+import ./stroke { Spot, full_air }
 
 live saved =
   storage.slot("banner", Banner { strokes: sample_name(), air: 750 }, on.outside_change: adopt())
@@ -38,14 +37,15 @@ pub live shown = with_flow(@banner, @flow)
 
 pub live can_undo = @history.can_undo()
 pub live can_redo = @history.can_redo()
-pub live is_sample = @writing == sample_name()
+pub live is_sample = @writing.strokes == sample_name()
 
 // Air has no part in how letters are grouped and wrapped, so pumping doesn't work that out again.
-live writing = @banner.strokes.map(stroke => Stroke { ..stroke, extra_air: 0 })
+live writing = writing_of(@banner)
+live laid_out = layout_of(@writing)
 
-pub live letters = letters_of(@writing)
-pub live cell_size = typical_height(@writing) / cells_high
-pub live wrapped = @letters.map(letter => wrap(letter.strokes.map(i => @writing[i]), @cell_size))
+pub live letters = @laid_out.letters
+pub live cell_size = @laid_out.cell_size
+pub live wrapped = @laid_out.wrapped
 
 fn with_flow(take before: Banner, air: Flow?) -> Banner {
   if air is some(going) {
