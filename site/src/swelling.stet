@@ -5,6 +5,7 @@ import ./geometry { Bounds, Point }
 import ./mold { Mold }
 import ./skin { Skin }
 import ./stroke { Air, full_air }
+import ./wrapping { is_depth_of }
 
 // How far the pump can swell a letter, and how much further its extra air can.
 pub const full_swell = 16.0
@@ -25,9 +26,15 @@ pub fn swell_for(air: Air, extra_air: Air) -> F64 {
 // How far a letter swells, and how far it has slid along to make room.
 pub data Stance { swell: F64, shift: F64 }
 
-// `depth` is above zero in just the cells that the skin covers. `clearance` is how far each cell is
-// on this letter's side of the wall between it and its neighbors. Neither includes the shift.
-pub data Balloon { stance: Stance, skin: Skin, depth: Field, clearance: Field }
+// `depth` is how far each cell is inside the skin. `clearance` is how far each cell is on this
+// letter's side of the wall between it and its neighbors. Neither includes the shift.
+pub type Balloon {
+  pub readonly stance: Stance,
+  pub readonly skin: Skin,
+  pub readonly depth: Field,
+  pub readonly clearance: Field,
+}
+  claim is_depth_of(@skin, @depth)
 
 pub fn swell_all(molds: [Mold], stances: [Stance]) -> List<Balloon> {
   require stances.size == molds.size
@@ -55,6 +62,9 @@ fn swell(mold: Mold, stance: Stance, take clearance: Field) -> Balloon {
   var depth = proposed_depth(mold, stance.swell, clearance), skin = copy mold.wrapped.skin
   skin.grow(mold.reach.filter(cell => depth.values[cell] > 0.0))
   for cell, is_covered in skin.cells {
+    invariant depth.grid.width == skin.width and depth.values.size == skin.cells.size
+    invariant every done in 0..cell { (depth.values[done] > 0.0) == skin.cells[done] }
+
     value = depth.values[cell]
     if is_covered != (value > 0.0) {
       depth.values[cell] = if is_covered { 0.5 } else { -1.0 - value }
@@ -65,6 +75,9 @@ fn swell(mold: Mold, stance: Stance, take clearance: Field) -> Balloon {
 }
 
 fn proposed_depth(mold: Mold, swell: F64, clearance: Field) -> Field {
+  claim result.grid.width == mold.wrapped.depth.grid.width
+  claim result.values.size == mold.wrapped.depth.values.size
+
   (snug, skin) = (mold.wrapped.depth, mold.wrapped.skin)
   rounding = 0.01 + 0.5 * swell
   var depth = copy snug

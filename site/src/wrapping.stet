@@ -24,7 +24,19 @@ const loose_radius = 3.3
 const smallest_pocket = 5.0
 
 // `depth` is how far each cell is inside the skin, which is exact only near its edge.
-pub data Wrapped { lines: List<List<Point>>, depth: Field, skin: Skin }
+pub type Wrapped {
+  pub readonly lines: List<List<Point>>,
+  pub readonly depth: Field,
+  pub readonly skin: Skin,
+}
+  claim is_depth_of(@skin, @depth)
+
+// The depth is above zero in just the cells that the skin covers, so tracing it draws that skin.
+pub spec fn is_depth_of(skin: Skin, depth: Field) -> Bool {
+  depth.grid.width == skin.width
+    and depth.values.size == skin.cells.size
+    and every cell, value in depth.values { (value > 0.0) == skin.cells[cell] }
+}
 
 // A cell is `cell_size` units of the board across.
 pub fn wrap(strokes: [Stroke], cell_size: F64) -> Wrapped {
