@@ -2,7 +2,7 @@
 // creases and a glint wherever a neighbor presses on it.
 import ./geometry { Point, length_of, smoothed }
 import ./mold { Mold }
-import ./outline { Loop, trace }
+import ./outline { Loop, borders_of, trace }
 import ./swelling { Balloon, Stance, swell_all }
 import ./wrapping { snug_radius }
 
@@ -22,13 +22,20 @@ const toward_light = Point { x: -0.6, y: -0.8 }
 pub fn figures_of(molds: [Mold], stances: [Stance]) -> List<Figure> {
   claim result.size == molds.size
 
+  // A letter's outline has a loop for each border of its swollen skin.
+  claim every i, balloon in swell_all(molds, stances) {
+    result[i].outline.size == borders_of(balloon.skin).size
+  }
+
   balloons = swell_all(molds, stances)
   List.filled_by(molds.size, i => figure_of(molds[i], balloons[i]))
 }
 
 fn figure_of(mold: Mold, balloon: Balloon) -> Figure {
+  claim result.outline.size == borders_of(balloon.skin).size
+
   var figure = Figure { thickness: balloon.stance.swell + snug_radius }
-  for traced in trace(balloon.depth) {
+  for traced in trace(balloon.skin, balloon.depth) {
     rim = rim_of(traced.polished(), mold, balloon)
     figure.outline.push(Loop { points: rim.map(it => it.point) })
     for lit in stretches(rim, it => -it.inward.dot(toward_light) > 0.72 and it.squash == 0.0) {

@@ -27,7 +27,7 @@ pub fn mold_of(wrapped: Wrapped) -> Mold {
   claim identical(result.wrapped, wrapped)
 
   (grid, skin) = (wrapped.depth.grid, wrapped.skin)
-  shore = shore_of(trace(wrapped.depth))
+  shore = shore_of(trace(skin, wrapped.depth))
   nearest = grid.nearest(shore.points)
   signed = List.filled_by(
     grid.size(),

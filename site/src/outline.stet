@@ -1,51 +1,171 @@
-// Turns a field into the lines that are drawn. It joins cells exactly as regions.stet does, so a
+// Turns a skin into the lines that are drawn. It joins cells exactly as regions.stet does, so a
 // skin gets one loop for each piece and one for each hole, and no two loops cross.
 import ./field { Field }
 import ./geometry { Point, length_of, resampled, smoothed }
-import ./regions { ring }
+import ./regions { ring, touches }
+import ./skin { Skin }
+import ./wrapping { is_depth_of }
 
 // A closed line. The inside is on its right, so it runs clockwise round a piece, and the other way
 // round a hole.
 pub data Loop { points: List<Point> }
 
-// The loops round all the cells whose values are above `level`. None of those may be on the
-// grid's edge.
-pub fn trace(field: Field, level: F64 = 0.0) -> List<Loop> {
-  var loops = List<Loop>(), is_traced = List.filled(field.values.size, false)
+// The skin decides which loops there are, and the depth just where each passes between two cells.
+pub fn trace(skin: Skin, depth: Field) -> List<Loop> {
+  proved require is_depth_of(skin, depth)
+  claim result.size == borders_of(skin).size
 
-  // Every loop passes somewhere between a cell inside it and the next cell on the right.
-  for cell in 0..field.values.size - 1 {
-    if field.values[cell] > level and field.values[cell + 1] <= level and not is_traced[cell] {
-      loops.push(follow(field, level, cell, edit is_traced))
+  borders_of(skin).map(border => Loop { points: border.map(edge => crossing(depth, edge)) })
+}
+
+// A cell of skin, and a cell of air that touches it.
+pub data Edge { inside: Int, outside: Int }
+
+// The ways round a skin's pieces and holes. The skin mustn't reach the rim of its sheet.
+pub fn borders_of(skin: Skin) -> List<List<Edge>> {
+  claim every border in result { is_border(skin, border) }
+
+  // Every hole gets a border, and so does every piece. The sheet's corners are in the air outside.
+  claim every cell, is_skin in skin.cells {
+    skin.numbers[cell] == skin.numbers[if is_skin { skin.cells.size - 1 } else { 0 }]
+      or is_bordered(skin, result, skin.numbers[cell])
+  }
+
+  // None starts where an earlier one has been.
+  claim every later, border in result {
+    every earlier in 0..later {
+      border.first() is some(start) and not result[earlier].has(start)
     }
   }
 
-  loops
+  var borders = List<List<Edge>>(), is_traced = List.filled(skin.cells.size, false)
+
+  // Every border passes somewhere between a cell inside it and the next cell on the right.
+  for cell in 0..skin.cells.size - 1 {
+    invariant is_traced.size == skin.cells.size
+    invariant every border in borders { is_border(skin, border) }
+    invariant every a in 0..skin.cells.size {
+      is_traced[a] == any border in borders { border.has(Edge { inside: a, outside: a + 1 }) }
+    }
+
+    invariant every later, border in borders {
+      every earlier in 0..later {
+        border.first() is some(start) and not borders[earlier].has(start)
+      }
+    }
+
+    invariant every a, is_skin in skin.cells {
+      a > cell
+        or skin.numbers[a] == skin.numbers[if is_skin { cell } else { 0 }]
+        or is_bordered(skin, borders, skin.numbers[a])
+    }
+
+    spec before = borders
+    if skin.cells[cell] and not skin.cells[cell + 1] and not is_traced[cell] {
+      borders.push(follow(skin, cell, edit is_traced))
+    }
+
+    prove every k: Int {
+      if is_bordered(skin, before, k) { is_bordered(skin, borders, k) }
+    }
+
+    prove if skin.cells[cell] and not skin.cells[cell + 1] {
+      any border in borders { border.has(Edge { inside: cell, outside: cell + 1 }) }
+    }
+
+    prove if skin.cells[cell] and not skin.cells[cell + 1] {
+      is_bordered(skin, borders, skin.numbers[cell])
+        and is_bordered(skin, borders, skin.numbers[cell + 1])
+    }
+
+    prove if skin.cells[cell] == skin.cells[cell + 1] {
+      skin.numbers[cell] == skin.numbers[cell + 1]
+    }
+  }
+
+  borders
+}
+
+// It runs between skin and air all the way, and keeps to one piece and to one region of air.
+spec fn is_border(skin: Skin, border: [Edge]) -> Bool {
+  border.first() is some(start) and every edge in border { is_along(skin, start, edge) }
+}
+
+spec fn is_along(skin: Skin, start: Edge, edge: Edge) -> Bool {
+  touches(skin.width, edge.inside, edge.outside)
+    and skin.cells.get(edge.inside) == true
+    and skin.cells.get(edge.outside) == false
+    and skin.numbers.get(edge.inside) == skin.numbers.get(start.inside)
+    and skin.numbers.get(edge.outside) == skin.numbers.get(start.outside)
+}
+
+spec fn is_bordered(skin: Skin, borders: [List<Edge>], region: Int) -> Bool {
+  any border in borders {
+    border.first() is some(start)
+      and (skin.numbers.get(start.inside) == region or skin.numbers.get(start.outside) == region)
+  }
 }
 
 // Walks with one hand on a cell inside, and the other on a neighbor of it that's outside.
-fn follow(field: Field, level: F64, start: Int, edit is_traced: List<Bool>) -> Loop {
-  steps = ring(field.grid.width, 0)
-  var points = List<Point>(), inside = start, side = 0
+fn follow(skin: Skin, start: Size, edit is_traced: List<Bool>) -> List<Edge> {
+  proved require start + 1 < skin.cells.size and skin.cells[start] and not skin.cells[start + 1]
+  claim is_border(skin, result) and result.first() == Edge { inside: start, outside: start + 1 }
+  claim is_marking(result, old is_traced, is_traced)
+
+  steps = ring(skin.width, 0)
+  var border = List<Edge>(), inside: Int = start, side = 0
   loop {
+    invariant 0 <= side < 6 and 0 <= inside < skin.cells.size
+    invariant is_along(
+      skin,
+      Edge { inside: start, outside: start + 1 },
+      Edge { inside, outside: inside + steps[side] },
+    )
+    invariant every edge in border {
+      is_along(skin, Edge { inside: start, outside: start + 1 }, edge)
+    }
+
+    invariant if border.is_empty() {
+      inside == start and side == 0
+    } else {
+      border[0] == Edge { inside: start, outside: start + 1 }
+    }
+
+    invariant is_marking(border, old is_traced, is_traced)
+
     if side == 0 { is_traced[inside] = true }
-    points.push(crossing(field, level, inside, inside + steps[side]))
+    border.push(Edge { inside, outside: inside + steps[side] })
     ahead = inside + steps[(side + 1) % 6]
-    if field.values[ahead] > level {
+    prove touches(skin.width, inside, ahead)
+        and touches(skin.width, inside + steps[side], ahead)
+        and touches(skin.width, ahead, inside + steps[side])
+        and ahead + steps[(side + 5) % 6] == inside + steps[side]
+        and (steps[side] == 1) == (side == 0) by {
+      cases side
+    }
+
+    if skin.cells[ahead] {
       inside = ahead
       side = (side + 5) % 6
     } else {
       side = (side + 1) % 6
     }
 
-    if inside == start and side == 0 { return Loop { points } }
+    if inside == start and side == 0 { return border }
+  }
+}
+
+// All that has changed is that each cell with the border on its right is now marked.
+spec fn is_marking(border: [Edge], before: [Bool], after: [Bool]) -> Bool {
+  after.size == before.size and every cell in 0..before.size {
+    after[cell] == (before[cell] or border.has(Edge { inside: cell, outside: cell + 1 }))
   }
 }
 
 // It stays a little clear of both cells, so that loops on either side of one never touch.
-fn crossing(field: Field, level: F64, inside: Int, outside: Int) -> Point {
-  share = (field.values[inside] - level) / (field.values[inside] - field.values[outside])
-  field.grid.point(inside).toward(field.grid.point(outside), share.clamp(0.05, 0.95))
+fn crossing(depth: Field, edge: Edge) -> Point {
+  share = depth.values[edge.inside] / (depth.values[edge.inside] - depth.values[edge.outside])
+  depth.grid.point(edge.inside).toward(depth.grid.point(edge.outside), share.clamp(0.05, 0.95))
 }
 
 pub fn Loop.length(self) -> F64 { length_of(@points + @points[..1]) }

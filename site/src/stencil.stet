@@ -39,6 +39,11 @@ pub data Stencil { width: F64, height: F64, letters: List<Figure> }
 pub fn stencil_of(figures: [Figure], plan: Plan) -> Stencil? {
   claim if result is some(stencil) { stencil.letters.size == figures.size }
 
+  // Whatever the plan, no outline gains or loses a loop.
+  claim if result is some(stencil) {
+    every i, figure in figures { stencil.letters[i].outline.size == figure.outline.size }
+  }
+
   points = figures.flat_map(figure => figure.outline.flat_map(it => it.points))
   if points.is_empty() { return none }
   box = bounds_of(points)

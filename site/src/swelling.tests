@@ -26,15 +26,15 @@ fn evenly_swollen(strokes: [Stroke], swell: F64) -> List<Balloon> {
 }
 
 fn drawn_holes(balloon: Balloon) -> List<Loop> {
-  trace(balloon.depth).filter(it => it.area() < 0.0)
+  trace(balloon.skin, balloon.depth).filter(it => it.area() < 0.0)
 }
 
 fn edge(balloon: Balloon) -> List<Point> {
-  trace(balloon.depth)
+  trace(balloon.skin, balloon.depth)
     .flat_map(it => it.points.map(point => point + Point { x: balloon.stance.shift }))
 }
 
-fn area(balloon: Balloon) -> F64 { trace(balloon.depth).sum(it => it.area()) }
+fn area(balloon: Balloon) -> F64 { trace(balloon.skin, balloon.depth).sum(it => it.area()) }
 
 fn overlap(a: Balloon, b: Balloon) -> Bool {
   edge(a).any(point => b.depth.at(point - Point { x: b.stance.shift }) > 0.0)
@@ -121,8 +121,8 @@ test "any scribbles are drawn with the pieces and holes that they began with" (
   // Each scribble is a letter of its own, even where they cross, as a correction can make them.
   molds = strokes.map(stroke => mold_of(wrap([stroke], 5.0)))
   for i, balloon in swollen(molds, scribbles.map(it => fullest * F64(it.swell) / 255.0)) {
-    before = trace(molds[i].wrapped.depth)
-    expect trace(balloon.depth).size == before.size
+    before = trace(molds[i].wrapped.skin, molds[i].wrapped.depth)
+    expect trace(balloon.skin, balloon.depth).size == before.size
     expect drawn_holes(balloon).size == before.count(it => it.area() < 0.0)
   }
 }

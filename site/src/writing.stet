@@ -66,7 +66,7 @@ pub view Skins() {
       <g class="letter">
         <path
           class="skin"
-          d={path_of(trace(letter.depth))}
+          d={path_of(trace(letter.skin, letter.depth))}
           fill={paint_of(index).tint}
           stroke={paint_of(index).shade}
         />
