@@ -1,4 +1,4 @@
-import ./alphabet { alphabet }
+import ./alphabet { all_glyphs }
 import ./geometry { bounds_of }
 import ./lettering { strokes_of }
 import ./mold { mold_of }
@@ -57,7 +57,7 @@ fn expect_sound_outline(strokes: [Stroke], swell: F64) {
 
 test "no letter's finished outline crosses itself, or loses a hole" {
   set_time_limit(120s)
-  for glyph in alphabet {
+  for glyph in all_glyphs {
     for swell in [8.0, 16.0, 24.0] {
       expect_sound_outline(strokes_of(glyph.path, scale: 2.2), swell)
     }

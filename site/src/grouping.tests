@@ -1,5 +1,5 @@
 import random
-import ./alphabet { alphabet, between, written }
+import ./alphabet { all_glyphs, alphabet, between, careless, written, written_with }
 import ./geometry { Point }
 import ./handwriting { typical_height }
 import ./lettering { sample_name, strokes_of }
@@ -20,9 +20,9 @@ expect groups(sample_name()) == [[0, 1], [2, 3], [4, 5], [6, 7], [8]]
 test "any two letters side by side are told apart, and neither falls to pieces" {
   set_time_limit(120s)
   var misread = List<Text>()
-  for first in alphabet {
-    for second in alphabet {
-      writing = written("{first.name}{second.name}", gap: 14.0)
+  for first in all_glyphs {
+    for second in all_glyphs {
+      writing = written_with([first, second], gap: 14.0)
       if groups(writing.strokes) != writing.letters { misread.push("{first.name}{second.name}") }
     }
   }
@@ -90,19 +90,15 @@ test "a slanting, careless hand is read too" {
   for _ in 0..300 {
     word = List.filled_by(4, _ => "{alphabet[rng.below(alphabet.size)].name}").join("")
     writing = written(word, gap: 22.0)
-    slant = 0.2 * rng.float()
 
     // Each stroke misses its place by up to 3% of a capital's height.
-    strokes = writing.strokes.map(stroke => {
-      miss = Point { x: rng.float() - 0.5, y: rng.float() - 0.5 } * 12.0
-      Stroke {
-        spots: stroke.spots.map(
-          spot => Spot.nearest(spot.point() + miss + Point { x: slant * F64(400 - spot.y) })
-        ),
-      }
-    })
-
+    strokes = careless(writing.strokes, 6.0, edit rng)
     if groups(strokes) != writing.letters { misread.push(word) }
+
+    cell_size = typical_height(strokes) / cells_high
+    skins = writing.letters.map(letter => wrap(letter.map(i => strokes[i]), cell_size).skin)
+    if skins.map(skin => skin.hole_count()) != writing.holes { misread.push("{word} (holes)") }
+    if skins.map(skin => skin.piece_count()) != writing.pieces { misread.push("{word} (pieces)") }
   }
 
   expect misread.join(" ") == ""

@@ -1,4 +1,4 @@
-import ./alphabet { alphabet, written }
+import ./alphabet { alphabet, variants, written, written_with }
 import ./geometry { bounds_of, distance_to_line }
 import ./grouping { letters_of }
 import ./handwriting { typical_height }
@@ -55,8 +55,8 @@ test "a lone stem swells by just as much as it's given" {
 
 test "every letter of the alphabet is drawn with its holes wide open, at any pressure" {
   set_time_limit(120s)
-  for glyphs in alphabet.chunks(6) {
-    writing = written(glyphs.map(glyph => "{glyph.name}").join(""), scale: 1.5)
+  for glyphs in each(alphabet, variants).chunks(6) {
+    writing = written_with(glyphs, scale: 1.5)
     molds = molds_of(writing.strokes)
     for swell in [0.0, 5.0, full_swell, fullest] {
       holes = swollen(molds, molds.map(_ => swell)).map(drawn_holes)

@@ -1,4 +1,4 @@
-import ./alphabet { alphabet, between }
+import ./alphabet { all_glyphs, between }
 import ./lettering { strokes_of }
 import ./stroke { Spot }
 
@@ -10,9 +10,8 @@ fn counts(path: Str) -> (Int, Int) {
 }
 
 test "every letter of the alphabet is wrapped with the holes that it should have" {
-  for glyph in alphabet {
-    pieces = if glyph.name is 'i' | 'j' { 2 } else { 1 }
-    expect (glyph.name, counts(glyph.path)) == (glyph.name, (pieces, glyph.holes))
+  for glyph in all_glyphs {
+    expect (glyph.name, counts(glyph.path)) == (glyph.name, (glyph.pieces(), glyph.holes))
   }
 }
 
