@@ -72,6 +72,7 @@ Everything that the page shows, saves and prints is only tested.
   tenth of the height short, and the other goes on below. So round letters that brush are two.
   A stroke is fairly straight if it's under 1.3 times as long as the distance between its ends. So a
   Y with a big curl may need joining in Tidy, and two letters that make a fork need splitting there.
+- Or they may make an m: an arch springs from the other's leg, and comes down level with its foot.
 - A dot stays apart from its stem, unless it's so near that their skins touch, and pumping never
   closes a C into an O.
 - Letters slide along their line as they swell, until they press together. A clear space between

@@ -135,6 +135,8 @@ pub const variants: List<Glyph> = [
   glyph('k', 1, "M 0 0 L 0 100 1 62 C 40 20 70 76 3 77 L 44 100"),
   glyph('l', 0, "M 0 0 L 0 86 C 0 102 12 102 20 95"),
   glyph('m', 0, "M 0 45 L 0 100 1 66 C 10 38 40 38 40 66 L 40 100 40 66 C 50 38 80 38 80 66 L 80 100"),
+  glyph('m', 0, "M 0 45 L 0 100 M 1 66 C 10 38 40 38 40 66 L 40 100 M 40 66 C 50 38 80 38 80 66 L 80 100"),
+  glyph('m', 0, "M 0 45 L 0 100 1 66 C 10 38 40 38 40 66 L 40 100 M 40 66 C 50 38 80 38 80 66 L 80 100"),
   glyph('n', 0, "M 0 45 L 0 100 M 1 68 C 15 36 48 38 48 68 L 48 100"),
   glyph('o', 1, "M 0 72 C 0 36 54 36 54 72 C 54 109 2 109 0 76"),
   glyph('p', 1, "M 0 45 L 0 135 1 62 C 25 30 52 50 52 72 C 52 102 20 108 2 88"),

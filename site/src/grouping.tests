@@ -194,3 +194,25 @@ test "a stroke that only runs into the next letter doesn't make a Y of it" {
   expect groups_in("M 35 0 L 0 100 M 35 0 L 70 100 M 120 80 C 55 60 55 140 120 115 L 120 160")
     == [[0, 1], [2]]
 }
+
+test "an m is one letter, however wide its arches, and wherever the second one springs from" (
+  width: u8,
+  spring: u8,
+  is_backward: Bool,
+  seed: Int,
+) {
+  (across, low) = (between(28.0, 48.0, width), between(60.0, 78.0, spring))
+  arches = [0.0, across].map(
+    x => "M {x} {low} C {x + 10.0} 36 {x + across} 36 {x + across} 66 L {x + across} 100"
+  )
+  var strokes =
+    strokes_of("M 0 45 L 0 100 {arches.join(" ")}", origin: Point { x: 50.0 }, scale: 3.0)
+  if is_backward { strokes[2] = Stroke { spots: strokes[2].spots.reversed() } }
+  var rng = random.new(seed)
+  expect groups(careless(strokes, 4.0, edit rng)) == [[0, 1, 2]]
+}
+
+test "a letter that only touches the leg of an n doesn't make an m of it" {
+  writing = written("n{each("a", "c", "e", "o", "v", "w")}", gap: 0.0)
+  expect groups(writing.strokes) == writing.letters
+}

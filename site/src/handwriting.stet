@@ -54,6 +54,24 @@ fn Shape.is_fairly_straight(self) -> Bool {
   length_of(@points) < 1.3 * @ends()[0].distance_to(@ends()[1])
 }
 
+fn Shape.ends_from_left(self) -> [Point; 2] {
+  [first, last] = @ends()
+  if first.x <= last.x { [first, last] } else { [last, first] }
+}
+
+// It ends at its bottom, on the right.
+fn Shape.has_right_foot(self) -> Bool {
+  foot = @ends_from_left()[1]
+  foot.x > @bounds.middle().x and foot.y > @bounds.bottom - 0.02
+}
+
+// It rises from its left end, and comes down to a foot without curling back.
+fn Shape.is_arch(self) -> Bool {
+  @has_right_foot()
+    and @bounds.top + touching < @ends_from_left()[0].y
+    and length_of(@points) < 1.2 * (@bounds.width() + @bounds.height())
+}
+
 // The point of this shape that's nearest to the other, and how near that is.
 fn Shape.approach(self, other: Shape) -> (Point, F64) {
   point = @points.min_by(point => distance_to_line(point, other.points)) else panic("no points")
@@ -148,7 +166,18 @@ fn are_one_letter(a: Shape, b: Shape) -> Bool {
   // Two wide shapes that only brush sides, as in "oo", are still two letters.
   ends_meet = a.ends().any(end => distance_to_line(end, b.ends()) < touching)
   ends_meet
-    or (gap < touching and (narrow.width() < widest_stem or is_arm_of(a, b) or is_arm_of(b, a)))
+    or (gap < touching and (narrow.width() < widest_stem or is_limb_of(a, b) or is_limb_of(b, a)))
+}
+
+fn is_limb_of(limb: Shape, other: Shape) -> Bool { is_arm_of(limb, other) or is_next_arch(limb, other) }
+
+// Whether an arch springs from the leg of another, as in an m.
+fn is_next_arch(arch: Shape, other: Shape) -> Bool {
+  arch.is_arch()
+    and other.has_right_foot()
+    and arch.bounds.middle().x > other.bounds.right
+    and (arch.bounds.bottom - other.bounds.bottom).abs() < nearby
+    and distance_to_line(arch.ends_from_left()[0], other.points) < touching
 }
 
 // Whether a stroke comes down onto another, which goes on below it, as the short arm of a Y does.
