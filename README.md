@@ -73,6 +73,8 @@ Everything that the page shows, saves and prints is only tested.
   A stroke is fairly straight if it's under 1.3 times as long as the distance between its ends. So a
   Y with a big curl may need joining in Tidy, and two letters that make a fork need splitting there.
 - Or they may make an m: an arch springs from the other's leg, and comes down level with its foot.
+- A ring or a heart that's just over an upright stem is its dot, if it's under about 45% of the
+  stem's height, and half of the writing's. So is a letter that small on the line above.
 - A dot stays apart from its stem, unless it's so near that their skins touch, and pumping never
   closes a C into an O.
 - Letters slide along their line as they swell, until they press together. A clear space between

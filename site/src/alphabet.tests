@@ -130,6 +130,7 @@ pub const variants: List<Glyph> = [
   glyph('g', 2, "M 48 56 C 25 32 0 52 0 70 C 0 98 35 100 49 78 L 50 45 50 120 C 50 165 -24 140 60 102"),
   glyph('h', 0, "M 0 0 L 0 100 1 68 C 15 36 48 38 48 68 L 48 100"),
   glyph('i', 0, "M 0 46 L 0 88 C 0 102 12 102 18 94 M 0 20 L 3 17"),
+  glyph('i', 1, "M 10 46 L 10 100 M 10 4 C -3 4 -3 24 10 24 C 23 24 23 4 10 4"),
   glyph('j', 0, "M 24 20 M 8 46 L 24 46 24 116 C 24 136 6 138 0 126"),
   glyph('k', 0, "M 0 0 L 0 100 M 40 45 L 2 74 44 100"),
   glyph('k', 1, "M 0 0 L 0 100 1 62 C 40 20 70 76 3 77 L 44 100"),

@@ -216,3 +216,8 @@ test "a letter that only touches the leg of an n doesn't make an m of it" {
   writing = written("n{each("a", "c", "e", "o", "v", "w")}", gap: 0.0)
   expect groups(writing.strokes) == writing.letters
 }
+
+test "a ring over an i is its dot, but an o on the line above an l isn't" {
+  expect groups_in("M 10 46 L 10 100 M 10 4 C -3 4 -3 24 10 24 C 23 24 23 4 10 4") == [[0, 1]]
+  expect groups_in("M 27 0 C -5 0 -5 48 27 48 C 59 48 59 0 27 0 M 27 75 L 27 175") == [[0], [1]]
+}

@@ -148,6 +148,7 @@ pub fn joins_of(shapes: [Shape]) -> List<(Int, Int)> {
 }
 
 fn are_one_letter(a: Shape, b: Shape) -> Bool {
+  if is_large_dot_of(a, b) or is_large_dot_of(b, a) { return true }
   if not a.bounds.grown(nearby).meets(b.bounds) { return false }
 
   (_, gap) = a.approach(b)
@@ -167,6 +168,16 @@ fn are_one_letter(a: Shape, b: Shape) -> Bool {
   ends_meet = a.ends().any(end => distance_to_line(end, b.ends()) < touching)
   ends_meet
     or (gap < touching and (narrow.width() < widest_stem or is_limb_of(a, b) or is_limb_of(b, a)))
+}
+
+// A ring or a heart can be too large for a dot, and still be plainly one from the stem under it.
+fn is_large_dot_of(dot: Shape, stem: Shape) -> Bool {
+  is_small = max(dot.bounds.width(), dot.bounds.height()) < 0.45 * min(stem.bounds.height(), 1.1)
+  above = stem.bounds.top - dot.bounds.bottom
+  is_small
+    and stem.is_stem()
+    and 0.0 < above < 0.5 * stem.bounds.height()
+    and dot.bounds.shared_width(stem.bounds) > -touching
 }
 
 fn is_limb_of(limb: Shape, other: Shape) -> Bool { is_arm_of(limb, other) or is_next_arch(limb, other) }
