@@ -79,7 +79,10 @@ Everything that the page shows, saves and prints is only tested.
   closes a C into an O.
 - Letters slide along their line as they swell, until they press together. A clear space between
   words is kept. Two lines of writing squash against each other, but don't move apart.
-- Letters whose strokes cross, as after a split by hand, overlap there unless they slide clear.
+  If sliding would run one letter into another, as a tail into the line below, all of them stop
+  short, and squash where they are.
+- Letters whose strokes cross, as after a split by hand, overlap there unless they slide clear. So
+  may two that were written under a tenth of the height apart.
 - A new stroke can join a pinned letter. Only Undo, "Take out the pins" or another correction
   changes a pin.
 - Printing stops at 300 pages. The saved file has no such limit.

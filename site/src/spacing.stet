@@ -3,11 +3,14 @@
 import ./geometry { rows_of }
 import ./mold { Mold }
 import ./swelling { Stance, full_swell }
-import ./wrapping { cells_high }
+import ./wrapping { cells_high, snug_radius }
 
 // Neighbors are given this share of the room that they'd need to swell freely.
 const squeeze = 0.54
 const word_space = 0.45 * cells_high
+
+// Two letters' lines have to be this far apart for their snug skins to be clear of each other.
+const elbow_room = 6.5
 
 pub fn stances_of(molds: [Mold], swells: [F64]) -> List<Stance> {
   require swells.size == molds.size
@@ -23,7 +26,38 @@ pub fn stances_of(molds: [Mold], swells: [F64]) -> List<Stance> {
     }
   }
 
+  // A tail can hang between the letters of the next line. All sliding stops before it hits one.
+  var share = 1.0
+  for later, mold in molds {
+    for earlier, other in molds[..later] {
+      share = min(share, free_share(mold, other, stances[later].shift - stances[earlier].shift))
+    }
+  }
+
+  for edit stance in stances { stance.shift *= share }
   stances
+}
+
+// How much of a slide one letter can make before it bumps into another. Two that touch already may
+// slide as they like, since that can part them.
+fn free_share(mover: Mold, other: Mold, slide: F64) -> F64 {
+  swept = mover.bounds.union(mover.bounds.shifted(slide))
+  if not swept.grown(elbow_room).meets(other.bounds) { return 1.0 }
+
+  var share = 1.0
+  for a in mover.bones {
+    for b in other.bones {
+      (across, down) = (b.x - a.x, b.y - a.y)
+      if down.abs() >= elbow_room { continue }
+      if a.distance_to(b) < 2.0 * snug_radius { return 1.0 }
+      if across * slide > 0.0 {
+        room = across.abs() - (elbow_room * elbow_room - down * down).sqrt()
+        share = min(share, max(room, 0.0) / slide.abs())
+      }
+    }
+  }
+
+  share
 }
 
 type Standing { mold: read Mold, swell: F64 }

@@ -127,8 +127,15 @@ fn clearance_of(own: Int, molds: [Mold], stances: [Stance]) -> Field {
     offset = Point { x: stance.shift - stances[other].shift }
     for cell, distance in mold.distance.values {
       if distance > stance.swell + 2.0 { continue }
-      theirs = neighbor.slack_at(grid.point(cell) + offset)
+      point = grid.point(cell) + offset
+      theirs = neighbor.slack_at(point)
       values[cell] = min(values[cell], theirs * share - mold.slack.values[cell] * (1.0 - share))
+
+      // The slack is blurred, so in a narrow gap the wall can stray into the neighbor's snug skin.
+      if theirs < 6.0 {
+        inside = neighbor.wrapped.depth.at(point)
+        if inside > -1.5 { values[cell] = min(values[cell], -inside) }
+      }
     }
   }
 
