@@ -221,3 +221,8 @@ test "a ring over an i is its dot, but an o on the line above an l isn't" {
   expect groups_in("M 10 46 L 10 100 M 10 4 C -3 4 -3 24 10 24 C 23 24 23 4 10 4") == [[0, 1]]
   expect groups_in("M 27 0 C -5 0 -5 48 27 48 C 59 48 59 0 27 0 M 27 75 L 27 175") == [[0], [1]]
 }
+
+test "a ring doesn't also take the next letter's stem, which slants in under it" {
+  ring = "M 36 1 C 23 1 21 24 34 24 C 47 24 49 1 36 1"
+  expect groups_in("M 28 46 L 17 100 {ring} M 60 45 L 42 135") == [[0, 1], [2]]
+}

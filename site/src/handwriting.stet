@@ -44,6 +44,8 @@ fn shape_of(take points: List<Point>) -> Shape {
 
 fn Shape.ends(self) -> [Point; 2] { [@points[0], @points[@points.size - 1]] }
 
+fn Shape.top(self) -> Point { @points.min_by(point => point.y) else panic("no points") }
+
 // A plain upright line, as in an l or either side of an H.
 fn Shape.is_stem(self) -> Bool {
   @bounds.width() < widest_stem * @bounds.height() and length_of(@points) < 1.25 * @bounds.height()
@@ -124,7 +126,7 @@ fn doubt_along_bar(share: F64) -> F64 {
 // A dot belongs over the top of something, and for choice over something narrow. A tall neighbor
 // is often nearer than its own i, but rises past it.
 fn doubt_of_dot(dot: Point, body: Shape) -> F64 {
-  top = body.points.min_by(point => point.y) else panic("no points")
+  top = body.top()
   aside = max(0.0, max(body.bounds.left - dot.x, dot.x - body.bounds.right))
   above = top.y - dot.y
   below = dot.y - body.bounds.bottom
@@ -177,7 +179,7 @@ fn is_large_dot_of(dot: Shape, stem: Shape) -> Bool {
   is_small
     and stem.is_stem()
     and 0.0 < above < 0.5 * stem.bounds.height()
-    and dot.bounds.shared_width(stem.bounds) > -touching
+    and dot.bounds.left < stem.top().x < dot.bounds.right
 }
 
 fn is_limb_of(limb: Shape, other: Shape) -> Bool { is_arm_of(limb, other) or is_next_arch(limb, other) }
@@ -223,7 +225,7 @@ fn stems_bridged_by(bar: Shape, shapes: [Shape]) -> (Int, Int)? {
 
 // The stem of an E or an F has one, and that of an H doesn't.
 fn has_top_bar(stem: Shape, shapes: [Shape]) -> Bool {
-  top = stem.points.min_by(point => point.y) else panic("no points")
+  top = stem.top()
   shapes.any(
     bar => bar.kind == :bar
       and bar.ends().any(end => end.distance_to(top) < nearby and end.x < bar.bounds.middle().x)
