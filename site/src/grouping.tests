@@ -44,6 +44,12 @@ test "a dot that has drifted over the next letter goes back to its i" {
     == [[0, 2], [1]]
 }
 
+test "a dot stays with its j, though the hook of the next one slants in under it" {
+  first = "M 52 20 M 30 46 L 46 46 32 116 C 28 136 10 138 6 126"
+  second = "M 98 20 M 76 46 L 92 46 78 116 C 74 136 56 138 52 126"
+  expect groups_in("{first} {second}") == [[0, 1], [2, 3]]
+}
+
 test "a dot that's put in last, or first, finds its letter" {
   expect groups_in("M 1 20 M 0 46 L 0 100 M 30 46 L 30 100 M 32 21") == [[0, 1], [2, 3]]
 }

@@ -127,7 +127,11 @@ fn doubt_along_bar(share: F64) -> F64 {
 // is often nearer than its own i, but rises past it.
 fn doubt_of_dot(dot: Point, body: Shape) -> F64 {
   top = body.top()
-  aside = max(0.0, max(body.bounds.left - dot.x, dot.x - body.bounds.right))
+
+  // Only the upper half counts, since a hook can reach in under the letter before.
+  middle = body.bounds.middle()
+  head = bounds_of(body.points.filter(point => point.y <= middle.y))
+  aside = max(0.0, max(head.left - dot.x, dot.x - head.right))
   above = top.y - dot.y
   below = dot.y - body.bounds.bottom
   upright = if above > 0.0 { 0.2 * above } else { 0.4 + 0.2 * max(below, 0.0) }
