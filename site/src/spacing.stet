@@ -16,6 +16,9 @@ pub fn stances_of(molds: [Mold], swells: [F64]) -> List<Stance> {
   require swells.size == molds.size
   claim result.size == molds.size
 
+  // Each letter keeps its own air, wherever it slides.
+  claim every i, swell in swells { identical(result[i].swell, swell) }
+
   var stances = swells.map(swell => Stance { swell, shift: 0.0 })
   for row in rows_of(molds.map(mold => mold.bounds)) {
     shifts = shifts_along(row.map(i => Standing { mold: molds[i], swell: swells[i] }))
