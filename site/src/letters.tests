@@ -94,3 +94,10 @@ test "a narrow V and M have no holes" {
 test "a dot floats, even close over its stem" {
   expect_letters("M 150 110 L 150 390 M 300 240 L 300 390 M 300 214", [(1, 0), (2, 0)])
 }
+
+test "an m in three strokes is one letter, and an i keeps the ring that dots it" {
+  arches =
+    "M 302 290 C 330 210 420 210 420 290 L 420 390 M 420 290 C 450 210 540 210 540 290 L 540 390"
+  ring = "M 640 110 C 600 110 600 172 640 172 C 680 172 680 110 640 110"
+  expect_letters("M 300 230 L 300 390 {arches} M 640 230 L 640 390 {ring}", [(1, 0), (2, 1)])
+}

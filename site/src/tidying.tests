@@ -1,5 +1,5 @@
 import test_tabs { BrowserTab, css, wait }
-import ./gestures { draw, open_sample, outline_of, tally }
+import ./gestures { draw, hold, open_sample, outline_of, tally }
 
 with test_tabs
 
@@ -87,4 +87,19 @@ test "rubbing out the last stroke goes back to the writing board" {
   }
 
   expect tab.is_visible("Write a name here") and tab.is_disabled("Pump it up")
+}
+
+test "a correction outlasts pumping, extra air and rubbing out" {
+  tab = open_tidying()
+  tap_stroke(tab, 8)
+  tap_stroke(tab, 9)
+  tab.click("Pump")
+  hold(tab, "Hold to pump", 2s)
+  tab.type("Extra air for letter 5", "100")
+  expect outline_of(tab, 4).size == 1 and outline_of(tab, 5).size == 3
+  tab.click("Tidy")
+  expect owners(tab) == "112233455" and tally(tab) == "5 letters, 2 holes"
+  tap_stroke(tab, 1)
+  tab.click("Rub out")
+  expect owners(tab) == "12233455" and tab.texts(css(".pinned text")) == ["4", "5"]
 }
