@@ -9,7 +9,9 @@ pub data Glyph { name: Char, holes: Int, path: Text }
 
 fn glyph(name: Char, holes: Int, path: Str) -> Glyph { Glyph { name, holes, path } }
 
-pub fn Glyph.pieces(self) -> Int { if @name is 'i' | 'j' { 2 } else { 1 } }
+pub fn Glyph.pieces(self) -> Int {
+  if @name is 'i' | 'j' { 2 } else { 1 }
+}
 
 pub const alphabet: List<Glyph> = [
   glyph('A', 1, "M 35 0 L 0 100 M 36 1 L 70 100 M 13 66 L 58 65"),
@@ -126,8 +128,16 @@ pub const variants: List<Glyph> = [
   glyph('d', 1, "M 48 58 C 25 32 0 52 0 74 C 0 106 35 106 49 86 L 50 0 51 100"),
   glyph('e', 1, "M 49 71 C 48 36 0 36 0 73 C 0 102 30 106 48 93 M 1 72 L 49 71"),
   glyph('f', 0, "M 48 6 C 31 -8 20 4 20 25 L 20 116 C 20 134 8 136 0 130 M 4 46 L 42 45"),
-  glyph('g', 1, "M 48 56 C 25 32 0 52 0 72 C 0 102 35 104 49 82 L 50 45 50 112 C 50 142 12 140 4 124"),
-  glyph('g', 2, "M 48 56 C 25 32 0 52 0 70 C 0 98 35 100 49 78 L 50 45 50 120 C 50 165 -24 140 60 102"),
+  glyph(
+    'g',
+    1,
+    "M 48 56 C 25 32 0 52 0 72 C 0 102 35 104 49 82 L 50 45 50 112 C 50 142 12 140 4 124",
+  ),
+  glyph(
+    'g',
+    2,
+    "M 48 56 C 25 32 0 52 0 70 C 0 98 35 100 49 78 L 50 45 50 120 C 50 165 -24 140 60 102",
+  ),
   glyph('h', 0, "M 0 0 L 0 100 1 68 C 15 36 48 38 48 68 L 48 100"),
   glyph('i', 0, "M 0 46 L 0 88 C 0 102 12 102 18 94 M 0 20 L 3 17"),
   glyph('i', 1, "M 10 46 L 10 100 M 10 4 C -3 4 -3 24 10 24 C 23 24 23 4 10 4"),
@@ -135,9 +145,21 @@ pub const variants: List<Glyph> = [
   glyph('k', 0, "M 0 0 L 0 100 M 40 45 L 2 74 44 100"),
   glyph('k', 1, "M 0 0 L 0 100 1 62 C 40 20 70 76 3 77 L 44 100"),
   glyph('l', 0, "M 0 0 L 0 86 C 0 102 12 102 20 95"),
-  glyph('m', 0, "M 0 45 L 0 100 1 66 C 10 38 40 38 40 66 L 40 100 40 66 C 50 38 80 38 80 66 L 80 100"),
-  glyph('m', 0, "M 0 45 L 0 100 M 1 66 C 10 38 40 38 40 66 L 40 100 M 40 66 C 50 38 80 38 80 66 L 80 100"),
-  glyph('m', 0, "M 0 45 L 0 100 1 66 C 10 38 40 38 40 66 L 40 100 M 40 66 C 50 38 80 38 80 66 L 80 100"),
+  glyph(
+    'm',
+    0,
+    "M 0 45 L 0 100 1 66 C 10 38 40 38 40 66 L 40 100 40 66 C 50 38 80 38 80 66 L 80 100",
+  ),
+  glyph(
+    'm',
+    0,
+    "M 0 45 L 0 100 M 1 66 C 10 38 40 38 40 66 L 40 100 M 40 66 C 50 38 80 38 80 66 L 80 100",
+  ),
+  glyph(
+    'm',
+    0,
+    "M 0 45 L 0 100 1 66 C 10 38 40 38 40 66 L 40 100 M 40 66 C 50 38 80 38 80 66 L 80 100",
+  ),
   glyph('n', 0, "M 0 45 L 0 100 M 1 68 C 15 36 48 38 48 68 L 48 100"),
   glyph('o', 1, "M 0 72 C 0 36 54 36 54 72 C 54 109 2 109 0 76"),
   glyph('p', 1, "M 0 45 L 0 135 1 62 C 25 30 52 50 52 72 C 52 102 20 108 2 88"),
@@ -166,12 +188,20 @@ pub data Writing {
 
 pub fn written(word: Str, scale: F64 = 2.0, gap: F64 = 18.0) -> Writing {
   var glyphs = List<Glyph>()
-  for name in word.chars { glyphs.push(alphabet.first_where(it => it.name == name) else glyph(name, 0, "")) }
+  for name in word.chars {
+    glyphs.push(alphabet.first_where(it => it.name == name) else glyph(name, 0, ""))
+  }
+
   written_with(glyphs, scale: scale, gap: gap)
 }
 
 // A glyph with no path is a space.
-pub fn written_with(glyphs: [Glyph], scale: F64 = 2.0, gap: F64 = 18.0, top: F64 = 60.0) -> Writing {
+pub fn written_with(
+  glyphs: [Glyph],
+  scale: F64 = 2.0,
+  gap: F64 = 18.0,
+  top: F64 = 60.0,
+) -> Writing {
   var writing = Writing {}, x = 40.0
   for found in glyphs {
     if found.path.is_empty() {

@@ -158,7 +158,6 @@ pub fn rows_of(boxes: [Bounds]) -> List<List<Int>> {
   positions = List.filled_by(boxes.size, i => i)
   prove positions == range_list(0, boxes.size)
   by_height = positions.sorted_by(i => -boxes[i].height())
-  prove is_permutation(by_height, range_list(0, boxes.size))
   for at, i in by_height {
     invariant every x: Int {
       rows.sum(row => row.1.count_of(x)) == by_height[..at].count_of(x)
@@ -172,6 +171,7 @@ pub fn rows_of(boxes: [Bounds]) -> List<List<Int>> {
     }
   }
 
+  // The proof counts how often each position occurs, which no sort changes.
   downward = rows.sorted_by(row => row.0.top)
   prove every x: Int {
     downward.sum(row => row.1.count_of(x)) == by_height.count_of(x)

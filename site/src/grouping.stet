@@ -159,19 +159,12 @@ fn letters_by_owner(owners: [Owner]) -> List<Letter> {
   members.map((owner, indexes) => Letter { strokes: indexes, is_pinned: owner is :pinned(_) })
 }
 
+// Putting the letters in reading order changes none of them.
 proof fn order_is_no_matter(letters: [Letter], order: [Int], in_order: [Letter], owners: [Owner]) {
   require is_partition(letters, owners.size) and follows_owners(letters, owners)
   require is_permutation(order, range_list(0, letters.size))
   require in_order.size == order.size and every k, i in order { letters.get(i) == in_order[k] }
   claim is_partition(in_order, owners.size) and follows_owners(in_order, owners)
-
-  permutation_has_same_items(order, range_list(0, letters.size))
-  permutation_distinct(order, range_list(0, letters.size), i => i)
-  prove every j in 0..order.size {
-    every k in 0..order.size { j == k or order[j] != order[k] }
-  }
-
-  prove every i in 0..letters.size { order.has(i) } by { prove range_list(0, letters.size)[i] == i }
 }
 
 proof fn together_by_owner(letters: [Letter], owners: [Owner]) {

@@ -186,7 +186,9 @@ fn is_large_dot_of(dot: Shape, stem: Shape) -> Bool {
     and dot.bounds.left < stem.top().x < dot.bounds.right
 }
 
-fn is_limb_of(limb: Shape, other: Shape) -> Bool { is_arm_of(limb, other) or is_next_arch(limb, other) }
+fn is_limb_of(limb: Shape, other: Shape) -> Bool {
+  is_arm_of(limb, other) or is_next_arch(limb, other)
+}
 
 // Whether an arch springs from the leg of another, as in an m.
 fn is_next_arch(arch: Shape, other: Shape) -> Bool {

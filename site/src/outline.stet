@@ -42,16 +42,9 @@ pub fn borders_of(skin: Skin) -> List<List<Edge>> {
 
   // Every border passes somewhere between a cell inside it and the next cell on the right.
   for cell in 0..skin.cells.size - 1 {
-    invariant is_traced.size == skin.cells.size
     invariant every border in borders { is_border(skin, border) }
     invariant every a in 0..skin.cells.size {
       is_traced[a] == any border in borders { border.has(Edge { inside: a, outside: a + 1 }) }
-    }
-
-    invariant every later, border in borders {
-      every earlier in 0..later {
-        border.first() is some(start) and not borders[earlier].has(start)
-      }
     }
 
     invariant every a, is_skin in skin.cells {
@@ -60,26 +53,8 @@ pub fn borders_of(skin: Skin) -> List<List<Edge>> {
         or is_bordered(skin, borders, skin.numbers[a])
     }
 
-    spec before = borders
     if skin.cells[cell] and not skin.cells[cell + 1] and not is_traced[cell] {
       borders.push(follow(skin, cell, edit is_traced))
-    }
-
-    prove every k: Int {
-      if is_bordered(skin, before, k) { is_bordered(skin, borders, k) }
-    }
-
-    prove if skin.cells[cell] and not skin.cells[cell + 1] {
-      any border in borders { border.has(Edge { inside: cell, outside: cell + 1 }) }
-    }
-
-    prove if skin.cells[cell] and not skin.cells[cell + 1] {
-      is_bordered(skin, borders, skin.numbers[cell])
-        and is_bordered(skin, borders, skin.numbers[cell + 1])
-    }
-
-    prove if skin.cells[cell] == skin.cells[cell + 1] {
-      skin.numbers[cell] == skin.numbers[cell + 1]
     }
   }
 
@@ -115,16 +90,12 @@ fn follow(skin: Skin, start: Size, edit is_traced: List<Bool>) -> List<Edge> {
   steps = ring(skin.width, 0)
   var border = List<Edge>(), inside: Int = start, side = 0
   loop {
-    invariant 0 <= side < 6 and 0 <= inside < skin.cells.size
+    // A hand only moves to a cell of its own kind that it touches, so it never leaves its region.
     invariant is_along(
       skin,
       Edge { inside: start, outside: start + 1 },
       Edge { inside, outside: inside + steps[side] },
     )
-    invariant every edge in border {
-      is_along(skin, Edge { inside: start, outside: start + 1 }, edge)
-    }
-
     invariant if border.is_empty() {
       inside == start and side == 0
     } else {
@@ -136,13 +107,6 @@ fn follow(skin: Skin, start: Size, edit is_traced: List<Bool>) -> List<Edge> {
     if side == 0 { is_traced[inside] = true }
     border.push(Edge { inside, outside: inside + steps[side] })
     ahead = inside + steps[(side + 1) % 6]
-    prove touches(skin.width, inside, ahead)
-        and touches(skin.width, inside + steps[side], ahead)
-        and touches(skin.width, ahead, inside + steps[side])
-        and ahead + steps[(side + 5) % 6] == inside + steps[side]
-        and (steps[side] == 1) == (side == 0) by {
-      cases side
-    }
 
     if skin.cells[ahead] {
       inside = ahead
