@@ -22,36 +22,61 @@ It's written in Stet, whose pages are experimental. It has been tried only in Ch
 
 ## The rules, and how far each is checked
 
+The proofs are about calls that finish. That nothing panics or runs forever is only tested. The
+tests write with 128 glyphs, which give at least two ways to form each of the 52 letters.
+
 **Swelling never changes the number of letters, or the number of holes in any letter.**
 A letter's skin is a set of cells on a grid of its own, and it only takes a new cell if that opens
 no hole, closes none, and joins no two pieces.
-- Proved: the count of a skin's holes and pieces is the true one. Swelling gives one skin for each
-  letter, with the same counts, and it still covers all that it did before. A skin takes every cell
-  that it's offered and safely can. Pumping never alters a stroke's path or its correction.
-- Only tested: that the outlines which are drawn and saved have those same holes and don't cross
-  themselves, on an alphabet and on random scribbles. On chosen letters, that holes stay wide enough
-  to see, and that neighbors press together without overlapping.
+- Proved, of air: pumping changes nothing but air, and banners that differ only in air have the same
+  letters in the same snug skins. The compiler checks that the page lists and wraps letters only
+  through `layout_of`, which can't be given any air.
+- Proved, of skins: a skin's list of pieces and regions of air is the true one. Each letter gets one
+  skin, and swelling keeps its counts, and all that it covered before. A skin takes every cell that
+  it's offered and safely can.
+- Proved, of outlines: they're traced round that same skin, and the depth that places their points
+  is positive in just the cells that it covers. Every piece and every hole gets a loop, and each
+  loop runs between one piece and one region of air. Polishing and enlarging keep the number of
+  loops.
+- Only tested: that a skin stays off the rim of its grid, so that one region of air is the outside.
+  That no piece or hole gets a second loop, and that the finished loops run the right way round and
+  don't cross. These are tried on every glyph and on random scribbles. On the glyphs, that holes
+  stay wide enough to see.
+
+**Neighbors press together without overlapping.** This is only tested. Overlaps are looked for
+between all the finished outlines, at varied air and extra air: for every glyph, and for generated
+words, pairs of lines and scribbles. That letters do press is tested on chosen words.
+
+**Each stroke is in exactly one letter.** This is proved of the list of letters that the page uses,
+and so is that no letter is empty. That they're listed in reading order is only tested.
 
 **A dot or a crossbar joins the letter that it most plausibly belongs to.**
-- Proved: unless its letter was corrected by hand, it's given to the stroke that has the best
-  score, of all those that aren't dots or bars. It stands alone only if there's no such stroke.
-- Only tested: that the score, and telling a dot or a bar from other strokes, agree with a reader.
-  The tests try every pair of 52 letters, a careless slanting hand, and dots and bars that stray.
+- Proved: unless it has a pin, it's in the same letter as the stroke that has the best score, of all
+  those that aren't dots or bars, if there's any such stroke.
+- Only tested: that the score, and telling a dot or a bar from other strokes, agree with a reader,
+  and that a ring over an i joins it. The tests try every pair of glyphs, a careless slanting hand,
+  and dots and bars that stray.
 
 **A grouping that was corrected by hand stays corrected.** A correction pins the letters involved.
-- Proved: it puts the picked strokes with the chosen letter, or by themselves, and keeps earlier
-  corrections to other strokes. Whatever else is on the board, strokes with the same pin are in one
-  letter, and strokes with different pins never are. Rubbing out leaves other strokes' pins alone.
-- Only tested: listing the letters from that grouping, and keeping pins through more writing and a
+- Proved: it puts the picked strokes together, and with the chosen letter if there's one. It parts
+  them from the rest of their old letter, pins both, and keeps earlier corrections to other strokes.
+  Whatever else is on the board, strokes with the same pin are in one letter, and strokes with
+  different pins never are. A letter is marked as pinned just if one of its strokes is. Writing,
+  pumping and rubbing out leave other strokes' pins alone.
+- Only tested: that a correction regroups no unpinned letter elsewhere, and keeping pins through a
   reload.
 
 **A small gap in a letter is closed, and a wide one isn't.** This is only tested, on generated stems
-and arms of any tilt, on scribbles, and on shaky corners that must get no hole.
+and arms of any tilt, on scribbles, and on shaky corners that must get no hole. So is that each
+glyph gets the holes and pieces that a reader would count, in a neat hand and in a careless one.
 
 **Which strokes make one letter,** apart from dots, bars and pins, is only tested: on every pair of
-52 letters, on generated Ys, and on round letters that brush.
+glyphs, on generated words, Ys and ms, and on round letters that brush. All of that writing is made
+up, and none is from a real hand.
 
-Everything that the page shows, saves and prints is only tested.
+It's also proved that rubbing out removes just the picked strokes, that air goes only where it's
+sent, and that a name is never cut into more than 300 pages. How the page's state passes one stage's
+answer to the next, Undo, and everything that the page shows, saves and prints are only tested.
 
 ## What the page decides
 
@@ -93,7 +118,7 @@ It's all in site/src. The files in the first three rows have no vars or views.
 
 | Job | Files |
 |-|-|
-| Strokes into letters | stroke, handwriting, grouping, banner, lettering |
+| Strokes into letters | stroke, handwriting, grouping, banner, layout, lettering |
 | Letters into balloons | regions and skin (the proofs about holes), wrapping, folds, mold, spacing, swelling |
 | Balloons into drawings | geometry, field, outline, figure, colors, stencil, tiling |
 | State | studio, inflation |

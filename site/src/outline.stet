@@ -1,5 +1,6 @@
 // Turns a skin into the lines that are drawn. It joins cells exactly as regions.stet does, so a
-// skin gets one loop for each piece and one for each hole, and no two loops cross.
+// skin gets one loop for each piece and one for each hole, and no two loops cross. That none is
+// missed is proved, and the rest is tested.
 import ./field { Field }
 import ./geometry { Point, length_of, resampled, smoothed }
 import ./regions { ring, touches }
