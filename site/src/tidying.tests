@@ -103,3 +103,13 @@ test "a correction outlasts pumping, extra air and rubbing out" {
   tab.click("Rub out")
   expect owners(tab) == "12233455" and tab.texts(css(".pinned text")) == ["4", "5"]
 }
+
+test "a tap on a stroke picks that one, though a later stroke is close beside it" {
+  tab = open_sample()
+  tab.click("Write your own name")
+  draw(tab, [(100.0, 100.0), (100.0, 200.0)])
+  draw(tab, [(114.0, 100.0), (114.0, 200.0)])
+  tab.click("Tidy")
+  tap_at(tab, 100.0, 150.0)
+  expect tab.name_of(css("[aria-pressed=true]")) == "Stroke 1, in letter 1"
+}
