@@ -1,7 +1,10 @@
 // What the page tests do with a pointer, and read back from the page.
+import json
 import test_tabs { BrowserTab, css, open_blank_tab, wait }
+import ./banner { Banner }
 import ./geometry { Point }
 import ./outline { Loop }
+import ./stroke { Stroke }
 
 // Draws through these points of the board.
 pub fn draw(tab: BrowserTab, points: [(F64, F64)]) {
@@ -19,6 +22,16 @@ pub fn tally(tab: BrowserTab) -> Text { tab.texts(css(".tally")).join("") }
 pub fn open_sample() -> BrowserTab {
   tab = open_blank_tab()
   tab.set_frame_rate(5)
+  tab.visit("/")
+  wait(2s)
+  tab
+}
+
+// Opens the page on this writing, with no air in it.
+pub fn open_with(strokes: [Stroke]) -> BrowserTab {
+  tab = open_blank_tab()
+  tab.set_frame_rate(5)
+  tab.store(:local, "banner", json.encode(Banner { strokes }))
   tab.visit("/")
   wait(2s)
   tab

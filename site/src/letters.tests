@@ -1,8 +1,6 @@
 // Letters as people write them, followed from the board to the pump, the files and the printer.
-import json
-import test_tabs { BrowserTab, css, open_blank_tab, wait }
-import ./banner { Banner }
-import ./gestures { hold, loops_in, outline_of, paths_in, saved_file, tally }
+import test_tabs { css }
+import ./gestures { hold, loops_in, open_with, outline_of, paths_in, saved_file, tally }
 import ./lettering { strokes_of }
 import ./outline { Loop }
 
@@ -10,23 +8,13 @@ with test_tabs
 
 const stem = "M 300 110 L 300 390"
 
-// Opens the page on this writing, with no air in it.
-fn open_with(path: Str) -> BrowserTab {
-  tab = open_blank_tab()
-  tab.set_frame_rate(5)
-  tab.store(:local, "banner", json.encode(Banner { strokes: strokes_of(path) }))
-  tab.visit("/")
-  wait(2s)
-  tab
-}
-
 fn counts(loops: [Loop]) -> (Int, Int) {
   (loops.count(it => it.area() > 0.0), loops.count(it => it.area() < 0.0))
 }
 
 // `letters` has the pieces and the holes of each, which must be the same with no air and with full.
 fn expect_letters(path: Str, letters: [(Int, Int)]) {
-  tab = open_with(path)
+  tab = open_with(strokes_of(path))
   holes = letters.sum(it => it.1).with_noun("hole", "holes")
   for air in ["0%", "100%"] {
     expect tab.texts(css("output")) == [air]

@@ -1,5 +1,9 @@
+import random
 import test_tabs { BrowserTab, css, wait }
-import ./gestures { draw, hold, open_sample, outline_of, tally }
+import ./alphabet { all_glyphs, written, written_with }
+import ./geometry { Point, distance_to_line }
+import ./gestures { draw, hold, open_sample, open_with, outline_of, tally }
+import ./stroke { Stroke }
 
 with test_tabs
 
@@ -112,4 +116,28 @@ test "a tap on a stroke picks that one, though a later stroke is close beside it
   tab.click("Tidy")
   tap_at(tab, 100.0, 150.0)
   expect tab.name_of(css("[aria-pressed=true]")) == "Stroke 1, in letter 1"
+}
+
+// Where a stroke is furthest from all the others.
+fn clearest_point(index: Int, strokes: [Stroke]) -> Point {
+  others = (strokes[..index] + strokes[index + 1..]).flat_map(stroke => stroke.points(1.0))
+  strokes[index].points(1.0).max_by(point => distance_to_line(point, others))
+    else panic("no points")
+}
+
+test "every stroke can be picked by a tap, in small writing and in any order" {
+  set_time_limit(120s)
+  var rng = random.new(each(1, 2))
+  glyphs = List.filled_by(6, _ => all_glyphs[rng.below(all_glyphs.size)])
+  var strokes = written("ili", scale: 0.8, gap: 14.0).strokes
+    + written_with(glyphs, scale: 0.8, gap: 14.0, top: 200.0).strokes
+  rng.shuffle(edit strokes)
+  tab = open_with(strokes)
+  tab.click("Tidy")
+  for index in 0..strokes.size {
+    point = clearest_point(index, strokes)
+    tap_at(tab, point.x, point.y)
+    expect tab.name_of(css("[aria-pressed=true]")).cut(',').0 == "Stroke {index + 1}"
+    tab.press("escape")
+  }
 }
