@@ -159,7 +159,7 @@ h1 { margin: 0; font-size: 1.3rem; font-weight: 800; color: var(--gold) }
 /* Tidying */
 
 .handle { fill: none; stroke: transparent; stroke-width: 34; outline: none; cursor: pointer }
-.handle:hover { stroke: #35143118 }
+.handle.hovered { stroke: #35143118 }
 .handle[aria-pressed="true"] { stroke: #35143155 }
 .handle:focus-visible { stroke: #2280de55 }
 .handle[aria-pressed="true"]:focus-visible { stroke: #12306e88 }

@@ -1,6 +1,6 @@
 // One line of the pen, from where it touched the board to where it was lifted.
 import json { Json }
-import ./geometry { Point, resampled }
+import ./geometry { Point, distance_to_line, resampled }
 
 pub const board_width = 1200
 pub const board_height = 500
@@ -30,4 +30,19 @@ Stroke is Json
 
 pub fn Stroke.points(self, step: F64) -> List<Point> {
   resampled(@spots.map(spot => spot.point()), step)
+}
+
+// A tap has to be within `tap_reach` of a stroke. One within `tap_blur` is as good as on it.
+const tap_reach = 17.0
+const tap_blur = 3.0
+
+// The stroke that's nearest to a tap. Of several that it's on, that's the shortest, since a longer
+// one can be tapped somewhere else.
+pub fn stroke_at(strokes: [Stroke], tap: Point) -> Int? {
+  lines = strokes.map(stroke => stroke.points(1.0))
+  misses = lines.map(line => max(distance_to_line(tap, line), tap_blur))
+  List
+    .filled_by(lines.size, i => i)
+    .filter(i => misses[i] <= tap_reach)
+    .min_by(i => (misses[i], lines[i].size))
 }

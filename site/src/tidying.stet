@@ -3,9 +3,9 @@ import icons { Icon }
 import ./colors { paint_of }
 import ./geometry { bounds_of }
 import ./outline { path_along }
-import ./stroke { board_height, board_width }
+import ./stroke { board_height, board_width, stroke_at }
 import ./studio
-import ./writing { Skins }
+import ./writing { Skins, spot_of }
 
 live picked_letter = if studio.picked.first() is some(stroke) { letter_with(stroke) } else { none }
 
@@ -30,26 +30,44 @@ fn tap(stroke: Int) {
   }
 }
 
+// Handles overlap, so the one that the browser finds on top may not be the nearest.
+fn stroke_under(event: PointerEvent) -> Int? {
+  stroke_at(studio.banner.strokes, spot_of(event).point())
+}
+
+// A screen reader clicks a handle without pointing at it.
+fn is_pointed(click: PointerEvent) -> Bool { click.click_count > 0 }
+
 pub view Board() {
-  <svg class="board" viewBox="0 0 {board_width} {board_height}" role="group" aria-label="Strokes">
-    <Skins/>
-    for index, letter in studio.letters key index {
-      <Label index={index} is_pinned={letter.is_pinned}/>
-    }
-    for index, stroke in studio.banner.strokes key index {
-      <path
-        class="handle"
-        d="{path_along(stroke.spots.map(spot => spot.point()))}h0.01"
-        role="button"
-        tabindex="0"
-        aria-label="Stroke {index + 1}, in letter {(letter_with(index) else 0) + 1}"
-        aria-pressed={studio.picked.has(index)}
-        on.click={tap(index)}
-        on.keydown.enter={tap(index)}
-        on.keydown.space.prevent={tap(index)}
-      />
-    }
-  </svg>
+  var hovered: Int? = none
+
+  <div
+    role="presentation"
+    on.pointermove={@hovered = stroke_under(event)}
+    on.pointerleave={@hovered = none}
+    on.click={if is_pointed(event) and stroke_under(event) is some(stroke) { tap(stroke) }}
+  >
+    <svg class="board" viewBox="0 0 {board_width} {board_height}" role="group" aria-label="Strokes">
+      <Skins/>
+      for index, letter in studio.letters key index {
+        <Label index={index} is_pinned={letter.is_pinned}/>
+      }
+      for index, stroke in studio.banner.strokes key index {
+        <path
+          class="handle"
+          class.hovered={@hovered == index}
+          d="{path_along(stroke.spots.map(spot => spot.point()))}h0.01"
+          role="button"
+          tabindex="0"
+          aria-label="Stroke {index + 1}, in letter {(letter_with(index) else 0) + 1}"
+          aria-pressed={studio.picked.has(index)}
+          on.click={if not is_pointed(event) { tap(index) }}
+          on.keydown.enter={tap(index)}
+          on.keydown.space.prevent={tap(index)}
+        />
+      }
+    </svg>
+  </div>
 }
 
 // A letter's number, with a pin if it was grouped by hand.

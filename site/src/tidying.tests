@@ -3,6 +3,7 @@ import test_tabs { BrowserTab, css, wait }
 import ./alphabet { all_glyphs, written, written_with }
 import ./geometry { Point, distance_to_line }
 import ./gestures { draw, hold, open_sample, open_with, outline_of, tally }
+import ./lettering { strokes_of }
 import ./stroke { Stroke }
 
 with test_tabs
@@ -140,4 +141,20 @@ test "every stroke can be picked by a tap, in small writing and in any order" {
     expect tab.name_of(css("[aria-pressed=true]")).cut(',').0 == "Stroke {index + 1}"
     tab.press("escape")
   }
+}
+
+test "a speck on a line can be picked, by a finger too, and a tap on bare paper picks nothing" {
+  tab = open_with(strokes_of("M 101 150 M 100 100 L 100 300"))
+  tab.click("Tidy")
+  tap_at(tab, 125.0, 250.0)
+  expect tab.count(css("[aria-pressed=true]")) == 0
+  tab.finger_down(css(".board"), 100.0, 151.0)
+  tab.finger_up()
+  expect tab.name_of(css("[aria-pressed=true]")) == "Stroke 1, in letter 1"
+}
+
+test "a screen reader's click picks the stroke that it names" {
+  tab = open_tidying()
+  tab.fire_event(css(".handle:nth-of-type(6)"), "click")
+  expect tab.name_of(css("[aria-pressed=true]")) == "Stroke 6, in letter 3"
 }

@@ -9,7 +9,7 @@ import ./studio
 // Only the pointer that began a stroke can add to it, so a resting palm draws nothing.
 data Pen { pointer: Int, spots: List<Spot> }
 
-fn spot_of(event: PointerEvent) -> Spot {
+pub fn spot_of(event: PointerEvent) -> Spot {
   Spot.nearest(Point { x: event.x, y: event.y } * (F64(board_width) / event.width))
 }
 
