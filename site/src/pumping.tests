@@ -1,6 +1,6 @@
 import test_tabs { BrowserTab, css, wait }
 import ./geometry { bounds_of }
-import ./gestures { hold, loops_in, open_sample, outline_of, tally }
+import ./gestures { draw, hold, loops_in, open_sample, outline_of, tally }
 
 with test_tabs
 
@@ -130,4 +130,14 @@ test "an interrupted touch on a letter stops its extra air" {
   tab.cancel_touch()
   wait(2s)
   expect tab.value("Extra air for letter 3") == "3"
+}
+
+test "a letter keeps its extra air when a longer stroke is added to it" {
+  tab = open_sample()
+  tab.type("Extra air for letter 3", "100")
+  tab.click("Write")
+  draw(tab, [(660.0, 60.0), (650.0, 400.0)])
+  tab.click("Pump")
+  expect [1, 2, 3, 4, 5].map(n => tab.value("Extra air for letter {n}"))
+    == ["0", "0", "100", "0", "0"]
 }
