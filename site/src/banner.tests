@@ -1,4 +1,4 @@
-import ./alphabet { written }
+import ./alphabet { glyph_for, written, written_with }
 import ./lettering { sample_name, strokes_of }
 
 fn groups(banner: Banner) -> List<List<Int>> {
@@ -72,4 +72,53 @@ test "extra air goes to one letter, and stays there when its dot is moved" {
   banner.regroup([7], 8)
   expect letters_of(banner.strokes).map(letter => banner.extra_air_of(letter)) == [0, 0, 0, 400, 0]
   expect banner.air == 0
+}
+
+// Three letters, each with a different amount of extra air.
+fn favored(choices: [u8; 3]) -> Banner {
+  var banner = Banner { strokes: written_with(choices.map(glyph_for), gap: 30.0).strokes }
+  for i, letter in letters_of(banner.strokes) { banner.pump(letter, 400 * i) }
+  banner
+}
+
+// For each stroke, the extra air that its letter shows.
+fn airs_shown(banner: Banner) -> List<Int> {
+  var airs = List.filled(banner.strokes.size, 0)
+  for letter in letters_of(banner.strokes) {
+    for i in letter.strokes { airs[i] = banner.extra_air_of(letter) }
+  }
+
+  airs
+}
+
+test "going over any stroke changes no letter's extra air" (choices: [u8; 3], which: u8) {
+  var banner = favored(choices)
+  before = airs_shown(banner)
+  index = Int(which) % before.size
+  spots = copy banner.strokes[index].spots
+  banner.write(spots + spots.reversed())
+  expect airs_shown(banner) == before + [before[index]]
+}
+
+test "a new letter starts with no extra air" (choices: [u8; 3], next: u8, is_backward: Bool) {
+  var banner = favored(choices)
+  before = airs_shown(banner)
+  added = written_with(choices.map(glyph_for) + [glyph_for(next)], gap: 30.0).strokes[before.size..]
+    .list()
+  for stroke in if is_backward { added.reversed() } else { added } { banner.write(stroke.spots) }
+  expect airs_shown(banner) == before + added.map(_ => 0)
+}
+
+test "a letter keeps its extra air, whatever strokes are moved into it or out of it" (
+  choices: [u8; 3],
+  moves: [(u8, u8?); 3],
+) {
+  var banner = favored(choices)
+  var expected = airs_shown(banner)
+  for (from, to) in moves {
+    (picked, target) = (Int(from) % expected.size, to.map(it => Int(it) % expected.size))
+    banner.regroup([picked], target)
+    expected[picked] = expected[target else picked]
+    expect airs_shown(banner) == expected
+  }
 }
