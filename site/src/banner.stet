@@ -2,28 +2,47 @@
 // their shapes are worked out from this, and never stored.
 import json { Json }
 import ./geometry { length_of }
-import ./grouping { Letter, Owner, letters_of, owners_of }
+import ./grouping { Letter, Owner, letter_with, letters_of, owners_of }
+import ./handwriting { shapes_of }
 import ./stroke { Air, Spot, Stroke, full_air }
 
 pub data Banner { strokes: List<Stroke> = [], air: Air = 0 }
 Banner is Json
 
-// A new stroke has no pin, and leaves the others' alone.
+// A new stroke has no pin, and leaves the others' alone. A letter that it's added to keeps its
+// extra air, and a new letter has none, even if its dot was written first and went to a neighbor.
 pub fn Banner.write(edit self, spots: List<Spot>) {
   require not spots.is_empty()
-  claim @air == old @air and @strokes == old @strokes + [Stroke { spots }]
+  spec written = old @strokes + [Stroke { spots }]
+  claim @air == old @air and differ_only_in_air(Banner { strokes: written }, self)
 
+  // Of the earlier strokes, only its own letter's dots and bars can get other air. So two letters
+  // that it ties together by mistake still have their own once they're parted.
+  claim every i, shape in shapes_of(old @strokes) {
+    @strokes[i] == (old @strokes)[i]
+      or (shape.kind != :body and owners_of(written).get(i) == owners_of(written).last())
+  }
+
+  (before, shapes) = (owners_of(@strokes), shapes_of(@strokes))
   @strokes.push(Stroke { spots })
+  letter = letter_with(owners_of(@strokes), before.size)
+  bodies = letter.strokes.filter(i => i < before.size and shapes[i].kind == :body)
+  air = bodies.map(i => @extra_air_of(letter_with(before, i))).max() else 0
+  @set_extra_air(letter.strokes.filter(i => not bodies.has(i)), air)
 }
 
 // Moves the picked strokes to the letter that has the stroke `target`, or with none, to a letter of
-// their own. It pins the letters that they leave and join, so that this lasts.
+// their own. It pins the letters that they leave and join, so that this lasts. They take on the
+// extra air of the letter that they join.
 pub fn Banner.regroup(edit self, picked: [Int], target: Int?) {
   require every i in picked { 0 <= i < @strokes.size }
   require if target is some(t) { 0 <= t < @strokes.size }
   spec before = owners_of(old @strokes)
   claim @air == old @air and @strokes.size == old @strokes.size
-  claim every i, stroke in old @strokes { @strokes[i] == Stroke { ..stroke, pin: @strokes[i].pin } }
+  claim every i, stroke in old @strokes {
+    @strokes[i].spots == stroke.spots
+      and (@strokes[i].extra_air == stroke.extra_air or (picked.has(i) and target is not none))
+  }
 
   // A picked stroke now shares its pin with the others and the target's letter, and nothing else.
   claim every a in picked {
@@ -66,7 +85,12 @@ pub fn Banner.regroup(edit self, picked: [Int], target: Int?) {
     }
   }
 
-  pins = pins_after(owners_of(@strokes), picked, target)
+  owners = owners_of(@strokes)
+  pins = pins_after(owners, picked, target)
+  if target is some(t) {
+    @set_extra_air(picked, @extra_air_of(letter_with(owners, t)))
+  }
+
   for i in 0..@strokes.size { @strokes[i].pin = pins[i] }
 }
 
@@ -140,10 +164,19 @@ pub fn Banner.rub_out(edit self, picked: [Int]) {
   @strokes = kept
 }
 
-// A letter has the extra air of its longest stroke, so moving a dot doesn't take the air along.
+// A letter has the extra air of its longest stroke, so a stray dot doesn't take the air along.
 pub fn Banner.extra_air_of(self, letter: Letter) -> Air {
   longest = letter.strokes.max_by(i => length_of(@strokes[i].spots.map(spot => spot.point())))
-  @strokes[longest else return 0].extra_air
+  @strokes[longest else panic("a letter has no strokes")].extra_air
+}
+
+fn Banner.set_extra_air(edit self, indexes: [Int], air: Air) {
+  claim @air == old @air and @strokes.size == old @strokes.size
+  claim every i, stroke in old @strokes {
+    @strokes[i] == if indexes.has(i) { Stroke { ..stroke, extra_air: air } } else { stroke }
+  }
+
+  for index in indexes { @strokes[index].extra_air = air }
 }
 
 // The air goes to the whole name, or if there's a letter, to that one as extra.
@@ -165,11 +198,7 @@ pub fn Banner.pump(edit self, letter: Letter?, amount: Int) {
   }
 
   air = (@air_in(letter) + amount).clamp(0, full_air)
-  if letter is some(one) {
-    for index in one.strokes { @strokes[index].extra_air = air }
-  } else {
-    @air = air
-  }
+  if letter is some(one) { @set_extra_air(one.strokes, air) } else { @air = air }
 }
 
 pub spec fn differ_only_in_air(a: Banner, b: Banner) -> Bool {
