@@ -232,3 +232,13 @@ test "a ring doesn't also take the next letter's stem, which slants in under it"
   ring = "M 36 1 C 23 1 21 24 34 24 C 47 24 49 1 36 1"
   expect groups_in("M 28 46 L 17 100 {ring} M 60 45 L 42 135") == [[0, 1], [2]]
 }
+
+test "a dot that's right over its i goes to it, though it's close to a tall neighbor" {
+  expect groups_in("M 0 0 L 0 100 M 14 46 L 14 100 M 9 20") == [[0], [1, 2]]
+}
+
+test "so does a dot that's made as a dash, and a tilde goes to its n" {
+  expect groups_in("M 0 0 L 0 100 M 24 46 L 24 100 M 14 20 L 34 18") == [[0], [1, 2]]
+  n = "M 18 45 L 18 100 20 68 C 33 36 66 38 66 68 L 66 100"
+  expect groups_in("M 0 0 L 0 100 {n} M 16 24 C 33 8 48 34 66 18") == [[0], [1, 2]]
+}
