@@ -1,6 +1,8 @@
 import random
-import ./alphabet { all_glyphs, alphabet, between, careless, written, written_with }
-import ./geometry { Point }
+import ./alphabet {
+  Glyph, all_glyphs, alphabet, between, careless, glyph_for, written, written_with,
+}
+import ./geometry { Point, distance_to_line }
 import ./handwriting { typical_height }
 import ./lettering { sample_name, strokes_of }
 import ./stroke { Spot }
@@ -241,4 +243,36 @@ test "so does a dot that's made as a dash, and a tilde goes to its n" {
   expect groups_in("M 0 0 L 0 100 M 24 46 L 24 100 M 14 20 L 34 18") == [[0], [1, 2]]
   n = "M 18 45 L 18 100 20 68 C 33 36 66 38 66 68 L 66 100"
   expect groups_in("M 0 0 L 0 100 {n} M 16 24 C 33 8 48 34 66 18") == [[0], [1, 2]]
+}
+
+// The ways to dot an i, round the point (0, 0).
+table Dot | path: Str {
+  tap     | "M 0 0"
+  flick   | "M -2 2 L 2 -2"
+  ring    | "M 0 -6 C -8 -6 -8 6 0 6 C 8 6 8 -6 0 -6"
+  dash    | "M -10 1 L 10 -1"
+}
+
+test "a dot over an i goes to it, between any neighbors that it's clear of" (
+  neighbors: (u8, u8),
+  dot: Dot,
+  gap: u8,
+  drift: (u8, u8),
+) {
+  set_time_limit(120s)
+  stem = Glyph { name: 'i', holes: 0, path: "M 0 46 L 0 100" }
+  glyphs = [glyph_for(neighbors.0), stem, glyph_for(neighbors.1)]
+  var word = written_with(glyphs, gap: between(14.0, 26.0, gap))
+  top = word.strokes[word.letters[1][0]].spots[0].point()
+  place = top + Point { x: between(-12.0, 12.0, drift.0), y: -between(36.0, 60.0, drift.1) }
+  mark = strokes_of(dot.path, origin: place, scale: 2.0)[0]
+
+  // One that touches a neighbor's skin could be part of it, and a dash could be a bar that falls
+  // short.
+  clear = typical_height(word.strokes) * (if dot == :dash { 0.13 } else { 0.08 })
+  lines = word.strokes.flat_map(stroke => stroke.points(2.0))
+  if mark.points(2.0).any(point => distance_to_line(point, lines) < clear) { return }
+
+  word.letters[1].push(word.strokes.size)
+  expect (glyphs, groups(word.strokes + [mark])) == (glyphs, word.letters)
 }
