@@ -106,15 +106,29 @@ pub fn host_of(shapes: [Shape], mark: Shape) -> Int? {
 // How unlikely it is that a mark was meant for this body, in thousandths of the writing's height.
 pub fn doubt(mark: Shape, body: Shape) -> Int {
   (point, gap) = mark.approach(body)
+  as_dot = doubt_of_dot(mark.bounds.middle(), body)
   share = if mark.kind == :bar {
-    gap + doubt_along_bar((point.x - mark.bounds.left) / mark.bounds.width())
-  } else if gap < touching {
-    gap
+    as_bar = gap + doubt_along_bar((point.x - mark.bounds.left) / mark.bounds.width())
+
+    // A dash over a letter is likelier to be its dot than a bar that doesn't reach its neighbor.
+    if mark.floats_over(body) { min(as_bar, 0.15 + 0.05 * as_dot) } else { as_bar }
+  } else if gap >= touching {
+    touching + as_dot
+  } else if mark.is_spot() {
+    // Unless it all but touches, being near counts for less than being over a stem.
+    min(5.0 * gap, touching + as_dot)
   } else {
-    touching + doubt_of_dot(mark.bounds.middle(), body)
+    gap
   }
 
   (share * 1000.0).to_int_clamped()
+}
+
+// A speck or a ring ends about where it began. A tail or a serif doesn't.
+fn Shape.is_spot(self) -> Bool { @ends()[0].distance_to(@ends()[1]) < touching }
+
+fn Shape.floats_over(self, body: Shape) -> Bool {
+  0.0 < body.bounds.top - @bounds.bottom < 0.65 and @bounds.shared_width(body.bounds) >= 0.0
 }
 
 // A bar usually crosses its letter, as in a t, or starts from it, as in an E. If only its far end
