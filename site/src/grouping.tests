@@ -276,3 +276,14 @@ test "a dot over an i goes to it, between any neighbors that it's clear of" (
   word.letters[1].push(word.strokes.size)
   expect (glyphs, groups(word.strokes + [mark])) == (glyphs, word.letters)
 }
+
+test "a small o on the first line isn't the dot of an l on the second" {
+  upper = "M 0 0 L 0 100 M 67 60 C 41 60 41 100 67 100 C 93 100 93 60 67 60"
+  expect groups_in("{upper} M 0 125 L 0 220 M 67 125 L 67 220") == [[0], [1], [2], [3]]
+}
+
+test "nor is a capital joined to the one below, with clear paper between them" {
+  upper = "M 0 0 L 0 100 52 100 M 80 0 L 80 100"
+  lower = "M 0 115 L 52 115 0 215 52 215 M 110 115 L 110 215"
+  expect groups_in("{upper} {lower}") == [[0], [1], [2], [3]]
+}
