@@ -287,3 +287,34 @@ test "nor is a capital joined to the one below, with clear paper between them" {
   lower = "M 0 115 L 52 115 0 215 52 215 M 110 115 L 110 215"
   expect groups_in("{upper} {lower}") == [[0], [1], [2], [3]]
 }
+
+// A capital, and then any three letters. The short ones are shrunk toward the line that they're on.
+fn line_of(choices: [u8; 4], shrink: F64, left: F64, top: F64) -> List<Stroke> {
+  var strokes = List<Stroke>(), x = left
+  for glyph in [alphabet[Int(choices[0]) % 26]] + choices[1..].map(glyph_for) {
+    scale = if "acemnorsuvwxz".contains("{glyph.name}") { 1.4 * shrink } else { 1.4 }
+    origin = Point { x, y: top + 100.0 * (1.4 - scale) }
+    strokes.extend(strokes_of(glyph.path, origin: origin, scale: scale))
+    x = F64(strokes.flat_map(it => it.spots.map(spot => spot.x)).max() else 0) + 30.0
+  }
+
+  strokes
+}
+
+test "two lines that are clear of each other are read as if they were far apart" (
+  choices: [[u8; 4]; 2],
+  shrink: u8,
+  indent: u8,
+  drop: u8,
+) {
+  set_time_limit(120s)
+  (short, left) = (between(0.7, 1.0, shrink), between(20.0, 200.0, indent))
+  upper = line_of(choices[0], short, 100.0, 10.0)
+  far = line_of(choices[1], short, left, 280.0)
+  rise = 90 + Int(drop) / 10
+  near = far.map(it => Stroke { spots: it.spots.map(spot => Spot { ..spot, y: spot.y - rise }) })
+
+  (above, clear) = (upper.flat_map(it => it.points(3.0)), typical_height(upper + far) / 8.0)
+  if near.any(it => it.points(3.0).any(point => distance_to_line(point, above) < clear)) { return }
+  expect groups(upper + near) == groups(upper + far)
+}
