@@ -245,6 +245,11 @@ test "so does a dot that's made as a dash, and a tilde goes to its n" {
   expect groups_in("M 0 0 L 0 100 {n} M 16 24 C 33 8 48 34 66 18") == [[0], [1, 2]]
 }
 
+test "the bar of a G isn't the dot of a letter on the line below" {
+  g = "M 66 14 C 40 -18 0 10 0 52 C 0 112 72 116 72 60 M 42 56 L 76 56"
+  expect groups_in("{g} M 20 215 L 55 116 90 215") == [[0, 1], [2]]
+}
+
 // The ways to dot an i, round the point (0, 0).
 table Dot | path: Str {
   tap     | "M 0 0"

@@ -24,7 +24,20 @@ pub fn shapes_of(strokes: [Stroke]) -> List<Shape> {
   claim result.size == strokes.size
 
   height = typical_height(strokes)
-  strokes.map(stroke => shape_of(stroke.points(height / 40.0).map(point => point / height)))
+  shapes =
+    strokes.map(stroke => shape_of(stroke.points(height / 40.0).map(point => point / height)))
+  shapes.map(shape => if is_dash(shape, shapes) { Shape { ..shape, kind: :dot } } else { shape })
+}
+
+// A bar that floats over a letter, and reaches none, is really a dot or a tilde.
+fn is_dash(mark: Shape, shapes: [Shape]) -> Bool {
+  mark.kind == :bar
+    and shapes.any(it => it.kind == :body and mark.floats_over(it))
+    and not shapes.any(it => it.kind == :body and mark.approach(it).1 < touching)
+}
+
+fn Shape.floats_over(self, body: Shape) -> Bool {
+  0.0 < body.bounds.top - @bounds.bottom < 0.65 and @bounds.shared_width(body.bounds) >= 0.0
 }
 
 fn shape_of(take points: List<Point>) -> Shape {
@@ -108,10 +121,7 @@ pub fn doubt(mark: Shape, body: Shape) -> Int {
   (point, gap) = mark.approach(body)
   as_dot = doubt_of_dot(mark.bounds.middle(), body)
   share = if mark.kind == :bar {
-    as_bar = gap + doubt_along_bar((point.x - mark.bounds.left) / mark.bounds.width())
-
-    // A dash over a letter is likelier to be its dot than a bar that doesn't reach its neighbor.
-    if mark.floats_over(body) { min(as_bar, 0.15 + 0.05 * as_dot) } else { as_bar }
+    gap + doubt_along_bar((point.x - mark.bounds.left) / mark.bounds.width())
   } else if gap >= touching {
     touching + as_dot
   } else if mark.is_spot() {
@@ -126,10 +136,6 @@ pub fn doubt(mark: Shape, body: Shape) -> Int {
 
 // A speck or a ring ends about where it began. A tail or a serif doesn't.
 fn Shape.is_spot(self) -> Bool { @ends()[0].distance_to(@ends()[1]) < touching }
-
-fn Shape.floats_over(self, body: Shape) -> Bool {
-  0.0 < body.bounds.top - @bounds.bottom < 0.65 and @bounds.shared_width(body.bounds) >= 0.0
-}
 
 // A bar usually crosses its letter, as in a t, or starts from it, as in an E. If only its far end
 // reaches a body, it has probably just run into the next letter.
