@@ -93,6 +93,11 @@ pub fn Bounds.shared_height(self, other: Bounds) -> F64 {
   min(@bottom, other.bottom) - max(@top, other.top)
 }
 
+// Whether the boxes share enough of their height to be on one line of writing.
+pub fn Bounds.is_level_with(self, other: Bounds) -> Bool {
+  @shared_height(other) >= 0.4 * min(@height(), other.height())
+}
+
 pub fn Bounds.meets(self, other: Bounds) -> Bool {
   @shared_width(other) >= 0.0 and @shared_height(other) >= 0.0
 }

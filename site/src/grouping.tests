@@ -293,6 +293,16 @@ test "nor is a capital joined to the one below, with clear paper between them" {
   expect groups_in("{upper} {lower}") == [[0], [1], [2], [3]]
 }
 
+test "the top bar of a Z stays with it, under the foot of a letter on the line above" {
+  z = "M 0 113 L 60 113 M 60 113 L 0 213 M 0 213 L 62 213"
+  expect groups_in("M 30 0 L 30 100 {z}") == [[0], [1, 2, 3]]
+}
+
+test "an H stays whole under the bottom bar of an I" {
+  h = "M 0 114 L 0 214 M 60 114 L 60 214 M 0 164 L 60 164"
+  expect groups_in("M 20 0 L 20 100 M 0 0 L 40 0 M 0 100 L 40 100 {h}") == [[0, 1, 2], [3, 4, 5]]
+}
+
 // A capital, and then any three letters. The short ones are shrunk toward the line that they're on.
 fn line_of(choices: [u8; 4], shrink: F64, left: F64, top: F64) -> List<Stroke> {
   var strokes = List<Stroke>(), x = left
@@ -322,4 +332,13 @@ test "two lines that are clear of each other are read as if they were far apart"
   (above, clear) = (upper.flat_map(it => it.points(3.0)), typical_height(upper + far) / 8.0)
   if near.any(it => it.points(3.0).any(point => distance_to_line(point, above) < clear)) { return }
   expect groups(upper + near) == groups(upper + far)
+}
+
+test "a Y whose stem falls short, and two rings, aren't taken for a second line" {
+  y = "M 0 0 L 32 46 64 0 M 32 54 L 32 100"
+  expect groups_in("{y} M 90 45 L 90 100 M 90 20 M 120 {each(0, 45)} L 120 100")
+    == [[0, 1], [2, 3], [4]]
+  first = "M 10 46 L 10 100 M 10 4 C -3 4 -3 24 10 24 C 23 24 23 4 10 4"
+  second = "M 60 46 L 60 100 M 60 4 C 47 4 47 24 60 24 C 73 24 73 4 60 4"
+  expect groups_in("{first} {second}") == [[0, 1], [2, 3]]
 }

@@ -121,7 +121,7 @@ pub fn doubt(mark: Shape, body: Shape) -> Int {
   (point, gap) = mark.approach(body)
   as_dot = doubt_of_dot(mark.bounds.middle(), body)
   share = if mark.kind == :bar {
-    gap + doubt_along_bar((point.x - mark.bounds.left) / mark.bounds.width())
+    gap + doubt_along_bar((point.x - mark.bounds.left) / mark.bounds.width(), gap)
   } else if gap >= touching {
     touching + as_dot
   } else if mark.is_spot() {
@@ -138,9 +138,9 @@ pub fn doubt(mark: Shape, body: Shape) -> Int {
 fn Shape.is_spot(self) -> Bool { @ends()[0].distance_to(@ends()[1]) < touching }
 
 // A bar usually crosses its letter, as in a t, or starts from it, as in an E. If only its far end
-// reaches a body, it has probably just run into the next letter.
-fn doubt_along_bar(share: F64) -> F64 {
-  if share > 0.85 { 0.14 } else if share < 0.15 { 0.05 } else { 0.0 }
+// reaches a body, it has probably just run into the next letter. Passing under one is no better.
+fn doubt_along_bar(share: F64, gap: F64) -> F64 {
+  if share < 0.15 { 0.05 } else if share > 0.85 or gap >= touching { 0.14 } else { 0.0 }
 }
 
 // A dot belongs over the top of something, and for choice over something narrow. A tall neighbor
@@ -161,16 +161,48 @@ fn doubt_of_dot(dot: Point, body: Shape) -> F64 {
 
 // The pairs of bodies that are parts of one letter.
 pub fn joins_of(shapes: [Shape]) -> List<(Int, Int)> {
-  var joins = List<(Int, Int)>()
+  var joins = List<(Int, Int)>(), stacked = List<(Int, Int)>()
   for later, shape in shapes {
     if shape.kind == :bar and stems_bridged_by(shape, shapes) is some(stems) { joins.push(stems) }
     if shape.kind != :body { continue }
     for earlier, other in shapes[..later] {
-      if other.kind == :body and are_one_letter(shape, other) { joins.push((earlier, later)) }
+      if other.kind != :body or not are_one_letter(shape, other) { continue }
+      if shape.bounds.is_level_with(other.bounds) or shape.approach(other).1 < touching {
+        joins.push((earlier, later))
+      } else {
+        stacked.push((earlier, later))
+      }
     }
   }
 
-  joins
+  // With a gap between one and the other, they may be letters on two lines.
+  boxes = joined_bounds(shapes, joins)
+  bodies = List.filled_by(shapes.size, i => i).filter(i => shapes[i].kind == :body).map(i => boxes[i])
+  joins + stacked.filter(((a, b)) => not are_on_two_lines(boxes[a], boxes[b], bodies))
+}
+
+// For each shape, the box round all that it's joined to.
+fn joined_bounds(shapes: [Shape], joins: [(Int, Int)]) -> List<Bounds> {
+  var boxes = shapes.map(shape => shape.bounds)
+  for (a, b) in joins {
+    (first, second) = (boxes[a], boxes[b])
+    boxes = boxes.map(box => if box == first or box == second { first.union(second) } else { box })
+  }
+
+  boxes
+}
+
+// Each is in a line of writing, and no other letter is in both of those.
+fn are_on_two_lines(a: Bounds, b: Bounds, bodies: [Bounds]) -> Bool {
+  others = bodies.filter(box => box != a and box != b)
+  others.any(box => are_in_line(a, box))
+    and others.any(box => are_in_line(b, box))
+    and not others.any(box => are_in_line(a, box) and are_in_line(b, box))
+}
+
+// Two that are both small may just be the rings over two i's.
+fn are_in_line(a: Bounds, b: Bounds) -> Bool {
+  a.is_level_with(b) and max(a.height(), b.height()) > 0.5
 }
 
 fn are_one_letter(a: Shape, b: Shape) -> Bool {
@@ -249,11 +281,14 @@ fn stems_bridged_by(bar: Shape, shapes: [Shape]) -> (Int, Int)? {
   (left, right)
 }
 
-// The stem of an E or an F has one, and that of an H doesn't.
+// The stem of an E or an F has one, and that of an H doesn't. One that's clear above the stem is on
+// the line before.
 fn has_top_bar(stem: Shape, shapes: [Shape]) -> Bool {
   top = stem.top()
-  shapes.any(
-    bar => bar.kind == :bar
-      and bar.ends().any(end => end.distance_to(top) < nearby and end.x < bar.bounds.middle().x)
-  )
+  shapes.any(bar => {
+    start = bar.ends_from_left()[0]
+    bar.kind == :bar
+      and start.x < bar.bounds.middle().x
+      and start.distance_to(top) < (if bar.bounds.bottom < top.y { touching } else { nearby })
+  })
 }
