@@ -186,13 +186,13 @@ pub data Writing {
   holes: List<Int> = [],
 }
 
-pub fn written(word: Str, scale: F64 = 2.0, gap: F64 = 18.0) -> Writing {
+pub fn written(word: Str, scale: F64 = 2.0, gap: F64 = 18.0, top: F64 = 60.0) -> Writing {
   var glyphs = List<Glyph>()
   for name in word.chars {
     glyphs.push(alphabet.first_where(it => it.name == name) else glyph(name, 0, ""))
   }
 
-  written_with(glyphs, scale: scale, gap: gap)
+  written_with(glyphs, scale: scale, gap: gap, top: top)
 }
 
 // A glyph with no path is a space.
@@ -230,6 +230,16 @@ pub fn careless(strokes: [Stroke], miss: F64, edit rng: random.Rng) -> List<Stro
         spot => Spot.nearest(spot.point() + shift + Point { x: slant * F64(400 - spot.y) })
       ),
     }
+  })
+}
+
+// The writing drifts off its line, by `slope` from the left edge, and sags by `sag` in the middle.
+pub fn drifting(strokes: [Stroke], slope: F64, sag: F64 = 0.0) -> List<Stroke> {
+  strokes.map(stroke => Stroke {
+    spots: stroke.spots.map(spot => {
+      x = F64(spot.x)
+      Spot.nearest(spot.point() + Point { y: slope * x + sag * x * (1000.0 - x) / 250000.0 })
+    }),
   })
 }
 

@@ -1,6 +1,6 @@
 import random
 import ./alphabet {
-  Glyph, all_glyphs, alphabet, between, careless, glyph_for, written, written_with,
+  Glyph, all_glyphs, alphabet, between, careless, drifting, glyph_for, written, written_with,
 }
 import ./geometry { Point, distance_to_line }
 import ./handwriting { typical_height }
@@ -341,4 +341,9 @@ test "a Y whose stem falls short, and two rings, aren't taken for a second line"
   first = "M 10 46 L 10 100 M 10 4 C -3 4 -3 24 10 24 C 23 24 23 4 10 4"
   second = "M 60 46 L 60 100 M 60 4 C 47 4 47 24 60 24 C 73 24 73 4 60 4"
   expect groups_in("{first} {second}") == [[0, 1], [2, 3]]
+}
+
+test "a name that drifts uphill is still read from left to right" {
+  name = written("Hannah Lee", scale: 1.4, gap: 30.0, top: 300.0)
+  expect groups(drifting(name.strokes, -0.13)) == name.letters
 }

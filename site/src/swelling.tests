@@ -1,4 +1,4 @@
-import ./alphabet { alphabet, variants, written, written_with }
+import ./alphabet { alphabet, drifting, variants, written, written_with }
 import ./geometry { bounds_of, distance_to_line }
 import ./grouping { letters_of }
 import ./handwriting { typical_height }
@@ -78,6 +78,12 @@ test "letters end up pressed together without overlapping, whether written tight
     expect contact(balloons[i - 1], balloons[i]) > 15
     expect not overlap(balloons[i - 1], balloons[i]) and not overlap(balloons[i], balloons[i - 1])
   }
+}
+
+test "the last letter of a name that drifts downhill isn't left behind" {
+  name = drifting(written("Marianna", scale: 1.4, gap: 50.0).strokes, 0.1)
+  balloons = evenly_swollen(name, full_swell)
+  expect List.filled_by(7, i => contact(balloons[i], balloons[i + 1]) > 5).all(it => it)
 }
 
 test "with no air, letters stay where they were written" {
