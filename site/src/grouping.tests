@@ -347,3 +347,24 @@ test "a name that drifts uphill is still read from left to right" {
   name = written("Hannah Lee", scale: 1.4, gap: 30.0, top: 300.0)
   expect groups(drifting(name.strokes, -0.13)) == name.letters
 }
+
+test "one line or two are told apart, however they drift or sag" (
+  lines: ([u8; 8], [u8; 8]?),
+  gap: u8,
+  drift: (u8, u8),
+) {
+  (slope, sag) = (between(-0.15, 0.15, drift.0), between(-20.0, 20.0, drift.1))
+  var boxes = List<Bounds>(), rows = List<List<Int>>()
+  for i, line in [some(lines.0), lines.1] {
+    glyphs = (line else continue).map(glyph_for)
+    top = 110.0 + 150.0 * F64(i) - 500.0 * slope
+    word = written_with(glyphs, scale: 0.9, gap: between(14.0, 50.0, gap), top: top)
+    strokes = drifting(word.strokes, slope, sag: sag)
+    rows.push(List.filled_by(8, place => boxes.size + place))
+    for letter in word.letters {
+      boxes.push(bounds_of_letter(Letter { strokes: letter, is_pinned: false }, strokes))
+    }
+  }
+
+  expect rows_of(boxes) == rows
+}
