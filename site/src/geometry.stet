@@ -158,46 +158,79 @@ pub fn rows_of(boxes: [Bounds]) -> List<List<Int>> {
   claim is_permutation(result.flat_map(row => row), range_list(0, boxes.size))
 
   var rows = List<(Bounds, List<Int>)>()
-
-  // The tallest go first, so that a row is there by the time that its small parts look for it.
+  lines = lines_of(boxes)
   positions = List.filled_by(boxes.size, i => i)
   prove positions == range_list(0, boxes.size)
-  by_height = positions.sorted_by(i => -boxes[i].height())
-  for at, i in by_height {
+  from_left = positions.sorted_by(i => boxes[i].middle().x)
+  for at, i in from_left {
     invariant every x: Int {
-      rows.sum(row => row.1.count_of(x)) == by_height[..at].count_of(x)
+      rows.sum(row => row.1.count_of(x)) == from_left[..at].count_of(x)
     }
 
-    box = boxes[i]
-    if edit rows.first_where(row => row.0.shared_height(box) >= 0.4 * box.height()) is some(row) {
+    if edit rows.first_where(row => lines[row.1[0]] == lines[i]) is some(row) {
       row.1.push(i)
     } else {
-      rows.push((box, [i]))
+      rows.push((boxes[i], [i]))
     }
   }
 
   // The proof counts how often each position occurs, which no sort changes.
   downward = rows.sorted_by(row => row.0.top)
   prove every x: Int {
-    downward.sum(row => row.1.count_of(x)) == by_height.count_of(x)
+    downward.sum(row => row.1.count_of(x)) == from_left.count_of(x)
   }
 
-  read_out = downward.map(row => row.1.sorted_by(i => boxes[i].middle().x))
-  prove every k in 0..downward.size { is_permutation(read_out[k], downward[k].1) }
+  read_out = downward.map(row => row.1)
   prove every x: Int {
-    read_out.sum(row => row.count_of(x)) == downward.sum(row => row.1.count_of(x))
-  }
-
-  prove every x: Int {
-    read_out.flat_map(row => row).count_of(x) == by_height.count_of(x)
+    read_out.flat_map(row => row).count_of(x) == from_left.count_of(x)
   } by {
     count_in_rows(read_out, x)
   }
 
-  prove is_permutation(read_out.flat_map(row => row), by_height)
+  prove is_permutation(read_out.flat_map(row => row), from_left)
   read_out
 }
 
 proof fn count_in_rows(rows: [List<Int>], x: Int) {
   claim rows.flat_map(row => row).count_of(x) == rows.sum(row => row.count_of(x))
+}
+
+// For each box, a number that it shares with the others in its line. A box joins the nearest one
+// that it's beside, so a line goes where the hand drifts.
+fn lines_of(boxes: [Bounds]) -> List<Int> {
+  var lines = List.filled_by(boxes.size, i => i)
+
+  // Small boxes go last, since a dot between two lines can be level with both.
+  tallest = boxes.map(box => box.height()).max() else 0.0
+  in_turn = lines.sorted_by(i => (boxes[i].height() < 0.3 * tallest, boxes[i].middle().x))
+  for at, i in in_turn {
+    nearest = in_turn[..at]
+      .filter(j => could_share_line(boxes[i], boxes[j], boxes))
+      .min_by(j => remoteness(boxes[i], boxes[j]))
+    if nearest is some(j) { lines[i] = lines[j] }
+  }
+
+  lines
+}
+
+// Boxes that aren't level count as twice as far apart.
+fn remoteness(a: Bounds, b: Bounds) -> F64 {
+  a.middle().distance_to(b.middle()) * (if a.is_level_with(b) { 1.0 } else { 2.0 })
+}
+
+// On a steep drift, a tail can hang too low to be level with its neighbor. That looks like a tail
+// that hangs into a second line, except that there's no other writing over or under them.
+fn could_share_line(a: Bounds, b: Bounds, boxes: [Bounds]) -> Bool {
+  if a.is_level_with(b) { return true }
+  a.shared_height(b) > 0.0
+    and a.grown(a.height()).meets(b)
+    and not boxes.any(
+      other => (other.is_level_with(a) and is_stacked_on(other, b))
+        or (other.is_level_with(b) and is_stacked_on(other, a))
+    )
+}
+
+// It's wholly above or below the box, and near it.
+fn is_stacked_on(other: Bounds, box: Bounds) -> Bool {
+  other.shared_height(box) < 0.0 and box.grown(box.height()).meets(other)
 }

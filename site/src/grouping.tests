@@ -368,3 +368,16 @@ test "one line or two are told apart, however they drift or sag" (
 
   expect rows_of(boxes) == rows
 }
+
+test "a dot that's a letter of its own is in the line beside it, and ties no two lines together" {
+  strokes = strokes_of(
+    "M 10 30 M 40 60 L 40 110 M 70 10 L 70 150 M 140 60 L 140 110 M 90 140 M 110 130 L 110 230"
+  )
+  boxes = strokes.map(stroke => bounds_of(stroke.spots.map(spot => spot.point())))
+  expect rows_of(boxes) == [[0, 1, 2, 3], [4, 5]]
+}
+
+test "a tail that hangs into the next line doesn't make one line of the two" {
+  upper = "M 0 0 L 0 100 M 30 45 L 30 135 M 90 45 L 90 100"
+  expect groups_in("{upper} M 60 103 L 60 203 M 120 148 L 120 203") == [[0], [1], [2], [3], [4]]
+}
