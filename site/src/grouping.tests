@@ -303,6 +303,12 @@ test "an H stays whole under the bottom bar of an I" {
   expect groups_in("M 20 0 L 20 100 M 0 0 L 40 0 M 0 100 L 40 100 {h}") == [[0, 1, 2], [3, 4, 5]]
 }
 
+test "a tail that hangs between the arms of a Y isn't part of it" {
+  y = "M 40 108 L 72 158 104 108 M 72 160 L 72 208"
+  expect groups_in("M 0 0 L 0 100 M 72 45 L 72 135 {y} M 140 108 L 140 208")
+    == [[0], [1], [2, 3], [4]]
+}
+
 // A capital, and then any three letters. The short ones are shrunk toward the line that they're on.
 fn line_of(choices: [u8; 4], shrink: F64, left: F64, top: F64) -> List<Stroke> {
   var strokes = List<Stroke>(), x = left

@@ -161,16 +161,16 @@ fn doubt_of_dot(dot: Point, body: Shape) -> F64 {
 
 // The pairs of bodies that are parts of one letter.
 pub fn joins_of(shapes: [Shape]) -> List<(Int, Int)> {
-  var joins = List<(Int, Int)>(), stacked = List<(Int, Int)>()
+  var joins = List<(Int, Int)>(), gapped = List<(Int, Int)>()
   for later, shape in shapes {
     if shape.kind == :bar and stems_bridged_by(shape, shapes) is some(stems) { joins.push(stems) }
     if shape.kind != :body { continue }
     for earlier, other in shapes[..later] {
       if other.kind != :body or not are_one_letter(shape, other) { continue }
-      if shape.bounds.is_level_with(other.bounds) or shape.approach(other).1 < touching {
+      if shape.approach(other).1 < touching {
         joins.push((earlier, later))
       } else {
-        stacked.push((earlier, later))
+        gapped.push((earlier, later))
       }
     }
   }
@@ -178,7 +178,7 @@ pub fn joins_of(shapes: [Shape]) -> List<(Int, Int)> {
   // With a gap between one and the other, they may be letters on two lines.
   boxes = joined_bounds(shapes, joins)
   bodies = List.filled_by(shapes.size, i => i).filter(i => shapes[i].kind == :body).map(i => boxes[i])
-  joins + stacked.filter(((a, b)) => not are_on_two_lines(boxes[a], boxes[b], bodies))
+  joins + gapped.filter(((a, b)) => not are_on_two_lines(boxes[a], boxes[b], bodies))
 }
 
 // For each shape, the box round all that it's joined to.
