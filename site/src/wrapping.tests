@@ -163,3 +163,7 @@ test "a dot floats clear of its stem, even if it's scribbled" (size: u8, gap: u8
   ]
   expect hand.counts([[Point {}, Point { y: 55.0 }], dot]) == (2, 0)
 }
+
+test "a dot that's drawn as a little ring isn't tied to its stem" {
+  expect counts("M 20 33 L 20 100 M 20 24 C 12 24 12 12 20 12 C 28 12 28 24 20 24").0 == 2
+}
