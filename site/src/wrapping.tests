@@ -167,3 +167,19 @@ test "a dot floats clear of its stem, even if it's scribbled" (size: u8, gap: u8
 test "a dot that's drawn as a little ring isn't tied to its stem" {
   expect counts("M 20 33 L 20 100 M 20 24 C 12 24 12 12 20 12 C 28 12 28 24 20 24").0 == 2
 }
+
+test "any dot that's clear of its stem's skin floats, however often the pen goes round it" (
+  size: u8,
+  laps: u8,
+  start: u8,
+  gap: u8,
+) {
+  set_time_limit(120s)
+  (radius, clear) = (between(0.0, 12.0, size), between(8.7, 20.0, gap))
+  dot = List.filled_by(24 * (1 + Int(laps) % 3) + 1, i => {
+    angle = between(0.0, 6.3, start) + 6.283 * F64(i) / 24.0
+    "{20.0 + radius * angle.cos()} {45.0 - clear - radius + radius * angle.sin()}"
+  })
+
+  expect counts("M 20 45 L 20 100 M {dot[0]} L {dot.join(" ")}").0 == 2
+}
