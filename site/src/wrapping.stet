@@ -43,15 +43,16 @@ pub fn wrap(strokes: [Stroke], cell_size: F64) -> Wrapped {
   lines = strokes.map(stroke => line_of(stroke, cell_size))
   grid = Grid.covering(bounds_of(lines.flatten()).grown(margin + snug_radius))
   var depth = Field { grid, values: List.filled(grid.size(), -2.0) }
-  for point in ties(lines).flatten() { stamp(edit depth, point) }
+  for point in ties(lines.filter(line => not is_floating(line, lines))).flatten() {
+    stamp(edit depth, point)
+  }
 
-  // Dots go on after the bridges, so that they float.
+  // Dots go on after the bridges, so that they float. A ring is still tied to itself.
   var pen = List<Point>(), dots = List<Point>()
   for i, line in lines {
     path = pen_path(strokes[i], cell_size)
-    box = bounds_of(path)
-    if max(box.width(), box.height()) < largest_dot * cells_high {
-      dots.extend(line)
+    if is_dot_sized(path) {
+      dots.extend(line + ties([line]).flatten())
     } else {
       pen.extend(path)
       for point in line { stamp(edit depth, point) }
@@ -61,6 +62,21 @@ pub fn wrap(strokes: [Stroke], cell_size: F64) -> Wrapped {
   for point in bridges(pen, depth) + dots { stamp(edit depth, point) }
   fill_pinholes(edit depth, smallest_hole)
   Wrapped { lines, depth, skin: skin_of(depth) }
+}
+
+fn is_dot_sized(points: [Point]) -> Bool {
+  box = bounds_of(points)
+  max(box.width(), box.height()) < largest_dot * cells_high
+}
+
+// A dot that's circled or scribbled is as long as a line. But it ends near where it began, and is
+// above all of its letter's larger strokes.
+fn is_floating(line: [Point], lines: [List<Point>]) -> Bool {
+  large = lines.filter(other => not is_dot_sized(other))
+  is_dot_sized(line)
+    and line[0].distance_to(line[line.size - 1]) < longest_tie
+    and not large.is_empty()
+    and bounds_of(line).bottom < bounds_of(large.flatten()).top
 }
 
 fn skin_of(depth: Field) -> Skin {
@@ -79,7 +95,7 @@ fn pen_path(stroke: Stroke, cell_size: F64) -> List<Point> {
 }
 
 // A hand often stops just short, as at the top of an O. So an end that nearly reaches another part
-// of its letter is tied to it. A dot is meant to float, and is never tied.
+// of its letter is tied to it. A speck is meant to float, and is never tied.
 fn ties(lines: [List<Point>]) -> List<List<Point>> {
   long = lines.filter(line => length_of(line) > 2.0 * longest_tie)
   var found = List<List<Point>>()

@@ -166,6 +166,9 @@ test "a dot floats clear of its stem, even if it's scribbled" (size: u8, gap: u8
 
 test "a dot that's drawn as a little ring isn't tied to its stem" {
   expect counts("M 20 33 L 20 100 M 20 24 C 12 24 12 12 20 12 C 28 12 28 24 20 24").0 == 2
+
+  // One that's left a little open still gets its hole.
+  expect counts("M 20 38 L 20 100 M 15 27 C -2 18 6 2 20 2 C 34 2 42 18 25 27") == (2, 1)
 }
 
 test "any dot that's clear of its stem's skin floats, however often the pen goes round it" (
