@@ -141,3 +141,16 @@ test "a letter keeps its extra air when a longer stroke is added to it" {
   expect [1, 2, 3, 4, 5].map(n => tab.value("Extra air for letter {n}"))
     == ["0", "0", "100", "0", "0"]
 }
+
+test "Undo, while the pump is held, takes back that air and not the stroke before it" {
+  tab = open_sample()
+  tab.click("Write")
+  draw(tab, [(1100.0, 100.0), (1100.0, 400.0)])
+  tab.click("Pump")
+  tab.focus("Hold to pump")
+  tab.key_down("space")
+  wait(500ms)
+  tab.press("ctrl+z")
+  tab.key_up("space")
+  expect (tally(tab), air(tab)) == ("6 letters, 2 holes", 75)
+}
