@@ -19,8 +19,8 @@ pub fn draw(tab: BrowserTab, points: [(F64, F64)]) {
 pub fn tally(tab: BrowserTab) -> Text { tab.texts(css(".tally")).join("") }
 
 // Opens the page on the sample name, once that has filled up. Few frames make for quick tests.
-pub fn open_sample() -> BrowserTab {
-  tab = open_blank_tab()
+pub fn open_sample(browser: Str = "tab") -> BrowserTab {
+  tab = open_blank_tab(browser: browser)
   tab.set_frame_rate(5)
   tab.visit("/")
   wait(2s)

@@ -154,3 +154,23 @@ test "Undo, while the pump is held, takes back that air and not the stroke befor
   tab.key_up("space")
   expect (tally(tab), air(tab)) == ("6 letters, 2 holes", 75)
 }
+
+test "Undo and Redo do the same during any hold as just after it" {
+  target = each("Hold to pump", "Let air out", css(".letter:nth-of-type(4)"))
+  keys = each("ctrl+z", "ctrl+shift+z")
+  [during, after] = [true, false].map(is_held => {
+    tab = open_sample(browser: "{is_held}")
+    for number in 1..=2 { tab.type("Extra air for letter {number}", "50") }
+    tab.click("Undo")
+    tab.hover(target)
+    tab.pointer_down()
+    if not is_held { tab.pointer_up() }
+    tab.press(keys)
+    if is_held { tab.pointer_up() }
+    shown = tab.screen()
+    tab.press("ctrl+shift+z")
+    (shown, tab.screen())
+  }) else panic("there are two ways")
+
+  expect during == after
+}
