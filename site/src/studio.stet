@@ -78,11 +78,14 @@ fn save() {
   start_afresh()
 }
 
+// Air that's still flowing is the latest step.
 pub fn undo() {
+  stop_flow()
   if @history.undo(edit @banner) { save() }
 }
 
 pub fn redo() {
+  stop_flow()
   if @history.redo(edit @banner) { save() }
 }
 
