@@ -44,6 +44,15 @@ test "a second finger adds nothing to a stroke, and an interrupted one is droppe
   expect tally(tab) == "No letters yet" and tab.count(css(".wet-ink")) == 0
 }
 
+// A test has no pen, so the mouse stands in for one.
+test "a pen writes though a palm was resting on the board first" {
+  tab = empty_board()
+  tab.finger_down(css(".board"), 900.0, 400.0)
+  draw(tab, [(200.0, 120.0), (200.0, 390.0)])
+  tab.finger_up()
+  expect tab.count(css(".line")) == 1 and tab.bounding_box(css(".line")).height > 200.0
+}
+
 test "a change in another tab shows here, and can't be undone from here" {
   tab = empty_board()
   other = open_tab("/")
