@@ -53,6 +53,22 @@ test "a pen writes though a palm was resting on the board first" {
   expect tab.count(css(".line")) == 1 and tab.bounding_box(css(".line")).height > 200.0
 }
 
+test "only the pen writes, whenever the palm comes down, slips and lifts" {
+  (is_first_down, is_first_up) = (each(true, false), each(true, false))
+  tab = empty_board()
+  if is_first_down { tab.finger_down(css(".board"), 900.0, 400.0) }
+  tab.point_at(css(".board"), 200.0, 120.0)
+  tab.pointer_down()
+  if not is_first_down { tab.finger_down(css(".board"), 900.0, 400.0) }
+  tab.finger_move(css(".board"), 950.0, 420.0)
+  if is_first_up { tab.finger_up() }
+  tab.point_at(css(".board"), 200.0, 390.0)
+  tab.pointer_up()
+  if not is_first_up { tab.finger_up() }
+  line = tab.bounding_box(css(".line"))
+  expect line.width < 10.0 and line.height > 200.0
+}
+
 test "a change in another tab shows here, and can't be undone from here" {
   tab = empty_board()
   other = open_tab("/")
