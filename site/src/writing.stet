@@ -6,8 +6,8 @@ import ./outline { path_along, path_of, trace }
 import ./stroke { Spot, board_height, board_width }
 import ./studio
 
-// Only the pointer that began a stroke can add to it, so a resting palm draws nothing.
-data Pen { pointer: Int, spots: List<Spot> }
+// Only the pointer that began a stroke can add to it.
+data Pen { pointer: Int, is_touch: Bool, spots: List<Spot> }
 
 pub fn spot_of(event: PointerEvent) -> Spot {
   Spot.nearest(Point { x: event.x, y: event.y } * (F64(board_width) / event.width))
@@ -17,8 +17,10 @@ pub view Board() {
   var pen: Pen? = none
 
   fn put_down(event: PointerEvent) {
-    if event.button == 0 and @pen is none {
-      @pen = Pen { pointer: event.id, spots: [spot_of(event)] }
+    // A touch that's there when a real pen comes down is a resting palm, and draws nothing.
+    is_free = if @pen is some(held) { held.is_touch and not event.touch } else { true }
+    if event.button == 0 and is_free {
+      @pen = Pen { pointer: event.id, is_touch: event.touch, spots: [spot_of(event)] }
     }
   }
 
