@@ -387,3 +387,7 @@ test "a tail that hangs into the next line doesn't make one line of the two" {
   upper = "M 0 0 L 0 100 M 30 45 L 30 135 M 90 45 L 90 100"
   expect groups_in("{upper} M 60 103 L 60 203 M 120 148 L 120 203") == [[0], [1], [2], [3], [4]]
 }
+
+test "an H stays one letter when a stem is gone over again" {
+  expect groups_in("M 0 0 L 0 100 M 60 0 L 60 100 M 0 50 L 60 50 M 2 0 L 2 100") == [[0, 1, 2, 3]]
+}
