@@ -391,3 +391,21 @@ test "a tail that hangs into the next line doesn't make one line of the two" {
 test "an H stays one letter when a stem is gone over again" {
   expect groups_in("M 0 0 L 0 100 M 60 0 L 60 100 M 0 50 L 60 50 M 2 0 L 2 100") == [[0, 1, 2, 3]]
 }
+
+test "going over any stroke of any glyph changes no letter" {
+  set_time_limit(120s)
+  var misread = List<Text>()
+  for glyph in all_glyphs {
+    word = written_with([alphabet[37], glyph, alphabet[40]], gap: 25.0)
+    var expected = copy word.letters
+    expected[1].push(word.strokes.size)
+    for i in word.letters[1] {
+      for miss in [-3.0, 3.0] {
+        spots = word.strokes[i].spots.map(spot => Spot.nearest(spot.point() + Point { x: miss }))
+        if groups(word.strokes + [Stroke { spots }]) != expected { misread.push("{glyph.name}") }
+      }
+    }
+  }
+
+  expect misread.join(" ") == ""
+}
