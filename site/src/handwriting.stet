@@ -275,7 +275,11 @@ fn stems_bridged_by(bar: Shape, shapes: [Shape]) -> (Int, Int)? {
     if gap < touching and 0.25 < share < 0.8 { crossings.push((point.x, index)) }
   }
 
-  [(left_x, left), (right_x, right)] = crossings.sorted() else return none
+  // A stem that was gone over again is still one stem.
+  (left_x, left) = try crossings.min()
+  (right_x, right) = try crossings.max()
+  if crossings.any(((x, _)) => min(x - left_x, right_x - x) >= touching) { return none }
+  if right_x - left_x < touching { return none }
   lopsidedness = (left_x - bar.bounds.left) - (bar.bounds.right - right_x)
   if lopsidedness.abs() > 0.15 or has_top_bar(shapes[left], shapes) { return none }
   (left, right)
