@@ -2,7 +2,7 @@
 // their shapes are worked out from this, and never stored.
 import json { Json }
 import ./geometry { length_of }
-import ./grouping { Letter, Owner, letter_with, letters_of, owners_of }
+import ./grouping { Letter, Owner, letters_of, owners_of }
 import ./handwriting { shapes_of }
 import ./stroke { Air, Spot, Stroke, full_air }
 
@@ -118,6 +118,17 @@ fn pins_after(owners: [Owner], picked: [Int], target: Int?) -> List<Int?> {
   }
 
   pins
+}
+
+// The letter that one stroke is in.
+fn letter_with(owners: [Owner], stroke: Int) -> Letter {
+  require 0 <= stroke < owners.size
+  claim every i in result.strokes { owners.get(i) == owners[stroke] }
+
+  Letter {
+    strokes: List.filled_by(owners.size, i => i).filter(i => owners[i] == owners[stroke]),
+    is_pinned: owners[stroke] is :pinned(_),
+  }
 }
 
 fn first_with(owners: [Owner], owner: Owner) -> Int {

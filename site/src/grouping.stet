@@ -67,17 +67,6 @@ fn merge(edit owners: List<Owner>, a: Int, b: Int) {
 // A letter's strokes, by their positions in the list of all of them.
 pub data Letter { strokes: List<Int>, is_pinned: Bool }
 
-// The letter that one stroke is in.
-pub fn letter_with(owners: [Owner], stroke: Int) -> Letter {
-  require 0 <= stroke < owners.size
-  claim every i in result.strokes { owners.get(i) == owners[stroke] }
-
-  Letter {
-    strokes: List.filled_by(owners.size, i => i).filter(i => owners[i] == owners[stroke]),
-    is_pinned: owners[stroke] is :pinned(_),
-  }
-}
-
 // The letters in the order that they'd be read.
 pub fn letters_of(strokes: [Stroke]) -> List<Letter> {
   claim is_partition(result, strokes.size)
