@@ -1,7 +1,11 @@
 import ./alphabet { all_glyphs }
+import ./banner { Banner }
 import ./geometry { bounds_of }
+import ./layout { layout_of, writing_of }
 import ./lettering { strokes_of }
 import ./mold { mold_of }
+import ./spacing { stances_of }
+import ./stencil { Plan, stencil_of }
 import ./stroke { Spot, Stroke }
 import ./wrapping { wrap }
 
@@ -70,4 +74,31 @@ test "nor does a scribble's" (turns: [(u8, u8); 7], swell: u8) {
     [Stroke { spots: turns.map(((x, y)) => Spot { x, y }) }],
     F64(swell) * 24.0 / 255.0,
   )
+}
+
+// It may be as small as a dot, and have been put with others by hand.
+data Doodle { corner: (u8, u8), size: u8, turns: [(u8, u8); 4], pin: Bool?, swell: u8 }
+
+fn Doodle.stroke(self) -> Stroke {
+  corner = Point { x: 2.0 * F64(@corner.0), y: F64(@corner.1) }
+  scale = F64(@size) / 255.0
+  Stroke {
+    spots: @turns.map(((x, y)) => Spot.nearest(corner + Point { x: F64(x), y: F64(y) } * scale)),
+    pin: @pin.map(it => if it { 1 } else { 0 }),
+  }
+}
+
+test "any doodles reach the stencil, with their letters, pieces and holes" (doodles: [Doodle; 5]) {
+  set_time_limit(120s)
+  wrapped = layout_of(writing_of(Banner { strokes: doodles.map(it => it.stroke()) })).wrapped
+  molds = wrapped.map(mold_of)
+  swells = doodles[..molds.size].map(it => F64(it.swell) * 24.0 / 255.0)
+  stencil =
+    stencil_of(figures_of(molds, stances_of(molds, swells)), Plan {}) else panic("no stencil")
+  drawn = stencil.letters.map(letter => {
+    (letter.outline.count(it => it.area() > 0.0), letter.outline.count(it => it.area() < 0.0))
+  })
+
+  expect drawn == wrapped.map(it => (it.skin.piece_count(), it.skin.hole_count()))
+  expect stencil.letters.flat_map(letter => letter.details()).all(it => it.area().is_finite())
 }
