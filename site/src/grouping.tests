@@ -250,6 +250,11 @@ test "the bar of a G isn't the dot of a letter on the line below" {
   expect groups_in("{g} M 20 215 L 55 116 90 215") == [[0, 1], [2]]
 }
 
+test "nor is a hyphen" {
+  upper = "M 0 0 L 0 100 M 20 72 L 50 72 M 75 0 L 75 100"
+  expect groups_in("{upper} M 35 120 L 35 215") == [[0, 1], [2], [3]]
+}
+
 // The ways to dot an i, round the point (0, 0).
 table Dot | path: Str {
   tap     | "M 0 0"

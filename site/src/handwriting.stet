@@ -32,12 +32,17 @@ pub fn shapes_of(strokes: [Stroke]) -> List<Shape> {
 // A bar that floats over a letter, and reaches none, is really a dot or a tilde.
 fn is_dash(mark: Shape, shapes: [Shape]) -> Bool {
   mark.kind == :bar
-    and shapes.any(it => it.kind == :body and mark.floats_over(it))
+    and shapes.any(it => it.kind == :body and mark.floats_over(it, shapes))
     and not shapes.any(it => it.kind == :body and mark.approach(it).1 < touching)
 }
 
-fn Shape.floats_over(self, body: Shape) -> Bool {
-  0.0 < body.bounds.top - @bounds.bottom < 0.65 and @bounds.shared_width(body.bounds) >= 0.0
+// A hyphen doesn't float over the next line, since the letters beside it end before that begins.
+fn Shape.floats_over(self, body: Shape, shapes: [Shape]) -> Bool {
+  0.0 < body.bounds.top - @bounds.bottom < 0.65
+    and @bounds.shared_width(body.bounds) >= 0.0
+    and not shapes.any(
+      it => are_in_line(it.bounds, @bounds) and it.bounds.bottom + touching < body.bounds.top
+    )
 }
 
 fn shape_of(take points: List<Point>) -> Shape {
@@ -177,7 +182,8 @@ pub fn joins_of(shapes: [Shape]) -> List<(Int, Int)> {
 
   // With a gap between one and the other, they may be letters on two lines.
   boxes = joined_bounds(shapes, joins)
-  bodies = List.filled_by(shapes.size, i => i).filter(i => shapes[i].kind == :body).map(i => boxes[i])
+  positions = List.filled_by(shapes.size, i => i)
+  bodies = positions.filter(i => shapes[i].kind == :body).map(i => boxes[i])
   joins + gapped.filter(((a, b)) => not are_on_two_lines(boxes[a], boxes[b], bodies))
 }
 
