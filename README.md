@@ -20,6 +20,29 @@ It's written in Stet, whose pages are experimental. It has been tried only in Ch
     stet prove
     stet test           # some of the tests need Chromium
 
+## Questions for the owner
+
+The spec doesn't settle these. Each says what the page does today, and what it could do instead.
+
+1. **Should two lines move apart as they swell?** They don't. So a tail that was written touching
+   the line below overlaps it in the saved outlines, however much air goes in. One that only hangs
+   between its letters stops the whole name from sliding, so loose letters may never press together.
+   Moving the lines apart would mend both, but would change the layout that was written.
+2. **How near may two letters be?** Narrow ones that are about a tenth of their height apart are
+   read as one, and tied together. That happens to ten capitals as tall as the guide lines. A
+   smaller limit would break up more of a hasty hand's Ks and Rs.
+3. **Is it enough that Tidy can mend shapes that read two ways?** "tt" with one crossbar is read as
+   one letter, like an H. A Y with a big curl is read as two, like round letters that brush.
+4. **Are hyphens, apostrophes and large accents letters?** A hyphen or an apostrophe joins a letter
+   near it, as does any lone stroke under three tenths of the height, even a tiny o. An accent
+   that's larger than that is a letter of its own. Tidy can change any of these.
+5. **Should a corrected letter be closed to other strokes?** Today a new stroke can join it, and can
+   bring an uncorrected neighbor along. If it were closed, each touch-up would need a correction.
+6. **Must a name be writable without a pointer?** It isn't. All the rest works from a keyboard.
+7. **Should more be kept than one banner, in one browser?** Undo's history goes with a reload, or a
+   change in another tab, and a cleared name is then gone. A browser that's killed can lose its last
+   minute of work. A saved file can't be opened again in the page.
+
 ## The rules, and how far each is checked
 
 The proofs are about calls that finish. That nothing panics or runs forever is only tested. The
@@ -48,14 +71,15 @@ between all the finished outlines, at varied air and extra air: for every glyph,
 words, pairs of lines and scribbles. That letters do press is tested on chosen words.
 
 **Each stroke is in exactly one letter.** This is proved of the list of letters that the page uses,
-and so is that no letter is empty. That they're listed in reading order is only tested.
+and so is that no letter is empty. That they're listed in reading order is only tested, on one line
+or two, level or drifting.
 
 **A dot or a crossbar joins the letter that it most plausibly belongs to.**
 - Proved: unless it has a pin, it's in the same letter as the stroke that has the best score, of all
   those that aren't dots or bars, if there's any such stroke.
 - Only tested: that the score, and telling a dot or a bar from other strokes, agree with a reader,
   and that a ring over an i joins it. The tests try every pair of glyphs, a careless slanting hand,
-  and dots and bars that stray.
+  dots and bars that stray, and four kinds of dot between any two neighbors.
 
 **A grouping that was corrected by hand stays corrected.** A correction pins the letters involved.
 - Proved: it puts the picked strokes together, and with the chosen letter if there's one. It parts
@@ -71,12 +95,14 @@ and arms of any tilt, on scribbles, and on shaky corners that must get no hole. 
 glyph gets the holes and pieces that a reader would count, in a neat hand and in a careless one.
 
 **Which strokes make one letter,** apart from dots, bars and pins, is only tested: on every pair of
-glyphs, on generated words, Ys and ms, and on round letters that brush. All of that writing is made
-up, and none is from a real hand.
+glyphs, on generated words, pairs of lines, Ys and ms, on strokes that are gone over again, and on
+round letters that brush. All of that writing is made up, and none is from a real hand.
 
-It's also proved that rubbing out removes just the picked strokes, that air goes only where it's
-sent, and that a name is never cut into more than 300 pages. How the page's state passes one stage's
-answer to the next, Undo, and everything that the page shows, saves and prints are only tested.
+It's also proved that rubbing out removes just the picked strokes, that pumping puts air only in the
+strokes that it's sent to, and that a name is never cut into more than 300 pages. That a letter
+keeps its extra air through more writing and corrections is only tested, and so is that air makes it
+larger. So are how the page's state passes one stage's answer to the next, Undo, which stroke a tap
+picks, and everything that the page shows, saves and prints.
 
 ## What the page decides
 
@@ -91,7 +117,9 @@ answer to the next, Undo, and everything that the page shows, saves and prints a
 - Specks of air left by going over a line are filled.
 - The writing's height is that of a typical stroke, which is less than a capital's if many strokes
   are short. So writing more can tip a borderline case. Pumping can't.
-- Strokes that touch are usually one letter, so joined-up writing swells as one shape.
+- Strokes that touch, or come within about a tenth of the height, are usually one letter. So
+  joined-up writing swells as one shape, and so may letters that touch from one line to the next.
+- A line of writing follows the hand uphill or down.
 - Two wide strokes that are side by side are one letter only if their ends meet, or if they make a
   fork, as in a Y: both are fairly straight, one comes down onto the other or stops under about a
   tenth of the height short, and the other goes on below. So round letters that brush are two.
@@ -99,9 +127,13 @@ answer to the next, Undo, and everything that the page shows, saves and prints a
   Y with a big curl may need joining in Tidy, and two letters that make a fork need splitting there.
 - Or they may make an m: an arch springs from the other's leg, and comes down level with its foot.
 - A ring or a heart that's just over an upright stem is its dot, if it's under about 45% of the
-  stem's height, and half of the writing's. So is a letter that small on the line above.
-- A dot stays apart from its stem, unless it's so near that their skins touch, and pumping never
-  closes a C into an O.
+  stem's height, and half of the writing's. A letter that small on the line above isn't, so long as
+  both lines have other letters.
+- A dash that floats over a letter, and reaches no other, is its dot or its tilde.
+- A dot stays apart from its stem, unless it's so near that their skins touch. A ring that's over
+  three tenths of the height across needs a gap of an eighth. Pumping never closes a C into an O.
+- A stroke that's added or moved to a letter takes on that letter's extra air. If it ties two
+  letters together, they show the extra air of their longest stroke until they're parted.
 - Letters slide along their line as they swell, until they press together. A clear space between
   words is kept. Two lines of writing squash against each other, but don't move apart.
   If sliding would run one letter into another, as a tail into the line below, all of them stop
@@ -110,6 +142,7 @@ answer to the next, Undo, and everything that the page shows, saves and prints a
   may two that were written under a tenth of the height apart.
 - A new stroke can join a pinned letter. Only Undo, "Take out the pins" or another correction
   changes a pin.
+- A pen or a mouse takes the board over from a touch, which is taken to be a resting palm.
 - Printing stops at 300 pages. The saved file has no such limit.
 
 ## The code
