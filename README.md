@@ -32,7 +32,7 @@ The spec doesn't settle these. Each says what the page does today, and what it c
    read as one, and tied together. That happens to ten capitals as tall as the guide lines. A
    smaller limit would break up more of a hasty hand's Ks and Rs.
 3. **Is it enough that Tidy can mend shapes that read two ways?** "tt" with one crossbar is read as
-   one letter, like an H. A Y with a big curl is read as two, like round letters that brush.
+   one letter, like an H. A Y with a big curl may be read as two, like round letters that brush.
 4. **Are hyphens, apostrophes and large accents letters?** A hyphen or an apostrophe joins a letter
    near it, as does any lone stroke under three tenths of the height, even a tiny o. An accent
    that's larger than that is a letter of its own. Tidy can change any of these.
