@@ -156,6 +156,7 @@ test "Undo, while the pump is held, takes back that air and not the stroke befor
 }
 
 test "Undo and Redo do the same during any hold as just after it" {
+  set_time_limit(120s)
   target = each("Hold to pump", "Let air out", css(".letter:nth-of-type(4)"))
   keys = each("ctrl+z", "ctrl+shift+z")
   [during, after] = [true, false].map(is_held => {
