@@ -20,29 +20,6 @@ It's written in Stet, whose pages are experimental. It has been tried only in Ch
     stet prove
     stet test           # some of the tests need Chromium
 
-## Questions for the owner
-
-The spec doesn't settle these. Each says what the page does today, and what it could do instead.
-
-1. **Should two lines move apart as they swell?** They don't. So a tail that was written touching
-   the line below overlaps it in the saved outlines, however much air goes in. One that only hangs
-   between its letters stops the whole name from sliding, so loose letters may never press together.
-   Moving the lines apart would mend both, but would change the layout that was written.
-2. **How near may two letters be?** Narrow ones that are about a tenth of their height apart are
-   read as one, and tied together. That happens to ten capitals as tall as the guide lines. A
-   smaller limit would break up more of a hasty hand's Ks and Rs.
-3. **Is it enough that Tidy can mend shapes that read two ways?** "tt" with one crossbar is read as
-   one letter, like an H. A Y with a big curl may be read as two, like round letters that brush.
-4. **Are hyphens, apostrophes and large accents letters?** A hyphen or an apostrophe joins a letter
-   near it, as does any lone stroke under three tenths of the height, even a tiny o. An accent
-   that's larger than that is a letter of its own. Tidy can change any of these.
-5. **Should a corrected letter be closed to other strokes?** Today a new stroke can join it, and can
-   bring an uncorrected neighbor along. If it were closed, each touch-up would need a correction.
-6. **Must a name be writable without a pointer?** It isn't. All the rest works from a keyboard.
-7. **Should more be kept than one banner, in one browser?** Undo's history goes with a reload, or a
-   change in another tab, and a cleared name is then gone. A browser that's killed can lose its last
-   minute of work. A saved file can't be opened again in the page.
-
 ## The rules, and how far each is checked
 
 The proofs are about calls that finish. That nothing panics or runs forever is only tested. The
@@ -129,21 +106,31 @@ picks, and everything that the page shows, saves and prints.
 - A ring or a heart that's just over an upright stem is its dot, if it's under about 45% of the
   stem's height, and half of the writing's. A letter that small on the line above isn't, so long as
   both lines have other letters.
+- Tidy can mend a shape that reads two ways. "tt" with one crossbar is one letter, like an H.
+- A hyphen or an apostrophe joins a letter near it, as does any lone stroke under three tenths of
+  the height, even a tiny o. An accent that's larger than that is a letter of its own.
 - A dash that floats over a letter, and reaches no other, is its dot or its tilde.
 - A dot stays apart from its stem, unless it's so near that their skins touch. A ring that's over
   three tenths of the height across needs a gap of an eighth. Pumping never closes a C into an O.
 - A stroke that's added or moved to a letter takes on that letter's extra air. If it ties two
   letters together, they show the extra air of their longest stroke until they're parted.
 - Letters slide along their line as they swell, until they press together. A clear space between
-  words is kept. Two lines of writing squash against each other, but don't move apart.
-  If sliding would run one letter into another, as a tail into the line below, all of them stop
-  short, and squash where they are.
+  words is kept.
+- Two close lines part as they swell, one up and one down, until each can slide as if the other
+  weren't there. They still press where they meet. Lines that are well clear stay where they are.
+  Write and Tidy always show the strokes where they were written.
+- If parting or sliding would drag a letter through one that it was clear of, as when a hook is
+  caught under it, all of them stop short, and squash where they are.
 - Letters whose strokes cross, as after a split by hand, overlap there unless they slide clear. So
   may two that were written under a tenth of the height apart.
-- A new stroke can join a pinned letter. Only Undo, "Take out the pins" or another correction
-  changes a pin.
+- A new stroke can join a pinned letter, and can bring an unpinned neighbor along. Only Undo,
+  "Take out the pins" or another correction changes a pin.
+- Writing takes a mouse, a pen or a finger. All the rest works from a keyboard too.
 - A pen or a mouse takes the board over from a touch, which is taken to be a resting palm.
 - Printing stops at 300 pages. The saved file has no such limit.
+- One banner is kept, in one browser. Undo's history goes with a reload, or a change in another tab,
+  and a cleared name is then gone. A browser that's killed can lose its last minute of work. A saved
+  file can't be opened again in the page.
 
 ## The code
 
