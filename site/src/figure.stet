@@ -64,7 +64,7 @@ fn rim_of(edge: Loop, mold: Mold, balloon: Balloon) -> List<Rim> {
     distance = max(0.0, mold.distance.at(point))
     is_pressed = balloon.clearance.at(point) < 1.1
     Rim {
-      point: point + Point { x: balloon.stance.shift },
+      point: point + balloon.stance.shift,
       inward: along.unit().turned(),
       thickness: distance + snug_radius,
       squash: if is_pressed { max(0.0, balloon.stance.swell - distance) } else { 0.0 },

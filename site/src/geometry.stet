@@ -62,8 +62,8 @@ pub fn Bounds.grown(self, by: F64) -> Bounds {
   Bounds { left: @left - by, top: @top - by, right: @right + by, bottom: @bottom + by }
 }
 
-pub fn Bounds.shifted(self, across: F64) -> Bounds {
-  Bounds { ..self, left: @left + across, right: @right + across }
+pub fn Bounds.shifted(self, by: Point) -> Bounds {
+  Bounds { left: @left + by.x, top: @top + by.y, right: @right + by.x, bottom: @bottom + by.y }
 }
 
 // The smallest box round this one that's `aspect` times as wide as it's high.

@@ -1,6 +1,6 @@
 // Slides swelling letters along their row. Tight ones shoulder each other aside, and loose ones
 // huddle up, so that however a name was spaced, its letters end up fat and pressed together.
-import ./geometry { rows_of }
+import ./geometry { Point, rows_of }
 import ./mold { Mold }
 import ./swelling { Stance, full_swell }
 import ./wrapping { cells_high, snug_radius }
@@ -19,13 +19,13 @@ pub fn stances_of(molds: [Mold], swells: [F64]) -> List<Stance> {
   // Each letter keeps its own air, wherever it slides.
   claim every i, swell in swells { identical(result[i].swell, swell) }
 
-  var stances = swells.map(swell => Stance { swell, shift: 0.0 })
+  var stances = swells.map(swell => Stance { swell })
   for row in rows_of(molds.map(mold => mold.bounds)) {
     shifts = shifts_along(row.map(i => Standing { mold: molds[i], swell: swells[i] }))
 
     // The row grows from its middle.
     for place, i in row {
-      stances[i].shift = shifts[place] - shifts[row.size - 1] / 2.0
+      stances[i].shift.x = shifts[place] - shifts[row.size - 1] / 2.0
     }
   }
 
@@ -33,7 +33,7 @@ pub fn stances_of(molds: [Mold], swells: [F64]) -> List<Stance> {
   var share = 1.0
   for later, mold in molds {
     for earlier, other in molds[..later] {
-      share = min(share, free_share(mold, other, stances[later].shift - stances[earlier].shift))
+      share = min(share, free_share(mold, other, stances[later].shift.x - stances[earlier].shift.x))
     }
   }
 
@@ -44,7 +44,7 @@ pub fn stances_of(molds: [Mold], swells: [F64]) -> List<Stance> {
 // How much of a slide one letter can make before it bumps into another. Two that touch already may
 // slide as they like, since that can part them.
 fn free_share(mover: Mold, other: Mold, slide: F64) -> F64 {
-  swept = mover.bounds.union(mover.bounds.shifted(slide))
+  swept = mover.bounds.union(mover.bounds.shifted(Point { x: slide }))
   if not swept.grown(elbow_room).meets(other.bounds) { return 1.0 }
 
   var share = 1.0

@@ -151,7 +151,7 @@ test "a tail doesn't slide into a tall letter on the line below" {
 
   // It still slides as far as it can, which is until the two are a tenth of the height apart.
   stances = stances_of(molds, molds.map(_ => full_swell))
-  expect (molds[3].bounds.left - molds[2].bounds.right - stances[2].shift).is_near(6.5, 0.1)
+  expect (molds[3].bounds.left - molds[2].bounds.right - stances[2].shift.x).is_near(6.5, 0.1)
 }
 
 test "a full letter doesn't swell over the tip of a thin one that reaches into it" {

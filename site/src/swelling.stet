@@ -23,8 +23,8 @@ pub fn swell_for(air: Air, extra_air: Air) -> F64 {
   (full_swell * F64(air) + extra_swell * F64(extra_air)) / F64(full_air)
 }
 
-// How far a letter swells, and how far it has slid along to make room.
-pub data Stance { swell: F64, shift: F64 }
+// How far a letter swells, and how far it has moved to make room.
+pub data Stance { swell: F64, shift: Point = Point {} }
 
 // `depth` is how far each cell is inside the skin. `clearance` is how far each cell is on this
 // letter's side of the wall between it and its neighbors. Neither includes the shift.
@@ -124,7 +124,7 @@ fn clearance_of(own: Int, molds: [Mold], stances: [Stance]) -> Field {
     }
 
     share = (stance.swell + 3.0) / (stance.swell + stances[other].swell + 6.0)
-    offset = Point { x: stance.shift - stances[other].shift }
+    offset = stance.shift - stances[other].shift
     for cell, distance in mold.distance.values {
       if distance > stance.swell + 2.0 { continue }
       point = grid.point(cell) + offset

@@ -31,13 +31,13 @@ fn drawn_holes(balloon: Balloon) -> List<Loop> {
 
 fn edge(balloon: Balloon) -> List<Point> {
   trace(balloon.skin, balloon.depth)
-    .flat_map(it => it.points.map(point => point + Point { x: balloon.stance.shift }))
+    .flat_map(it => it.points.map(point => point + balloon.stance.shift))
 }
 
 fn area(balloon: Balloon) -> F64 { trace(balloon.skin, balloon.depth).sum(it => it.area()) }
 
 fn overlap(a: Balloon, b: Balloon) -> Bool {
-  edge(a).any(point => b.depth.at(point - Point { x: b.stance.shift }) > 0.0)
+  edge(a).any(point => b.depth.at(point - b.stance.shift) > 0.0)
 }
 
 // How many points of one outline are right against the other.
@@ -87,7 +87,7 @@ test "the last letter of a name that drifts downhill isn't left behind" {
 }
 
 test "with no air, letters stay where they were written" {
-  expect evenly_swollen(sample_name(), 0.0).all(balloon => balloon.stance.shift == 0.0)
+  expect evenly_swollen(sample_name(), 0.0).all(balloon => balloon.stance.shift == Point {})
 }
 
 test "a space between words outlasts the swelling" {
@@ -99,7 +99,7 @@ test "two lines of writing are spaced separately, and press on each other" {
   strokes =
     strokes_of("M 300 50 L 300 200 M 380 50 L 380 200 M 310 250 L 310 400 M 390 250 L 390 400")
   [upper, _, lower, _] = evenly_swollen(strokes, full_swell) else panic("there are four letters")
-  expect upper.stance.shift.is_near(lower.stance.shift, 0.01)
+  expect upper.stance.shift.x.is_near(lower.stance.shift.x, 0.01)
   expect contact(upper, lower) > 5 and not overlap(upper, lower)
 }
 
