@@ -213,17 +213,20 @@ fn lines_of(boxes: [Bounds]) -> List<Int> {
   lines
 }
 
-// Boxes that aren't level count as twice as far apart.
+// The less level two boxes are, the further apart they count as being. So a tail that hangs deep
+// into the next line stays in its own.
 fn remoteness(a: Bounds, b: Bounds) -> F64 {
-  a.middle().distance_to(b.middle()) * (if a.is_level_with(b) { 1.0 } else { 2.0 })
+  shorter = min(a.height(), b.height())
+  stray = (shorter - a.shared_height(b)) / max(shorter, 1.0)
+  a.middle().distance_to(b.middle()) * (1.0 + 2.0 * min(stray, 0.75))
 }
 
 // On a steep drift, a tail can hang too low to be level with its neighbor. That looks like a tail
 // that hangs into a second line, except that there's no other writing over or under them.
 fn could_share_line(a: Bounds, b: Bounds, boxes: [Bounds]) -> Bool {
-  if a.is_level_with(b) { return true }
+  if a.shared_height(b) >= 0.5 * min(a.height(), b.height()) { return true }
   a.shared_height(b) > 0.0
-    and a.grown(a.height()).meets(b)
+    and (a.is_level_with(b) or a.grown(a.height()).meets(b))
     and not boxes.any(
       other => (other.is_level_with(a) and is_stacked_on(other, b))
         or (other.is_level_with(b) and is_stacked_on(other, a))

@@ -393,6 +393,14 @@ test "a tail that hangs into the next line doesn't make one line of the two" {
   expect groups_in("{upper} M 60 103 L 60 203 M 120 148 L 120 203") == [[0], [1], [2], [3], [4]]
 }
 
+test "nor does one that hangs halfway down it, wherever that line begins" {
+  upper = "M 0 0 L 0 100 M 130 0 L 130 100 M 260 0 L 260 {each(165, 174)}"
+  left = each(20, 130, 200, 240)
+  lower = [0, 110, 220].map(x => "M {left + x} 125 L {left + x} 225").join(" ")
+  boxes = strokes_of("{upper} {lower}").map(it => bounds_of(it.spots.map(spot => spot.point())))
+  expect rows_of(boxes) == [[0, 1, 2], [3, 4, 5]]
+}
+
 test "an H stays one letter when a stem is gone over again" {
   expect groups_in("M 0 0 L 0 100 M 60 0 L 60 100 M 0 50 L 60 50 M 2 0 L 2 100") == [[0, 1, 2, 3]]
 }
