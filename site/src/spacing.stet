@@ -1,66 +1,73 @@
 // Slides swelling letters along their row. Tight ones shoulder each other aside, and loose ones
-// huddle up, so that however a name was spaced, its letters end up fat and pressed together.
-import ./geometry { Point, rows_of }
+// huddle up, so that however a name was spaced, its letters end up fat and pressed together. Rows
+// that are in each other's way part.
+import ./bumping { free_share }
+import ./geometry { Point, bounds_of, rows_of }
 import ./mold { Mold }
+import ./parting { partings_of }
 import ./swelling { Stance, full_swell }
-import ./wrapping { cells_high, snug_radius }
+import ./wrapping { cells_high }
 
 // Neighbors are given this share of the room that they'd need to swell freely.
 const squeeze = 0.54
 const word_space = 0.45 * cells_high
 
-// Two letters' lines have to be this far apart for their snug skins to be clear of each other.
-const elbow_room = 6.5
+// A caught hook stops this much sooner than it has to, which leaves it a little room to slide.
+const hook_slack = 2.5
 
 pub fn stances_of(molds: [Mold], swells: [F64]) -> List<Stance> {
   require swells.size == molds.size
   claim result.size == molds.size
 
-  // Each letter keeps its own air, wherever it slides.
+  // Each letter keeps its own air, wherever it goes.
   claim every i, swell in swells { identical(result[i].swell, swell) }
 
-  var stances = swells.map(swell => Stance { swell })
-  for row in rows_of(molds.map(mold => mold.bounds)) {
+  shifts = shifts_of(molds, swells)
+  List.filled_by(molds.size, i => Stance { swell: swells[i], shift: shifts[i] })
+}
+
+fn shifts_of(molds: [Mold], swells: [F64]) -> List<Point> {
+  rows = rows_of(molds.map(mold => mold.bounds))
+  slides = slides_of(rows, molds, swells)
+  (everyone, written) = (rows.flatten(), molds.map(_ => Point {}))
+
+  // Where a tail hangs into the next line, the first third of the air draws it out, and the second
+  // catches up on the sliding.
+  way_out = partings_of(rows, molds, molds.map(_ => Stance { swell: 0.0 }))
+  thirds = if way_out == written { 3.0 } else { 3.0 * (swells.max() else 0.0) / full_swell }
+  (parting, sliding) = (min(thirds, 1.0), (thirds - 1.0).clamp(0.0, 1.0))
+
+  // A caught hook stops the parting short, and then any letter may be in the way of a slide.
+  unhooked = free_share(everyone, molds, written, way_out, :parting)
+  if unhooked < 1.0 {
+    whole_way = bounds_of(way_out).height()
+    parted = moved(written, way_out, min(parting, max(unhooked - hook_slack / whole_way, 0.0)))
+    room_to_slide = free_share(everyone, molds, parted, slides, :sliding)
+    return moved(parted, slides, min(sliding, room_to_slide))
+  }
+
+  // The rows make way for each other, so a letter can only bump into one of its own row.
+  share = rows.map(row => free_share(row, molds, written, slides, :sliding)).min() else 1.0
+  slid = moved(written, slides, min(sliding, share))
+  stances = List.filled_by(molds.size, i => Stance { swell: swells[i], shift: slid[i] })
+  moved(slid, partings_of(rows, molds, stances), parting)
+}
+
+fn moved(shifts: [Point], moves: [Point], share: F64) -> List<Point> {
+  List.filled_by(shifts.size, i => shifts[i] + moves[i] * share)
+}
+
+// For each letter, the slide that it would make with nothing in its way.
+fn slides_of(rows: [List<Int>], molds: [Mold], swells: [F64]) -> List<Point> {
+  var slides = molds.map(_ => Point {})
+  for row in rows {
     shifts = shifts_along(row.map(i => Standing { mold: molds[i], swell: swells[i] }))
 
     // The row grows from its middle.
-    for place, i in row {
-      stances[i].shift.x = shifts[place] - shifts[row.size - 1] / 2.0
-    }
+    for place, i in row { slides[i].x = shifts[place] - shifts[row.size - 1] / 2.0 }
   }
 
-  // A tail can hang between the letters of the next line. All sliding stops before it hits one.
-  var share = 1.0
-  for later, mold in molds {
-    for earlier, other in molds[..later] {
-      share = min(share, free_share(mold, other, stances[later].shift.x - stances[earlier].shift.x))
-    }
-  }
-
-  for edit stance in stances { stance.shift *= share }
-  stances
-}
-
-// How much of a slide one letter can make before it bumps into another. Two that touch already may
-// slide as they like, since that can part them.
-fn free_share(mover: Mold, other: Mold, slide: F64) -> F64 {
-  swept = mover.bounds.union(mover.bounds.shifted(Point { x: slide }))
-  if not swept.grown(elbow_room).meets(other.bounds) { return 1.0 }
-
-  var share = 1.0
-  for a in mover.bones {
-    for b in other.bones {
-      (across, down) = (b.x - a.x, b.y - a.y)
-      if down.abs() >= elbow_room { continue }
-      if a.distance_to(b) < 2.0 * snug_radius { return 1.0 }
-      if across * slide > 0.0 {
-        room = across.abs() - (elbow_room * elbow_room - down * down).sqrt()
-        share = min(share, max(room, 0.0) / slide.abs())
-      }
-    }
-  }
-
-  share
+  slides
 }
 
 type Standing { mold: read Mold, swell: F64 }

@@ -1,76 +1,12 @@
 // Neighbors must never overlap. These tests compare the finished outlines of every two letters.
 import random
 import ./alphabet { all_glyphs, between, careless, glyph_for, written_with }
-import ./banner { Banner }
-import ./figure { figures_of }
-import ./geometry { Point, bounds_of, distance_to_line }
-import ./layout { layout_of, writing_of }
 import ./lettering { strokes_of }
 import ./mold { mold_of }
-import ./outline { Loop }
+import ./pressing { Pressure, expect_kept_apart, molds_of, overlaps }
 import ./stroke { Spot, Stroke }
 import ./swelling { extra_swell }
 import ./wrapping { wrap }
-
-fn molds_of(strokes: [Stroke]) -> List<Mold> {
-  layout_of(writing_of(Banner { strokes })).wrapped.map(mold_of)
-}
-
-// A ray from a point inside crosses the outline an odd number of times.
-fn is_inside(point: Point, outline: [Loop]) -> Bool {
-  var crossings = 0
-  for each_loop in outline {
-    var from = each_loop.points[each_loop.points.size - 1]
-    for to in each_loop.points {
-      if (from.y > point.y) != (to.y > point.y)
-          and from.toward(to, (point.y - from.y) / (to.y - from.y)).x > point.x {
-        crossings += 1
-      }
-
-      from = to
-    }
-  }
-
-  crossings % 2 == 1
-}
-
-// The pairs of letters in which the first one's outline goes inside the second's.
-fn overlaps(molds: [Mold], swells: [F64]) -> List<(Int, Int)> {
-  outlines = figures_of(molds, stances_of(molds, swells)).map(figure => figure.outline)
-  points = outlines.map(outline => outline.flat_map(it => it.points))
-  var found = List<(Int, Int)>()
-  for b, outline in outlines {
-    box = bounds_of(points[b])
-    for a in 0..outlines.size {
-      if a != b and points[a].any(it => box.distance_to(it) == 0.0 and is_inside(it, outline)) {
-        found.push((a, b))
-      }
-    }
-  }
-
-  found
-}
-
-// The air in a name, and in each of its letters. Those with none aren't favored.
-data Pressure { air: u8, extra_air: [u8?; 6] }
-
-fn Pressure.swells(self, count: Size) -> List<F64> {
-  List.filled_by(
-    count,
-    i => between(0.0, full_swell, @air) + between(0.0, extra_swell, @extra_air[i % 6] else 0),
-  )
-}
-
-// If their lines are under a tenth of the height apart, letters may touch before any air goes in.
-fn are_written_apart(a: Mold, b: Mold) -> Bool {
-  theirs = b.wrapped.lines.flatten()
-  a.wrapped.lines.flatten().all(point => distance_to_line(point, theirs) >= 0.1 * cells_high)
-}
-
-fn expect_kept_apart(molds: [Mold], pressure: Pressure) {
-  found = overlaps(molds, pressure.swells(molds.size))
-  expect found.filter(((a, b)) => are_written_apart(molds[a], molds[b])) == []
-}
 
 test "strokes that cross, and are split by hand, overlap until they slide clear" {
   molds = strokes_of("M 100 100 L 160 356 M 160 100 L 100 356").map(it => mold_of(wrap([it], 4.0)))
@@ -123,7 +59,8 @@ test "nor do two lines of writing, even where one hangs down into the other" (
     )
   }
 
-  expect_kept_apart(molds_of(strokes), pressure)
+  molds = molds_of(strokes)
+  expect_kept_apart(molds, pressure.swells(molds.size))
 }
 
 // The corner is where it is on the board, and the turns are measured from that.
@@ -140,7 +77,7 @@ test "nor do any scribbles that were written apart" (scribbles: [Scribble; 4], p
     mold_of(wrap([Stroke { spots }], 4.0))
   })
 
-  expect_kept_apart(molds, pressure)
+  expect_kept_apart(molds, pressure.swells(molds.size))
 }
 
 test "a tail doesn't slide into a tall letter on the line below" {
@@ -148,10 +85,16 @@ test "a tail doesn't slide into a tall letter on the line below" {
   molds = molds_of(strokes_of("{upper} M 400 240 L 400 400"))
   expect molds.size == 4
   for swell in 0..=16 { expect overlaps(molds, molds.map(_ => F64(swell))) == [] }
+}
+
+test "nor does one whose hook is caught under that letter, so that the lines can't part" {
+  upper = "M 300 40 L 300 200 M 335 40 L 335 200 M 370 110 L 370 280 420 280"
+  molds = strokes_of("{upper} M 400 240 L 480 240 480 400").map(it => mold_of(wrap([it], 2.5)))
+  for swell in 0..=16 { expect overlaps(molds, molds.map(_ => F64(swell))) == [] }
 
   // It still slides as far as it can, which is until the two are a tenth of the height apart.
   stances = stances_of(molds, molds.map(_ => full_swell))
-  expect (molds[3].bounds.left - molds[2].bounds.right - stances[2].shift.x).is_near(6.5, 0.1)
+  expect (molds[3].bounds.left - molds[2].bounds.left - stances[2].shift.x).is_near(6.5, 0.1)
 }
 
 test "a full letter doesn't swell over the tip of a thin one that reaches into it" {
