@@ -45,7 +45,10 @@ no hole, closes none, and joins no two pieces.
 
 **Neighbors press together without overlapping.** This is only tested. Overlaps are looked for
 between all the finished outlines, at varied air and extra air: for every glyph, and for generated
-words, pairs of lines and scribbles. That letters do press is tested on chosen words.
+words, pairs of lines, caught hooks and scribbles. That letters do press is tested on chosen words.
+
+**Two close lines part.** This is only tested, on generated pairs of lines: that each moves as a
+whole and without a jump, slides and presses as it would far from the other, and still presses on it.
 
 **Each stroke is in exactly one letter.** This is proved of the list of letters that the page uses,
 and so is that no letter is empty. That they're listed in reading order is only tested, on one line
@@ -116,13 +119,16 @@ picks, and everything that the page shows, saves and prints.
   letters together, they show the extra air of their longest stroke until they're parted.
 - Letters slide along their line as they swell, until they press together. A clear space between
   words is kept.
-- Two close lines part as they swell, one up and one down, until each can slide as if the other
-  weren't there. They still press where they meet. Lines that are well clear stay where they are.
+- Two close lines part as they swell, one up and one down, until each can slide and press as if the
+  other weren't there. At full air that leaves about a quarter of the height between their strokes,
+  so they still press where they meet. Lines that have that much room already don't move up or down.
   Write and Tidy always show the strokes where they were written.
+- Where a tail hangs into the next line, the first third of the air draws it out, and letters only
+  slide after that. One that hangs more than halfway down that line may be taken for part of it.
 - If parting or sliding would drag a letter through one that it was clear of, as when a hook is
   caught under it, all of them stop short, and squash where they are.
-- Letters whose strokes cross, as after a split by hand, overlap there unless they slide clear. So
-  may two that were written under a tenth of the height apart.
+- Letters whose skins meet as they're written, as after a split by hand, overlap there until they
+  slide or part. Those that are clear then never overlap.
 - A new stroke can join a pinned letter, and can bring an unpinned neighbor along. Only Undo,
   "Take out the pins" or another correction changes a pin.
 - Writing takes a mouse, a pen or a finger. All the rest works from a keyboard too.
@@ -139,7 +145,7 @@ It's all in site/src. The files in the first three rows have no vars or views.
 | Job | Files |
 |-|-|
 | Strokes into letters | stroke, handwriting, grouping, banner, layout, lettering |
-| Letters into balloons | regions and skin (the proofs about holes), wrapping, folds, mold, spacing, swelling |
+| Letters into balloons | regions and skin (the proofs about holes), wrapping, folds, mold, spacing, parting, bumping, swelling |
 | Balloons into drawings | geometry, field, outline, figure, colors, stencil, tiling |
 | State | studio, inflation |
 | Views | app, writing, tidying, pumping, pump, saving |
