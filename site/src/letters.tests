@@ -1,8 +1,10 @@
 // Letters as people write them, followed from the board to the pump, the files and the printer.
 import test_tabs { css }
+import ./geometry { Point }
 import ./gestures { hold, loops_in, open_with, outline_of, paths_in, saved_file, tally }
 import ./lettering { strokes_of }
 import ./outline { Loop }
+import ./stroke { Stroke }
 
 with test_tabs
 
@@ -12,9 +14,11 @@ fn counts(loops: [Loop]) -> (Int, Int) {
   (loops.count(it => it.area() > 0.0), loops.count(it => it.area() < 0.0))
 }
 
+fn expect_letters(path: Str, letters: [(Int, Int)]) { expect_strokes(strokes_of(path), letters) }
+
 // `letters` has the pieces and the holes of each, which must be the same with no air and with full.
-fn expect_letters(path: Str, letters: [(Int, Int)]) {
-  tab = open_with(strokes_of(path))
+fn expect_strokes(strokes: [Stroke], letters: [(Int, Int)]) {
+  tab = open_with(strokes)
   holes = letters.sum(it => it.1).with_noun("hole", "holes")
   for air in ["0%", "100%"] {
     expect tab.texts(css("output")) == [air]
@@ -88,4 +92,27 @@ test "an m in three strokes is one letter, and an i keeps the ring that dots it"
     "M 302 290 C 330 210 420 210 420 290 L 420 390 M 420 290 C 450 210 540 210 540 290 L 540 390"
   ring = "M 640 110 C 600 110 600 172 640 172 C 680 172 680 110 640 110"
   expect_letters("M 300 230 L 300 390 {arches} M 640 230 L 640 390 {ring}", [(1, 0), (2, 1)])
+}
+
+test "a long name in tall, narrow capitals keeps all its letters" {
+  (a, n) = ("M 0 390 L 50 110 100 390 M 18 290 L 82 290", "M 0 390 L 0 110 100 390 100 110")
+  letters = [
+    (60, "M 0 110 L 50 390 100 110"),
+    (185, a),
+    (310, "M 0 110 L 0 390 100 390"),
+    (435, "M 100 110 L 0 110 0 390 100 390 M 0 250 L 80 250"),
+    (560, n),
+    (685, "M 50 110 L 50 390 M 0 110 L 100 110"),
+    (810, "M 0 110 L 0 390"),
+    (835, n),
+    (960, a),
+  ]
+
+  strokes = letters.flat_map(((left, path)) => strokes_of(path, origin: Point { x: F64(left) }))
+  expect_strokes(strokes, [0, 1, 0, 0, 0, 0, 0, 0, 1].map(holes => (1, holes)))
+}
+
+test "KIT, with a hasty K, is three letters" {
+  k = "M 200 110 L 200 390 M 350 110 L 220 255 360 390"
+  expect_letters("{k} M 430 110 L 430 390 M 590 110 L 590 390 M 500 110 L 680 110", [(1, 0); 3])
 }
