@@ -75,8 +75,9 @@ and arms of any tilt, on scribbles, and on shaky corners that must get no hole. 
 glyph gets the holes and pieces that a reader would count, in a neat hand and in a careless one.
 
 **Which strokes make one letter,** apart from dots, bars and pins, is only tested: on every pair of
-glyphs, on generated words, pairs of lines, Ys and ms, on strokes that are gone over again, and on
-round letters that brush. All of that writing is made up, and none is from a real hand.
+glyphs, on generated words, pairs of lines, Ys and ms, on strokes that are gone over again, on round
+letters that brush, and on narrow capitals with hasty letters among them. All of that writing is
+made up, and none is from a real hand.
 
 It's also proved that rubbing out removes just the picked strokes, that pumping puts air only in the
 strokes that it's sent to, and that a name is never cut into more than 300 pages. That a letter
@@ -99,6 +100,11 @@ picks, and everything that the page shows, saves and prints.
   are short. So writing more can tip a borderline case. Pumping can't.
 - Strokes that touch, or come within about a tenth of the height, are usually one letter. So
   joined-up writing swells as one shape, and so may letters that touch from one line to the next.
+- Narrow letters may be closer: side by side, they need only a fifth of a typical letter's width
+  between them, though never less than a twentieth of the height. So a letter's own strokes have to
+  come that near each other too. The exception is a hasty K, R, B or Y that's over half as wide as
+  it's tall, whose point may still stop a tenth of the height short of its stem. Bare stems and
+  slashes don't count toward the typical width.
 - A line of writing follows the hand uphill or down.
 - Two wide strokes that are side by side are one letter only if their ends meet, or if they make a
   fork, as in a Y: both are fairly straight, one comes down onto the other or stops under about a

@@ -6,13 +6,17 @@ import ./stroke { Stroke }
 // A dot is anything small, such as an accent. A bar is flat. Both are marks, which need a body.
 pub type Kind = body | dot | bar
 
-pub data Shape { kind: Kind, points: List<Point>, bounds: Bounds }
+// It has to come within `reach` of a stroke that's beside it, to be part of the same letter.
+pub data Shape { kind: Kind, points: List<Point>, bounds: Bounds, reach: F64 = touching }
 
 pub const largest_dot = 0.3
 const longest_bar = 1.5
 const widest_stem = 0.3
 const touching = 0.11
 const nearby = 0.17
+
+// However narrow the writing is, strokes that are this near are as good as touching.
+const least_reach = 0.05
 
 // Tall strokes count for more, so dots and crossbars hardly change the answer.
 pub fn typical_height(strokes: [Stroke]) -> F64 {
@@ -26,7 +30,33 @@ pub fn shapes_of(strokes: [Stroke]) -> List<Shape> {
   height = typical_height(strokes)
   shapes =
     strokes.map(stroke => shape_of(stroke.points(height / 40.0).map(point => point / height)))
-  shapes.map(shape => if is_dash(shape, shapes) { Shape { ..shape, kind: :dot } } else { shape })
+  reach = reach_of(shapes)
+  shapes.map(shape => Shape { ..shape, kind: if is_dash(shape, shapes) { :dot } else { shape.kind }, reach })
+}
+
+// Narrow letters are written closer together, so the reach is at most a fifth of a typical one's
+// width. They're measured by the strokes that plainly touch.
+fn reach_of(shapes: [Shape]) -> F64 {
+  var contacts = List<(Int, Int)>()
+  for later, shape in shapes {
+    for earlier, other in shapes[..later] {
+      if shape.bounds.grown(least_reach).meets(other.bounds) and shape.approach(other).1 < least_reach {
+        contacts.push((earlier, later))
+      }
+    }
+  }
+
+  // A lone straight stroke may be an I or half of a hasty V, and says nothing about the width.
+  var letters = List<Bounds>()
+  for i, box in joined_bounds(shapes, contacts) {
+    is_lone_line = box == shapes[i].bounds and shapes[i].is_fairly_straight()
+    if box.width() > 0.2 and box.height() > 0.5 and not is_lone_line and not letters.has(box) {
+      letters.push(box)
+    }
+  }
+
+  width = letters.map(box => box.width()).sorted().get(letters.size / 2) else return touching
+  (width / 5.0).clamp(least_reach, touching)
 }
 
 // A bar that floats over a letter, and reaches none, is really a dot or a tilde.
@@ -126,7 +156,9 @@ pub fn doubt(mark: Shape, body: Shape) -> Int {
   (point, gap) = mark.approach(body)
   as_dot = doubt_of_dot(mark.bounds.middle(), body)
   share = if mark.kind == :bar {
-    gap + doubt_along_bar((point.x - mark.bounds.left) / mark.bounds.width(), gap)
+    // One that's out of reach doesn't touch, however near it is.
+    miss = if gap < mark.reach { gap } else { max(gap, touching) }
+    miss + doubt_along_bar((point.x - mark.bounds.left) / mark.bounds.width(), miss)
   } else if gap >= touching {
     touching + as_dot
   } else if mark.is_spot() {
@@ -171,7 +203,7 @@ pub fn joins_of(shapes: [Shape]) -> List<(Int, Int)> {
     if shape.kind == :bar and stems_bridged_by(shape, shapes) is some(stems) { joins.push(stems) }
     if shape.kind != :body { continue }
     for earlier, other in shapes[..later] {
-      if other.kind != :body or not are_one_letter(shape, other) { continue }
+      if other.kind != :body or not are_one_letter(shape, other, shapes) { continue }
       if shape.approach(other).1 < touching {
         joins.push((earlier, later))
       } else {
@@ -211,7 +243,7 @@ fn are_in_line(a: Bounds, b: Bounds) -> Bool {
   a.is_level_with(b) and max(a.height(), b.height()) > 0.5
 }
 
-fn are_one_letter(a: Shape, b: Shape) -> Bool {
+fn are_one_letter(a: Shape, b: Shape, shapes: [Shape]) -> Bool {
   if is_large_dot_of(a, b) or is_large_dot_of(b, a) { return true }
   if not a.bounds.grown(nearby).meets(b.bounds) { return false }
 
@@ -229,9 +261,26 @@ fn are_one_letter(a: Shape, b: Shape) -> Bool {
   }
 
   // Two wide shapes that only brush sides, as in "oo", are still two letters.
-  ends_meet = a.ends().any(end => distance_to_line(end, b.ends()) < touching)
+  reach = if points_at(a, b, shapes) or points_at(b, a, shapes) { touching } else { a.reach }
+  ends_meet = a.ends().any(end => distance_to_line(end, b.ends()) < reach)
   ends_meet
-    or (gap < touching and (narrow.width() < widest_stem or is_limb_of(a, b) or is_limb_of(b, a)))
+    or (gap < reach and (narrow.width() < widest_stem or is_limb_of(a, b) or is_limb_of(b, a)))
+}
+
+// Whether a stroke comes to a point by the middle of a straight one, with no other stem in between,
+// to make a hasty K, R, B or Y of ordinary width. A neighbor meets a stem at an end, or all along.
+fn points_at(limb: Shape, stem: Shape, shapes: [Shape]) -> Bool {
+  middle = stem.points.filter(point => (point.y - stem.bounds.middle().y).abs() < 0.15)
+  waist = middle.min_by(point => distance_to_line(point, limb.points)) else return false
+  tip = limb.points.min_by(point => point.distance_to(waist)) else panic("no points")
+  gap = tip.distance_to(waist)
+  limb.bounds.union(stem.bounds).width() > 0.5
+    and stem.bounds.height() > 0.5
+    and length_of(stem.points) < 1.1 * stem.ends()[0].distance_to(stem.ends()[1])
+    and [-0.2, 0.2].all(y => distance_to_line(waist + Point { y }, limb.points) > gap + 0.05)
+    and not shapes.any(
+      it => it != limb and it != stem and it.is_stem() and distance_to_line(tip, it.points) < gap
+    )
 }
 
 // A ring or a heart can be too large for a dot, and still be plainly one from the stem under it.
@@ -278,7 +327,7 @@ fn stems_bridged_by(bar: Shape, shapes: [Shape]) -> (Int, Int)? {
 
     (point, gap) = stem.approach(bar)
     share = (point.y - stem.bounds.top) / stem.bounds.height()
-    if gap < touching and 0.25 < share < 0.8 { crossings.push((point.x, index)) }
+    if gap < bar.reach and 0.25 < share < 0.8 { crossings.push((point.x, index)) }
   }
 
   // A stem that was gone over again is still one stem.
