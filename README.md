@@ -104,7 +104,8 @@ picks, and everything that the page shows, saves and prints.
   between them, though never less than a twentieth of the height. So a letter's own strokes have to
   come that near each other too. The exception is a hasty K, R, B or Y that's over half as wide as
   it's tall, whose point may still stop a tenth of the height short of its stem. Bare stems and
-  slashes don't count toward the typical width.
+  slashes don't count toward the typical width. Tight letters that lean by more than about eight
+  degrees overhang each other, and may still be read as one.
 - A line of writing follows the hand uphill or down.
 - Two wide strokes that are side by side are one letter only if their ends meet, or if they make a
   fork, as in a Y: both are fairly straight, one comes down onto the other or stops under about a

@@ -46,17 +46,28 @@ fn reach_of(shapes: [Shape]) -> F64 {
     }
   }
 
-  // A lone straight stroke may be an I or half of a hasty V, and says nothing about the width.
-  var letters = List<Bounds>()
-  for i, box in joined_bounds(shapes, contacts) {
-    is_lone_line = box == shapes[i].bounds and shapes[i].is_fairly_straight()
-    if box.width() > 0.2 and box.height() > 0.5 and not is_lone_line and not letters.has(box) {
-      letters.push(box)
-    }
+  var widths = List<F64>()
+  boxes = joined_bounds(shapes, contacts)
+  for i, box in boxes {
+    if boxes[..i].has(box) { continue }
+    parts = List.filled_by(shapes.size, j => j).filter(j => boxes[j] == box)
+    width = upright_width(parts.flat_map(j => shapes[j].points))
+
+    // A lone straight stroke may be an I or half of a hasty V, and says nothing about the width.
+    is_lone_line = parts.size == 1 and shapes[i].is_fairly_straight()
+    if width > 0.2 and box.height() > 0.5 and not is_lone_line { widths.push(width) }
   }
 
-  width = letters.map(box => box.width()).sorted().get(letters.size / 2) else return touching
-  (width / 5.0).clamp(least_reach, touching)
+  typical = widths.sorted().get(widths.size / 2) else return touching
+  (typical / 5.0).clamp(least_reach, touching)
+}
+
+// How wide a letter would be without its slant.
+fn upright_width(points: [Point]) -> F64 {
+  widths = [-0.1, 0.0, 0.1, 0.2].map(
+    slant => bounds_of(points.map(point => Point { x: point.x + slant * point.y })).width()
+  )
+  widths.min() else panic("no slants")
 }
 
 // A bar that floats over a letter, and reaches none, is really a dot or a tilde.

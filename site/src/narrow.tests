@@ -71,6 +71,18 @@ test "so are those of any name, if they're a quarter of their width apart" (
   expect (glyphs, is_read(writing)) == (glyphs, true)
 }
 
+test "a slant doesn't make narrow letters count as wide ones" {
+  name = each("ALEXANDRIA", "CHRISTINA", "MADELINE", "WILHELMINA")
+  glyphs = name.chars.list().filter_map(letter => capitals.first_where(it => it.name == letter))
+  var writing = side_by_side(glyphs.map(glyph => squeezed(glyph, 90.0)), 24.0)
+  for edit stroke in writing.strokes {
+    stroke.spots =
+      stroke.spots.map(spot => Spot.nearest(spot.point() + Point { x: 0.14 * F64(390 - spot.y) }))
+  }
+
+  expect is_read(writing)
+}
+
 // Each is of ordinary width, and its second stroke stops or turns back `gap` short of the first.
 type Hasty = k | r | b | y
 
