@@ -52,6 +52,24 @@ test "a width that makes no sense leaves the last good one in force" {
   expect tab.texts(css(".measures text"))[0] == "120 cm wide"
 }
 
+const refusal = "Enter a whole number from 1 to 2000."
+
+test "a refused width stays in its box, and nothing is saved until it's put right" {
+  tab = open_saving()
+  typed = each("152.5", "0", "2001", "")
+  tab.type("Width of the name", typed)
+  for _ in 0..2 {
+    tab.click("Save the outlines")
+    expect tab.downloads().is_empty()
+    expect tab.value("Width of the name") == typed and tab.is_visible(refusal)
+    expect tab.texts(css(".measures text"))[0] == "120 cm wide"
+  }
+
+  tab.type("Width of the name", "152")
+  expect saved_file(tab, "Save the outlines").contains(`width="1540.00mm"`)
+  expect not tab.is_visible(refusal)
+}
+
 test "the creases and highlights can be left out" {
   tab = open_saving()
   expect paths_in(saved_file(tab, "Save the outlines"), "details").all(loops => loops.size > 2)
