@@ -1,6 +1,7 @@
 import test_tabs { BrowserTab, css }
 import ./geometry { bounds_of }
-import ./gestures { open_sample, outline_of, paths_in, saved_file }
+import ./gestures { open_sample, open_with, outline_of, paths_in, saved_file }
+import ./lettering { strokes_of }
 import ./outline { Loop }
 
 with test_tabs
@@ -68,6 +69,61 @@ test "a refused width stays in its box, and nothing is saved until it's put righ
   tab.type("Width of the name", "152")
   expect saved_file(tab, "Save the outlines").contains(`width="1540.00mm"`)
   expect not tab.is_visible(refusal)
+}
+
+// What may be typed, and the width that it means.
+table Entry | typed: Str | width: Int? {
+  least     | "1"        | 1
+  most      | "2000"     | 2000
+  padded    | " 60 "     | 60
+  grouped   | "1,500"    | 1500
+  wide      | "９０"     | 90
+  fraction  | "152.5"    | none
+  comma     | "1,5"      | none
+  too_wide  | "2001"     | none
+  negative  | "-60"      | none
+  blank     | ""         | none
+  words     | "60 cm"    | none
+}
+
+type Aside = nothing | enter | other_unit | details | other_step | full_storage
+
+test "a file is only ever saved at the width that's in the box" (
+  turns: [(Entry, Aside); 3],
+  is_guide: Bool,
+) {
+  set_time_limit(120s)
+  tab = open_with(strokes_of("M 100 100 L 100 300"))
+  tab.click("Save")
+  for (entry, aside) in turns {
+    tab.type("Width of the name", entry.typed)
+    match aside {
+      :nothing => {}
+      :enter => tab.press("enter")
+      :other_unit =>
+        tab.type("Unit", if tab.value("Unit") == "inches" { "centimeters" } else { "inches" })
+      :details => tab.click("Creases and highlights")
+      :other_step => {
+        tab.click("Tidy")
+        tab.click("Save")
+      }
+      :full_storage => tab.set_storage_full(true)
+    }
+
+    before = tab.downloads().size
+    tab.click(if is_guide { "Save a color guide" } else { "Save the outlines" })
+    in_box = tab.value("Width of the name")
+    expect tab.is_visible(refusal) == (entry.width is none)
+    if entry.width is some(typed) {
+      // A change of unit converts the number, and a browser with no room may not keep it.
+      width = in_box.to_int() else typed
+      expect width == typed or aside == :other_unit or turns.any(it => it.1 == :full_storage)
+      millimeters = F64(width) * (if tab.value("Unit") == "inches" { 25.4 } else { 10.0 }) + 20.0
+      expect tab.downloads()[before].text().contains(`width="` + "{millimeters.to_fixed(2)}mm")
+    } else {
+      expect tab.downloads().size == before and in_box == entry.typed
+    }
+  }
 }
 
 test "the creases and highlights can be left out" {
