@@ -79,6 +79,10 @@ glyphs, on generated words, pairs of lines, Ys and ms, on strokes that are gone 
 letters that brush, and on narrow capitals with hasty letters among them. All of that writing is
 made up, and none is from a real hand.
 
+**A file is never saved at a width other than the one in the box.**
+- Proved: the page never saves or prints unless it has first checked the box, and been told yes.
+- Only tested: that the check refuses the right entries, and that the file has the box's width.
+
 It's also proved that rubbing out removes just the picked strokes, that pumping puts air only in the
 strokes that it's sent to, and that a name is never cut into more than 300 pages. That a letter
 keeps its extra air through more writing and corrections is only tested, and so is that air makes it
@@ -140,6 +144,8 @@ picks, and everything that the page shows, saves and prints.
   "Take out the pins" or another correction changes a pin.
 - Writing takes a mouse, a pen or a finger. All the rest works from a keyboard too.
 - A pen or a mouse takes the board over from a touch, which is taken to be a resting palm.
+- A width is a whole number from 1 to 2000. Anything else stays in the box, and nothing is saved or
+  printed until it's put right. The picture keeps the last good width.
 - Printing stops at 300 pages. The saved file has no such limit.
 - One banner is kept, in one browser. Undo's history goes with a reload, or a change in another tab,
   and a cleared name is then gone. A browser that's killed can lose its last minute of work. A saved

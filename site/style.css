@@ -176,9 +176,11 @@ h1 { margin: 0; font-size: 1.3rem; font-weight: 800; color: var(--gold) }
 .measures path { stroke: #7a5a70 }
 .measures text { fill: #7a5a70; font-weight: 700; text-anchor: middle }
 
-.size { display: flex; gap: 8px; align-items: end }
+.size { display: grid; grid-template-columns: auto auto; gap: 0 8px; align-items: end }
 .size input { width: 8.5rem }
 .size select { width: auto }
+.size p { grid-column: 1 / -1; margin: 0; color: #b3142b; font-size: 0.875rem }
+.size p:not(:empty) { margin-top: 4px }
 .controls:has(.size) { align-content: center; align-items: end }
 .with-details { flex: 1 1 auto; padding-bottom: 6px; white-space: nowrap }
 

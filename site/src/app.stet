@@ -15,6 +15,10 @@ import ./writing
 claim never uses grouping.letters_of except [layout.layout_of]
 claim never uses wrapping.wrap except [layout.layout_of]
 
+// Nothing is saved or printed while the width in the box is refused.
+claim before Files.download(_) { saving.confirm_width() returned true }
+claim before Window.print() { saving.confirm_width() returned true }
+
 live tally = if studio.wrapped.is_empty() {
   "No letters yet"
 } else {

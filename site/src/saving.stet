@@ -4,12 +4,21 @@ import storage
 import ./geometry { Bounds }
 import ./inflation
 import ./outline { path_of }
-import ./stencil { Plan, Stencil, Unit, Width, stencil_of }
+import ./stencil { Plan, Stencil, Unit, stencil_of, width_advice, width_in }
 import ./stroke { board_height, board_width }
 import ./tiling { most_pages, page_height, page_width, tiles_for }
 
-live plan = storage.slot("plan", Plan {})
-live life_size = stencil_of(inflation.finished, @plan.value)
+live kept = storage.slot("plan", Plan {})
+
+// What's in the width's box, from the first key until it's kept.
+var draft: Text? = none
+
+live draft_width = if @draft is some(text) { width_in(text) } else { none }
+live is_refused = @draft is not none and @draft_width is none
+
+// The plan has the width that's in the box, or the last good one while that's refused.
+live plan = Plan { ..@kept.value, width: @draft_width else @kept.value.width }
+live life_size = stencil_of(inflation.finished, @plan)
 
 live tiles = if @life_size is some(stencil) {
   tiles_for(stencil.width, stencil.height)
@@ -17,14 +26,27 @@ live tiles = if @life_size is some(stencil) {
   none
 }
 
-fn download(name: Str, svg: Str) { Files.download(Files.from_bytes(name, "image/svg+xml", svg)) }
+fn keep(chosen: Plan) {
+  if not @is_refused { @draft = none }
+  @kept.set(chosen)
+}
+
+// If the width isn't good, this goes back to its box.
+pub fn confirm_width() -> Bool {
+  if @is_refused { Window.focus("width") }
+  not @is_refused
+}
+
+fn download(name: Str, svg: Str) {
+  if confirm_width() { Files.download(Files.from_bytes(name, "image/svg+xml", svg)) }
+}
 
 pub view Board() {
   stencil = @life_size else return
   name = Bounds { left: 0.0, top: 0.0, right: stencil.width, bottom: stencil.height }
   aspect = F64(board_width) / F64(board_height)
   gap = name.framed(aspect).height() / 20.0
-  unit = @plan.value.unit
+  unit = @plan.unit
 
   <svg
     class="board plan"
@@ -66,6 +88,11 @@ pub view Pages() {
 
   <div class="pages">
     <svg width="0" height="0"><defs><g id="stencil"><Lines stencil={stencil}/></g></defs></svg>
+    // The browser's own Print doesn't go through the button.
+    if @is_refused {
+      <p>"The name has no width to print at. {width_advice}"</p>
+      return
+    }
     for i, tile in @tiles else [] key i {
       <figure>
         <svg width="{page_width}mm" height="{page_height}mm" viewBox={tile.bounds.view_box()}>
@@ -83,29 +110,39 @@ pub view Pages() {
 }
 
 pub view Controls() {
-  fn set_width(width: Width) { @plan.change(it => it.width = width) }
-  fn set_unit(unit: Unit) { @plan.set(@plan.value.in_unit(unit)) }
+  fn set_unit(unit: Unit) { keep(@plan.in_unit(unit)) }
 
   stencil = @life_size else return
 
   <div class="size">
     <label>
       "Width of the name"
-      <input inputmode="numeric" value={@plan.value.width} on.change={set_width(value)}/>
+      <input
+        id="width"
+        inputmode="numeric"
+        aria-invalid={@is_refused}
+        aria-describedby="width-advice"
+        value={@draft else "{@plan.width}"}
+        on.input={@draft = value}
+        on.change={keep(@plan)}
+      />
     </label>
-    <select aria-label="Unit" value={@plan.value.unit} on.change={set_unit(value)}>
+    <select aria-label="Unit" value={@plan.unit} on.change={set_unit(value)}>
       for unit in Unit.all { <option value={unit.name}>{unit.name}</option> }
     </select>
+    <p id="width-advice" role="alert">
+      if @is_refused { {width_advice} }
+    </p>
   </div>
   <label class="with-details">
     <input
       type="checkbox"
-      checked={@plan.value.has_details}
-      on.change={@plan.change(it => it.has_details = checked)}
+      checked={@plan.has_details}
+      on.change={@kept.change(it => it.has_details = checked)}
     />
     "Creases and highlights"
   </label>
-  <button disabled={@tiles is none} on.click={Window.print()}>
+  <button disabled={@tiles is none} on.click={if confirm_width() { Window.print() }}>
     <Icon name={icons.printer}/>
     if @tiles is some(pages) {
       "Print on {pages.size.with_noun("page", "pages")}"

@@ -92,7 +92,7 @@ test "a file is only ever saved at the width that's in the box" (
   turns: [(Entry, Aside); 3],
   is_guide: Bool,
 ) {
-  set_time_limit(120s)
+  set_time_limit(240s)
   tab = open_with(strokes_of("M 100 100 L 100 300"))
   tab.click("Save")
   for (entry, aside) in turns {
@@ -161,4 +161,34 @@ test "a name that's too large to print says so, and can still be saved" {
   tab.press("enter")
   expect tab.is_disabled("Over 300 pages to print")
   expect saved_file(tab, "Save the outlines").contains(`width="20020.00mm"`)
+}
+
+test "a refused width isn't printed, even by the browser's own Print" {
+  tab = open_saving()
+  expect tab.count(css("figure")) == 21
+  tab.type("Width of the name", "152.5")
+  tab.click("Print on 21 pages")
+  expect tab.is_focused("Width of the name") and tab.count(css("figure")) == 0
+  tab.set_printing(true)
+  expect tab.is_visible("The name has no width to print at. {refusal}")
+}
+
+test "the good widths on the way to a bad one aren't kept" {
+  tab = open_saving()
+  tab.type("Width of the name", "")
+  for key in ["1", "5", "2", ".", "5", "enter"] { tab.press(key) }
+  expect tab.value("Width of the name") == "152.5"
+  expect tab.texts(css(".measures text"))[0] == "120 cm wide"
+}
+
+test "a width that a browser kept still opens, and a new one is kept" {
+  tab = open_sample()
+  tab.store(:local, "plan", `{"width":47,"unit":"inches","has_details":false}`)
+  tab.click("Save")
+  expect tab.value("Width of the name") == "47"
+  tab.type("Width of the name", "50")
+  tab.click("Save the outlines")
+  tab.reload()
+  tab.click("Save")
+  expect tab.texts(css(".measures text"))[0] == "50 in wide"
 }

@@ -2,6 +2,7 @@
 // are in millimeters, from the name's top left corner.
 import json { Json }
 import markup
+import unicode
 import ./colors { ink, paint_of }
 import ./figure { Figure }
 import ./geometry { Bounds, Point, bounds_of }
@@ -15,6 +16,20 @@ pub table Unit | symbol: Str | millimeters: F64 {
 Unit is Json
 
 pub type Width = Int where 1 <= it <= 2000, "Enter a whole number from 1 to 2000."
+
+pub const width_advice = "Enter a whole number from 1 to 2000."
+
+// Reads what someone typed. It may have any script's digits, and a comma after the thousands.
+pub fn width_in(typed: Str) -> Width? {
+  var text = ""
+  for c in unicode.trim(typed).chars {
+    if unicode.digit_value(c) is some(digit) { text.add("{digit}") } else { text.push_char(c) }
+  }
+
+  number = try text.replace(",", "").to_int()
+  if text.has(',') and text != number.with_commas() { return none }
+  Width.of(number)
+}
 
 // `has_details` says whether the outlines come with their creases and highlights.
 pub data Plan { width: Width = 120, unit: Unit = :centimeters, has_details: Bool = true }
