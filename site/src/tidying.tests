@@ -158,3 +158,33 @@ test "a screen reader's click picks the stroke that it names" {
   tab.fire_event(css(".handle:nth-of-type(6)"), "click")
   expect tab.name_of(css("[aria-pressed=true]")) == "Stroke 6, in letter 3"
 }
+
+// Where the letters' numbers are on the board, in order.
+fn badges(tab: BrowserTab) -> List<Point> {
+  List.filled_by(tab.count(css(".label")), i => {
+    moved = tab.attribute(css(".label:nth-child({i + 1} of .label)"), "transform") else ""
+    [x, y] = moved
+        .replace("translate(", "")
+        .replace(")", "")
+        .words()
+        .list()
+        .filter_map(it => it.to_float())
+      else panic("not a place")
+    Point { x, y }
+  })
+}
+
+// A number's ring is 32.5 across, with its line.
+fn expect_whole(places: [Point]) {
+  for i, place in places {
+    expect 16.25 <= place.x <= 1183.75 and 16.25 <= place.y <= 483.75
+    expect distance_to_line(place, places[..i]) >= 32.5
+  }
+}
+
+test "the numbers of small, close letters don't cover one another" {
+  tab = open_with(strokes_of([300, 320, 340, 360].map(x => "M {x} 200 L {x} 280").join(" ")))
+  tab.click("Tidy")
+  expect tab.texts(css(".label text")) == ["1", "2", "3", "4"]
+  expect_whole(badges(tab))
+}
