@@ -4,7 +4,7 @@ import ./alphabet { all_glyphs, written, written_with }
 import ./geometry { Point, distance_to_line }
 import ./gestures { draw, hold, open_sample, open_with, outline_of, tally }
 import ./lettering { strokes_of }
-import ./stroke { Stroke }
+import ./stroke { Spot, Stroke }
 
 with test_tabs
 
@@ -186,5 +186,24 @@ test "the numbers of small, close letters don't cover one another" {
   tab = open_with(strokes_of([300, 320, 340, 360].map(x => "M {x} 200 L {x} 280").join(" ")))
   tab.click("Tidy")
   expect tab.texts(css(".label text")) == ["1", "2", "3", "4"]
+  expect_whole(badges(tab))
+}
+
+test "every number is whole, wherever the letters are, and even at the board's edge" (
+  stems: [(u8, u8); 6],
+  spread: u8,
+  corner: (Bool, Bool),
+) {
+  set_time_limit(120s)
+  strokes = List.filled_by(stems.size, i => {
+    (across, down) = (Int(stems[i].0) * spread / 255, Int(stems[i].1) * spread / 255)
+    x = if corner.0 { across } else { 1200 - across }
+    y = if corner.1 { down } else { 440 - down }
+    Stroke { spots: [Spot { x, y }, Spot { x, y: y + 60 }], pin: i }
+  })
+
+  tab = open_with(strokes)
+  tab.click("Tidy")
+  expect badges(tab).size == 6
   expect_whole(badges(tab))
 }
