@@ -83,6 +83,9 @@ made up, and none is from a real hand.
 - Proved: the page never saves or prints unless it has first checked the box, and been told yes.
 - Only tested: that the check refuses the right entries, and that the file has the box's width.
 
+**Tidy's numbers don't cover one another.** It's proved that the boxes that are kept for them never
+meet. That each letter gets one, on the board and plainly its own, is only tested.
+
 It's also proved that rubbing out removes just the picked strokes, that pumping puts air only in the
 strokes that it's sent to, and that a name is never cut into more than 300 pages. That a letter
 keeps its extra air through more writing and corrections is only tested, and so is that air makes it
@@ -143,6 +146,8 @@ picks, and everything that the page shows, saves and prints.
 - A new stroke can join a pinned letter, and can bring an unpinned neighbor along. Only Undo,
   "Take out the pins" or another correction changes a pin.
 - Writing takes a mouse, a pen or a finger. All the rest works from a keyboard too.
+- In Tidy a letter's number goes under it, or in the nearest clear place. A dotted line ties it to
+  its letter if it could be taken for another's. Only a board that's full of numbers leaves one out.
 - A pen or a mouse takes the board over from a touch, which is taken to be a resting palm.
 - A width is a whole number from 1 to 2000. Anything else stays in the box, and nothing is saved or
   printed until it's put right. The picture keeps the last good width.
@@ -159,7 +164,7 @@ It's all in site/src. The files in the first three rows have no vars or views.
 |-|-|
 | Strokes into letters | stroke, handwriting, grouping, banner, layout, lettering |
 | Letters into balloons | regions and skin (the proofs about holes), wrapping, folds, mold, spacing, parting, bumping, swelling |
-| Balloons into drawings | geometry, field, outline, figure, colors, stencil, tiling |
+| Balloons into drawings | geometry, field, outline, figure, colors, badges, stencil, tiling |
 | State | studio, inflation |
 | Views | app, writing, tidying, pumping, pump, saving |
 

@@ -164,6 +164,7 @@ h1 { margin: 0; font-size: 1.3rem; font-weight: 800; color: var(--gold) }
 .handle:focus-visible { stroke: #2280de55 }
 .handle[aria-pressed="true"]:focus-visible { stroke: #12306e88 }
 
+.leader { stroke-width: 2.5; stroke-dasharray: 1 5; stroke-linecap: round; pointer-events: none }
 .label { fill: none; stroke-width: 2.5; pointer-events: none }
 .label text { fill: var(--ink); stroke: none; font-size: 17px; font-weight: 700; text-anchor: middle }
 .label .pin { fill: #e5243b; stroke: var(--ink) }

@@ -1,7 +1,7 @@
 // The step in which strokes are moved between letters by hand.
 import icons { Icon }
+import ./badges { Badge, Ink, badges_for }
 import ./colors { paint_of }
-import ./geometry { bounds_of }
 import ./outline { path_along }
 import ./stroke { board_height, board_width, stroke_at }
 import ./studio
@@ -49,9 +49,7 @@ pub view Board() {
   >
     <svg class="board" viewBox="0 0 {board_width} {board_height}" role="group" aria-label="Strokes">
       <Skins/>
-      for index, letter in studio.letters key index {
-        <Label index={index} is_pinned={letter.is_pinned}/>
-      }
+      <Labels/>
       for index, stroke in studio.banner.strokes key index {
         <path
           class="handle"
@@ -70,18 +68,44 @@ pub view Board() {
   </div>
 }
 
-// A letter's number, with a pin if it was grouped by hand.
-view Label(index: Int, is_pinned: Bool) {
-  letter = studio.wrapped.get(index) else return
-  box = bounds_of(letter.lines.flatten().map(point => point * studio.cell_size))
-  y = min(box.bottom + 42.0, F64(board_height) - 20.0)
+view Labels() {
+  live placed = badges_for(List.filled_by(studio.letters.size, i => Ink {
+    points: studio.wrapped[i].lines.flatten().map(point => point * studio.cell_size),
+    is_pinned: studio.letters[i].is_pinned,
+  }))
 
-  <g class="label" class.pinned={is_pinned} transform="translate({box.middle().x} {y})">
+  // The leaders go first, so that none is drawn over a number.
+  for index, found in @placed key index {
+    if found is some(badge) and badge.leader is some(end) {
+      <line
+        class="leader"
+        x1={badge.middle.x}
+        y1={badge.middle.y}
+        x2={end.x}
+        y2={end.y}
+        stroke={paint_of(index).shade}
+      />
+    }
+  }
+  for index, letter in studio.letters key index {
+    if @placed.get(index) is some(some(badge)) {
+      <Label index={index} badge={badge} is_pinned={letter.is_pinned}/>
+    }
+  }
+}
+
+// A letter's number, with a pin if it was grouped by hand.
+view Label(index: Int, badge: Badge, is_pinned: Bool) {
+  <g
+    class="label"
+    class.pinned={is_pinned}
+    transform="translate({badge.middle.x} {badge.middle.y})"
+  >
     if is_pinned {
       <path class="pin" d="M 11 -9 L 20 -20"/>
       <circle class="pin" cx="22" cy="-22" r="6"/>
     }
-    <circle r="15" fill={paint_of(index).tint} stroke={paint_of(index).shade}/>
+    <circle r={badges.radius} fill={paint_of(index).tint} stroke={paint_of(index).shade}/>
     <text y="6">"{index + 1}"</text>
   </g>
 }

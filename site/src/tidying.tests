@@ -160,7 +160,7 @@ test "a screen reader's click picks the stroke that it names" {
 }
 
 // Where the letters' numbers are on the board, in order.
-fn badges(tab: BrowserTab) -> List<Point> {
+fn numbers(tab: BrowserTab) -> List<Point> {
   List.filled_by(tab.count(css(".label")), i => {
     moved = tab.attribute(css(".label:nth-child({i + 1} of .label)"), "transform") else ""
     [x, y] = moved
@@ -186,7 +186,16 @@ test "the numbers of small, close letters don't cover one another" {
   tab = open_with(strokes_of([300, 320, 340, 360].map(x => "M {x} 200 L {x} 280").join(" ")))
   tab.click("Tidy")
   expect tab.texts(css(".label text")) == ["1", "2", "3", "4"]
-  expect_whole(badges(tab))
+  expect_whole(numbers(tab))
+
+  // Each is straight under its own stem, and has a line to it.
+  expect numbers(tab).map(place => place.x.round()) == [300.0, 320.0, 340.0, 360.0]
+  expect tab.count(css(".leader")) == 4
+}
+
+test "the numbers of a roomy name are just under its letters, and need no leaders" {
+  tab = open_tidying()
+  expect numbers(tab).all(place => 425.0 < place.y < 440.0) and tab.count(css(".leader")) == 0
 }
 
 test "every number is whole, wherever the letters are, and even at the board's edge" (
@@ -204,6 +213,6 @@ test "every number is whole, wherever the letters are, and even at the board's e
 
   tab = open_with(strokes)
   tab.click("Tidy")
-  expect badges(tab).size == 6
-  expect_whole(badges(tab))
+  expect numbers(tab).size == 6
+  expect_whole(numbers(tab))
 }
