@@ -86,11 +86,18 @@ made up, and none is from a real hand.
 **Tidy's numbers don't cover one another.** It's proved that the boxes that are kept for them never
 meet. That each letter gets one, on the board and plainly its own, is only tested.
 
+**A stroke gets its letter's extra air.**
+- Proved: a stroke that's written as a new letter has none. One that's written into a letter, or
+  moved to one, has that letter's, or the fullest one's if it ties several together. A new stroke
+  gives the same to its letter's dots and bars, and no other stroke's air changes. One that's split
+  off keeps what it had. A letter's extra air is always that of one of its own strokes.
+- Only tested: that a letter keeps its extra air through more writing and corrections, and that air
+  makes it larger.
+
 It's also proved that rubbing out removes just the picked strokes, that pumping puts air only in the
-strokes that it's sent to, and that a name is never cut into more than 300 pages. That a letter
-keeps its extra air through more writing and corrections is only tested, and so is that air makes it
-larger. So are how the page's state passes one stage's answer to the next, Undo, which stroke a tap
-picks, and everything that the page shows, saves and prints.
+strokes that it's sent to, and that a name is never cut into more than 300 pages. How the page's
+state passes one stage's answer to the next is only tested. So are Undo, which stroke a tap picks,
+and everything that the page shows, saves and prints.
 
 ## What the page decides
 
@@ -130,7 +137,8 @@ picks, and everything that the page shows, saves and prints.
 - A dot stays apart from its stem, unless it's so near that their skins touch. A ring that's over
   three tenths of the height across needs a gap of an eighth. Pumping never closes a C into an O.
 - A stroke that's added or moved to a letter takes on that letter's extra air. If it ties two
-  letters together, they show the extra air of their longest stroke until they're parted.
+  letters together, they show the extra air of their longest stroke until they're parted. A stem
+  that only takes over dots or bars is a new letter, and has none.
 - Letters slide along their line as they swell, until they press together. A clear space between
   words is kept.
 - Two close lines part as they swell, one up and one down, until each can slide and press as if the

@@ -23,12 +23,47 @@ pub fn Banner.write(edit self, spots: List<Spot>) {
       or (shape.kind != :body and owners_of(written).get(i) == owners_of(written).last())
   }
 
+  // It takes the extra air of the letter that it joins, or of the fullest if it joins several. If
+  // it joins nothing but dots and bars, it's a new letter, and has none.
+  spec new = old @strokes.size
+  spec was = owners_of(old @strokes)
+  spec now = owners_of(written)
+  spec earlier = shapes_of(old @strokes)
+  claim every i, shape in earlier {
+    if shape.kind == :body and now[i] == now[new] {
+      @strokes[new].extra_air >= air_shown(old self, was, i)
+    }
+  }
+
+  claim @strokes[new].extra_air == 0 or any i, shape in earlier {
+    shape.kind == :body
+      and now[i] == now[new]
+      and @strokes[new].extra_air == air_shown(old self, was, i)
+  }
+
+  // Its letter's dots and bars get just as much.
+  claim every i, shape in earlier {
+    if shape.kind != :body and now[i] == now[new] {
+      @strokes[i].extra_air == @strokes[new].extra_air
+    }
+  }
+
   (before, shapes) = (owners_of(@strokes), shapes_of(@strokes))
-  @strokes.push(Stroke { spots })
-  letter = letter_with(owners_of(@strokes), before.size)
+  strokes = @strokes + [Stroke { spots }]
+  letter = letter_with(owners_of(strokes), before.size)
   bodies = letter.strokes.filter(i => i < before.size and shapes[i].kind == :body)
-  air = bodies.map(i => @extra_air_of(letter_with(before, i))).max() else 0
+  air = @fullest_of(bodies, before)
+  @strokes = strokes
   @set_extra_air(letter.strokes.filter(i => not bodies.has(i)), air)
+}
+
+// The most extra air that the letter of any of these strokes has.
+fn Banner.fullest_of(self, indexes: [Int], owners: [Owner]) -> Air {
+  require every i in indexes { 0 <= i < owners.size }
+  claim every i in indexes { result >= air_shown(self, owners, i) }
+  claim result == 0 or any i in indexes { result == air_shown(self, owners, i) }
+
+  indexes.map(i => @extra_air_of(letter_with(owners, i))).max() else 0
 }
 
 // Moves the picked strokes to the letter that has the stroke `target`, or with none, to a letter of
@@ -41,7 +76,12 @@ pub fn Banner.regroup(edit self, picked: [Int], target: Int?) {
   claim @air == old @air and @strokes.size == old @strokes.size
   claim every i, stroke in old @strokes {
     @strokes[i].spots == stroke.spots
-      and (@strokes[i].extra_air == stroke.extra_air or (picked.has(i) and target is not none))
+      and @strokes[i].extra_air
+        == if picked.has(i) and target is some(t) {
+          air_shown(old self, before, t)
+        } else {
+          stroke.extra_air
+        }
   }
 
   // A picked stroke now shares its pin with the others and the target's letter, and nothing else.
@@ -124,11 +164,21 @@ fn pins_after(owners: [Owner], picked: [Int], target: Int?) -> List<Int?> {
 fn letter_with(owners: [Owner], stroke: Int) -> Letter {
   require 0 <= stroke < owners.size
   claim every i in result.strokes { owners.get(i) == owners[stroke] }
+  claim every i, owner in owners {
+    if owner == owners[stroke] { result.strokes.has(i) }
+  }
 
   Letter {
     strokes: List.filled_by(owners.size, i => i).filter(i => owners[i] == owners[stroke]),
     is_pinned: owners[stroke] is :pinned(_),
   }
+}
+
+// The extra air of the letter that one stroke is in.
+spec fn air_shown(banner: Banner, owners: [Owner], stroke: Int) -> Air {
+  require 0 <= stroke < owners.size
+
+  banner.extra_air_of(letter_with(owners, stroke))
 }
 
 fn first_with(owners: [Owner], owner: Owner) -> Int {
@@ -177,6 +227,8 @@ pub fn Banner.rub_out(edit self, picked: [Int]) {
 
 // A letter has the extra air of its longest stroke, so a stray dot doesn't take the air along.
 pub fn Banner.extra_air_of(self, letter: Letter) -> Air {
+  claim any i in letter.strokes { @strokes.get(i)?.extra_air == result }
+
   longest = letter.strokes.max_by(i => length_of(@strokes[i].spots.map(spot => spot.point())))
   @strokes[longest else panic("a letter has no strokes")].extra_air
 }

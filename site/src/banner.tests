@@ -122,3 +122,15 @@ test "a letter keeps its extra air, whatever strokes are moved into it or out of
     expect airs_shown(banner) == expected
   }
 }
+
+test "a third stem has no extra air, until it's moved to a letter that has" {
+  var banner = Banner {}
+  stems = strokes_of("M 200 110 L 200 390 M 400 110 L 400 390 M 600 110 L 600 390")
+  for stem in stems[..2] { banner.write(stem.spots) }
+  banner.pump(letters_of(banner.strokes)[0], 1000)
+  banner.write(stems[2].spots)
+  expect banner.strokes.map(stroke => stroke.extra_air) == [1000, 0, 0]
+  banner.regroup([2], 0)
+  expect banner.strokes.map(stroke => stroke.extra_air) == [1000, 0, 1000]
+  expect groups(banner).has([0, 2]) and airs_shown(banner) == [1000, 0, 1000]
+}

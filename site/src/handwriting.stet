@@ -31,7 +31,11 @@ pub fn shapes_of(strokes: [Stroke]) -> List<Shape> {
   shapes =
     strokes.map(stroke => shape_of(stroke.points(height / 40.0).map(point => point / height)))
   reach = reach_of(shapes)
-  shapes.map(shape => Shape { ..shape, kind: if is_dash(shape, shapes) { :dot } else { shape.kind }, reach })
+  shapes.map(shape => Shape {
+    ..shape,
+    kind: if is_dash(shape, shapes) { :dot } else { shape.kind },
+    reach,
+  })
 }
 
 // Narrow letters are written closer together, so the reach is at most a fifth of a typical one's
@@ -40,7 +44,8 @@ fn reach_of(shapes: [Shape]) -> F64 {
   var contacts = List<(Int, Int)>()
   for later, shape in shapes {
     for earlier, other in shapes[..later] {
-      if shape.bounds.grown(least_reach).meets(other.bounds) and shape.approach(other).1 < least_reach {
+      if shape.bounds.grown(least_reach).meets(other.bounds)
+          and shape.approach(other).1 < least_reach {
         contacts.push((earlier, later))
       }
     }
