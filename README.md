@@ -48,7 +48,8 @@ between all the finished outlines, at varied air and extra air: for every glyph,
 words, pairs of lines, caught hooks and scribbles. That letters do press is tested on chosen words.
 
 **Two close lines part.** This is only tested, on generated pairs of lines: that each moves as a
-whole and without a jump, slides and presses as it would far from the other, and still presses on it.
+whole and without a jump, slides and presses as it would far from the other, and still presses on
+it. That the page, both files and the printed pages agree is tested on one such name.
 
 **Each stroke is in exactly one letter.** This is proved of the list of letters that the page uses,
 and so is that no letter is empty. That they're listed in reading order is only tested, on one line
@@ -146,7 +147,8 @@ and everything that the page shows, saves and prints.
   so they still press where they meet. Lines that have that much room already don't move up or down.
   Write and Tidy always show the strokes where they were written.
 - Where a tail hangs into the next line, the first third of the air draws it out, and letters only
-  slide after that. One that hangs more than halfway down that line may be taken for part of it.
+  slide after that. One that hangs more than halfway down that line may be taken for part of it, and
+  lines whose tall letters overlap may be taken for one. Those don't part as they should.
 - If parting or sliding would drag a letter through one that it was clear of, as when a hook is
   caught under it, all of them stop short, and squash where they are.
 - Letters whose skins meet as they're written, as after a split by hand, overlap there until they

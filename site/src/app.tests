@@ -83,6 +83,22 @@ test "a saved banner that can't be read gives way to the sample" {
   expect tally(tab) == "5 letters, 2 holes"
 }
 
+test "a banner that a browser kept still opens with its pins, though its letters are narrow" {
+  tab = open_blank_tab()
+  tab.store(
+    :local,
+    "banner",
+    `{"air":1000,"strokes":[`
+      + `{"spots":[{"x":810,"y":110},{"x":810,"y":390}],"pin":0,"extra_air":500},`
+      + `{"spots":[{"x":835,"y":390},{"x":835,"y":110},{"x":935,"y":390},{"x":935,"y":110}],`
+      + `"pin":0,"extra_air":500}]}`,
+  )
+  tab.visit("/")
+  expect tally(tab) == "1 letter, 0 holes" and tab.value("Extra air for letter 1") == "50"
+  tab.click("Tidy")
+  expect tab.texts(css(".pinned text")) == ["1"]
+}
+
 test "every step fits a phone" {
   tab = open_tab("/")
   tab.resize(360, 740)
