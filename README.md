@@ -7,9 +7,11 @@ the outlines away to paint on a banner.
    letters, and wraps each in a skin of its own color.
 2. **Tidy** if it guessed wrong: tap a stroke, and then the letter that it belongs to. You can also
    split, join and rub out.
-3. **Pump** by holding the pump, with the pointer or the space bar. Hold a letter, or use its slider,
+3. **Arrange** the letters, if you like: pick some, and drag them, resize them or level them. The
+   page can't know what's a tail, so leave a g or a y unpicked when you press "Level".
+4. **Pump** by holding the pump, with the pointer or the space bar. Hold a letter, or use its slider,
    to give it extra air.
-4. **Save** the outlines as an SVG file at the banner's real size, or print them on pages to tape
+5. **Save** the outlines as an SVG file at the banner's real size, or print them on pages to tape
    together. There's a color guide too.
 
 The browser keeps your work, and Undo takes back any change to the writing or its air.
@@ -140,12 +142,24 @@ and everything that the page shows, saves and prints.
 - A stroke that's added or moved to a letter takes on that letter's extra air. If it ties two
   letters together, they show the extra air of their longest stroke until they're parted. A stem
   that only takes over dots or bars is a new letter, and has none.
+- Arranging isn't rewriting. It never changes which strokes make a letter, or any letter's holes. It
+  pins every letter, so those that were moved close merge only after "Take out the pins".
+- In Arrange, a tap picks a whole letter or lets it go. Picked letters move together, by a drag or
+  by 5 for an arrow key, and stop together at the board's edge.
+- "Bigger" and "Smaller" go by a factor of 1.1, about the middle of the bottom edge of the picked
+  strokes' box. No stroke goes more than seven steps from the size it was written at.
+- "Level" lines up the lowest points of the picked letters with the leftmost of them in each line.
+  "Center the lines" moves each line sideways as a whole.
+- A button is off if it would do nothing, take a stroke off the board, or leave a letter too small
+  to keep its holes open.
+- Letters take six colors in turn. On more than one line, those that press at full air get different
+  colors, as far as six allow. Pumping never changes a color.
 - Letters slide along their line as they swell, until they press together. A clear space between
   words is kept.
 - Two close lines part as they swell, one up and one down, until each can slide and press as if the
   other weren't there. At full air that leaves about a quarter of the height between their strokes,
   so they still press where they meet. Lines that have that much room already don't move up or down.
-  Write and Tidy always show the strokes where they were written.
+  Write and Tidy always show the strokes where they were written or put.
 - Where a tail hangs into the next line, the first third of the air draws it out, and letters only
   slide after that. One that hangs more than halfway down that line may be taken for part of it, and
   lines whose tall letters overlap may be taken for one. Those don't part as they should.
