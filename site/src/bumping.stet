@@ -1,6 +1,6 @@
 // Finds how far letters can move before one would run into another.
 import ./geometry { Bounds, Point, bounds_of, distance_to_line }
-import ./mold { Mold }
+import ./skeleton { Skeleton }
 import ./wrapping { snug_radius }
 
 // Two letters' lines have to be this far apart for their snug skins to be well clear of each other.
@@ -23,7 +23,7 @@ fn Motion.room(self, gap: F64) -> F64 {
 // How much of their moves these letters can all make, if they start at `shifts`.
 pub fn free_share(
   letters: [Int],
-  molds: [Mold],
+  skeletons: [Skeleton],
   shifts: [Point],
   moves: [Point],
   motion: Motion,
@@ -33,9 +33,9 @@ pub fn free_share(
     for b in letters[..at] {
       move = moves[a] - moves[b]
       if move == Point {} { continue }
-      mover = points_in(swept(molds[b].bounds, -move), molds[a], shifts[a] - shifts[b])
+      mover = points_in(swept(skeletons[b].bounds, -move), skeletons[a], shifts[a] - shifts[b])
       if mover.is_empty() { continue }
-      other = points_in(swept(bounds_of(mover), move), molds[b], Point {})
+      other = points_in(swept(bounds_of(mover), move), skeletons[b], Point {})
       share = min(share, share_until_bump(mover, other, move, motion))
     }
   }
@@ -43,14 +43,14 @@ pub fn free_share(
   share
 }
 
-// All that a box comes near as it moves. There's a cell to spare, as a mold's box is only rough.
+// All that a box comes near as it moves. There's a cell to spare, as a skeleton's box is only rough.
 fn swept(box: Bounds, move: Point) -> Bounds {
   box.union(box.shifted(move)).grown(elbow_room + 1.0)
 }
 
-fn points_in(box: Bounds, mold: Mold, shift: Point) -> List<Point> {
-  if not mold.bounds.shifted(shift).meets(box) { return [] }
-  mold.wrapped.lines.flatten().map(point => point + shift).filter(it => box.distance_to(it) == 0.0)
+fn points_in(box: Bounds, skeleton: Skeleton, shift: Point) -> List<Point> {
+  if not skeleton.bounds.shifted(shift).meets(box) { return [] }
+  skeleton.points.map(point => point + shift).filter(it => box.distance_to(it) == 0.0)
 }
 
 // Two that overlap already may move as they like, since that can part them.

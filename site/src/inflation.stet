@@ -39,7 +39,7 @@ pub live frame = @board.toward(@room.framed(F64(board_width) / F64(board_height)
 fn room_for(places: [Stance]) -> Bounds {
   boxes = List.filled_by(
     places.size,
-    i => @molds[i].bounds.shifted(places[i].shift).grown(places[i].swell),
+    i => @molds[i].skeleton.bounds.shifted(places[i].shift).grown(places[i].swell),
   )
   union_of(boxes) else @board
 }

@@ -2,8 +2,9 @@
 // part, and it's done once, so that each frame of pumping is quick.
 import ./field { Field }
 import ./folds { folds_of, shore_of }
-import ./geometry { Bounds, Point, bounds_of, resampled }
+import ./geometry { Point }
 import ./outline { trace }
+import ./skeleton { Skeleton, skeleton_of }
 import ./wrapping { Wrapped, margin }
 
 pub data Mold {
@@ -18,9 +19,7 @@ pub data Mold {
   region_depths: List<F64>,
   // The cells that the letter could ever cover, nearest first.
   reach: List<Int>,
-  // A few points along its lines, and the box round them, for spacing it from its neighbors.
-  bones: List<Point>,
-  bounds: Bounds,
+  skeleton: Skeleton,
 }
 
 pub fn mold_of(wrapped: Wrapped) -> Mold {
@@ -46,8 +45,7 @@ pub fn mold_of(wrapped: Wrapped) -> Mold {
 
   reach.sort_by(cell => signed[cell])
   to_fold = grid.nearest(folds_of(Field { grid, values: signed }, shore, nearest)).distances
-  bones = wrapped.lines.flat_map(line => resampled(line, 3.0))
-  Mold { wrapped, distance, slack, to_fold, region_depths, reach, bones, bounds: bounds_of(bones) }
+  Mold { wrapped, distance, slack, to_fold, region_depths, reach, skeleton: skeleton_of(wrapped) }
 }
 
 // The slack at any point, even one that's off the grid.

@@ -1,7 +1,7 @@
 // Works out how far two close lines of writing have to part, to be out of each other's way.
 import ./bumping { elbow_room }
 import ./geometry { Point }
-import ./mold { Mold }
+import ./skeleton { Skeleton }
 import ./swelling { Stance }
 
 // Lines are given this share of the room that they'd need to swell freely. With less, one could
@@ -13,12 +13,12 @@ const squeeze = 0.25
 const steepness = 3.0
 
 // For each letter, the move that takes its whole row clear of the others. The top row is first.
-pub fn partings_of(rows: [List<Int>], molds: [Mold], stances: [Stance]) -> List<Point> {
+pub fn partings_of(rows: [List<Int>], skeletons: [Skeleton], stances: [Stance]) -> List<Point> {
   // Either line could give way, so each goes half as far as it would have to alone.
   var downs = rows.map(_ => 0.0), ups = rows.map(_ => 0.0)
   pushes = List.filled_by(
     rows.size,
-    lower => rows[..lower].map(upper => push_between(upper, rows[lower], molds, stances)),
+    lower => rows[..lower].map(upper => push_between(upper, rows[lower], skeletons, stances)),
   )
   for lower, from_above in pushes {
     for upper, push in from_above { downs[lower] = max(downs[lower], downs[upper] + push) }
@@ -28,7 +28,7 @@ pub fn partings_of(rows: [List<Int>], molds: [Mold], stances: [Stance]) -> List<
     for upper, push in from_above { ups[upper] = max(ups[upper], ups[lower] + push) }
   }
 
-  var partings = molds.map(_ => Point {})
+  var partings = skeletons.map(_ => Point {})
   for level, row in rows {
     for i in row { partings[i].y = (downs[level] - ups[level]) / 2.0 }
   }
@@ -37,18 +37,18 @@ pub fn partings_of(rows: [List<Int>], molds: [Mold], stances: [Stance]) -> List<
 }
 
 // How far the lower row would have to move down. It's negative if there's room to spare.
-fn push_between(upper: [Int], lower: [Int], molds: [Mold], stances: [Stance]) -> F64 {
+fn push_between(upper: [Int], lower: [Int], skeletons: [Skeleton], stances: [Stance]) -> F64 {
   var push = -F64.infinity()
   for i in upper {
     for j in lower {
       swells = stances[i].swell + stances[j].swell
       offset = stances[i].shift - stances[j].shift
-      (top, bottom) = (molds[i].bounds.shifted(offset), molds[j].bounds)
+      (top, bottom) = (skeletons[i].bounds.shifted(offset), skeletons[j].bounds)
 
       // Most letters are too far apart to matter, which their boxes show.
       if top.bottom - bottom.top + headroom(-top.shared_width(bottom), swells) <= push { continue }
-      for a in molds[i].bones {
-        for b in molds[j].bones {
+      for a in skeletons[i].bones {
+        for b in skeletons[j].bones {
           push = max(push, a.y + offset.y - b.y + headroom((a.x + offset.x - b.x).abs(), swells))
         }
       }

@@ -1,6 +1,6 @@
 import ./alphabet { alphabet, between, drifting, glyph_for, written, written_with }
 import ./lettering { strokes_of }
-import ./mold { mold_of }
+import ./mold { Mold, mold_of }
 import ./pressing {
   Pressure, expect_kept_apart, molds_of, outlines_of, overlaps, overlaps_among, presses_on,
 }

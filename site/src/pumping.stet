@@ -93,7 +93,7 @@ view Favor(index: Int, letter: Letter) {
 
   <label>
     if inflation.molds.get(index) is some(mold) {
-      <svg viewBox={mold.bounds.grown(7.0).view_box()} aria-hidden="true">
+      <svg viewBox={mold.skeleton.bounds.grown(7.0).view_box()} aria-hidden="true">
         for i, line in mold.wrapped.lines key i {
           <path d="{path_along(line)}h0" stroke={paint_of(index).shade}/>
         }

@@ -5,6 +5,7 @@ import ./bumping { free_share }
 import ./geometry { Point, bounds_of, rows_of }
 import ./mold { Mold }
 import ./parting { partings_of }
+import ./skeleton { Skeleton }
 import ./swelling { Stance, full_swell }
 import ./wrapping { cells_high }
 
@@ -22,35 +23,35 @@ pub fn stances_of(molds: [Mold], swells: [F64]) -> List<Stance> {
   // Each letter keeps its own air, wherever it goes.
   claim every i, swell in swells { identical(result[i].swell, swell) }
 
-  shifts = shifts_of(molds, swells)
+  shifts = shifts_of(molds.map(mold => mold.skeleton), swells)
   List.filled_by(molds.size, i => Stance { swell: swells[i], shift: shifts[i] })
 }
 
-fn shifts_of(molds: [Mold], swells: [F64]) -> List<Point> {
-  rows = rows_of(molds.map(mold => mold.bounds))
-  slides = slides_of(rows, molds, swells)
-  (everyone, written) = (rows.flatten(), molds.map(_ => Point {}))
+pub fn shifts_of(skeletons: [Skeleton], swells: [F64]) -> List<Point> {
+  rows = rows_of(skeletons.map(skeleton => skeleton.bounds))
+  slides = slides_of(rows, skeletons, swells)
+  (everyone, written) = (rows.flatten(), skeletons.map(_ => Point {}))
 
   // Where a tail hangs into the next line, the first third of the air draws it out, and the second
   // catches up on the sliding.
-  way_out = partings_of(rows, molds, molds.map(_ => Stance { swell: 0.0 }))
+  way_out = partings_of(rows, skeletons, skeletons.map(_ => Stance { swell: 0.0 }))
   thirds = if way_out == written { 3.0 } else { 3.0 * (swells.max() else 0.0) / full_swell }
   (parting, sliding) = (min(thirds, 1.0), (thirds - 1.0).clamp(0.0, 1.0))
 
   // A caught hook stops the parting short, and then any letter may be in the way of a slide.
-  unhooked = free_share(everyone, molds, written, way_out, :parting)
+  unhooked = free_share(everyone, skeletons, written, way_out, :parting)
   if unhooked < 1.0 {
     whole_way = bounds_of(way_out).height()
     parted = moved(written, way_out, min(parting, max(unhooked - hook_slack / whole_way, 0.0)))
-    room_to_slide = free_share(everyone, molds, parted, slides, :sliding)
+    room_to_slide = free_share(everyone, skeletons, parted, slides, :sliding)
     return moved(parted, slides, min(sliding, room_to_slide))
   }
 
   // The rows make way for each other, so a letter can only bump into one of its own row.
-  share = rows.map(row => free_share(row, molds, written, slides, :sliding)).min() else 1.0
+  share = rows.map(row => free_share(row, skeletons, written, slides, :sliding)).min() else 1.0
   slid = moved(written, slides, min(sliding, share))
-  stances = List.filled_by(molds.size, i => Stance { swell: swells[i], shift: slid[i] })
-  moved(slid, partings_of(rows, molds, stances), parting)
+  stances = List.filled_by(skeletons.size, i => Stance { swell: swells[i], shift: slid[i] })
+  moved(slid, partings_of(rows, skeletons, stances), parting)
 }
 
 fn moved(shifts: [Point], moves: [Point], share: F64) -> List<Point> {
@@ -58,10 +59,10 @@ fn moved(shifts: [Point], moves: [Point], share: F64) -> List<Point> {
 }
 
 // For each letter, the slide that it would make with nothing in its way.
-fn slides_of(rows: [List<Int>], molds: [Mold], swells: [F64]) -> List<Point> {
-  var slides = molds.map(_ => Point {})
+fn slides_of(rows: [List<Int>], skeletons: [Skeleton], swells: [F64]) -> List<Point> {
+  var slides = skeletons.map(_ => Point {})
   for row in rows {
-    shifts = shifts_along(row.map(i => Standing { mold: molds[i], swell: swells[i] }))
+    shifts = shifts_along(row.map(i => Standing { skeleton: skeletons[i], swell: swells[i] }))
 
     // The row grows from its middle.
     for place, i in row { slides[i].x = shifts[place] - shifts[row.size - 1] / 2.0 }
@@ -70,10 +71,13 @@ fn slides_of(rows: [List<Int>], molds: [Mold], swells: [F64]) -> List<Point> {
   slides
 }
 
-type Standing { mold: read Mold, swell: F64 }
+type Standing { skeleton: read Skeleton, swell: F64 }
 
 fn shifts_along(row: [Standing]) -> List<F64> {
-  gaps = List.filled_by(row.size - 1, i => -row[i].mold.bounds.shared_width(row[i + 1].mold.bounds))
+  gaps = List.filled_by(
+    row.size - 1,
+    i => -row[i].skeleton.bounds.shared_width(row[i + 1].skeleton.bounds),
+  )
   usual_gap = gaps.sorted().get((gaps.size - 1) / 2) else 0.0
   var shifts: List<F64> = [0.0]
   for i in 1..row.size {
@@ -101,8 +105,8 @@ fn push_between(left: Standing, right: Standing) -> F64? {
   extra = (left.swell - right.swell).abs()
   apart = squeeze * (left.swell + right.swell - 0.35 * extra) + 7.0
   var push = -F64.infinity()
-  for a in left.mold.bones {
-    for b in right.mold.bones {
+  for a in left.skeleton.bones {
+    for b in right.skeleton.bones {
       down = a.y - b.y
       if down.abs() < apart {
         push = max(push, a.x - b.x + (apart * apart - down * down).sqrt())

@@ -94,7 +94,9 @@ test "nor does one whose hook is caught under that letter, so that the lines can
 
   // It still slides as far as it can, which is until the two are a tenth of the height apart.
   stances = stances_of(molds, molds.map(_ => full_swell))
-  expect (molds[3].bounds.left - molds[2].bounds.left - stances[2].shift.x).is_near(6.5, 0.1)
+  expect (
+    molds[3].skeleton.bounds.left - molds[2].skeleton.bounds.left - stances[2].shift.x
+  ).is_near(6.5, 0.1)
 }
 
 test "a full letter doesn't swell over the tip of a thin one that reaches into it" {

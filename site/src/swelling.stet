@@ -144,5 +144,5 @@ fn clearance_of(own: Int, molds: [Mold], stances: [Stance]) -> Field {
 
 // The box within which a letter can press on another.
 fn room_for(mold: Mold, stance: Stance) -> Bounds {
-  mold.bounds.shifted(stance.shift).grown(2.0 * stance.swell + 4.0)
+  mold.skeleton.bounds.shifted(stance.shift).grown(2.0 * stance.swell + 4.0)
 }
