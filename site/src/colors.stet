@@ -1,4 +1,10 @@
-// The colors that letters are painted in, which they take in turn.
+// The colors that letters are painted in. They take them in turn, except where that would give one
+// color to two that press together.
+import ./geometry { distance_to_line, rows_of }
+import ./skeleton { Skeleton }
+import ./spacing { shifts_of }
+import ./swelling { full_swell }
+import ./wrapping { snug_radius }
 
 pub data Paint { fill: Literal, shade: Literal, tint: Literal }
 
@@ -13,4 +19,82 @@ const paints: List<Paint> = [
 
 pub const ink = "#351431"
 
-pub fn paint_of(letter: Int) -> Paint { paints[letter.floor_mod(paints.size)] }
+// Two full letters can only press if their lines are this near. There's some to spare, since a skin
+// bulges a little where two of its own lines meet.
+const pressing_reach = 2.0 * (full_swell + snug_radius) + 4.0
+
+// A skeleton has no air in it, so pumping can't change these.
+pub fn paints_of(skeletons: [Skeleton]) -> List<Paint> {
+  claim result.size == skeletons.size
+
+  is_one_line = rows_of(skeletons.map(it => it.bounds)).size <= 1
+  if is_one_line {
+    return List.filled_by(skeletons.size, i => paints[turn_of(i)])
+  }
+
+  colors_for(neighbors_of(skeletons)).map(color => paints[color])
+}
+
+fn turn_of(letter: Int) -> Int { letter.floor_mod(paints.size) }
+
+// For each letter, those that it may press on at full air. The nearest is first.
+fn neighbors_of(skeletons: [Skeleton]) -> List<List<Int>> {
+  claim result.size == skeletons.size
+
+  shifts = shifts_of(skeletons, skeletons.map(_ => full_swell))
+  var found = skeletons.map(_ => List<(F64, Int)>())
+  for a, ours in skeletons {
+    for b, theirs in skeletons[..a] {
+      offset = shifts[a] - shifts[b]
+      if not ours.bounds.shifted(offset).grown(pressing_reach).meets(theirs.bounds) { continue }
+      gap = ours.bones.map(bone => distance_to_line(bone + offset, theirs.bones)).min()
+        else continue
+      if gap < pressing_reach {
+        found[a].push((gap, b))
+        found[b].push((gap, a))
+      }
+    }
+  }
+
+  found.map(near => near.sorted().map(it => it.1))
+}
+
+// Each letter's place in the list of paints.
+fn colors_for(neighbors: [List<Int>]) -> List<Int> {
+  claim result.size == neighbors.size
+
+  var colors = List.filled(neighbors.size, unpainted)
+  for letter in painting_order(neighbors) {
+    colors[letter] = best_color(letter, neighbors[letter], colors)
+  }
+
+  colors
+}
+
+const unpainted = -1
+
+// It's reading order, except that a letter doesn't wait until six of its neighbors have chosen. On
+// a flat banner some letter always has fewer than six, and can safely go last.
+fn painting_order(neighbors: [List<Int>]) -> List<Int> {
+  var waiting = List.filled_by(neighbors.size, i => i), order = List<Int>()
+  while not waiting.is_empty() {
+    safe = waiting.find_last_where(i => neighbors[i].count(j => waiting.has(j)) < paints.size)
+    order.insert(0, waiting.remove(safe else waiting.size - 1))
+  }
+
+  order
+}
+
+// Of the colors that no neighbor has, a letter takes its own turn's, or else one that no neighbor
+// will want. If they have all six, it shares with the one that's furthest off.
+fn best_color(letter: Int, neighbors: [Int], colors: [Int]) -> Int {
+  choices = List.filled_by(paints.size, i => turn_of(letter + i))
+  free = choices.filter(color => not neighbors.any(other => colors[other] == color))
+  if free.is_empty() {
+    return choices.max_by(color => neighbors.find_where(other => colors[other] == color) else 0)
+      else panic("no paints")
+  }
+
+  wanted = neighbors.filter(other => colors[other] == unpainted).map(turn_of)
+  free.first_where(color => color == turn_of(letter) or not wanted.has(color)) else free[0]
+}

@@ -1,6 +1,5 @@
 // The step in which the name is pumped up.
 import icons { Icon }
-import ./colors { paint_of }
 import ./figure { Figure }
 import ./grouping { Letter }
 import ./inflation
@@ -35,7 +34,7 @@ pub view Board() {
 
 view Painted(index: Int, figure: Figure) {
   live outline = path_of(figure.outline)
-  live paint = paint_of(index)
+  live paint = studio.paints[index]
 
   <clipPath id="inside-{index}"><path d={@outline}/></clipPath>
   <path d={@outline} fill={@paint.fill}/>
@@ -95,7 +94,7 @@ view Favor(index: Int, letter: Letter) {
     if inflation.molds.get(index) is some(mold) {
       <svg viewBox={mold.skeleton.bounds.grown(7.0).view_box()} aria-hidden="true">
         for i, line in mold.wrapped.lines key i {
-          <path d="{path_along(line)}h0" stroke={paint_of(index).shade}/>
+          <path d="{path_along(line)}h0" stroke={studio.paints[index].shade}/>
         }
       </svg>
     }

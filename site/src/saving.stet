@@ -6,6 +6,7 @@ import ./inflation
 import ./outline { path_of }
 import ./stencil { Plan, Stencil, Unit, stencil_of, width_advice, width_in }
 import ./stroke { board_height, board_width }
+import ./studio
 import ./tiling { most_pages, page_height, page_width, tiles_for }
 
 live kept = storage.slot("plan", Plan {})
@@ -150,7 +151,7 @@ pub view Controls() {
       "Over {most_pages} pages to print"
     }
   </button>
-  <button on.click={download("name-colors.svg", stencil.colors_file())}>
+  <button on.click={download("name-colors.svg", stencil.colors_file(studio.paints))}>
     <Icon name={icons.palette}/>"Save a color guide"
   </button>
   <button class="primary" on.click={download("name-outlines.svg", stencil.outlines_file())}>

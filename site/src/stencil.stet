@@ -3,7 +3,7 @@
 import json { Json }
 import markup
 import unicode
-import ./colors { ink, paint_of }
+import ./colors { Paint, ink }
 import ./figure { Figure }
 import ./geometry { Bounds, Point, bounds_of }
 import ./outline { Loop, path_of }
@@ -95,9 +95,9 @@ pub fn Stencil.outlines_file(self) -> Text {
 }
 
 // The same in flat colors, to paint from.
-pub fn Stencil.colors_file(self) -> Text {
+pub fn Stencil.colors_file(self, paints: [Paint]) -> Text {
   @file(List.filled_by(@letters.size, i => {
-    (letter, paint) = (@letters[i], paint_of(i))
+    (letter, paint) = (@letters[i], paints[i])
     group: Html = """
       <g id="letter-{i + 1}">
       <path fill="{paint.fill}" d="{path_of(letter.outline)}"/>

@@ -1,7 +1,6 @@
 // The step in which strokes are moved between letters by hand.
 import icons { Icon }
 import ./badges { Badge, Ink, badges_for }
-import ./colors { paint_of }
 import ./outline { path_along }
 import ./stroke { board_height, board_width, stroke_at }
 import ./studio
@@ -83,7 +82,7 @@ view Labels() {
         y1={badge.middle.y}
         x2={end.x}
         y2={end.y}
-        stroke={paint_of(index).shade}
+        stroke={studio.paints[index].shade}
       />
     }
   }
@@ -105,7 +104,7 @@ view Label(index: Int, badge: Badge, is_pinned: Bool) {
       <path class="pin" d="M 11 -9 L 20 -20"/>
       <circle class="pin" cx="22" cy="-22" r="6"/>
     }
-    <circle r={badges.radius} fill={paint_of(index).tint} stroke={paint_of(index).shade}/>
+    <circle r={badges.radius} fill={studio.paints[index].tint} stroke={studio.paints[index].shade}/>
     <text y="6">"{index + 1}"</text>
   </g>
 }

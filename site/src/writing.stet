@@ -1,6 +1,5 @@
 // The first step: writing the name.
 import icons { Icon }
-import ./colors { paint_of }
 import ./geometry { Point }
 import ./outline { path_along, path_of, trace }
 import ./stroke { Spot, board_height, board_width }
@@ -69,8 +68,8 @@ pub view Skins() {
         <path
           class="skin"
           d={path_of(trace(letter.skin, letter.depth))}
-          fill={paint_of(index).tint}
-          stroke={paint_of(index).shade}
+          fill={studio.paints[index].tint}
+          stroke={studio.paints[index].shade}
         />
         for i, line in letter.lines key i { <path class="line" d="{path_along(line)}h0"/> }
       </g>
