@@ -1,6 +1,6 @@
 // Finds how far letters can move before one would run into another.
 import ./geometry { Bounds, Point, bounds_of, distance_to_line }
-import ./skeleton { Skeleton }
+import ./skeleton { Skeleton, bulk_of }
 import ./wrapping { snug_radius }
 
 // Two letters' lines have to be this far apart for their snug skins to be well clear of each other.
@@ -13,10 +13,10 @@ pub type Motion = sliding | parting
 
 // How near two letters may come, if they start `gap` apart. A tail that's being drawn out may brush
 // past a letter, so long as it digs in no deeper.
-fn Motion.room(self, gap: F64) -> F64 {
+fn Motion.room(self, gap: F64, bulk: F64) -> F64 {
   match self {
-    :sliding => elbow_room
-    :parting => min(2.0 * snug_radius + 0.2, gap - 0.03)
+    :sliding => elbow_room * bulk
+    :parting => min((2.0 * snug_radius + 0.2) * bulk, gap - 0.03)
   }
 }
 
@@ -33,10 +33,11 @@ pub fn free_share(
     for b in letters[..at] {
       move = moves[a] - moves[b]
       if move == Point {} { continue }
-      mover = points_in(swept(skeletons[b].bounds, -move), skeletons[a], shifts[a] - shifts[b])
+      bulk = bulk_of(skeletons[a], skeletons[b])
+      mover = points_in(swept(skeletons[b].bounds, -move, bulk), skeletons[a], shifts[a] - shifts[b])
       if mover.is_empty() { continue }
-      other = points_in(swept(bounds_of(mover), move), skeletons[b], Point {})
-      share = min(share, share_until_bump(mover, other, move, motion))
+      other = points_in(swept(bounds_of(mover), move, bulk), skeletons[b], Point {})
+      share = min(share, share_until_bump(mover, other, move, motion, bulk))
     }
   }
 
@@ -44,8 +45,8 @@ pub fn free_share(
 }
 
 // All that a box comes near as it moves. There's a cell to spare, as a skeleton's box is only rough.
-fn swept(box: Bounds, move: Point) -> Bounds {
-  box.union(box.shifted(move)).grown(elbow_room + 1.0)
+fn swept(box: Bounds, move: Point, bulk: F64) -> Bounds {
+  box.union(box.shifted(move)).grown((elbow_room + 1.0) * bulk)
 }
 
 fn points_in(box: Bounds, skeleton: Skeleton, shift: Point) -> List<Point> {
@@ -54,11 +55,11 @@ fn points_in(box: Bounds, skeleton: Skeleton, shift: Point) -> List<Point> {
 }
 
 // Two that overlap already may move as they like, since that can part them.
-fn share_until_bump(mover: [Point], other: [Point], move: Point, motion: Motion) -> F64 {
+fn share_until_bump(mover: [Point], other: [Point], move: Point, motion: Motion, bulk: F64) -> F64 {
   gap = mover.map(point => distance_to_line(point, other)).min() else F64.infinity()
-  if gap < overlapping { return 1.0 }
+  if gap < overlapping * bulk { return 1.0 }
 
-  (forward, room) = (move.unit(), motion.room(gap))
+  (forward, room) = (move.unit(), motion.room(gap, bulk))
   var free = move.length()
   for a in mover {
     for b in other {

@@ -4,7 +4,6 @@ import ./geometry { distance_to_line, rows_of }
 import ./skeleton { Skeleton }
 import ./spacing { shifts_of }
 import ./swelling { full_swell }
-import ./wrapping { snug_radius }
 
 pub data Paint { fill: Literal, shade: Literal, tint: Literal }
 
@@ -19,9 +18,8 @@ const paints: List<Paint> = [
 
 pub const ink = "#351431"
 
-// Two full letters can only press if their lines are this near. There's some to spare, since a skin
-// bulges a little where two of its own lines meet.
-const pressing_reach = 2.0 * (full_swell + snug_radius) + 4.0
+// A skin bulges a little past its thickness, where two of its own lines meet.
+const bulge = 2.0
 
 // A skeleton has no air in it, so pumping can't change these.
 pub fn paints_of(skeletons: [Skeleton]) -> List<Paint> {
@@ -46,10 +44,11 @@ fn neighbors_of(skeletons: [Skeleton]) -> List<List<Int>> {
   for a, ours in skeletons {
     for b, theirs in skeletons[..a] {
       offset = shifts[a] - shifts[b]
-      if not ours.bounds.shifted(offset).grown(pressing_reach).meets(theirs.bounds) { continue }
+      reach = ours.thickness(full_swell) + theirs.thickness(full_swell) + 2.0 * bulge
+      if not ours.bounds.shifted(offset).grown(reach).meets(theirs.bounds) { continue }
       gap = ours.bones.map(bone => distance_to_line(bone + offset, theirs.bones)).min()
         else continue
-      if gap < pressing_reach {
+      if gap < reach {
         found[a].push((gap, b))
         found[b].push((gap, a))
       }

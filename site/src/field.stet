@@ -50,6 +50,22 @@ pub fn Field.at(self, point: Point) -> F64 {
   mix(upper, lower, y - F64(row))
 }
 
+// The same values in the same places, with `extra` more cells of `filling` on every side.
+pub fn Field.padded(self, extra: Size, filling: F64) -> Field {
+  grid = Grid {
+    origin: @grid.origin - Point { x: F64(extra), y: F64(extra) },
+    width: @grid.width + 2 * extra,
+    height: @grid.height + 2 * extra,
+  }
+
+  var values = List.filled(grid.size(), filling)
+  for cell, value in @values {
+    values[(cell / @grid.width + extra) * grid.width + cell % @grid.width + extra] = value
+  }
+
+  Field { grid, values }
+}
+
 pub fn mix(from: F64, to: F64, share: F64) -> F64 { from + (to - from) * share }
 
 // Each value becomes the average of those within `reach` cells across and down.

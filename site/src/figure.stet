@@ -3,7 +3,7 @@
 import ./geometry { Point, length_of, smoothed }
 import ./mold { Mold }
 import ./outline { Loop, borders_of, trace }
-import ./swelling { Balloon, Stance, swell_all }
+import ./swelling { Balloon, Stance, own_swell, swell_all }
 import ./wrapping { snug_radius }
 
 // `thickness` is how far the outline is from the pen's line, where nothing is in the way.
@@ -34,7 +34,7 @@ pub fn figures_of(molds: [Mold], stances: [Stance]) -> List<Figure> {
 fn figure_of(mold: Mold, balloon: Balloon) -> Figure {
   claim result.outline.size == borders_of(balloon.skin).size
 
-  var figure = Figure { thickness: balloon.stance.swell + snug_radius }
+  var figure = Figure { thickness: mold.skeleton.thickness(balloon.stance.swell) }
   for traced in trace(balloon.skin, balloon.depth) {
     rim = rim_of(traced.polished(), mold, balloon)
     figure.outline.push(Loop { points: rim.map(it => it.point) })
@@ -58,16 +58,17 @@ data Rim { point: Point, inward: Point, thickness: F64, squash: F64 }
 
 fn rim_of(edge: Loop, mold: Mold, balloon: Balloon) -> List<Rim> {
   count = edge.points.size
+  (place, swell) = (mold.skeleton.place, own_swell(mold, balloon.stance))
   List.filled_by(count, i => {
     point = edge.points[i]
     along = edge.points[(i + 3) % count] - edge.points[(i + count - 3) % count]
     distance = max(0.0, mold.distance.at(point))
-    is_pressed = balloon.clearance.at(point) < 1.1
+    is_pressed = balloon.clearance.at(point) < 1.1 * mold.grain()
     Rim {
-      point: point + balloon.stance.shift,
+      point: place.put(point) + balloon.stance.shift,
       inward: along.unit().turned(),
-      thickness: distance + snug_radius,
-      squash: if is_pressed { max(0.0, balloon.stance.swell - distance) } else { 0.0 },
+      thickness: (distance + snug_radius) * place.scale,
+      squash: if is_pressed { max(0.0, swell - distance) * place.scale } else { 0.0 },
     }
   })
 }

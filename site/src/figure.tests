@@ -91,7 +91,7 @@ fn Doodle.stroke(self) -> Stroke {
 test "any doodles reach the stencil, with their letters, pieces and holes" (doodles: [Doodle; 5]) {
   set_time_limit(120s)
   wrapped = layout_of(writing_of(Banner { strokes: doodles.map(it => it.stroke()) })).wrapped
-  molds = wrapped.map(mold_of)
+  molds = wrapped.map(it => mold_of(it))
   swells = doodles[..molds.size].map(it => F64(it.swell) * 24.0 / 255.0)
   stencil =
     stencil_of(figures_of(molds, stances_of(molds, swells)), Plan {}) else panic("no stencil")

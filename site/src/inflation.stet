@@ -12,7 +12,7 @@ const rising_ms = 900.0
 // On the way from the writing board, this goes from 0 to 1, and the letters fill with their air.
 var rise = 0.0
 
-pub live molds = studio.wrapped.map(mold_of)
+pub live molds = studio.wrapped.map(it => mold_of(it))
 
 live swells =
   studio.letters.map(letter => swell_for(studio.shown.air, studio.shown.extra_air_of(letter)))

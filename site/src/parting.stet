@@ -1,7 +1,7 @@
 // Works out how far two close lines of writing have to part, to be out of each other's way.
 import ./bumping { elbow_room }
 import ./geometry { Point }
-import ./skeleton { Skeleton }
+import ./skeleton { Skeleton, bulk_of }
 import ./swelling { Stance }
 
 // Lines are given this share of the room that they'd need to swell freely. With less, one could
@@ -41,15 +41,20 @@ fn push_between(upper: [Int], lower: [Int], skeletons: [Skeleton], stances: [Sta
   var push = -F64.infinity()
   for i in upper {
     for j in lower {
-      swells = stances[i].swell + stances[j].swell
+      swells = skeletons[i].spread(stances[i].swell) + skeletons[j].spread(stances[j].swell)
+      bulk = bulk_of(skeletons[i], skeletons[j])
       offset = stances[i].shift - stances[j].shift
       (top, bottom) = (skeletons[i].bounds.shifted(offset), skeletons[j].bounds)
 
       // Most letters are too far apart to matter, which their boxes show.
-      if top.bottom - bottom.top + headroom(-top.shared_width(bottom), swells) <= push { continue }
+      if top.bottom - bottom.top + headroom(-top.shared_width(bottom), swells, bulk) <= push {
+        continue
+      }
+
       for a in skeletons[i].bones {
         for b in skeletons[j].bones {
-          push = max(push, a.y + offset.y - b.y + headroom((a.x + offset.x - b.x).abs(), swells))
+          push =
+            max(push, a.y + offset.y - b.y + headroom((a.x + offset.x - b.x).abs(), swells, bulk))
         }
       }
     }
@@ -60,6 +65,6 @@ fn push_between(upper: [Int], lower: [Int], skeletons: [Skeleton], stances: [Sta
 
 // How far a point has to be above one on the next line that's `aside` from it. This is level for
 // half the way to a swollen neighbor, so that a tail can't wedge itself between the two.
-fn headroom(aside: F64, swells: F64) -> F64 {
-  elbow_room + squeeze * swells - steepness * max(0.0, aside - 4.5 - swells / 4.0)
+fn headroom(aside: F64, swells: F64, bulk: F64) -> F64 {
+  elbow_room * bulk + squeeze * swells - steepness * max(0.0, aside - 4.5 * bulk - swells / 4.0)
 }

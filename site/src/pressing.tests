@@ -11,7 +11,7 @@ import ./stroke { Stroke }
 import ./swelling { extra_swell, full_swell }
 
 pub fn molds_of(strokes: [Stroke]) -> List<Mold> {
-  layout_of(writing_of(Banner { strokes })).wrapped.map(mold_of)
+  layout_of(writing_of(Banner { strokes })).wrapped.map(it => mold_of(it))
 }
 
 pub fn outlines_of(molds: [Mold], swells: [F64]) -> List<List<Loop>> {
@@ -82,6 +82,6 @@ pub fn expect_kept_apart(molds: [Mold], swells: [F64]) {
 
 // Their snug skins don't meet, with a twentieth of a cell to spare for rounding.
 fn are_written_apart(a: Mold, b: Mold) -> Bool {
-  theirs = b.wrapped.lines.flatten()
-  a.wrapped.lines.flatten().all(point => distance_to_line(point, theirs) >= 4.85)
+  least = 4.85 * (a.skeleton.place.scale + b.skeleton.place.scale) / 2.0
+  a.skeleton.points.all(point => distance_to_line(point, b.skeleton.points) >= least)
 }

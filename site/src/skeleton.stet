@@ -1,12 +1,34 @@
-// A letter's bare lines. They're all that's needed to find where it will go as it swells, and
-// they're much quicker to make than its mold.
+// A letter's bare lines, in its place among the others. They're all that's needed to find where it
+// will go as it swells, and they're much quicker to make than its mold.
+//
+// A letter that's been shrunk has smaller cells than the name's. Lengths here are in the name's.
 import ./geometry { Bounds, Point, bounds_of, resampled }
-import ./wrapping { Wrapped }
+import ./placement { Placement }
+import ./swelling { full_swell }
+import ./wrapping { Wrapped, snug_radius }
 
 // `points` are close together along its lines. `bones` are a few of them, and `bounds` their box.
-pub data Skeleton { points: List<Point>, bones: List<Point>, bounds: Bounds }
+// `place` takes a point from the letter's own cells to the name's.
+pub data Skeleton { points: List<Point>, bones: List<Point>, bounds: Bounds, place: Placement }
 
-pub fn skeleton_of(wrapped: Wrapped) -> Skeleton {
-  bones = wrapped.lines.flat_map(line => resampled(line, 3.0))
-  Skeleton { points: wrapped.lines.flatten(), bones, bounds: bounds_of(bones) }
+pub fn skeleton_of(wrapped: Wrapped, place: Placement) -> Skeleton {
+  bones = wrapped.lines.flat_map(line => resampled(line, 3.0)).map(point => place.put(point))
+  points = wrapped.lines.flatten().map(point => place.put(point))
+  Skeleton { points, bones, bounds: bounds_of(bones), place }
 }
+
+// How many of its own cells it swells by, for each that it's given. That makes every full letter as
+// fat as the rest, unless it's been shrunk by more than half.
+pub fn Skeleton.stretch(self) -> F64 {
+  fineness = 1.0 / @place.scale
+  min(fineness + (fineness - 1.0) * snug_radius / full_swell, 2.25)
+}
+
+// How far its snug skin moves out, when it's given this swell.
+pub fn Skeleton.spread(self, swell: F64) -> F64 { swell * @stretch() * @place.scale }
+
+// How far its outline is from its lines, where nothing is in the way.
+pub fn Skeleton.thickness(self, swell: F64) -> F64 { snug_radius * @place.scale + @spread(swell) }
+
+// How thick two letters' snug skins are together, where usual ones are 1.
+pub fn bulk_of(a: Skeleton, b: Skeleton) -> F64 { (a.place.scale + b.place.scale) / 2.0 }

@@ -5,7 +5,7 @@ import ./bumping { free_share }
 import ./geometry { Point, bounds_of, rows_of }
 import ./mold { Mold }
 import ./parting { partings_of }
-import ./skeleton { Skeleton }
+import ./skeleton { Skeleton, bulk_of }
 import ./swelling { Stance, full_swell }
 import ./wrapping { cells_high }
 
@@ -102,8 +102,9 @@ fn shifts_along(row: [Standing]) -> List<F64> {
 // pass over each other.
 fn push_between(left: Standing, right: Standing) -> F64? {
   // A fuller letter is given only some of the extra room that it needs, and squashes its neighbor.
-  extra = (left.swell - right.swell).abs()
-  apart = squeeze * (left.swell + right.swell - 0.35 * extra) + 7.0
+  (first, second) = (left.skeleton.spread(left.swell), right.skeleton.spread(right.swell))
+  extra = (first - second).abs()
+  apart = squeeze * (first + second - 0.35 * extra) + 7.0 * bulk_of(left.skeleton, right.skeleton)
   var push = -F64.infinity()
   for a in left.skeleton.bones {
     for b in right.skeleton.bones {

@@ -7,6 +7,7 @@ import ./colors { paints_of }
 import ./grouping { Letter }
 import ./layout { layout_of, writing_of }
 import ./lettering { sample_name }
+import ./placement { Placement }
 import ./skeleton { skeleton_of }
 import ./stroke { Spot, full_air }
 
@@ -48,7 +49,7 @@ live laid_out = layout_of(@writing)
 pub live letters = @laid_out.letters
 pub live cell_size = @laid_out.cell_size
 pub live wrapped = @laid_out.wrapped
-pub live paints = paints_of(@wrapped.map(skeleton_of))
+pub live paints = paints_of(@wrapped.map(it => skeleton_of(it, Placement {})))
 
 fn with_flow(take before: Banner, air: Flow?) -> Banner {
   if air is some(going) {

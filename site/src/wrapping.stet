@@ -1,8 +1,9 @@
 // Wraps a letter's strokes in a snug skin. This is the one moment at which its pieces and holes are
 // decided. From here on, lengths are in cells, and typical writing is `cells_high` of them tall.
 import ./field { Field, Grid }
-import ./geometry { Point, bounds_of, length_of, smoothed }
+import ./geometry { Point, bounds_of, length_of, resampled, smoothed }
 import ./handwriting { largest_dot }
+import ./placement { Placement }
 import ./regions { ring }
 import ./skin { Skin }
 import ./stroke { Stroke }
@@ -137,8 +138,12 @@ fn bridges(pen: [Point], snug: Field) -> List<Point> {
     .filter(cell => loose.values[cell] > 0.0 and depths[cell] <= 0.0)
   var air = Skin(loose.values.map(value => value <= 0.0), grid.width)
   air.grow(slack.sorted_by(cell => -distances[cell]))
+  threads(slack, air, grid)
+}
 
-  // The air never reaches a small hole that the loose skin filled, and that's no bridge.
+// What the air has left of some slack. It never reaches a small hole that was filled, and that's no
+// thread.
+fn threads(slack: [Int], air: Skin, grid: Grid) -> List<Point> {
   slack
     .filter(cell => not air.cells[cell] and ring(grid.width, cell).any(next => air.cells[next]))
     .map(cell => grid.point(cell))
@@ -166,4 +171,63 @@ fn fill_pinholes(edit depth: Field, least_depth: F64) {
   for cell, number in skin.numbers {
     if is_speck[number] { depth.values[cell] = 1.0 }
   }
+}
+
+// A letter that's been enlarged is drawn again in the name's own cells, or it would look coarse.
+// One that's been shrunk keeps its smaller cells, since a gap or a hole could be lost among larger
+// ones. This gives the skin, and what takes its cells to the name's.
+pub fn Wrapped.fitted(self, place: Placement) -> (Wrapped, Placement) {
+  claim has_same_counts(result.0.skin, @skin)
+  claim if place.scale == 1.0 { identical(result.0, self) }
+
+  if place.scale < 1.05 { return (self, place) }
+  (@enlarged(place.scale), Placement { ..place, scale: 1.0 })
+}
+
+// Each cell becomes a block of them, which opens and closes nothing. Then the air presses that
+// thick skin back onto the lines, and leaves a thread across each gap that was closed.
+fn Wrapped.enlarged(self, scale: F64) -> Wrapped {
+  claim has_same_counts(result.skin, @skin)
+
+  lines = @lines.map(line => resampled(line.map(point => point * scale), point_spacing))
+  grid = Grid.covering(bounds_of(lines.flatten()).grown(margin + snug_radius * scale))
+  var depth = Field { grid, values: List.filled(grid.size(), -2.0) }
+  for point in lines.flatten() { stamp(edit depth, point) }
+
+  cells = List.filled_by(grid.size(), cell => cell)
+  is_air = cells.map(cell => not @skin.cells[@depth.grid.cell_near(grid.point(cell) / scale)])
+  slack = cells.filter(cell => not is_air[cell] and depth.values[cell] <= 0.0)
+  var air = Skin(is_air, grid.width)
+  air.grow(slack.sorted_by(cell => @depth.at(grid.point(cell) / scale)))
+  for point in threads(slack, air, grid) { stamp(edit depth, point) }
+
+  var skin = Skin(air.cells.map(it => not it), grid.width)
+  skin.grow(cells.filter(cell => not skin.cells[cell] and depth.values[cell] > 0.0))
+  values = List.filled_by(grid.size(), cell => {
+    value = depth.values[cell]
+    if skin.cells[cell] == (value > 0.0) { value } else if skin.cells[cell] { 1.0 } else { -1.0 }
+  })
+
+  @redrawn(lines, Field { grid, values })
+}
+
+// The same skin, with `extra` more cells of air on every side.
+pub fn Wrapped.padded(self, extra: Size) -> Wrapped {
+  claim has_same_counts(result.skin, @skin)
+  claim if extra == 0 { identical(result, self) }
+
+  if extra == 0 { self } else { @redrawn(@lines, @depth.padded(extra, -2.0)) }
+}
+
+// Another grid must never change a letter, and this makes sure of it.
+fn Wrapped.redrawn(self, take lines: List<List<Point>>, take depth: Field) -> Wrapped {
+  claim has_same_counts(result.skin, @skin)
+
+  skin = skin_of(depth)
+  if not has_same_counts(skin, @skin) { panic("a new grid changed a letter's holes or pieces") }
+  Wrapped { lines, depth, skin }
+}
+
+pub fn has_same_counts(a: Skin, b: Skin) -> Bool {
+  a.hole_count() == b.hole_count() and a.piece_count() == b.piece_count()
 }
