@@ -1,5 +1,5 @@
-// All that someone has made: the strokes, their corrections, and the air in them. The letters and
-// their shapes are worked out from this, and never stored.
+// All that someone has made: the strokes, their corrections, their places and their air. The
+// letters and their shapes are worked out from this, and never stored.
 import json { Json }
 import ./geometry { length_of }
 import ./grouping { Letter, Owner, letters_of, owners_of }
@@ -76,6 +76,7 @@ pub fn Banner.regroup(edit self, picked: [Int], target: Int?) {
   claim @air == old @air and @strokes.size == old @strokes.size
   claim every i, stroke in old @strokes {
     @strokes[i].spots == stroke.spots
+      and @strokes[i].setting == stroke.setting
       and @strokes[i].extra_air
         == if picked.has(i) and target is some(t) {
           air_shown(old self, before, t)
@@ -161,7 +162,7 @@ fn pins_after(owners: [Owner], picked: [Int], target: Int?) -> List<Int?> {
 }
 
 // The letter that one stroke is in.
-fn letter_with(owners: [Owner], stroke: Int) -> Letter {
+pub fn letter_with(owners: [Owner], stroke: Int) -> Letter {
   require 0 <= stroke < owners.size
   claim every i in result.strokes { owners.get(i) == owners[stroke] }
   claim every i, owner in owners {
@@ -181,7 +182,7 @@ spec fn air_shown(banner: Banner, owners: [Owner], stroke: Int) -> Air {
   banner.extra_air_of(letter_with(owners, stroke))
 }
 
-fn first_with(owners: [Owner], owner: Owner) -> Int {
+pub fn first_with(owners: [Owner], owner: Owner) -> Int {
   owners.find(owner) else panic("no stroke has this owner")
 }
 
@@ -266,6 +267,8 @@ pub fn Banner.pump(edit self, letter: Letter?, amount: Int) {
 
 pub spec fn differ_only_in_air(a: Banner, b: Banner) -> Bool {
   a.strokes.size == b.strokes.size and every i, stroke in a.strokes {
-    b.strokes[i].spots == stroke.spots and b.strokes[i].pin == stroke.pin
+    b.strokes[i].spots == stroke.spots
+      and b.strokes[i].pin == stroke.pin
+      and identical(b.strokes[i].setting, stroke.setting)
   }
 }

@@ -34,7 +34,8 @@ pub fn free_share(
       move = moves[a] - moves[b]
       if move == Point {} { continue }
       bulk = bulk_of(skeletons[a], skeletons[b])
-      mover = points_in(swept(skeletons[b].bounds, -move, bulk), skeletons[a], shifts[a] - shifts[b])
+      mover =
+        points_in(swept(skeletons[b].bounds, -move, bulk), skeletons[a], shifts[a] - shifts[b])
       if mover.is_empty() { continue }
       other = points_in(swept(bounds_of(mover), move, bulk), skeletons[b], Point {})
       share = min(share, share_until_bump(mover, other, move, motion, bulk))
@@ -44,7 +45,8 @@ pub fn free_share(
   share
 }
 
-// All that a box comes near as it moves. There's a cell to spare, as a skeleton's box is only rough.
+// All that a box comes near as it moves. There's a cell to spare, as a skeleton's box is only
+// rough.
 fn swept(box: Bounds, move: Point, bulk: F64) -> Bounds {
   box.union(box.shifted(move)).grown((elbow_room + 1.0) * bulk)
 }

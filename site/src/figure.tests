@@ -11,7 +11,8 @@ import ./wrapping { wrap }
 
 // Two stems that are 64 cells high, at an x of 50 and of 75, so that the wall is at 62.5.
 fn stems(swell: F64) -> List<Figure> {
-  molds = strokes_of("M 200 100 L 200 356 M 300 100 L 300 356").map(it => mold_of(wrap([it], 4.0)))
+  molds =
+    strokes_of("M 200 100 L 200 356 M 300 100 L 300 356").map(it => mold_of(wrap([it.path()], 4.0)))
   figures_of(molds, molds.map(_ => Stance { swell }))
 }
 
@@ -52,7 +53,7 @@ fn has_crossing(loops: [Loop]) -> Bool {
 
 // Polishing comes after the proved part, so this checks what's really drawn.
 fn expect_sound_outline(strokes: [Stroke], swell: F64) {
-  mold = mold_of(wrap(strokes, 4.0))
+  mold = mold_of(wrap(strokes.map(it => it.path()), 4.0))
   outline = figures_of([mold], [Stance { swell }])[0].outline
   expect outline.count(it => it.area() > 0.0) == mold.wrapped.skin.piece_count()
   expect outline.count(it => it.area() < 0.0) == mold.wrapped.skin.hole_count()

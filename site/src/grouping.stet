@@ -174,6 +174,6 @@ proof fn together_by_owner(letters: [Letter], owners: [Owner]) {
   }
 }
 
-fn bounds_of_letter(letter: Letter, strokes: [Stroke]) -> Bounds {
-  bounds_of(letter.strokes.flat_map(index => strokes[index].spots.map(spot => spot.point())))
+pub fn bounds_of_letter(letter: Letter, strokes: [Stroke]) -> Bounds {
+  bounds_of(letter.strokes.flat_map(index => strokes[index].path()))
 }

@@ -104,7 +104,7 @@ test "a slanting, careless hand is read too" {
     if groups(strokes) != writing.letters { misread.push(word) }
 
     cell_size = typical_height(strokes) / cells_high
-    skins = writing.letters.map(letter => wrap(letter.map(i => strokes[i]), cell_size).skin)
+    skins = writing.letters.map(letter => wrap(letter.map(i => strokes[i].path()), cell_size).skin)
     if skins.map(skin => skin.hole_count()) != writing.holes { misread.push("{word} (holes)") }
     if skins.map(skin => skin.piece_count()) != writing.pieces { misread.push("{word} (pieces)") }
   }
@@ -169,7 +169,7 @@ test "a Y is one letter in one piece, however it's shaped and however it's writt
   set_time_limit(120s)
   strokes = fork.strokes()
   expect groups(strokes) == [[0, 1]]
-  skin = wrap(strokes, typical_height(strokes) / cells_high).skin
+  skin = wrap(strokes.map(it => it.path()), typical_height(strokes) / cells_high).skin
   expect (skin.piece_count(), skin.hole_count()) == (1, 0)
 }
 

@@ -20,7 +20,10 @@ const least_reach = 0.05
 
 // Tall strokes count for more, so dots and crossbars hardly change the answer.
 pub fn typical_height(strokes: [Stroke]) -> F64 {
-  heights = strokes.map(stroke => bounds_of(stroke.spots.map(spot => spot.point())).height())
+  typical_of(strokes.map(stroke => bounds_of(stroke.path()).height()))
+}
+
+pub fn typical_of(heights: [F64]) -> F64 {
   (heights.sum(height => height * height) / max(heights.sum(), 1.0)).clamp(60.0, 400.0)
 }
 
@@ -28,8 +31,17 @@ pub fn shapes_of(strokes: [Stroke]) -> List<Shape> {
   claim result.size == strokes.size
 
   height = typical_height(strokes)
-  shapes =
-    strokes.map(stroke => shape_of(stroke.points(height / 40.0).map(point => point / height)))
+  shapes = strokes.map(stroke => {
+    // Resizing makes no dot of a letter, and no letter of a dot.
+    judged_by = if stroke.setting is some(it) {
+      it.card.height * it.card.place.scale
+    } else {
+      height
+    }
+
+    shape_of(stroke.points(height / 40.0).map(point => point / height), judged_by / height)
+  })
+
   reach = reach_of(shapes)
   shapes.map(shape => Shape {
     ..shape,
@@ -91,9 +103,9 @@ fn Shape.floats_over(self, body: Shape, shapes: [Shape]) -> Bool {
     )
 }
 
-fn shape_of(take points: List<Point>) -> Shape {
+fn shape_of(take points: List<Point>, scale: F64) -> Shape {
   bounds = bounds_of(points)
-  (width, height) = (bounds.width(), bounds.height())
+  (width, height) = (bounds.width() / scale, bounds.height() / scale)
   is_flat = height < 0.45 * width and height < largest_dot
   kind: Kind = if is_flat and 0.2 < width < longest_bar {
     :bar

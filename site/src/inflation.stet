@@ -1,7 +1,6 @@
 // The swollen name, which follows from the banner, and the part of the paper that shows it.
 import ./figure { figures_of }
 import ./geometry { Bounds, union_of }
-import ./mold { mold_of }
 import ./spacing { stances_of }
 import ./stroke { board_height, board_width }
 import ./studio
@@ -12,7 +11,7 @@ const rising_ms = 900.0
 // On the way from the writing board, this goes from 0 to 1, and the letters fill with their air.
 var rise = 0.0
 
-pub live molds = studio.wrapped.map(it => mold_of(it))
+pub live molds = studio.laid_out.molds()
 
 live swells =
   studio.letters.map(letter => swell_for(studio.shown.air, studio.shown.extra_air_of(letter)))

@@ -1,9 +1,13 @@
 // A banner's letters, each in its snug skin. Air has no part in this.
 import ./banner { Banner, differ_only_in_air }
+import ./cards { Drawing, card_of, drawing_on }
 import ./grouping { Letter, letters_of }
 import ./handwriting { typical_height }
+import ./mold { Mold, mold_of }
+import ./placement { Placement }
+import ./skeleton { Skeleton, skeleton_of }
 import ./stroke { Stroke }
-import ./wrapping { Wrapped, cells_high, wrap }
+import ./wrapping { Wrapped, cells_high, has_same_counts, wrap }
 
 // A banner's strokes, with the air let out. Only this can be laid out, so air can't slip in.
 pub type Writing { pub readonly strokes: List<Stroke> }
@@ -16,29 +20,59 @@ pub fn writing_of(banner: Banner) -> Writing {
   Writing { strokes: banner.strokes.map(stroke => Stroke { ..stroke, extra_air: 0 }) }
 }
 
-// A cell is `cell_size` units of the board across.
-pub data Layout { letters: List<Letter>, cell_size: F64, wrapped: List<Wrapped> }
+// One of the name's cells is `cell_size` units of the board across. A letter's place takes its own
+// cells to those.
+pub data Layout {
+  letters: List<Letter>,
+  cell_size: F64,
+  wrapped: List<Wrapped>,
+  places: List<Placement>,
+}
+
+pub fn Layout.skeletons(self) -> List<Skeleton> {
+  List.filled_by(@wrapped.size, i => skeleton_of(@wrapped[i], @places[i]))
+}
+
+pub fn Layout.molds(self) -> List<Mold> {
+  List.filled_by(@wrapped.size, i => mold_of(@wrapped[i], @places[i]))
+}
 
 pub fn layout_of(writing: Writing) -> Layout {
   claim result.letters == letters_of(writing.strokes)
 
-  // Each letter has one skin, which is wrapped round its own strokes.
-  claim result.wrapped.size == result.letters.size
+  // Each letter has one skin, with the holes and pieces that its own drawing gives it.
+  claim result.wrapped.size == result.letters.size and result.places.size == result.letters.size
   claim every i, letter in result.letters {
-    identical(result.wrapped[i], wrap(strokes_in(letter, writing), result.cell_size))
+    identical(result.wrapped[i], skin_for(letter, writing, typical_height(writing.strokes)).0)
+      and has_same_counts(
+        result.wrapped[i].skin,
+        wrapped_as(drawing_of(letter.strokes, writing)).skin,
+      )
   }
 
-  letters = letters_of(writing.strokes)
-  cell_size = typical_height(writing.strokes) / cells_high
-  wrapped = letters.map(letter => wrap(strokes_in(letter, writing), cell_size))
-  Layout { letters, cell_size, wrapped }
+  (letters, height) = (letters_of(writing.strokes), typical_height(writing.strokes))
+  skins = letters.map(letter => skin_for(letter, writing, height))
+  (wrapped, places) = (skins.map(it => it.0), skins.map(it => it.1))
+  Layout { letters, cell_size: height / cells_high, wrapped, places }
 }
 
-fn strokes_in(letter: Letter, writing: Writing) -> List<Stroke> {
-  claim result.size == letter.strokes.size
-  claim every at, i in letter.strokes { writing.strokes.get(i) == result[at] }
+fn skin_for(letter: Letter, writing: Writing, height: F64) -> (Wrapped, Placement) {
+  card = card_of(letter.strokes, writing.strokes, height)
+  wrapped_as(drawing_on(card, letter.strokes, writing.strokes)).fitted(Placement {
+    scale: card.place.scale * card.height / height,
+    x: card.place.x * cells_high / height,
+    y: card.place.y * cells_high / height,
+  })
+}
 
-  letter.strokes.map(i => writing.strokes[i])
+fn wrapped_as(drawing: Drawing) -> Wrapped { wrap(drawing.paths, drawing.height / cells_high) }
+
+pub spec fn drawing_of(letter: [Int], writing: Writing) -> Drawing {
+  drawing_on(
+    card_of(letter, writing.strokes, typical_height(writing.strokes)),
+    letter,
+    writing.strokes,
+  )
 }
 
 // Banner.pump claims that it meets this condition, so no pumping changes a letter or its snug skin.

@@ -3,12 +3,14 @@ import ./alphabet { between, glyph_for }
 import ./geometry { bounds_of }
 import ./lettering { strokes_of }
 import ./pressing { Pressure, expect_kept_apart, outlines_of, overlaps_among, presses_on }
-import ./stroke { Spot, Stroke }
 import ./wrapping { wrap }
 
 // A path that's 100 high at a scale of 1, with the middle of its box at `middle`.
 fn sized(path: Str, scale: F64, middle: Point = Point {}) -> Mold {
-  wrapped = wrap(strokes_of(path, origin: Point { x: 50.0, y: 50.0 }, scale: 2.56), 4.0)
+  wrapped = wrap(
+    strokes_of(path, origin: Point { x: 50.0, y: 50.0 }, scale: 2.56).map(it => it.path()),
+    4.0,
+  )
   corner = middle - bounds_of(wrapped.lines.flatten()).middle() * scale
   (fitted, place) = wrapped.fitted(Placement { scale, x: corner.x, y: corner.y })
   mold_of(fitted, place)
@@ -61,7 +63,7 @@ test "any scribble is drawn with the same pieces and holes at any size" (
   size: u8,
 ) {
   set_time_limit(120s)
-  snug = wrap(strokes.map(turns => Stroke { spots: turns.map(((x, y)) => Spot { x, y }) }), 5.0)
+  snug = wrap(strokes.map(turns => turns.map(((x, y)) => Point { x: F64(x), y: F64(y) })), 5.0)
   (wrapped, place) = snug.fitted(Placement { scale: between(0.25, 4.0, size) })
   outline = outlines_of([mold_of(wrapped, place)], [full_swell])[0]
   expect outline.count(it => it.area() < 0.0) == snug.skin.hole_count()

@@ -141,7 +141,7 @@ fn hooked(depth: Int, reach: Int, gap: Int) -> List<Mold> {
   upper = "M {400 - 2 * gap} 40 L {400 - 2 * gap} 200 M {400 - gap} 40 L {400 - gap} 200"
   hook = "M 400 100 L 400 {240 + depth} {430 + reach} {240 + depth}"
   lower = "M 330 240 L 330 400 M 430 240 L 520 240 520 400"
-  strokes_of("{upper} {hook} {lower}").map(it => mold_of(wrap([it], 2.5)))
+  strokes_of("{upper} {hook} {lower}").map(it => mold_of(wrap([it.path()], 2.5)))
 }
 
 test "a caught hook is drawn up until it's just under the letter, and no further" {

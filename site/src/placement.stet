@@ -1,9 +1,12 @@
 // Where a drawing is put, and how large. It never turns the drawing, or changes its shape.
+import json { Json }
 import ./geometry { Point }
 
 // A point is multiplied by `scale`, and then moved by `x` and `y`.
 pub data Placement { scale: F64 = 1.0, x: F64 = 0.0, y: F64 = 0.0 }
   where scale > 0.0 and scale.is_finite() and x.is_finite() and y.is_finite()
+
+Placement is Json
 
 pub fn Placement.shift(by: Point) -> Placement { Placement { x: by.x, y: by.y } }
 

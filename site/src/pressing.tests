@@ -4,14 +4,14 @@ import ./banner { Banner }
 import ./figure { figures_of }
 import ./geometry { Point, bounds_of, distance_to_line }
 import ./layout { layout_of, writing_of }
-import ./mold { Mold, mold_of }
+import ./mold { Mold }
 import ./outline { Loop }
 import ./spacing { stances_of }
 import ./stroke { Stroke }
 import ./swelling { extra_swell, full_swell }
 
 pub fn molds_of(strokes: [Stroke]) -> List<Mold> {
-  layout_of(writing_of(Banner { strokes })).wrapped.map(it => mold_of(it))
+  layout_of(writing_of(Banner { strokes })).molds()
 }
 
 pub fn outlines_of(molds: [Mold], swells: [F64]) -> List<List<Loop>> {

@@ -94,7 +94,10 @@ view Favor(index: Int, letter: Letter) {
     if inflation.molds.get(index) is some(mold) {
       <svg viewBox={mold.skeleton.bounds.grown(7.0).view_box()} aria-hidden="true">
         for i, line in mold.wrapped.lines key i {
-          <path d="{path_along(line.map(point => mold.skeleton.place.put(point)))}h0" stroke={studio.paints[index].shade}/>
+          <path
+            d="{path_along(line.map(point => mold.skeleton.place.put(point)))}h0"
+            stroke={studio.paints[index].shade}
+          />
         }
       </svg>
     }

@@ -9,7 +9,8 @@ import ./swelling { extra_swell }
 import ./wrapping { wrap }
 
 test "strokes that cross, and are split by hand, overlap until they slide clear" {
-  molds = strokes_of("M 100 100 L 160 356 M 160 100 L 100 356").map(it => mold_of(wrap([it], 4.0)))
+  molds =
+    strokes_of("M 100 100 L 160 356 M 160 100 L 100 356").map(it => mold_of(wrap([it.path()], 4.0)))
   expect overlaps(molds, [0.0, 0.0]) == [(1, 0), (0, 1)]
   expect overlaps(molds, [full_swell, full_swell]) == []
 }
@@ -74,7 +75,7 @@ test "nor do any scribbles that were written apart" (scribbles: [Scribble; 4], p
       y: Int(it.corner.1) * 9 / 10 + y,
     })
 
-    mold_of(wrap([Stroke { spots }], 4.0))
+    mold_of(wrap([Stroke { spots }.path()], 4.0))
   })
 
   expect_kept_apart(molds, pressure.swells(molds.size))
@@ -89,7 +90,8 @@ test "a tail doesn't slide into a tall letter on the line below" {
 
 test "nor does one whose hook is caught under that letter, so that the lines can't part" {
   upper = "M 300 40 L 300 200 M 335 40 L 335 200 M 370 110 L 370 280 420 280"
-  molds = strokes_of("{upper} M 400 240 L 480 240 480 400").map(it => mold_of(wrap([it], 2.5)))
+  molds =
+    strokes_of("{upper} M 400 240 L 480 240 480 400").map(it => mold_of(wrap([it.path()], 2.5)))
   for swell in 0..=16 { expect overlaps(molds, molds.map(_ => F64(swell))) == [] }
 
   // It still slides as far as it can, which is until the two are a tenth of the height apart.
@@ -101,6 +103,6 @@ test "nor does one whose hook is caught under that letter, so that the lines can
 
 test "a full letter doesn't swell over the tip of a thin one that reaches into it" {
   fork = "M 260 250 L 260 180 300 180 300 20 300 180 340 180 340 250"
-  molds = strokes_of("{fork} M 300 208 L 300 480").map(it => mold_of(wrap([it], 4.0)))
+  molds = strokes_of("{fork} M 300 208 L 300 480").map(it => mold_of(wrap([it.path()], 4.0)))
   expect overlaps(molds, [extra_swell, 0.0]) == []
 }

@@ -7,8 +7,6 @@ import ./colors { paints_of }
 import ./grouping { Letter }
 import ./layout { layout_of, writing_of }
 import ./lettering { sample_name }
-import ./placement { Placement }
-import ./skeleton { skeleton_of }
 import ./stroke { Spot, full_air }
 
 live saved =
@@ -44,12 +42,13 @@ pub live is_sample = @writing.strokes == sample_name()
 
 // Air has no part in how letters are grouped and wrapped, so pumping doesn't work that out again.
 live writing = writing_of(@banner)
-live laid_out = layout_of(@writing)
+pub live laid_out = layout_of(@writing)
 
 pub live letters = @laid_out.letters
 pub live cell_size = @laid_out.cell_size
 pub live wrapped = @laid_out.wrapped
-pub live paints = paints_of(@wrapped.map(it => skeleton_of(it, Placement {})))
+pub live skeletons = @laid_out.skeletons()
+pub live paints = paints_of(@skeletons)
 
 fn with_flow(take before: Banner, air: Flow?) -> Banner {
   if air is some(going) {

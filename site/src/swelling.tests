@@ -13,7 +13,8 @@ const fullest = full_swell + extra_swell
 
 fn molds_of(strokes: [Stroke]) -> List<Mold> {
   cell_size = typical_height(strokes) / cells_high
-  letters_of(strokes).map(letter => mold_of(wrap(letter.strokes.map(i => strokes[i]), cell_size)))
+  letters_of(strokes)
+    .map(letter => mold_of(wrap(letter.strokes.map(i => strokes[i].path()), cell_size)))
 }
 
 fn swollen(molds: [Mold], swells: [F64]) -> List<Balloon> {
@@ -125,7 +126,7 @@ test "any scribbles are drawn with the pieces and holes that they began with" (
   strokes = scribbles.map(it => Stroke { spots: it.turns.map(((x, y)) => Spot { x, y }) })
 
   // Each scribble is a letter of its own, even where they cross, as a correction can make them.
-  molds = strokes.map(stroke => mold_of(wrap([stroke], 5.0)))
+  molds = strokes.map(stroke => mold_of(wrap([stroke.path()], 5.0)))
   for i, balloon in swollen(molds, scribbles.map(it => fullest * F64(it.swell) / 255.0)) {
     before = trace(molds[i].wrapped.skin, molds[i].wrapped.depth)
     expect trace(balloon.skin, balloon.depth).size == before.size

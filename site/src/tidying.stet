@@ -53,7 +53,7 @@ pub view Board() {
         <path
           class="handle"
           class.hovered={@hovered == index}
-          d="{path_along(stroke.spots.map(spot => spot.point()))}h0.01"
+          d="{path_along(stroke.path())}h0.01"
           role="button"
           tabindex="0"
           aria-label="Stroke {index + 1}, in letter {(letter_with(index) else 0) + 1}"
@@ -69,7 +69,7 @@ pub view Board() {
 
 view Labels() {
   live placed = badges_for(List.filled_by(studio.letters.size, i => Ink {
-    points: studio.wrapped[i].lines.flatten().map(point => point * studio.cell_size),
+    points: studio.skeletons[i].points.map(point => point * studio.cell_size),
     is_pinned: studio.letters[i].is_pinned,
   }))
 

@@ -6,7 +6,6 @@ import ./handwriting { largest_dot }
 import ./placement { Placement }
 import ./regions { ring }
 import ./skin { Skin }
-import ./stroke { Stroke }
 
 pub const cells_high = 64.0
 
@@ -39,8 +38,8 @@ pub spec fn is_depth_of(skin: Skin, depth: Field) -> Bool {
     and every cell, value in depth.values { (value > 0.0) == skin.cells[cell] }
 }
 
-// A cell is `cell_size` units of the board across.
-pub fn wrap(strokes: [Stroke], cell_size: F64) -> Wrapped {
+// A cell is `cell_size` units across.
+pub fn wrap(strokes: [List<Point>], cell_size: F64) -> Wrapped {
   lines = strokes.map(stroke => line_of(stroke, cell_size))
   grid = Grid.covering(bounds_of(lines.flatten()).grown(margin + snug_radius))
   var depth = Field { grid, values: List.filled(grid.size(), -2.0) }
@@ -85,13 +84,13 @@ fn skin_of(depth: Field) -> Skin {
 }
 
 // The stroke in cells, without the shake of the hand.
-fn line_of(stroke: Stroke, cell_size: F64) -> List<Point> {
-  smoothed(stroke.points(point_spacing * cell_size).map(point => point / cell_size), 14)
+fn line_of(stroke: [Point], cell_size: F64) -> List<Point> {
+  smoothed(resampled(stroke, point_spacing * cell_size).map(point => point / cell_size), 14)
 }
 
 // Just where the pen went, in no order. Smoothing rounds off a turn, which widens a gap there.
-fn pen_path(stroke: Stroke, cell_size: F64) -> List<Point> {
-  points = stroke.points(point_spacing * cell_size) + stroke.spots.map(spot => spot.point())
+fn pen_path(stroke: [Point], cell_size: F64) -> List<Point> {
+  points = resampled(stroke, point_spacing * cell_size) + stroke
   points.map(point => point / cell_size)
 }
 

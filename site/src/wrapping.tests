@@ -1,11 +1,13 @@
 import ./alphabet { all_glyphs, between }
 import ./lettering { strokes_of }
-import ./stroke { Spot }
+import ./stroke { Spot, Stroke }
 
 // The pieces and the holes of a letter that's about 100 units high.
 fn counts(path: Str) -> (Int, Int) {
-  skin =
-    wrap(strokes_of(path, origin: Point { x: 50.0, y: 50.0 }, scale: 2.0), 200.0 / cells_high).skin
+  skin = wrap(
+    strokes_of(path, origin: Point { x: 50.0, y: 50.0 }, scale: 2.0).map(it => it.path()),
+    200.0 / cells_high,
+  ).skin
   (skin.piece_count(), skin.hole_count())
 }
 
@@ -48,7 +50,7 @@ fn Hand.counts(self, lines: [List<Point>]) -> (Int, Int) {
     Stroke { spots: if @is_backward { spots.reversed() } else { spots } }
   })
 
-  skin = wrap(strokes, height / cells_high).skin
+  skin = wrap(strokes.map(it => it.path()), height / cells_high).skin
   (skin.piece_count(), skin.hole_count())
 }
 

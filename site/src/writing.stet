@@ -60,11 +60,12 @@ pub view Board() {
   </svg>
 }
 
-// The letters as they were written, each in its skin.
+// The letters as they were written or arranged, each in its skin.
 pub view Skins() {
   <g transform="scale({studio.cell_size})">
     for index, letter in studio.wrapped key index {
-      <g class="letter">
+      place = studio.laid_out.places[index]
+      <g class="letter" transform="translate({place.x} {place.y}) scale({place.scale})">
         <path
           class="skin"
           d={path_of(trace(letter.skin, letter.depth))}
