@@ -169,6 +169,11 @@ h1 { margin: 0; font-size: 1.3rem; font-weight: 800; color: var(--gold) }
 .label text { fill: var(--ink); stroke: none; font-size: 17px; font-weight: 700; text-anchor: middle }
 .label .pin { fill: #e5243b; stroke: var(--ink) }
 
+/* Arranging */
+
+.arranging { outline: none; touch-action: none }
+.arranging .handle { cursor: grab }
+
 /* Saving */
 
 .plan path { fill: none; vector-effect: non-scaling-stroke }

@@ -2,6 +2,7 @@
 import icons { Icon }
 import widgets/shortcuts { Command }
 import widgets/tabs
+import ./arranging
 import ./grouping
 import ./layout
 import ./pumping
@@ -37,6 +38,7 @@ const commands: List<Command<Shortcut>> = [
 var listener = shortcuts.Listener()
 
 fn press(event: KeyEvent) {
+  if studio.step == :arrange { arranging.press_arrow(event) }
   shortcut = @listener.press(event, commands) else return
   match shortcut {
     :undo => studio.undo()
@@ -67,6 +69,7 @@ view Page() {
         match studio.step {
           :write => <writing.Board/>
           :tidy => <tidying.Board/>
+          :arrange => <arranging.Board/>
           :pump => <pumping.Board/>
           :save => <saving.Board/>
         }
@@ -76,6 +79,7 @@ view Page() {
         match studio.step {
           :write => <writing.Controls/>
           :tidy => <tidying.Controls/>
+          :arrange => <arranging.Controls/>
           :pump => <pumping.Controls/>
           :save => <saving.Controls/>
         }

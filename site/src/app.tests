@@ -102,7 +102,7 @@ test "a banner that a browser kept still opens with its pins, though its letters
 test "every step fits a phone" {
   tab = open_tab("/")
   tab.resize(360, 740)
-  for step in ["Write", "Tidy", "Pump", "Save"] {
+  for step in ["Write", "Tidy", "Arrange", "Pump", "Save"] {
     tab.click(step)
     expect not tab.overflows_horizontally(css("html"))
   }

@@ -64,7 +64,7 @@ pub fn Stroke.points(self, step: F64) -> List<Point> { resampled(@path(), step) 
 
 // A tap has to be within `tap_reach` of a stroke. One within `tap_blur` is as good as on it.
 const tap_reach = 17.0
-const tap_blur = 3.0
+pub const tap_blur = 3.0
 
 // The stroke that's nearest to a tap. Of several that it's on, that's the shortest, since a longer
 // one can be tapped somewhere else.

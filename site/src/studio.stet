@@ -2,6 +2,7 @@
 // here, so that it can be undone and is there after a reload.
 import storage
 import extra/undo
+import ./arrangement { Move }
 import ./banner { Banner }
 import ./colors { paints_of }
 import ./grouping { Letter }
@@ -18,6 +19,7 @@ var history = undo.History<Banner>.new(max_steps: 200)
 pub table Step | title: Str {
   write        | "Write"
   tidy         | "Tidy"
+  arrange      | "Arrange"
   pump         | "Pump"
   save         | "Save"
 }
@@ -30,8 +32,12 @@ pub data Flow { letter: Letter?, amount: F64, rate: F64 }
 
 pub var flow: Flow? = none
 
-// The strokes that have been picked to be moved, which are all in one letter.
+// The strokes that have been picked. In Tidy they're all in one letter, and in Arrange they make up
+// whole letters.
 pub var picked: List<Int> = []
+
+// Whether the latest change arranged the letters that are picked now.
+var is_arranging = false
 
 // The banner as it's shown, with any air that's still flowing.
 pub live shown = with_flow(@banner, @flow)
@@ -61,7 +67,7 @@ fn with_flow(take before: Banner, air: Flow?) -> Banner {
 // Whatever was under way is about letters that may no longer be there.
 fn start_afresh() {
   @flow = none
-  @picked = []
+  pick([])
   if @banner.strokes.is_empty() { @step = :write }
 }
 
@@ -94,7 +100,7 @@ pub fn redo() {
 
 pub fn go_to(next: Step) {
   stop_flow()
-  @picked = []
+  pick([])
   @step = next
 }
 
@@ -102,7 +108,20 @@ pub fn write(spots: List<Spot>) { change(it => it.write(spots)) }
 pub fn clear() { change(it => it = Banner {}) }
 
 pub fn unpin() { change(it => it.unpin()) }
-pub fn pick(take strokes: List<Int>) { @picked = strokes }
+
+pub fn pick(take strokes: List<Int>) {
+  @picked = strokes
+  @is_arranging = false
+}
+
+// The letters stay picked. A key that repeats adds to its first press, so a hold is one step to undo.
+pub fn arrange(moves: [Move], is_repeat: Bool = false) {
+  if moves.is_empty() { return }
+  if not (is_repeat and @is_arranging) { @history.record(@banner) }
+  arrangement.arrange(edit @banner, moves)
+  @saved.set(@banner)
+  @is_arranging = true
+}
 
 // With no target, the picked strokes become a letter of their own.
 pub fn move_picked(target: Int?) {

@@ -113,7 +113,7 @@ pub view Controls() {
   <p class="hint" aria-live="polite">
     if studio.picked.is_empty() {
       "Is a stroke in the wrong letter? Tap it, and then tap the letter that it belongs to. "
-      "Letters that you correct get a pin, and stay that way."
+      "Letters that you correct or arrange get a pin, and stay that way."
     } else {
       "{studio.picked.size.with_noun("stroke", "strokes")} picked. Now tap the letter to join, or choose here."
     }

@@ -1,7 +1,9 @@
 // The first step: writing the name.
 import icons { Icon }
 import ./geometry { Point }
+import ./moves { is_picked }
 import ./outline { path_along, path_of, trace }
+import ./placement { Placement }
 import ./stroke { Spot, board_height, board_width }
 import ./studio
 
@@ -60,12 +62,12 @@ pub view Board() {
   </svg>
 }
 
-// The letters as they were written or arranged, each in its skin.
-pub view Skins() {
+// The letters as they were written or arranged, each in its skin. Any that are picked are drawn
+// as far off as they've been `carried`.
+pub view Skins(carried: Point = Point {}) {
   <g transform="scale({studio.cell_size})">
     for index, letter in studio.wrapped key index {
-      place = studio.laid_out.places[index]
-      <g class="letter" transform="translate({place.x} {place.y}) scale({place.scale})">
+      <g class="letter" transform={transform_of(index, carried)}>
         <path
           class="skin"
           d={path_of(trace(letter.skin, letter.depth))}
@@ -76,6 +78,12 @@ pub view Skins() {
       </g>
     }
   </g>
+}
+
+fn transform_of(letter: Int, carried: Point) -> Text {
+  by = if is_picked(studio.letters[letter], studio.picked) { carried } else { Point {} }
+  place = studio.laid_out.places[letter].then(Placement.shift(by / studio.cell_size))
+  "translate({place.x} {place.y}) scale({place.scale})"
 }
 
 pub view Controls() {
