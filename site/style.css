@@ -173,6 +173,8 @@ h1 { margin: 0; font-size: 1.3rem; font-weight: 800; color: var(--gold) }
 
 .arranging { outline: none; touch-action: none }
 .arranging .handle { cursor: grab }
+.tools { display: flex; flex: 1 1 100%; flex-wrap: wrap; gap: 8px 24px }
+.tools > div { display: flex; gap: 8px }
 
 /* Saving */
 
@@ -202,11 +204,13 @@ h1 { margin: 0; font-size: 1.3rem; font-weight: 800; color: var(--gold) }
   hgroup p { display: none }
   .history button { gap: 0; min-width: 44px; min-height: 40px; font-size: 0 }
   .history svg { width: 20px; height: 20px }
-  [role="tablist"] { order: 1; width: 100% }
+  [role="tablist"] { order: 1; gap: 0; width: 100% }
   [role="tab"] { flex: 1; justify-content: center; padding-inline: 6px; font-size: 0.9rem }
+  [role="tab"]::before { content: none }
   .paper { padding-bottom: 26px; background: var(--paper) }
   .controls { gap: 12px 8px; padding: 14px }
   .controls > button, .onward { flex: 1 1 auto }
+  .tools > div, .tools button { flex: 1 1 auto }
   .pump { padding: 6px 10px; font-size: 1rem }
   .pump svg { width: 56px; height: 56px }
   .pressure { min-width: 0 }
@@ -217,6 +221,8 @@ h1 { margin: 0; font-size: 1.3rem; font-weight: 800; color: var(--gold) }
 @media screen and (max-height: 480px) {
   main { gap: 6px; width: min(100%, (100dvh - 55px) * 2.4); padding-block: 6px }
   hgroup { display: none }
+  [role="tab"] { padding-inline: 12px }
+  [role="tab"]::before { content: none }
 }
 
 @page { margin: 10mm }

@@ -105,7 +105,14 @@ test "every step fits a phone" {
   for step in ["Write", "Tidy", "Arrange", "Pump", "Save"] {
     tab.click(step)
     expect not tab.overflows_horizontally(css("html"))
+    expect not tab.overflows_horizontally(css("[role=tablist]"))
   }
+
+  // On its side, the whole board is in view.
+  tab.resize(740, 360)
+  tab.click("Arrange")
+  board = tab.bounding_box(css(".board"))
+  expect board.y + board.height <= 360.0
 }
 
 test "writing goes on when the browser has no room to keep it" {

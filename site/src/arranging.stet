@@ -1,8 +1,9 @@
 // The step in which whole letters are moved, resized and lined up.
 import icons { Icon }
+import ./arrangement { Move }
 import ./geometry { Point }
 import ./grouping { Letter }
-import ./moves { is_picked, letter_at, shifted, within_board }
+import ./moves { Hole, is_allowed, is_picked, letter_at, shifted, within_board }
 import ./outline { path_along }
 import ./stroke { board_height, board_width }
 import ./studio
@@ -141,8 +142,53 @@ view Handle(number: Int, letter: Letter, carried: Point) {
 }
 
 pub view Controls() {
-  <p class="hint">"Tap letters to pick them, and drag them or use the arrow keys."</p>
+  live strokes = studio.banner.strokes
+  live lines = moves.lines_of(studio.letters, @strokes)
+  live holes = moves.holes_of(studio.laid_out)
+
+  <div class="tools">
+    <div role="group" aria-label="Picking">
+      <Picker strokes={moves.picked_lines(@lines, studio.picked)}>"Pick the line"</Picker>
+      <Picker strokes={moves.strokes_in(studio.letters)}>"Pick all"</Picker>
+      <Picker strokes={[]}>"Let go"</Picker>
+    </div>
+    <div role="group" aria-label="Size">
+      <Tool made={moves.resized(:bigger, studio.picked, @strokes)} holes={@holes}>
+        <Icon name={icons.maximize_2}/>"Bigger"
+      </Tool>
+      <Tool made={moves.resized(:smaller, studio.picked, @strokes)} holes={@holes}>
+        <Icon name={icons.minimize_2}/>"Smaller"
+      </Tool>
+    </div>
+    <div role="group" aria-label="Lining up">
+      <Tool made={moves.leveled(@lines, studio.picked, @strokes)} holes={@holes}>
+        <Icon name={icons.align_end_horizontal}/>"Level"
+      </Tool>
+      <Tool made={moves.centered(@lines, @strokes)} holes={@holes}>
+        <Icon name={icons.align_center_vertical}/>"Center the lines"
+      </Tool>
+    </div>
+  </div>
+  <p class="hint">
+    "Tap letters to pick them, and drag them or use the arrow keys. "
+    "The page can't know what's a tail, so leave a g or a y unpicked when you press Level."
+  </p>
   <button class="primary" on.click={studio.go_to(:pump)}>
     "Pump it up"<Icon name={icons.arrow_right}/>
+  </button>
+}
+
+view Picker(strokes: List<Int>, children: view()) {
+  <button disabled={strokes.sorted() == studio.picked.sorted()} on.click={studio.pick(strokes)}>
+    children()
+  </button>
+}
+
+view Tool(made: List<Move>, holes: List<Hole>, children: view()) {
+  <button
+    disabled={not is_allowed(made, studio.banner.strokes, holes)}
+    on.click={studio.arrange(made)}
+  >
+    children()
   </button>
 }

@@ -1,8 +1,8 @@
 // How the page tests of Arrange begin, and read the letters back.
 import test_tabs { BrowserTab, css }
-import ./geometry { bounds_of }
+import ./geometry { Point, bounds_of }
 import ./gestures { draw, loops_in, open_with }
-import ./stroke { Stroke }
+import ./stroke { Spot, Stroke }
 
 pub fn open_arranging(strokes: [Stroke]) -> BrowserTab {
   tab = open_with(strokes)
@@ -31,3 +31,12 @@ pub fn boxes(tab: BrowserTab) -> List<(F64, F64, F64, F64)> {
 }
 
 pub fn stem(x: F64, top: F64, bottom: F64) -> (F64, F64, F64, F64) { (x, top, x, bottom) }
+
+pub fn ring(x: F64, y: F64, radius: F64) -> Stroke {
+  Stroke {
+    spots: List.filled_by(49, i => {
+      angle = (7.5 * F64(i)).to_radians()
+      Spot.nearest(Point { x: x + radius * angle.sin(), y: y - radius * angle.cos() })
+    }),
+  }
+}

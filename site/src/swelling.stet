@@ -14,7 +14,7 @@ pub const extra_swell = 8.0
 
 // However hard its letter is pumped, a hole keeps this share of its depth, and at least this much.
 const hole_share = 0.27
-const least_hole_depth = 1.3
+pub const least_hole_depth = 1.3
 
 // Half the width of the gap in a crease, and of that between two letters.
 const crease_gap = 0.85
