@@ -19,6 +19,9 @@ pub fn Figure.details(self) -> List<Loop> { @shines + @glints + @creases }
 
 const toward_light = Point { x: -0.6, y: -0.8 }
 
+const least_gap = 0.25
+const deepest_dent = 0.8
+
 pub fn figures_of(molds: [Mold], stances: [Stance]) -> List<Figure> {
   claim result.size == molds.size
 
@@ -28,15 +31,22 @@ pub fn figures_of(molds: [Mold], stances: [Stance]) -> List<Figure> {
   }
 
   balloons = swell_all(molds, stances)
-  List.filled_by(molds.size, i => figure_of(molds[i], balloons[i]))
+  List.filled_by(molds.size, i => figure_of(i, balloons[i], molds, stances))
 }
 
-fn figure_of(mold: Mold, balloon: Balloon) -> Figure {
+fn figure_of(own: Int, balloon: Balloon, molds: [Mold], stances: [Stance]) -> Figure {
   claim result.outline.size == borders_of(balloon.skin).size
 
+  mold = molds[own]
   var figure = Figure { thickness: mold.skeleton.thickness(balloon.stance.swell) }
   for traced in trace(balloon.skin, balloon.depth) {
-    rim = rim_of(traced.polished(), mold, balloon)
+    var rim = rim_of(traced.polished(), mold, balloon)
+    for edit it in rim {
+      if it.is_jammed {
+        it.point += it.inward * give_of(own, it.point, molds, stances)
+      }
+    }
+
     figure.outline.push(Loop { points: rim.map(it => it.point) })
     for lit in stretches(rim, it => -it.inward.dot(toward_light) > 0.72 and it.squash == 0.0) {
       if shine_along(lit, 0.4, 0.13) is some(shine) { figure.shines.push(shine) }
@@ -53,8 +63,9 @@ fn figure_of(mold: Mold, balloon: Balloon) -> Figure {
   figure
 }
 
-// A point of an outline. `squash` is how much further it would have gone but for a neighbor.
-data Rim { point: Point, inward: Point, thickness: F64, squash: F64 }
+// A point of an outline. `squash` is how much further it would have gone but for a neighbor. It's
+// jammed if the snug skin holds it out as far as the wall between them.
+data Rim { point: Point, inward: Point, thickness: F64, squash: F64, is_jammed: Bool }
 
 fn rim_of(edge: Loop, mold: Mold, balloon: Balloon) -> List<Rim> {
   count = edge.points.size
@@ -63,14 +74,30 @@ fn rim_of(edge: Loop, mold: Mold, balloon: Balloon) -> List<Rim> {
     point = edge.points[i]
     along = edge.points[(i + 3) % count] - edge.points[(i + count - 3) % count]
     distance = max(0.0, mold.distance.at(point))
-    is_pressed = balloon.clearance.at(point) < 1.1 * mold.grain()
+    clearance = balloon.clearance.at(point)
+    is_pressed = clearance < 1.1 * mold.grain()
     Rim {
       point: place.put(point) + balloon.stance.shift,
       inward: along.unit().turned(),
       thickness: (distance + snug_radius) * place.scale,
       squash: if is_pressed { max(0.0, swell - distance) * place.scale } else { 0.0 },
+      is_jammed: clearance * place.scale < least_gap,
     }
   })
+}
+
+// Two snug skins that barely meet are drawn clear, since polishing takes a little off their tips.
+// Air blunts a tip, so then it has to be dented instead, and this says how far.
+fn give_of(own: Int, point: Point, molds: [Mold], stances: [Stance]) -> F64 {
+  var give = 0.0
+  for other, neighbor in molds {
+    if other == own { continue }
+    place = neighbor.skeleton.place
+    outside = neighbor.outside_at(place.undone().put(point - stances[other].shift)) * place.scale
+    give = max(give, least_gap - outside)
+  }
+
+  min(give, min(deepest_dent * molds[own].skeleton.place.scale, 10.0 * stances[own].swell))
 }
 
 // The unbroken parts of a rim that pass a test.
