@@ -164,6 +164,7 @@ fn pins_after(owners: [Owner], picked: [Int], target: Int?) -> List<Int?> {
 // The letter that one stroke is in.
 pub fn letter_with(owners: [Owner], stroke: Int) -> Letter {
   require 0 <= stroke < owners.size
+  claim every at in 1..result.strokes.size { result.strokes[at - 1] < result.strokes[at] }
   claim every i in result.strokes { owners.get(i) == owners[stroke] }
   claim every i, owner in owners {
     if owner == owners[stroke] { result.strokes.has(i) }

@@ -8,7 +8,12 @@ import ./stroke { Card, Stroke }
 // now are. Until it's arranged, its card is just the board.
 pub fn card_of(letter: [Int], strokes: [Stroke], height: F64) -> Card {
   claim any i in letter {
-    strokes.get(i) is some(stroke) and identical(result, stroke.setting?.card else Card { height })
+    strokes.get(i) is some(stroke)
+      and if stroke.setting is some(setting) {
+        identical(result, setting.card)
+      } else {
+        result.height == height
+      }
   }
 
   longest = letter.max_by(i => length_of(strokes[i].path())) else panic("a letter has no strokes")

@@ -24,6 +24,9 @@ const bulge = 2.0
 // A skeleton has no air in it, so pumping can't change these.
 pub fn paints_of(skeletons: [Skeleton]) -> List<Paint> {
   claim result.size == skeletons.size
+  claim if rows_of(skeletons.map(it => it.bounds)).size <= 1 {
+    every i, paint in result { paint == paints[i % 6] }
+  }
 
   is_one_line = rows_of(skeletons.map(it => it.bounds)).size <= 1
   if is_one_line {
@@ -87,6 +90,11 @@ fn painting_order(neighbors: [List<Int>]) -> List<Int> {
 // Of the colors that no neighbor has, a letter takes its own turn's, or else one that no neighbor
 // will want. If they have all six, it shares with the one that's furthest off.
 fn best_color(letter: Int, neighbors: [Int], colors: [Int]) -> Int {
+  claim 0 <= result < 6
+  claim if neighbors.any(other => colors.get(other) == result) {
+    every color in 0..6 { neighbors.any(other => colors.get(other) == color) }
+  }
+
   choices = List.filled_by(paints.size, i => turn_of(letter + i))
   free = choices.filter(color => not neighbors.any(other => colors[other] == color))
   if free.is_empty() {

@@ -167,7 +167,7 @@ proof fn order_is_no_matter(letters: [Letter], order: [Int], in_order: [Letter],
   claim is_partition(in_order, owners.size) and follows_owners(in_order, owners)
 }
 
-proof fn together_by_owner(letters: [Letter], owners: [Owner]) {
+pub proof fn together_by_owner(letters: [Letter], owners: [Owner]) {
   require is_partition(letters, owners.size) and follows_owners(letters, owners)
   claim every a in 0..owners.size {
     every b in 0..owners.size { are_together(letters, a, b) == (owners[a] == owners[b]) }

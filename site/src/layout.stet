@@ -67,7 +67,8 @@ fn skin_for(letter: Letter, writing: Writing, height: F64) -> (Wrapped, Placemen
 
 fn wrapped_as(drawing: Drawing) -> Wrapped { wrap(drawing.paths, drawing.height / cells_high) }
 
-pub spec fn drawing_of(letter: [Int], writing: Writing) -> Drawing {
+// The drawing that `skin_for` wraps, for claims to speak of.
+pub fn drawing_of(letter: [Int], writing: Writing) -> Drawing {
   drawing_on(
     card_of(letter, writing.strokes, typical_height(writing.strokes)),
     letter,

@@ -114,7 +114,8 @@ pub fn pick(take strokes: List<Int>) {
   @is_arranging = false
 }
 
-// The letters stay picked. A key that repeats adds to its first press, so a hold is one step to undo.
+// The letters stay picked. A key that repeats adds to its first press, so a hold is one step to
+// undo.
 pub fn arrange(moves: [Move], is_repeat: Bool = false) {
   if moves.is_empty() { return }
   if not (is_repeat and @is_arranging) { @history.record(@banner) }
