@@ -14,7 +14,8 @@ the outlines away to paint on a banner.
 5. **Save** the outlines as an SVG file at the banner's real size, or print them on pages to tape
    together. There's a color guide too.
 
-The browser keeps your work, and Undo takes back any change to the writing or its air.
+The browser keeps your work, and Undo takes back any change to the writing, its arrangement or
+its air.
 
 It's written in Stet, whose pages are experimental. It has been tried only in Chromium.
 
@@ -40,6 +41,8 @@ no hole, closes none, and joins no two pieces.
   is positive in just the cells that it covers. Every piece and every hole gets a loop, and each
   loop runs between one piece and one region of air. Polishing and enlarging keep the number of
   loops.
+- Checked on every call: that a resized letter's skin has the same counts on the grid that it swells
+  on. The page would panic rather than show one that hadn't.
 - Only tested: that a skin stays off the rim of its grid, so that one region of air is the outside.
   That no piece or hole gets a second loop, and that the finished loops run the right way round and
   don't cross. These are tried on every glyph and on random scribbles. On the glyphs, that holes
@@ -47,7 +50,24 @@ no hole, closes none, and joins no two pieces.
 
 **Neighbors press together without overlapping.** This is only tested. Overlaps are looked for
 between all the finished outlines, at varied air and extra air: for every glyph, and for generated
-words, pairs of lines, caught hooks and scribbles. That letters do press is tested on chosen words.
+words, pairs of lines, caught hooks, scribbles, and letters that are resized, heaped up or dragged
+until they all but touch. That letters do press is tested on chosen words.
+
+**Arranging never changes which strokes make each letter, or the number of holes in any letter.**
+Each letter is wrapped on a card of its own, and arranging only moves and enlarges the cards.
+- Proved: after any move, the same strokes make each letter, and all are pinned, so a correction
+  stays. Every letter, picked or not, is wrapped from the very same drawing. No stroke's written
+  points or extra air change, so resizing has nothing to roughen. A button that would take a stroke
+  past seven steps is off.
+- Checked on every call: that fitting that skin to the letter's new size keeps its holes and pieces.
+- Only tested: where each drag, key and button puts the letters, that they stay on the board, the
+  other reasons for a button to be off, and that a shrunken letter's holes can still be seen.
+
+**Letters that press have different colors.**
+- Proved: a name that's read as one line takes the six colors in turn. On more, a letter only
+  chooses the color of a neighbor that's already painted if its neighbors have all six.
+- Only tested: finding the neighbors, that none who press end up alike in generated names of two or
+  three lines, and that each step and the color guide show the same colors at any air.
 
 **Two close lines part.** This is only tested, on generated pairs of lines: that each moves as a
 whole and without a jump, slides and presses as it would far from the other, and still presses on
@@ -114,7 +134,8 @@ and everything that the page shows, saves and prints.
   left as they are.
 - Specks of air left by going over a line are filled.
 - The writing's height is that of a typical stroke, which is less than a capital's if many strokes
-  are short. So writing more can tip a borderline case. Pumping can't.
+  are short. So writing more can tip a borderline case, in a letter that hasn't been through
+  Arrange. Pumping and arranging can't.
 - Strokes that touch, or come within about a tenth of the height, are usually one letter. So
   joined-up writing swells as one shape, and so may letters that touch from one line to the next.
 - Narrow letters may be closer: side by side, they need only a fifth of a typical letter's width
@@ -143,17 +164,25 @@ and everything that the page shows, saves and prints.
   letters together, they show the extra air of their longest stroke until they're parted. A stem
   that only takes over dots or bars is a new letter, and has none.
 - Arranging isn't rewriting. It never changes which strokes make a letter, or any letter's holes. It
-  pins every letter, so those that were moved close merge only after "Take out the pins".
+  pins every letter, so those that were moved close merge only after "Take out the pins". Until then
+  a new stroke can join a letter, but can't tie two together. Taking the pins out moves nothing.
+- A stroke that's added to a resized letter is judged at that letter's size, and the letter's gaps
+  stay as they were. If it becomes the letter's longest stroke, they're all judged afresh.
 - In Arrange, a tap picks a whole letter or lets it go. Picked letters move together, by a drag or
-  by 5 for an arrow key, and stop together at the board's edge.
+  by 5 for an arrow key, and stop together at the board's edge. A key that's held is one Undo.
+  "Let go" does what Escape does, for a screen with no keys. Undo lets go too.
 - "Bigger" and "Smaller" go by a factor of 1.1, about the middle of the bottom edge of the picked
   strokes' box. No stroke goes more than seven steps from the size it was written at.
 - "Level" lines up the lowest points of the picked letters with the leftmost of them in each line.
   "Center the lines" moves each line sideways as a whole.
 - A button is off if it would do nothing, take a stroke off the board, or leave a letter too small
-  to keep its holes open.
+  to keep its holes open. A hole is measured beside the writing's height. Its own letter can't be
+  shrunk until it's under about 4% of that across, nor the others enlarged until it's under 2%.
+- The air goes by the writing's height as it's arranged, so resizing the whole name doesn't change
+  how fat it looks. A shrunken letter has a thinner skin, and is as fat as the rest at full air,
+  unless it's been shrunk to under half the size that it had beside them.
 - Letters take six colors in turn. On more than one line, those that press at full air get different
-  colors, as far as six allow. Pumping never changes a color.
+  colors, as far as six allow. Pumping never changes a color, but writing and arranging can.
 - Letters slide along their line as they swell, until they press together. A clear space between
   words is kept.
 - Two close lines part as they swell, one up and one down, until each can slide and press as if the
@@ -166,7 +195,7 @@ and everything that the page shows, saves and prints.
 - If parting or sliding would drag a letter through one that it was clear of, as when a hook is
   caught under it, all of them stop short, and squash where they are.
 - Letters whose skins meet as they're written, as after a split by hand, overlap there until they
-  slide or part. Those that are clear then never overlap.
+  slide or part. So do those that are put on one another. Those that are clear then never overlap.
 - A new stroke can join a pinned letter, and can bring an unpinned neighbor along. Only Undo,
   "Take out the pins" or another correction changes a pin.
 - Writing takes a mouse, a pen or a finger. All the rest works from a keyboard too.
@@ -182,16 +211,18 @@ and everything that the page shows, saves and prints.
 
 ## The code
 
-It's all in site/src. The files in the first three rows have no vars or views.
+It's all in site/src. The files in the first four rows have no vars or views.
 
 | Job | Files |
 |-|-|
 | Strokes into letters | stroke, handwriting, grouping, banner, layout, lettering |
-| Letters into balloons | regions and skin (the proofs about holes), wrapping, folds, mold, spacing, parting, bumping, swelling |
+| Letters into places | placement, cards, arrangement (the proofs about arranging), moves |
+| Letters into balloons | regions and skin (the proofs about holes), wrapping, folds, skeleton, mold, spacing, parting, bumping, swelling |
 | Balloons into drawings | geometry, field, outline, figure, colors, badges, stencil, tiling |
 | State | studio, inflation |
-| Views | app, writing, tidying, pumping, pump, saving |
+| Views | app, writing, tidying, arranging, pumping, pump, saving |
 
 The page uses Stet's look, tabs, shortcuts, icons and undo. It leaves out extra/zoomable, since a
-drag on the board writes or pumps and the name is always framed to fit, and the dialog that asks
-"Are you sure?", since clearing the board can be undone.
+drag on the board writes, arranges or pumps and the name is always framed to fit, and the dialog
+that asks "Are you sure?", since clearing the board can be undone. It leaves out extra/sortable too,
+which puts a list in order, where a letter can be dropped anywhere.

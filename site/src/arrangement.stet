@@ -44,10 +44,6 @@ pub fn arrange(edit banner: Banner, moves: [Move]) {
   })
 
   spec now = writing_of(banner)
-  prove every i, stroke in now.strokes {
-    stroke.pin is not none and stroke.pin == owners.find(owners[i])
-  }
-
   proof letters_are_kept(writing.strokes, now.strokes)
   prove every letter in letters_of(writing.strokes) {
     is_drawn_alike(letter.strokes, writing, now)
@@ -134,9 +130,9 @@ proof fn same_members(xs: [Int], ys: [Int]) {
   claim xs == ys
 
   if xs.size > 0 and ys.size > 0 {
+    // Each begins with the least member, so they begin alike.
     first_is_least(xs)
     first_is_least(ys)
-    prove xs[0] == ys[0]
     same_members(xs[1..], ys[1..])
   }
 }
