@@ -12,7 +12,8 @@ the outlines away to paint on a banner.
 4. **Pump** by holding the pump, with the pointer or the space bar. Hold a letter, or use its slider,
    to give it extra air.
 5. **Save** the outlines as an SVG file at the banner's real size, or print them on pages to tape
-   together. There's a color guide too.
+   together. There's a color guide too. Choose your brush, and the creases and highlights that are
+   too small to paint with it are left out.
 
 The browser keeps your work, and Undo takes back any change to the writing, its arrangement or
 its air.
@@ -204,6 +205,14 @@ and everything that the page shows, saves and prints.
 - A pen or a mouse takes the board over from a touch, which is taken to be a resting palm.
 - A width is a whole number from 1 to 2000. Anything else stays in the box, and nothing is saved or
   printed until it's put right. The picture keeps the last good width.
+- A crease or a highlight is too small for a brush if the upright box round it is both narrower and
+  shorter than the brush's width, in millimeters at the banner's real size. So a long, thin one
+  stays. It's left out of Save's picture, both files and the printed pages, and a line says how many
+  went. Those that "Creases and highlights" has turned off don't count. "Any" leaves nothing out.
+- A letter's outline is never left out or counted, however small it is, and nor is a hole or the dot
+  of an i. The name would lose a letter or a hole, and an e with no eye is another letter. So some
+  of those may need a finer brush.
+- The browser keeps the brush with the width, and neither is a step of Undo.
 - Printing stops at 300 pages. The saved file has no such limit.
 - One banner is kept, in one browser. Undo's history goes with a reload, or a change in another tab,
   and a cleared name is then gone. A browser that's killed can lose its last minute of work. A saved
