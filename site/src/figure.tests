@@ -94,12 +94,16 @@ test "any doodles reach the stencil, with their letters, pieces and holes" (dood
   wrapped = layout_of(writing_of(Banner { strokes: doodles.map(it => it.stroke()) })).wrapped
   molds = wrapped.map(it => mold_of(it))
   swells = doodles[..molds.size].map(it => F64(it.swell) * 24.0 / 255.0)
-  stencil =
-    stencil_of(figures_of(molds, stances_of(molds, swells)), Plan {}) else panic("no stencil")
-  drawn = stencil.letters.map(letter => {
-    (letter.outline.count(it => it.area() > 0.0), letter.outline.count(it => it.area() < 0.0))
-  })
+  figures = figures_of(molds, stances_of(molds, swells))
 
-  expect drawn == wrapped.map(it => (it.skin.piece_count(), it.skin.hole_count()))
-  expect stencil.letters.flat_map(letter => letter.details()).all(it => it.area().is_finite())
+  // In the second plan, the brush is wider than the whole name.
+  for plan in [Plan {}, Plan { width: 1, brush: :mm_40 }] {
+    stencil = stencil_of(figures, plan) else panic("no stencil")
+    drawn = stencil.letters.map(letter => {
+      (letter.outline.count(it => it.area() > 0.0), letter.outline.count(it => it.area() < 0.0))
+    })
+
+    expect drawn == wrapped.map(it => (it.skin.piece_count(), it.skin.hole_count()))
+    expect stencil.letters.flat_map(letter => letter.details()).all(it => it.area().is_finite())
+  }
 }

@@ -31,8 +31,30 @@ pub fn width_in(typed: Str) -> Width? {
   Width.of(number)
 }
 
+pub table Brush | label: Str | millimeters: F64? {
+  any_size      | "Any"      | none
+  mm_10         | "10 mm"    | 10.0
+  mm_20         | "20 mm"    | 20.0
+  mm_30         | "30 mm"    | 30.0
+  mm_40         | "40 mm"    | 40.0
+}
+
+Brush is Json
+
+fn is_too_small(shape: Loop, brush: Brush) -> Bool {
+  least = brush.millimeters else return false
+  box = bounds_of(shape.points)
+  box.width() < least and box.height() < least
+}
+
 // `has_details` says whether the outlines come with their creases and highlights.
-pub data Plan { width: Width = 120, unit: Unit = :centimeters, has_details: Bool = true }
+pub data Plan {
+  width: Width = 120,
+  unit: Unit = :centimeters,
+  has_details: Bool = true,
+  brush: Brush = :any_size,
+}
+
 Plan is Json
 
 // The same width in another unit, as nearly as a whole number can say it.
@@ -48,7 +70,8 @@ pub fn Unit.measure(self, millimeters: F64) -> Text {
 // A file has a border, so that the outermost lines aren't cut in half.
 const border = 10.0
 
-pub data Stencil { width: F64, height: F64, letters: List<Figure> }
+// `left_out` counts the shapes that were too small for the brush.
+pub data Stencil { width: F64, height: F64, letters: List<Figure>, left_out: Int }
 
 // It's none if there are no letters.
 pub fn stencil_of(figures: [Figure], plan: Plan) -> Stencil? {
@@ -64,7 +87,7 @@ pub fn stencil_of(figures: [Figure], plan: Plan) -> Stencil? {
   box = bounds_of(points)
   width = F64(plan.width) * plan.unit.millimeters
   scale = width / box.width()
-  letters = figures.map(figure => Figure {
+  whole = figures.map(figure => Figure {
     outline: enlarged(figure.outline, box, scale),
     shines: if plan.has_details { enlarged(figure.shines, box, scale) } else { [] },
     glints: if plan.has_details { enlarged(figure.glints, box, scale) } else { [] },
@@ -72,7 +95,23 @@ pub fn stencil_of(figures: [Figure], plan: Plan) -> Stencil? {
     thickness: figure.thickness * scale,
   })
 
-  Stencil { width, height: box.height() * scale, letters }
+  letters = whole.map(letter => paintable(letter, plan.brush))
+  left_out = detail_count(whole) - detail_count(letters)
+  Stencil { width, height: box.height() * scale, letters, left_out }
+}
+
+// The outline stays however small its loops are, or the name could lose a letter, a hole or a dot.
+fn paintable(letter: Figure, brush: Brush) -> Figure {
+  Figure {
+    ..letter,
+    shines: letter.shines.filter(it => not is_too_small(it, brush)),
+    glints: letter.glints.filter(it => not is_too_small(it, brush)),
+    creases: letter.creases.filter(it => not is_too_small(it, brush)),
+  }
+}
+
+fn detail_count(letters: [Figure]) -> Int {
+  letters.sum(it => it.shines.size + it.glints.size + it.creases.size)
 }
 
 fn enlarged(loops: [Loop], box: Bounds, scale: F64) -> List<Loop> {
@@ -104,14 +143,14 @@ pub fn Stencil.colors_file(self, paints: [Paint]) -> Text {
       <path fill="white" d="{path_of(letter.shines)}"/>
       <path fill="{paint.tint}" d="{path_of(letter.glints)}"/>
       <path fill="{ink}" d="{path_of(letter.creases)}"/>
-      <path fill="none" stroke="{ink}" stroke-width="{@brush_width().to_fixed(2)}" stroke-linejoin="round" d="{path_of(letter.outline)}"/>
+      <path fill="none" stroke="{ink}" stroke-width="{@ink_width().to_fixed(2)}" stroke-linejoin="round" d="{path_of(letter.outline)}"/>
       </g>
       """
     group
   }))
 }
 
-fn Stencil.brush_width(self) -> F64 { min(min(@width, @height) / 90.0, 2.0 * border) }
+fn Stencil.ink_width(self) -> F64 { min(min(@width, @height) / 90.0, 2.0 * border) }
 
 fn Stencil.file(self, groups: [Html]) -> Text {
   page = Bounds { left: 0.0, top: 0.0, right: @width, bottom: @height }.grown(border)
