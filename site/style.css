@@ -190,7 +190,13 @@ h1 { margin: 0; font-size: 1.3rem; font-weight: 800; color: var(--gold) }
 .size p { grid-column: 1 / -1; margin: 0; color: #b3142b; font-size: 0.875rem }
 .size p:not(:empty) { margin-top: 4px }
 .controls:has(.size) { align-content: center; align-items: end }
-.with-details { flex: 1 1 auto; padding-bottom: 6px; white-space: nowrap }
+.with-details { padding-bottom: 6px; white-space: nowrap }
+
+/* There's always room for the count, so that nothing moves when it comes or goes. */
+.brush { display: flex; flex: 1 1 19rem; gap: 8px; align-items: end }
+.brush select { width: auto }
+.brush p { margin: 0; padding-bottom: 6px; color: #7a5a70; font-size: 0.875rem }
+.outputs { display: flex; flex-wrap: wrap; gap: inherit; margin-inline-start: auto }
 
 .tile { stroke: #4cb8ff88; stroke-dasharray: 3 5 }
 .pages { display: none }
@@ -209,7 +215,7 @@ h1 { margin: 0; font-size: 1.3rem; font-weight: 800; color: var(--gold) }
   [role="tab"]::before { content: none }
   .paper { padding-bottom: 26px; background: var(--paper) }
   .controls { gap: 12px 8px; padding: 14px }
-  .controls > button, .onward { flex: 1 1 auto }
+  .controls > button, .onward, .outputs, .outputs button { flex: 1 1 auto }
   .tools > div, .tools button { flex: 1 1 auto }
   .pump { padding: 6px 10px; font-size: 1rem }
   .pump svg { width: 56px; height: 56px }

@@ -4,7 +4,7 @@ import storage
 import ./geometry { Bounds }
 import ./inflation
 import ./outline { path_of }
-import ./stencil { Plan, Stencil, Unit, stencil_of, width_advice, width_in }
+import ./stencil { Brush, Plan, Stencil, Unit, stencil_of, width_advice, width_in }
 import ./stroke { board_height, board_width }
 import ./studio
 import ./tiling { most_pages, page_height, page_width, tiles_for }
@@ -112,6 +112,7 @@ pub view Pages() {
 
 pub view Controls() {
   fn set_unit(unit: Unit) { keep(@plan.in_unit(unit)) }
+  fn set_brush(brush: Brush) { keep(Plan { ..@plan, brush }) }
 
   stencil = @life_size else return
 
@@ -143,18 +144,33 @@ pub view Controls() {
     />
     "Creases and highlights"
   </label>
-  <button disabled={@tiles is none} on.click={if confirm_width() { Window.print() }}>
-    <Icon name={icons.printer}/>
-    if @tiles is some(pages) {
-      "Print on {pages.size.with_noun("page", "pages")}"
-    } else {
-      "Over {most_pages} pages to print"
-    }
-  </button>
-  <button on.click={download("name-colors.svg", stencil.colors_file(studio.paints))}>
-    <Icon name={icons.palette}/>"Save a color guide"
-  </button>
-  <button class="primary" on.click={download("name-outlines.svg", stencil.outlines_file())}>
-    <Icon name={icons.download}/>"Save the outlines"
-  </button>
+  <div class="brush">
+    <label>
+      "Brush"
+      <select aria-describedby="left-out" value={@plan.brush} on.change={set_brush(value)}>
+        for brush in Brush.all { <option value={brush.name}>{brush.label}</option> }
+      </select>
+    </label>
+    <p id="left-out" role="status">
+      if stencil.left_out > 0 {
+        "{stencil.left_out.with_noun("small shape", "small shapes")} left out"
+      }
+    </p>
+  </div>
+  <div class="outputs">
+    <button disabled={@tiles is none} on.click={if confirm_width() { Window.print() }}>
+      <Icon name={icons.printer}/>
+      if @tiles is some(pages) {
+        "Print on {pages.size.with_noun("page", "pages")}"
+      } else {
+        "Over {most_pages} pages to print"
+      }
+    </button>
+    <button on.click={download("name-colors.svg", stencil.colors_file(studio.paints))}>
+      <Icon name={icons.palette}/>"Save a color guide"
+    </button>
+    <button class="primary" on.click={download("name-outlines.svg", stencil.outlines_file())}>
+      <Icon name={icons.download}/>"Save the outlines"
+    </button>
+  </div>
 }
