@@ -107,6 +107,14 @@ made up, and none is from a real hand.
 - Proved: the page never saves or prints unless it has first checked the box, and been told yes.
 - Only tested: that the check refuses the right entries, and that the file has the box's width.
 
+**A brush leaves out just the creases and highlights that are too small for it.**
+- Proved: "Any" leaves none out. Beside that, a brush takes away just those whose box is both
+  narrower and shorter than it is, and the count is of just those. Every other shape keeps its very
+  points, and so does every letter, hole and dot, however small.
+- Only tested: finding a shape's box at its real size, and each brush's width. That the picture,
+  both files and the printed pages have the same shapes, that the line shows the count, and that
+  the brush is kept.
+
 **Tidy's numbers don't cover one another.** It's proved that the boxes that are kept for them never
 meet. That each letter gets one, on the board and plainly its own, is only tested.
 

@@ -75,11 +75,28 @@ pub data Stencil { width: F64, height: F64, letters: List<Figure>, left_out: Int
 
 // It's none if there are no letters.
 pub fn stencil_of(figures: [Figure], plan: Plan) -> Stencil? {
+  claim (result is none) == every figure in figures {
+    every it in figure.outline { it.points.is_empty() }
+  }
+
   claim if result is some(stencil) { stencil.letters.size == figures.size }
 
   // Whatever the plan, no outline gains or loses a loop.
   claim if result is some(stencil) {
     every i, figure in figures { stencil.letters[i].outline.size == figure.outline.size }
+  }
+
+  // With any brush, every crease and highlight is there unless they're all turned off.
+  claim if result is some(stencil) and plan.brush == :any_size and plan.has_details {
+    every i, figure in figures {
+      stencil.letters[i].shines.size == figure.shines.size
+        and stencil.letters[i].glints.size == figure.glints.size
+        and stencil.letters[i].creases.size == figure.creases.size
+    }
+  }
+
+  claim if result is some(stencil) and (plan.brush == :any_size or not plan.has_details) {
+    stencil.left_out == 0
   }
 
   points = figures.flat_map(figure => figure.outline.flat_map(it => it.points))
@@ -102,6 +119,10 @@ pub fn stencil_of(figures: [Figure], plan: Plan) -> Stencil? {
 
 // The outline stays however small its loops are, or the name could lose a letter, a hole or a dot.
 fn paintable(letter: Figure, brush: Brush) -> Figure {
+  claim identical(result.shines, without_specks(letter.shines, brush))
+  claim identical(result.glints, without_specks(letter.glints, brush))
+  claim identical(result.creases, without_specks(letter.creases, brush))
+
   Figure {
     ..letter,
     shines: letter.shines.filter(it => not is_too_small(it, brush)),
@@ -111,6 +132,46 @@ fn paintable(letter: Figure, brush: Brush) -> Figure {
 }
 
 fn detail_count(letters: [Figure]) -> Int {
+  letters.sum(it => it.shines.size + it.glints.size + it.creases.size)
+}
+
+// What a brush changes, beside the same plan with any brush.
+pub proof fn brush_takes_only_specks(figures: [Figure], plan: Plan) {
+  spec chosen = stencil_of(figures, plan)
+  spec unchosen = stencil_of(figures, Plan { ..plan, brush: :any_size })
+
+  // No letter, hole or dot is lost or moved, and the name keeps its size.
+  claim if chosen is some(stencil) and unchosen is some(whole) {
+    identical(stencil.width, whole.width)
+      and identical(stencil.height, whole.height)
+      and every i, letter in whole.letters { identical(stencil.letters[i].outline, letter.outline) }
+  }
+
+  // Just the specks go, and the other shapes stay as they were.
+  claim if chosen is some(stencil) and unchosen is some(whole) {
+    every i, letter in whole.letters {
+      identical(stencil.letters[i].shines, without_specks(letter.shines, plan.brush))
+        and identical(stencil.letters[i].glints, without_specks(letter.glints, plan.brush))
+        and identical(stencil.letters[i].creases, without_specks(letter.creases, plan.brush))
+    }
+  }
+
+  // The count is of the shapes that went.
+  claim if chosen is some(stencil) and unchosen is some(whole) {
+    stencil.left_out == shape_count(whole.letters) - shape_count(stencil.letters)
+  }
+}
+
+spec fn without_specks(shapes: [Loop], brush: Brush) -> [Loop] {
+  least = brush.millimeters else return shapes
+  shapes.filter(shape => not is_speck(bounds_of(shape.points), least))
+}
+
+spec fn is_speck(box: Bounds, least: F64) -> Bool {
+  box.right - box.left < least and box.bottom - box.top < least
+}
+
+spec fn shape_count(letters: [Figure]) -> Int {
   letters.sum(it => it.shines.size + it.glints.size + it.creases.size)
 }
 
