@@ -52,7 +52,7 @@ fn shapes(tab: BrowserTab) -> List<List<Loop>> {
 
 fn shape_count(tab: BrowserTab) -> Int { shapes(tab).flatten().size }
 
-test "a width that was kept earlier opens with any brush, and a fine one leaves nothing out" {
+test "a width that was kept earlier opens with Any, and a fine brush leaves nothing out" {
   tab = open_stems()
   expect tab.texts(css(".brush option")) == ["Any", "10 mm", "20 mm", "30 mm", "40 mm"]
   expect tab.value("Width of the name") == "27" and tab.value("Brush") == "any_size"

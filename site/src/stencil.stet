@@ -86,7 +86,7 @@ pub fn stencil_of(figures: [Figure], plan: Plan) -> Stencil? {
     every i, figure in figures { stencil.letters[i].outline.size == figure.outline.size }
   }
 
-  // With any brush, every crease and highlight is there unless they're all turned off.
+  // With "Any", every crease and highlight is there unless they're all turned off.
   claim if result is some(stencil) and plan.brush == :any_size and plan.has_details {
     every i, figure in figures {
       stencil.letters[i].shines.size == figure.shines.size
@@ -135,7 +135,7 @@ fn detail_count(letters: [Figure]) -> Int {
   letters.sum(it => it.shines.size + it.glints.size + it.creases.size)
 }
 
-// What a brush changes, beside the same plan with any brush.
+// What a brush changes, beside the same plan with "Any".
 pub proof fn brush_takes_only_specks(figures: [Figure], plan: Plan) {
   spec chosen = stencil_of(figures, plan)
   spec unchosen = stencil_of(figures, Plan { ..plan, brush: :any_size })

@@ -31,7 +31,7 @@ test "a shape goes only if it's both narrower and shorter than the brush, at its
   expect stencil.left_out == left_out and stencil.letters[0].details().size == 1 - left_out
 }
 
-test "with any brush, even a shape of no size stays" {
+test "with Any, even a shape of no size stays" {
   stencil = stencil_for([letter_with([patch(0.0, 0.0)])], Plan { width: 1 })
   expect stencil.left_out == 0 and stencil.letters[0].details().size == 1
 }
