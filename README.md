@@ -26,28 +26,29 @@ It's written in Stet, whose pages are experimental. It has been tried only in Ch
 
 ## The rules, and how far each is checked
 
-The proofs are about calls that finish. That nothing panics or runs forever is only tested. The
-tests write with 128 glyphs, which give at least two ways to form each of the 52 letters.
+The proofs are about the shapes and lists that the page works out. That it shows, saves and prints
+them rightly is only tested, and so is that it never crashes or hangs. The tests write with 128
+glyphs, which are made-up handwriting with at least two ways to form each of the 52 letters.
+REVIEWS.md lists the bugs that are known.
 
 **Swelling never changes the number of letters, or the number of holes in any letter.**
 A letter's skin is a set of cells on a grid of its own, and it only takes a new cell if that opens
 no hole, closes none, and joins no two pieces.
-- Proved, of air: pumping changes nothing but air, and banners that differ only in air have the same
-  letters in the same snug skins. The compiler checks that the page lists and wraps letters only
-  through `layout_of`, which can't be given any air.
-- Proved, of skins: a skin's list of pieces and regions of air is the true one. Each letter gets one
-  skin, and swelling keeps its counts, and all that it covered before. A skin takes every cell that
+- Proved, of air: pumping changes nothing but the air, and air has no part in how strokes are
+  grouped into letters or wrapped in skins.
+- Proved, of skins: each letter gets one skin, and its pieces and holes are counted rightly.
+  Swelling keeps both counts, and all that the skin covered before. A skin takes every cell that
   it's offered and safely can.
-- Proved, of outlines: they're traced round that same skin, and the depth that places their points
-  is positive in just the cells that it covers. Every piece and every hole gets a loop, and each
-  loop runs between one piece and one region of air. Polishing and enlarging keep the number of
-  loops.
-- Checked on every call: that a resized letter's skin has the same counts on the grid that it swells
-  on. The page would panic rather than show one that hadn't.
-- Only tested: that a skin stays off the rim of its grid, so that one region of air is the outside.
-  That no piece or hole gets a second loop, and that the finished loops run the right way round and
-  don't cross. These are tried on every glyph and on random scribbles. On the glyphs, that holes
-  stay wide enough to see.
+- Proved, of outlines: they're traced round that same skin. Every piece and every hole gets a loop,
+  and each loop runs between one piece and one stretch of air. Smoothing the outlines and bringing
+  them to the banner's size keep the number of loops.
+- Checked on every call: that a resized letter starts to swell with the pieces and holes that it
+  had. The page would stop with an error rather than show one that hadn't.
+- Only tested, on every glyph and on random scribbles: that a skin stays off the rim of its grid,
+  that no piece or hole gets a second loop, and that the finished loops run the right way round and
+  don't cross.
+- Only tested: how far a letter swells, and that a hole stays wide enough to see. A proved hole may
+  be a single cell, and the color guide's thick line can paint over a small one.
 
 **Neighbors press together without overlapping.** This is only tested. Overlaps are looked for
 between all the finished outlines, at varied air and extra air: for every glyph, and for generated
@@ -57,18 +58,19 @@ until they all but touch. That letters do press is tested on chosen words.
 **Arranging never changes which strokes make each letter, or the number of holes in any letter.**
 Each letter is wrapped on a card of its own, and arranging only moves and enlarges the cards.
 - Proved: after any move, the same strokes make each letter, and all are pinned, so a correction
-  stays. Every letter, picked or not, is wrapped from the very same drawing. No stroke's written
-  points or extra air change, so resizing has nothing to roughen. A button that would take a stroke
-  past seven steps is off.
+  stays. Every letter, picked or not, is wrapped from the same drawing as before. The strokes keep
+  their extra air, and the points that they were written with. "Bigger" and "Smaller" are refused
+  if they'd take a stroke more than seven steps from its written size.
 - Checked on every call: that fitting that skin to the letter's new size keeps its holes and pieces.
 - Only tested: where each drag, key and button puts the letters, that they stay on the board, the
   other reasons for a button to be off, and that a shrunken letter's holes can still be seen.
 
-**Letters that press have different colors.**
-- Proved: a name that's read as one line takes the six colors in turn. On more, a letter only
-  chooses the color of a neighbor that's already painted if its neighbors have all six.
-- Only tested: finding the neighbors, that none who press end up alike in generated names of two or
-  three lines, and that each step and the color guide show the same colors at any air.
+**Letters that press at full air have different colors.** Two that only meet through extra air, on
+different lines, may be alike.
+- Proved: a name that's read as one line takes the six colors in turn. On more lines, the choice of
+  one letter's color avoids those that its neighbors have so far, unless they have all six.
+- Only tested: finding the neighbors, and that the finished colors differ, in generated names of two
+  or three lines. That each step and the color guide show the same colors at any air.
 
 **Two close lines part.** This is only tested, on generated pairs of lines: that each moves as a
 whole and without a jump, slides and presses as it would far from the other, and still presses on
@@ -79,8 +81,8 @@ and so is that no letter is empty. That they're listed in reading order is only 
 or two, level or drifting.
 
 **A dot or a crossbar joins the letter that it most plausibly belongs to.**
-- Proved: unless it has a pin, it's in the same letter as the stroke that has the best score, of all
-  those that aren't dots or bars, if there's any such stroke.
+- Proved: the page scores each stroke that isn't a dot or a bar as a home for it. Unless it has a
+  pin, it joins the letter of the stroke that scores best.
 - Only tested: that the score, and telling a dot or a bar from other strokes, agree with a reader,
   and that a ring over an i joins it. The tests try every pair of glyphs, a careless slanting hand,
   dots and bars that stray, and four kinds of dot between any two neighbors.
@@ -104,13 +106,14 @@ letters that brush, and on narrow capitals with hasty letters among them. All of
 made up, and none is from a real hand.
 
 **A file is never saved at a width other than the one in the box.**
-- Proved: the page never saves or prints unless it has first checked the box, and been told yes.
-- Only tested: that the check refuses the right entries, and that the file has the box's width.
+- Proved: the page's buttons never save or print unless the box has just passed its check.
+- Only tested: that the check refuses the right entries, that the name in the file has the box's
+  width, and that the browser's own Print also refuses a bad one. A file has a 1 cm border besides.
 
 **A brush leaves out just the creases and highlights that are too small for it.**
-- Proved: "Any" leaves none out. Beside that, a brush takes away just those whose box is both
-  narrower and shorter than it is, and the count is of just those. Every other shape keeps its very
-  points, and so does every letter, hole and dot, however small.
+- Proved: "Any" leaves none out. Another brush leaves out just those whose box is both narrower and
+  shorter than the brush, and the count is of just those. Every other shape is just as it is with
+  "Any", and so is every letter, hole and dot, however small.
 - Only tested: finding a shape's box at its real size, and each brush's width. That the picture,
   both files and the printed pages have the same shapes, that the line shows the count, and that
   the brush is kept.
@@ -127,9 +130,9 @@ meet. That each letter gets one, on the board and plainly its own, is only teste
   makes it larger.
 
 It's also proved that rubbing out removes just the picked strokes, that pumping puts air only in the
-strokes that it's sent to, and that a name is never cut into more than 300 pages. How the page's
-state passes one stage's answer to the next is only tested. So are Undo, which stroke a tap picks,
-and everything that the page shows, saves and prints.
+strokes that it's sent to, and that a name is never cut into more than 300 pages. That those pages
+cover the whole name is only tested. So are Undo, which stroke a tap picks, keeping the spaces
+between words, and passing each step's work on to the next.
 
 ## What the page decides
 
