@@ -65,3 +65,67 @@ README.md gives each of these as a rule or a limit. They were tried, and could h
   highlight strayed outside its letter, which no plain name did.
 - 76 letters, 200 dots, and a scribble of 3,000 points. Nothing took much over a second.
 - Not tried: another browser, a real hand, a screen reader or a printer.
+
+## 2027-01-09, a second look, of 993a5c4
+
+Three more bugs, each written with real mouse events in the built page in Chromium, and seen again
+in the saved color guide. The code hasn't changed since the review above, so its two are still open.
+
+### Bugs, worst first
+
+**3. The dot of a "!", or a full stop, joins a letter on the line below.**
+- Input: `written("Go", scale: 1.5, top: 40.0)`, a "!" made of `M 289 40 L 289 148 M 289 187`, and
+  `written("Emily", scale: 1.5, top: 260.0)`. Pump to full.
+- Right: the dot joins the stem just over it, as it does when there's no second line. SPEC.md has a
+  dot join "the letter it most plausibly belongs to". It's on the first line, 39 straight below its
+  stem, and 142 above the stem of the i, which has a dot of its own.
+- Seen: the i gets both dots. The "!" is saved as a bare stem, and its dot, in the i's color, slides
+  off toward the o. The count of letters is right, so it gives no hint. Of "Go!", "Bravo!", "BRAVO!"
+  and "Yay!" over eight names, 17 of the 32 lost the dot in this way.
+- A full stop does the same. Write "St Mary" over "Recital" at those sizes, with a dot at (234, 187),
+  and "Mary" moved 27 to the right. The dot joins the e of "Recital", and ends up under the t.
+
+**4. "Smaller" takes away the spaces between a line's words.**
+- Input: `written("Ann Lee Cox", scale: 1.3, top: 40.0)` and
+  `written("KATIE", scale: 2.4, top: 220.0)`. In Arrange, pick the first line and press "Smaller"
+  three times. Pump to full.
+- Right: three words, as before it was shrunk. README.md says "A clear space between words is kept".
+  Arrange still shows both spaces, each over four times as wide as the gaps between the letters.
+- Seen: "AnnLeeCox", with no warning. Two presses give "AnnLee Cox". Unlike in bug 1, the spaces
+  are only two of the line's eight gaps, and they're kept until the line is shrunk.
+
+**5. A border round a name splits it into two words.**
+- Input: `written("Hannah", scale: 1.6, top: 170.0)`, moved 260 to the right, and then a box that's
+  well clear of it: `M 150 50 L 1050 50 1050 450 150 450 150 52`. Pump to full.
+- Right: "Hannah", as without the box. README.md has letters slide "until they press together". The
+  page rightly finds six letters and the box, and no space was written.
+- Seen: "Han nah". The two n's are pulled about a letter's width apart, and the H and the h are
+  squashed against the box. "Emma" in a box becomes "Em ma".
+
+### For the owner to decide
+
+- **Splitting a "tt" in Tidy doesn't mend it.** README.md offers Tidy for a "tt" with one crossbar.
+  But the whole bar stays with one t, and pumping pushes the other off its end, so "Betty" reads
+  "Betly". The page doesn't say to rub the bar out and write two.
+- **A tail that comes near the next line fuses with it.** With "Emily" at scale 1.5 and a top of 20,
+  and "Birthday" at a top of 235 and 31 further right, the y and the h are one letter though they
+  don't touch. Pumping takes the y out of "Emily". That kind of join hit 10 of 400 two-line names,
+  all with tails that end about 13 above the next line, and none with 28 or more.
+- **A name in a heart, or on a flourish, is misread.** "Mia" at scale 1.2, in a heart that's nearly
+  the board's height, makes 2 letters in all. A curved underline close below "Emma" takes the E and
+  the a with it.
+- **Overlapping letters are saved without a warning.** Drag the O of "Olivia" onto the l, and pump
+  only a little. They cross in the saved file.
+
+### What else was tried
+
+- Apostrophes, hyphens, commas, initials, a cedilla and digits. Large and shared initials, a heart
+  beside two lines, arched, bouncing and staggered names, and tiny and board-high writing.
+- Writing more after arranging, unpinning a shrunken name, an enlarged capital, and extra air in a
+  flat name and a full one.
+- Undo and Redo by keys, in the width's box too, sliders by keys, and Redo after pumping a full name.
+- Stored work that's cut short is set aside, and the sample opens. A plan from before the brush
+  opens. When storage is full, the page says that it couldn't save.
+- Pages printed to PDF are at true size on Letter and A4, and their count holds with the browser's
+  headers on. At 390 pixels no step scrolls sideways, and a finger picks a stroke from 14 pixels off.
+- Not tried: another browser, a real hand, a screen reader or a printer.
