@@ -1,8 +1,11 @@
 // Dots, in writing that has more than one line.
+import ./alphabet { Glyph, alphabet, between, drifting, glyph_for, written, written_with }
+import ./geometry { distance_to_line }
 import ./grouping { letters_of }
 import ./handling { ring }
+import ./handwriting { typical_height }
 import ./lettering { strokes_of }
-import ./stroke { Stroke }
+import ./stroke { Spot, Stroke }
 
 fn groups(strokes: [Stroke]) -> List<List<Int>> { letters_of(strokes).map(it => it.strokes) }
 
@@ -25,4 +28,64 @@ test "an i keeps its dot when the line above is close" {
   upper = "{two_stems} M 260 40 L 260 190"
   lower = "M 100 225 L 100 375 M 180 225 L 180 375 M 260 294 L 260 375 M 260 255"
   expect groups(strokes_of("{upper} {lower}")) == [[0], [1], [2], [3], [4], [5, 6]]
+}
+
+// Things that have a dot, or are one.
+table Sign        | path: Str {
+  i               | "M 0 46 L 0 100 M 1 20"
+  j               | "M 20 46 L 20 116 C 20 136 6 138 0 130 M 20 20"
+  dashed_i        | "M 10 46 L 10 100 M 0 21 L 20 19"
+  umlaut          | "M 27 45 C -9 45 -9 100 27 100 C 63 100 63 45 27 45 M 17 25 M 37 25"
+  exclamation     | "M 0 0 L 0 72 M 0 98"
+  low_exclamation | "M 0 0 L 0 84 M 0 104"
+  question        | "M 0 16 C 10 -14 74 6 24 46 L 24 72 M 24 98"
+  full_stop       | "M 0 98"
+  comma           | "M 4 92 L 0 106"
+}
+
+// A capital, a sign, and three other letters, of which `place` says how many come before the sign.
+data Line { choices: [u8; 4], sign: Sign, place: u8, indent: u8 }
+
+fn Line.strokes(self, top: F64) -> List<Stroke> {
+  var glyphs = [alphabet[Int(@choices[0]) % 26]] + @choices[1..].map(glyph_for)
+  glyphs.insert(1 + Int(@place) % 4, Glyph { name: '!', holes: 0, path: @sign.path })
+  written_with(glyphs, scale: 1.2, gap: 22.0, top: top).strokes.map(stroke => Stroke {
+    spots: stroke.spots.map(spot => Spot { ..spot, x: spot.x + Int(@indent) / 2 }),
+  })
+}
+
+// Lines that all but touch may be joined up.
+fn are_clear(upper: [Stroke], lower: [Stroke]) -> Bool {
+  (above, clear) = (upper.flat_map(it => it.points(3.0)), typical_height(upper + lower) / 8.0)
+  lower.all(it => it.points(3.0).all(point => distance_to_line(point, above) >= clear))
+}
+
+test "no dot leaves its line, whatever is written over or under it" (
+  lines: [Line; 2],
+  drop: u8,
+  slope: u8,
+) {
+  set_time_limit(120s)
+  drift = between(-0.08, 0.08, slope)
+  upper = drifting(lines[0].strokes(70.0), drift)
+  lower = drifting(lines[1].strokes(between(215.0, 270.0, drop)), drift)
+  if not are_clear(upper, lower) { return }
+  for letter in groups(upper + lower) {
+    expect letter.all(i => i < upper.size) or letter.all(i => i >= upper.size)
+  }
+}
+
+test "an i or a j keeps its dot among the tails of the line above" {
+  upper = written(each("Amy", "Peggy", "Iggy", "Ty", "Happy"), scale: 1.5, top: 40.0)
+  lower = written(each("mia", "iris", "jo"), scale: 1.5, top: 200.0)
+  for across in 0..200 by 20 {
+    strokes = lower.strokes.map(stroke => Stroke {
+      spots: stroke.spots.map(spot => Spot { ..spot, x: spot.x + across }),
+    })
+
+    if are_clear(upper.strokes, strokes) {
+      expect groups(strokes + upper.strokes).filter(it => it[0] < strokes.size).sorted()
+        == lower.letters
+    }
+  }
 }
