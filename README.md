@@ -82,7 +82,9 @@ or two, level or drifting.
 
 **A dot or a crossbar joins the letter that it most plausibly belongs to.**
 - Proved: the page scores each stroke that isn't a dot or a bar as a home for it. Unless it has a
-  pin, it joins the letter of the stroke that scores best.
+  pin, it joins the letter of the stroke that scores best. If a dot was found to be on a line of
+  writing, that's the best on its own line, however well one on another line scores.
+- Only tested: finding a dot's line, on generated pairs of lines with i's, umlauts and punctuation.
 - Only tested: that the score, and telling a dot or a bar from other strokes, agree with a reader,
   and that a ring over an i joins it. The tests try every pair of glyphs, a careless slanting hand,
   dots and bars that stray, and four kinds of dot between any two neighbors.
@@ -169,6 +171,11 @@ between words, and passing each step's work on to the next.
 - Tidy can mend a shape that reads two ways. "tt" with one crossbar is one letter, like an H.
 - A hyphen or an apostrophe joins a letter near it, as does any lone stroke under three tenths of
   the height, even a tiny o. An accent that's larger than that is a letter of its own.
+- A dot that's level with a line of writing, or up to a seventh of the height below it, joins a
+  letter of that line. Tails don't count as part of the line. Between two lines, a dot goes to the
+  letter below unless it's twice as near to the line above. So a "!" whose dot is well below its
+  line can still lose it, and an i can lose a dot that's up among the feet of the line above, or
+  beside a line of nothing but tails. A dot that touches a letter is that letter's.
 - A dash that floats over a letter, and reaches no other, is its dot or its tilde.
 - A dot stays apart from its stem, unless it's so near that their skins touch. A ring that's over
   three tenths of the height across needs a gap of an eighth. Pumping never closes a C into an O.

@@ -1,6 +1,6 @@
 // Sorts strokes into letters. Their shapes suggest a grouping, and pins overrule it.
 import ./geometry { Bounds, bounds_of, rows_of }
-import ./handwriting { Shape, host_of, joins_of, shapes_of }
+import ./handwriting { Shape, host_of, joins_of, lines_of, shapes_of }
 import ./stroke { Stroke }
 
 // Two strokes are in the same letter if they have the same owner.
@@ -25,20 +25,27 @@ pub fn owners_of(strokes: [Stroke]) -> List<Owner> {
   claim every i, shape in shapes_of(strokes) {
     if shape.kind != :body
         and strokes[i].pin is none
-        and host_of(shapes_of(strokes), shape) is some(host) {
+        and host_among(shapes_of(strokes), shape) is some(host) {
       result[i] == result[host]
     }
   }
 
   shapes = shapes_of(strokes)
   var owners = List.filled_by(strokes.size, i => first_owner(strokes[i], i))
-  for (a, b) in joins_of(shapes) { merge(edit owners, a, b) }
+  joins = joins_of(shapes)
+  for (a, b) in joins { merge(edit owners, a, b) }
+  lines = lines_of(shapes, joins)
   for i, shape in shapes {
     if shape.kind == :body or strokes[i].pin is not none { continue }
-    if host_of(shapes, shape) is some(host) { owners[i] = owners[host] }
+    if host_of(shapes, lines, shape) is some(host) { owners[i] = owners[host] }
   }
 
   owners
+}
+
+// The body that `owners_of` finds for a mark, for claims to speak of.
+pub fn host_among(shapes: [Shape], mark: Shape) -> Int? {
+  host_of(shapes, lines_of(shapes, joins_of(shapes)), mark)
 }
 
 fn first_owner(stroke: Stroke, index: Int) -> Owner {
@@ -90,7 +97,7 @@ pub fn letters_of(strokes: [Stroke]) -> List<Letter> {
   claim every i, shape in shapes_of(strokes) {
     if shape.kind != :body
         and strokes[i].pin is none
-        and host_of(shapes_of(strokes), shape) is some(host) {
+        and host_among(shapes_of(strokes), shape) is some(host) {
       are_together(result, i, host)
     }
   }

@@ -1,6 +1,7 @@
 // Judges, from their shapes alone, which strokes belong together. Every distance here is a share of
 // the writing's typical height, so that small writing is read as large writing is.
-import ./geometry { Bounds, Point, bounds_of, distance_to_line, length_of }
+import ./geometry { Bounds, Point, bounds_of, distance_to_line, length_of, rows_of }
+import ./lining { Line }
 import ./stroke { Stroke }
 
 // A dot is anything small, such as an accent. A bar is flat. Both are marks, which need a body.
@@ -156,27 +157,73 @@ fn Shape.approach(self, other: Shape) -> (Point, F64) {
   (point, distance_to_line(point, other.points))
 }
 
+// The lines that the bodies are written on. A small letter that's all alone, such as an accent,
+// doesn't make one.
+pub fn lines_of(shapes: [Shape], joins: [(Int, Int)]) -> List<Line> {
+  boxes = joined_bounds(shapes, joins)
+  bodies = List.filled_by(shapes.size, i => i).filter(i => shapes[i].kind == :body)
+  letters = bodies.filter(i => bodies.first_where(j => boxes[j] == boxes[i]) == i).map(i => boxes[i])
+  marks = shapes.filter(shape => shape.is_speck()).map(shape => shape.bounds.middle())
+  rows_of(letters)
+    .map(row => row.map(i => letters[i]))
+    .filter(row => row.size > 1 or row[0].height() > 0.5)
+    .map(row => Line(bodies.filter(i => row.has(boxes[i])), row, marks))
+}
+
+// A dot, or a bar that's short enough to be meant for one.
+fn Shape.is_speck(self) -> Bool { @kind == :dot or (@kind == :bar and @bounds.width() < 0.45) }
+
 // The body that a mark most plausibly belongs to.
-pub fn host_of(shapes: [Shape], mark: Shape) -> Int? {
+pub fn host_of(shapes: [Shape], lines: [Line], mark: Shape) -> Int? {
   claim (result is none) == not shapes.any(shape => shape.kind == :body)
   claim if result is some(host) { 0 <= host < shapes.size and shapes[host].kind == :body }
+
+  // One that's on a line stays on it, however well a body on another would score.
+  spec own = line_of(mark, shapes, lines)
   claim if result is some(host) {
-    every shape in shapes {
-      if shape.kind == :body { doubt(mark, shapes[host]) <= doubt(mark, shape) }
+    every i, shape in shapes {
+      if shape.kind == :body and own.has(i) { own.has(host) }
     }
   }
 
-  var best: Int? = none, least = 0
-  for index, shape in shapes {
-    if shape.kind != :body { continue }
-    score = doubt(mark, shape)
-    if best is none or score < least {
-      best = index
-      least = score
+  // Apart from that, no body scores better.
+  claim if result is some(host) {
+    every i, shape in shapes {
+      if shape.kind == :body and (own.has(i) or not own.has(host)) {
+        doubt(mark, shapes[host]) <= doubt(mark, shape)
+      }
     }
   }
 
-  best
+  best_of(line_of(mark, shapes, lines), shapes, mark)
+    else best_of(List.filled_by(shapes.size, i => i), shapes, mark)
+}
+
+fn best_of(choices: [Int], shapes: [Shape], mark: Shape) -> Int? {
+  choices.filter(i => shapes[i].kind == :body).min_by(i => doubt(mark, shapes[i]))
+}
+
+// The bodies of the line that a dot is on. There are none if it's far from every line, or is stuck
+// to a body, since then it's part of that.
+pub fn line_of(mark: Shape, shapes: [Shape], lines: [Line]) -> List<Int> {
+  if not mark.is_speck() or shapes.any(it => it.kind == :body and mark.is_stuck_to(it)) {
+    return []
+  }
+
+  dot = mark.bounds.middle()
+  near = lines.filter(line => line.is_near(dot))
+  nearest = near.min_by(line => {
+    host = best_of(line.bodies, shapes, mark) else panic("a line has no bodies")
+    line.miss(dot, shapes[host].bounds)
+  }) else return []
+
+  nearest.bodies
+}
+
+// A spot has to all but touch.
+fn Shape.is_stuck_to(self, body: Shape) -> Bool {
+  @bounds.grown(touching).meets(body.bounds)
+    and @approach(body).1 < (if @kind == :dot and @is_spot() { least_reach } else { touching })
 }
 
 // How unlikely it is that a mark was meant for this body, in thousandths of the writing's height.
