@@ -4,6 +4,7 @@ import ./banner { Banner }
 import ./figure { figures_of }
 import ./geometry { Point, bounds_of, distance_to_line }
 import ./layout { layout_of, writing_of }
+import ./lettering { strokes_of }
 import ./mold { Mold }
 import ./outline { Loop }
 import ./spacing { stances_of }
@@ -84,4 +85,30 @@ pub fn expect_kept_apart(molds: [Mold], swells: [F64]) {
 fn are_written_apart(a: Mold, b: Mold) -> Bool {
   least = 4.85 * (a.skeleton.place.scale + b.skeleton.place.scale) / 2.0
   a.skeleton.points.all(point => distance_to_line(point, b.skeleton.points) >= least)
+}
+
+// Upright strokes, side by side.
+pub fn stems(places: [Int], top: Int, bottom: Int) -> List<Stroke> {
+  places.flat_map(x => strokes_of("M {x} {top} L {x} {bottom}"))
+}
+
+// How many letters are in each word at full air, in reading order.
+pub fn words_in(strokes: [Stroke]) -> List<Int> {
+  molds = molds_of(strokes)
+  words_among(outlines_of(molds, molds.map(_ => full_swell)))
+}
+
+// A word goes on for as long as each letter presses on the next one along.
+pub fn words_among(outlines: [List<Loop>]) -> List<Int> {
+  middles = outlines.map(outline => bounds_of(outline.flat_map(it => it.points)).middle())
+  var words: List<Int> = [1]
+  for i in 1..outlines.size {
+    if middles[i - 1].x < middles[i].x and presses_on(outlines[i - 1], outlines[i]) {
+      words[words.size - 1] += 1
+    } else {
+      words.push(1)
+    }
+  }
+
+  words
 }
