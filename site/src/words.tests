@@ -1,5 +1,8 @@
 // The spaces between words, as they are in the finished outlines.
-import ./pressing { stems, words_in }
+import ./alphabet { between, glyph_for, written_with }
+import ./pressing { molds_of, outlines_of, presses_on, stems, words_in }
+import ./stroke { Spot, Stroke }
+import ./swelling { extra_swell, full_swell }
 
 test "spaces are kept between words of one letter" {
   expect words_in(stems([150, 450, 750, 830], 110, 390)) == [1, 1, 2]
@@ -9,4 +12,59 @@ test "spaces are kept between words of one letter" {
 test "a word that's written loosely or unevenly presses together" {
   expect words_in(stems([200, 450, 700, 950], 110, 390)) == [4]
   expect words_in(stems([200, 300, 440, 550, 700], 110, 390)) == [5]
+}
+
+// Any glyphs in a row. `gaps` are between their boxes, where a capital is 100 high.
+fn spaced(choices: [u8], gaps: [F64], scale: F64, top: F64) -> List<Stroke> {
+  var strokes = List<Stroke>(), right = 40
+  for i, choice in choices {
+    letter = written_with([glyph_for(choice)], scale: scale, top: top).strokes
+    places = letter.flat_map(it => it.spots.map(spot => spot.x))
+    gap = if i == 0 { 0 } else { (gaps[i - 1] * scale).round().to_int_clamped() }
+    shift = right + gap - (places.min() else panic("no spots"))
+    right = shift + (places.max() else panic("no spots"))
+    strokes.extend(letter.map(it => Stroke {
+      spots: it.spots.map(spot => Spot { ..spot, x: spot.x + shift }),
+    }))
+  }
+
+  strokes
+}
+
+// Six letters, of which some two are in one word. A space is four to five times as wide as a gap.
+data Phrase { choices: [u8; 6], is_space: [Bool; 5], widths: [u8; 5] } where is_space.has(false)
+
+fn Phrase.strokes(self, scale: F64, top: F64) -> List<Stroke> {
+  gaps =
+    List.filled_by(5, i => between(20.0, 24.0, @widths[i]) * (if @is_space[i] { 4.2 } else { 1.0 }))
+  spaced(@choices, gaps, scale, top)
+}
+
+fn Phrase.word_of(self, letter: Size) -> Int { @is_space[..letter].count(it => it) }
+
+test "no letter presses on another word, however short the words, and whatever its extra air" (
+  phrase: Phrase,
+  is_favored: [Bool; 6],
+) {
+  set_time_limit(120s)
+  swells = is_favored.map(it => full_swell + (if it { extra_swell } else { 0.0 }))
+  outlines = outlines_of(molds_of(phrase.strokes(1.0, 100.0)), swells)
+  for b in 1..6 {
+    for a in 0..b {
+      if phrase.word_of(a) != phrase.word_of(b) { expect not presses_on(outlines[a], outlines[b]) }
+    }
+
+    if not phrase.is_space[b - 1] { expect presses_on(outlines[b - 1], outlines[b]) }
+  }
+}
+
+test "no space opens in a word whose widest gap is at most twice its narrowest" (
+  choices: [u8; 5],
+  narrowest: u8,
+  widths: [u8; 4],
+) {
+  set_time_limit(120s)
+  least = between(16.0, 55.0, narrowest)
+  expect words_in(spaced(choices, widths.map(it => between(least, 2.0 * least, it)), 1.0, 100.0))
+    == [5]
 }
