@@ -72,6 +72,14 @@ different lines, may be alike.
 - Only tested: finding the neighbors, and that the finished colors differ, in generated names of two
   or three lines. That each step and the color guide show the same colors at any air.
 
+**Pumping neither closes a clear space between words, nor opens one inside a word.**
+- Proved, of a line's gaps as they were measured: if they're all either narrow, or over three times
+  that and over 60% of the height, the wide ones are spaces, however short the words are. If none is
+  over 2.2 times another, only one that's over twice the height is a space. A gap that's as wide as
+  a space is one too.
+- Only tested, on generated words: measuring the gaps, and that the finished letters press within a
+  word and not across a space.
+
 **Two close lines part.** This is only tested, on generated pairs of lines: that each moves as a
 whole and without a jump, slides and presses as it would far from the other, and still presses on
 it. That the page, both files and the printed pages agree is tested on one such name.
@@ -133,8 +141,8 @@ meet. That each letter gets one, on the board and plainly its own, is only teste
 
 It's also proved that rubbing out removes just the picked strokes, that pumping puts air only in the
 strokes that it's sent to, and that a name is never cut into more than 300 pages. That those pages
-cover the whole name is only tested. So are Undo, which stroke a tap picks, keeping the spaces
-between words, and passing each step's work on to the next.
+cover the whole name is only tested. So are Undo, which stroke a tap picks, and passing each step's
+work on to the next.
 
 ## What the page decides
 
@@ -204,6 +212,10 @@ between words, and passing each step's work on to the next.
   colors, as far as six allow. Pumping never changes a color, but writing and arranging can.
 - Letters slide along their line as they swell, until they press together. A clear space between
   words is kept.
+- A space is a gap that's over 2.2 times the line's usual one, and over 45% of the writing's height.
+  A gap over twice that height is always one. The usual gap is the middle one, leaving out any that
+  are over both 60% of the height and three times the narrowest. So evenly spaced initials, such as
+  "J R", are one word unless they're far apart, and a very loose word with one tight pair is split.
 - Two close lines part as they swell, one up and one down, until each can slide and press as if the
   other weren't there. At full air that leaves about a quarter of the height between their strokes,
   so they still press where they meet. Lines that have that much room already don't move up or down.
@@ -242,9 +254,9 @@ It's all in site/src. The files in the first four rows have no vars or views.
 
 | Job | Files |
 |-|-|
-| Strokes into letters | stroke, handwriting, grouping, banner, layout, lettering |
+| Strokes into letters | stroke, handwriting, lining, grouping, banner, layout, lettering |
 | Letters into places | placement, cards, arrangement (the proofs about arranging), moves |
-| Letters into balloons | regions and skin (the proofs about holes), wrapping, folds, skeleton, mold, spacing, parting, bumping, swelling |
+| Letters into balloons | regions and skin (the proofs about holes), wrapping, folds, skeleton, mold, words, spacing, parting, bumping, swelling |
 | Balloons into drawings | geometry, field, outline, figure, colors, badges, stencil, tiling |
 | State | studio, inflation |
 | Views | app, writing, tidying, arranging, pumping, pump, saving |

@@ -7,6 +7,7 @@ import ./mold { Mold }
 import ./parting { partings_of }
 import ./skeleton { Skeleton, bulk_of }
 import ./swelling { Stance, full_swell }
+import ./words { spaces_among }
 import ./wrapping { cells_high }
 
 // Neighbors are given this share of the room that they'd need to swell freely.
@@ -74,16 +75,11 @@ fn slides_of(rows: [List<Int>], skeletons: [Skeleton], swells: [F64]) -> List<Po
 type Standing { skeleton: read Skeleton, swell: F64 }
 
 fn shifts_along(row: [Standing]) -> List<F64> {
-  gaps = List.filled_by(
-    row.size - 1,
-    i => -row[i].skeleton.bounds.shared_width(row[i + 1].skeleton.bounds),
-  )
-  usual_gap = gaps.sorted().get((gaps.size - 1) / 2) else 0.0
+  spaces = spaces_among(gaps_in(row))
   var shifts: List<F64> = [0.0]
   for i in 1..row.size {
-    starts_word = gaps[i - 1] > max(2.2 * usual_gap, word_space)
     wanted =
-      (push_between(row[i - 1], row[i]) else 0.0) + (if starts_word { word_space } else { 0.0 })
+      (push_between(row[i - 1], row[i]) else 0.0) + (if spaces[i - 1] { word_space } else { 0.0 })
     var shift = shifts[i - 1] + wanted * firmness(row[i - 1], row[i])
 
     // It has to clear earlier letters too, such as a T that overhangs its neighbor.
@@ -96,6 +92,14 @@ fn shifts_along(row: [Standing]) -> List<F64> {
   }
 
   shifts
+}
+
+// The gaps between a row's letters, in thousandths of the writing's height.
+fn gaps_in(row: [Standing]) -> List<Int> {
+  List.filled_by(row.size - 1, i => {
+    gap = -row[i].skeleton.bounds.shared_width(row[i + 1].skeleton.bounds)
+    (1000.0 * gap / cells_high).round().to_int_clamped()
+  })
 }
 
 // How far the right letter would have to move to be snug against the left one. It's none if they

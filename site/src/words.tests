@@ -42,6 +42,9 @@ fn Phrase.strokes(self, scale: F64, top: F64) -> List<Stroke> {
 
 fn Phrase.word_of(self, letter: Size) -> Int { @is_space[..letter].count(it => it) }
 
+// How many letters are in each word.
+fn Phrase.words(self) -> List<Int> { @is_space.split_where(it => it).map(gaps => gaps.size + 1) }
+
 test "no letter presses on another word, however short the words, and whatever its extra air" (
   phrase: Phrase,
   is_favored: [Bool; 6],
@@ -53,9 +56,12 @@ test "no letter presses on another word, however short the words, and whatever i
     for a in 0..b {
       if phrase.word_of(a) != phrase.word_of(b) { expect not presses_on(outlines[a], outlines[b]) }
     }
-
-    if not phrase.is_space[b - 1] { expect presses_on(outlines[b - 1], outlines[b]) }
   }
+}
+
+test "each of those words presses together" (phrase: Phrase) {
+  set_time_limit(120s)
+  expect words_in(phrase.strokes(1.0, 100.0)) == phrase.words()
 }
 
 test "no space opens in a word whose widest gap is at most twice its narrowest" (
