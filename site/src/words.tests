@@ -1,5 +1,8 @@
 // The spaces between words, as they are in the finished outlines.
 import ./alphabet { between, glyph_for, written_with }
+import ./arrangement { arrange }
+import ./banner { Banner }
+import ./moves { Resizing, resized }
 import ./pressing { molds_of, outlines_of, presses_on, stems, words_in }
 import ./stroke { Spot, Stroke }
 import ./swelling { extra_swell, full_swell }
@@ -73,4 +76,20 @@ test "no space opens in a word whose widest gap is at most twice its narrowest" 
   least = between(16.0, 55.0, narrowest)
   expect words_in(spaced(choices, widths.map(it => between(least, 2.0 * least, it)), 1.0, 100.0))
     == [5]
+}
+
+// The banner's strokes, after its first `count` have been picked and resized.
+fn after_presses(strokes: [Stroke], count: Size, resizing: Resizing, presses: Int) -> List<Stroke> {
+  var banner = Banner { strokes }
+  for _ in 0..presses {
+    arrange(edit banner, resized(resizing, List.filled_by(count, i => i), banner.strokes))
+  }
+
+  banner.strokes
+}
+
+test "a line keeps its words as it's made smaller" {
+  upper = stems([100, 130, 160, 260, 290, 320, 420, 450, 480], 40, 170)
+  lower = stems([100, 200, 300, 400, 500, 600], 230, 470)
+  expect words_in(after_presses(upper + lower, 9, :smaller, each(0, 3, 7))) == [3, 3, 3, 6]
 }
