@@ -93,3 +93,45 @@ test "a line keeps its words as it's made smaller" {
   lower = stems([100, 200, 300, 400, 500, 600], 230, 470)
   expect words_in(after_presses(upper + lower, 9, :smaller, each(0, 3, 7))) == [3, 3, 3, 6]
 }
+
+fn large_line() -> List<Stroke> { stems([100, 200, 300, 400], 310, 490) }
+
+test "any line has the same words at every size" (
+  choices: [u8; 4],
+  widths: [u8; 3],
+  resizing: Resizing,
+  presses: u8,
+) {
+  set_time_limit(120s)
+  line = spaced(choices, widths.map(it => between(20.0, 120.0, it)), 0.9, 130.0)
+  strokes = line + large_line()
+  after = after_presses(strokes, line.size, resizing, 1 + Int(presses) % 7)
+  expect words_in(after) == words_in(strokes)
+}
+
+test "so does one whose gap is right on a limit" {
+  places = each(
+    [0, 20, 64, 84].list(),
+    [0, 20, 65, 85].list(),
+    [0, 60, 120, 140].list(),
+    [0, 90, 180, 210].list(),
+    [0, 200].list(),
+  )
+  line = stems(places.map(x => 400 + x), 110, 210)
+  (resizing, words) = (each(Resizing.all), words_in(line + large_line()))
+  for presses in 1..=7 {
+    expect words_in(after_presses(line + large_line(), line.size, resizing, presses)) == words
+  }
+}
+
+test "a line that's written small beside a large one has the words that it has alone" (
+  gaps: [u8; 4],
+  height: u8,
+) {
+  set_time_limit(120s)
+  tall = between(90.0, 200.0, height).to_int_clamped()
+  var places: List<Int> = [100]
+  for gap in gaps { places.push(places[places.size - 1] + 35 + Int(gap) / 2) }
+  line = stems(places, 10, 10 + tall)
+  expect words_in(line + stems([100, 200, 300, 400], 250, 490)) == words_in(line) + [4]
+}
