@@ -77,8 +77,8 @@ different lines, may be alike.
   that and over 60% of the height, the wide ones are spaces, however short the words are. If none is
   over 2.2 times another, only one that's over twice the height is a space. A gap that's as wide as
   a space is one too.
-- Only tested, on generated words: measuring the gaps, and that the finished letters press within a
-  word and not across a space.
+- Only tested, on generated words: measuring the gaps, that a line has the same spaces at any size
+  and beside any other, and that the finished letters press within a word and not across a space.
 
 **Two close lines part.** This is only tested, on generated pairs of lines: that each moves as a
 whole and without a jump, slides and presses as it would far from the other, and still presses on
@@ -212,10 +212,11 @@ work on to the next.
   colors, as far as six allow. Pumping never changes a color, but writing and arranging can.
 - Letters slide along their line as they swell, until they press together. A clear space between
   words is kept.
-- A space is a gap that's over 2.2 times the line's usual one, and over 45% of the writing's height.
+- A space is a gap that's over 2.2 times the line's usual one, and over 45% of the line's height.
   A gap over twice that height is always one. The usual gap is the middle one, leaving out any that
   are over both 60% of the height and three times the narrowest. So evenly spaced initials, such as
   "J R", are one word unless they're far apart, and a very loose word with one tight pair is split.
+  Other lines have no part in this, so resizing a whole line leaves its spaces as they were.
 - Two close lines part as they swell, one up and one down, until each can slide and press as if the
   other weren't there. At full air that leaves about a quarter of the height between their strokes,
   so they still press where they meet. Lines that have that much room already don't move up or down.

@@ -162,7 +162,8 @@ fn Shape.approach(self, other: Shape) -> (Point, F64) {
 pub fn lines_of(shapes: [Shape], joins: [(Int, Int)]) -> List<Line> {
   boxes = joined_bounds(shapes, joins)
   bodies = List.filled_by(shapes.size, i => i).filter(i => shapes[i].kind == :body)
-  letters = bodies.filter(i => bodies.first_where(j => boxes[j] == boxes[i]) == i).map(i => boxes[i])
+  letters =
+    bodies.filter(i => bodies.first_where(j => boxes[j] == boxes[i]) == i).map(i => boxes[i])
   marks = shapes.filter(shape => shape.is_speck()).map(shape => shape.bounds.middle())
   rows_of(letters)
     .map(row => row.map(i => letters[i]))

@@ -16,7 +16,11 @@ pub fn Line.new(take bodies: List<Int>, take letters: List<Bounds>, dots: [Point
   tallest = letters.map(box => box.height()).max() else panic("a line has no letters")
   large = letters.filter(box => box.height() >= 0.4 * tallest)
   low = large.filter(box => not is_raised(box, letters, dots))
-  Line { bodies, letters, standing: without_tails(if low.is_empty() { large } else { low }, tallest) }
+  Line {
+    bodies,
+    letters,
+    standing: without_tails(if low.is_empty() { large } else { low }, tallest),
+  }
 }
 
 // The stem of a "!" or a "?" is narrow, and has a dot just under it. So may the I of "Iggy", if
@@ -48,7 +52,9 @@ fn tails_of(letters: [Bounds], tallest: F64) -> List<F64> {
   tails
 }
 
-fn aside(point: Point, box: Bounds) -> F64 { max(0.0, max(box.left - point.x, point.x - box.right)) }
+fn aside(point: Point, box: Bounds) -> F64 {
+  max(0.0, max(box.left - point.x, point.x - box.right))
+}
 
 pub fn Line.is_near(self, dot: Point) -> Bool { @letters.any(box => box.distance_to(dot) < 1.0) }
 

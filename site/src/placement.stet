@@ -1,6 +1,6 @@
 // Where a drawing is put, and how large. It never turns the drawing, or changes its shape.
 import json { Json }
-import ./geometry { Point }
+import ./geometry { Bounds, Point, bounds_of }
 
 // A point is multiplied by `scale`, and then moved by `x` and `y`.
 pub data Placement { scale: F64 = 1.0, x: F64 = 0.0, y: F64 = 0.0 }
@@ -12,6 +12,11 @@ pub fn Placement.shift(by: Point) -> Placement { Placement { x: by.x, y: by.y } 
 
 pub fn Placement.put(self, point: Point) -> Point {
   Point { x: point.x * @scale + @x, y: point.y * @scale + @y }
+}
+
+pub fn Placement.put_box(self, box: Bounds) -> Bounds {
+  corners = [Point { x: box.left, y: box.top }, Point { x: box.right, y: box.bottom }]
+  bounds_of(corners.map(corner => @put(corner)))
 }
 
 pub fn Placement.then(self, next: Placement) -> Placement {

@@ -8,13 +8,21 @@ import ./swelling { full_swell }
 import ./wrapping { Wrapped, snug_radius }
 
 // `points` are close together along its lines. `bones` are a few of them, and `bounds` their box.
-// `place` takes a point from the letter's own cells to the name's.
-pub data Skeleton { points: List<Point>, bones: List<Point>, bounds: Bounds, place: Placement }
+// `boxes` are exact, and there's one for each line. `place` takes a point from the letter's own
+// cells to the name's.
+pub data Skeleton {
+  points: List<Point>,
+  bones: List<Point>,
+  bounds: Bounds,
+  boxes: List<Bounds>,
+  place: Placement,
+}
 
 pub fn skeleton_of(wrapped: Wrapped, place: Placement) -> Skeleton {
   bones = wrapped.lines.flat_map(line => resampled(line, 3.0)).map(point => place.put(point))
   points = wrapped.lines.flatten().map(point => place.put(point))
-  Skeleton { points, bones, bounds: bounds_of(bones), place }
+  boxes = wrapped.boxes.map(box => place.put_box(box))
+  Skeleton { points, bones, bounds: bounds_of(bones), boxes, place }
 }
 
 // How many of its own cells it swells by, for each that it's given. That makes every full letter as

@@ -2,7 +2,7 @@
 // huddle up, so that however a name was spaced, its letters end up fat and pressed together. Rows
 // that are in each other's way part.
 import ./bumping { free_share }
-import ./geometry { Point, bounds_of, rows_of }
+import ./geometry { Point, bounds_of, rows_of, union_of }
 import ./mold { Mold }
 import ./parting { partings_of }
 import ./skeleton { Skeleton, bulk_of }
@@ -94,11 +94,16 @@ fn shifts_along(row: [Standing]) -> List<F64> {
   shifts
 }
 
-// The gaps between a row's letters, in thousandths of the writing's height.
+// The gaps between a row's letters, in thousandths of its own height, so that they're the same at
+// any size. Tall strokes count for more of that height, as they do in the whole name's.
 fn gaps_in(row: [Standing]) -> List<Int> {
+  heights = row.flat_map(it => it.skeleton.boxes).map(box => box.height())
+  height = max(heights.sum(it => it * it) / max(heights.sum(), 1.0), 1.0)
+  boxes = row.map(it => union_of(it.skeleton.boxes) else panic("a letter has no lines"))
+
+  // Without the hair, resizing could tip a gap that comes to a whole number.
   List.filled_by(row.size - 1, i => {
-    gap = -row[i].skeleton.bounds.shared_width(row[i + 1].skeleton.bounds)
-    (1000.0 * gap / cells_high).round().to_int_clamped()
+    (-1000.0 * boxes[i].shared_width(boxes[i + 1]) / height + 0.0001).floor().to_int_clamped()
   })
 }
 

@@ -1,5 +1,5 @@
 // Tells the spaces between a line's words from the gaps between its letters. A width here is in
-// thousandths of the writing's height.
+// thousandths of the line's height.
 
 // For each gap, whether it's a space.
 pub fn spaces_among(gaps: [Int]) -> List<Bool> {

@@ -2,6 +2,7 @@
 import ./alphabet { between, glyph_for, written_with }
 import ./arrangement { arrange }
 import ./banner { Banner }
+import ./geometry { distance_to_line }
 import ./moves { Resizing, resized }
 import ./pressing { molds_of, outlines_of, presses_on, stems, words_in }
 import ./stroke { Spot, Stroke }
@@ -17,7 +18,8 @@ test "a word that's written loosely or unevenly presses together" {
   expect words_in(stems([200, 300, 440, 550, 700], 110, 390)) == [5]
 }
 
-// Any glyphs in a row. `gaps` are between their boxes, where a capital is 100 high.
+// Any glyphs in a row, pinned so that small ones aren't dots. `gaps` are between their boxes, where
+// a capital is 100 high.
 fn spaced(choices: [u8], gaps: [F64], scale: F64, top: F64) -> List<Stroke> {
   var strokes = List<Stroke>(), right = 40
   for i, choice in choices {
@@ -28,6 +30,7 @@ fn spaced(choices: [u8], gaps: [F64], scale: F64, top: F64) -> List<Stroke> {
     right = shift + (places.max() else panic("no spots"))
     strokes.extend(letter.map(it => Stroke {
       spots: it.spots.map(spot => Spot { ..spot, x: spot.x + shift }),
+      pin: i,
     }))
   }
 
@@ -94,7 +97,19 @@ test "a line keeps its words as it's made smaller" {
   expect words_in(after_presses(upper + lower, 9, :smaller, each(0, 3, 7))) == [3, 3, 3, 6]
 }
 
-fn large_line() -> List<Stroke> { stems([100, 200, 300, 400], 310, 490) }
+// It's pinned, or a small letter over one of its stems could be taken for that one's dot.
+fn large_line() -> List<Stroke> {
+  stems([100, 200, 300, 400], 310, 490).map(it => Stroke { ..it, pin: it.spots[0].x })
+}
+
+// Whether there's clear paper after each of the first three letters. Round tips that press can be
+// two cells apart, and a space is about fifteen.
+fn spaces_in(strokes: [Stroke]) -> List<Bool> {
+  molds = molds_of(strokes)
+  edges = outlines_of(molds, molds.map(_ => full_swell))
+    .map(it => it.flat_map(each_loop => each_loop.points))
+  List.filled_by(3, i => edges[i].all(point => distance_to_line(point, edges[i + 1]) > 3.0))
+}
 
 test "any line has the same words at every size" (
   choices: [u8; 4],
@@ -106,7 +121,7 @@ test "any line has the same words at every size" (
   line = spaced(choices, widths.map(it => between(20.0, 120.0, it)), 0.9, 130.0)
   strokes = line + large_line()
   after = after_presses(strokes, line.size, resizing, 1 + Int(presses) % 7)
-  expect words_in(after) == words_in(strokes)
+  expect spaces_in(after) == spaces_in(strokes)
 }
 
 test "so does one whose gap is right on a limit" {

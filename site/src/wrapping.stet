@@ -1,7 +1,7 @@
 // Wraps a letter's strokes in a snug skin. This is the one moment at which its pieces and holes are
 // decided. From here on, lengths are in cells, and typical writing is `cells_high` of them tall.
 import ./field { Field, Grid }
-import ./geometry { Point, bounds_of, length_of, resampled, smoothed }
+import ./geometry { Bounds, Point, bounds_of, length_of, resampled, smoothed }
 import ./handwriting { largest_dot }
 import ./placement { Placement }
 import ./regions { ring }
@@ -23,9 +23,11 @@ const smallest_hole = 0.8
 const loose_radius = 3.3
 const smallest_pocket = 5.0
 
-// `depth` is how far each cell is inside the skin, which is exact only near its edge.
+// `depth` is how far each cell is inside the skin, which is exact only near its edge. `boxes` are
+// round its lines, and keep their exact proportions when it's enlarged.
 pub type Wrapped {
   pub readonly lines: List<List<Point>>,
+  pub readonly boxes: List<Bounds>,
   pub readonly depth: Field,
   pub readonly skin: Skin,
 }
@@ -61,7 +63,7 @@ pub fn wrap(strokes: [List<Point>], cell_size: F64) -> Wrapped {
 
   for point in bridges(pen, depth) + dots { stamp(edit depth, point) }
   fill_pinholes(edit depth, smallest_hole)
-  Wrapped { lines, depth, skin: skin_of(depth) }
+  Wrapped { lines, boxes: lines.map(line => bounds_of(line)), depth, skin: skin_of(depth) }
 }
 
 fn is_dot_sized(points: [Point]) -> Bool {
@@ -207,7 +209,7 @@ fn Wrapped.enlarged(self, scale: F64) -> Wrapped {
     if skin.cells[cell] == (value > 0.0) { value } else if skin.cells[cell] { 1.0 } else { -1.0 }
   })
 
-  @redrawn(lines, Field { grid, values })
+  @redrawn(lines, @boxes.map(box => Placement { scale }.put_box(box)), Field { grid, values })
 }
 
 // The same skin, with `extra` more cells of air on every side.
@@ -215,16 +217,21 @@ pub fn Wrapped.padded(self, extra: Size) -> Wrapped {
   claim has_same_counts(result.skin, @skin)
   claim if extra == 0 { identical(result, self) }
 
-  if extra == 0 { self } else { @redrawn(@lines, @depth.padded(extra, -2.0)) }
+  if extra == 0 { self } else { @redrawn(@lines, @boxes, @depth.padded(extra, -2.0)) }
 }
 
 // Another grid must never change a letter, and this makes sure of it.
-fn Wrapped.redrawn(self, take lines: List<List<Point>>, take depth: Field) -> Wrapped {
+fn Wrapped.redrawn(
+  self,
+  take lines: List<List<Point>>,
+  take boxes: List<Bounds>,
+  take depth: Field,
+) -> Wrapped {
   claim has_same_counts(result.skin, @skin)
 
   skin = skin_of(depth)
   if not has_same_counts(skin, @skin) { panic("a new grid changed a letter's holes or pieces") }
-  Wrapped { lines, depth, skin }
+  Wrapped { lines, boxes, depth, skin }
 }
 
 pub fn has_same_counts(a: Skin, b: Skin) -> Bool {
