@@ -20,7 +20,7 @@ pub fn outlines_of(molds: [Mold], swells: [F64]) -> List<List<Loop>> {
 }
 
 // A ray from a point inside crosses the outline an odd number of times.
-fn is_inside(point: Point, outline: [Loop]) -> Bool {
+pub fn is_inside(point: Point, outline: [Loop]) -> Bool {
   var crossings = 0
   for each_loop in outline {
     var from = each_loop.points[each_loop.points.size - 1]

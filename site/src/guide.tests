@@ -1,0 +1,80 @@
+// What the color guide's ink leaves clear of each hole, read back from the files.
+import test_tabs
+import ./geometry { Point, bounds_of }
+import ./gestures { hold, loops_in, open_with, paths_in, saved_file, tally }
+import ./lettering { strokes_of }
+import ./outline { Loop }
+import ./pressing { is_inside, stems }
+
+// A loop that's drawn in ink, with half the width of its line.
+data Inked { path: Loop, reach: F64 }
+
+fn attribute(line: Str, name: Str) -> Text {
+  (line.cut_text(" {name}=\"").1 else panic("no {name}")).cut('"').0
+}
+
+fn lines_in(guide: Str) -> List<Inked> {
+  guide.lines().filter(line => line.contains(`stroke="#351431"`)).flat_map(line => {
+    width = attribute(line, "stroke-width").to_float() else panic("no width")
+    loops_in(attribute(line, "d")).map(path => Inked { path, reach: width / 2.0 })
+  })
+}
+
+fn Inked.covers(self, point: Point) -> Bool {
+  var from = @path.points[@path.points.size - 1]
+  for to in @path.points {
+    along = (point - from).dot(to - from) / max((to - from).dot(to - from), 1e-12)
+    if point.distance_to(from.toward(to, along.clamp(0.0, 1.0))) < @reach { return true }
+    from = to
+  }
+
+  false
+}
+
+const samples = 30
+
+// How much of a hole's width and of its height is clear of ink, to within a thirtieth.
+fn clear_shares(hole: Loop, guide: Str) -> (F64, F64) {
+  box = bounds_of(hole.points)
+  lines = lines_in(guide).filter(it => bounds_of(it.path.points).grown(it.reach).meets(box))
+  creases = guide.lines()
+    .filter(line => line.contains(`fill="#351431"`))
+    .flat_map(line => loops_in(attribute(line, "d")))
+    .filter(it => bounds_of(it.points).meets(box))
+  var columns = Set<Int>(), rows = Set<Int>()
+  for column in 0..samples {
+    for row in 0..samples {
+      point = Point {
+        x: box.left + box.width() * (F64(column) + 0.5) / F64(samples),
+        y: box.top + box.height() * (F64(row) + 0.5) / F64(samples),
+      }
+
+      if is_inside(point, [hole])
+          and not lines.any(it => it.covers(point))
+          and not creases.any(it => is_inside(point, [it])) {
+        columns.add(column)
+        rows.add(row)
+      }
+    }
+  }
+
+  (F64(columns.size) / F64(samples), F64(rows.size) / F64(samples))
+}
+
+fn holes_in(outlines: Str) -> List<Loop> {
+  paths_in(outlines, "outline").flatten().filter(it => it.area() < 0.0)
+}
+
+test "the small eye of a P is clear of the guide's ink" with test_tabs {
+  set_time_limit(120s)
+  places = List.filled_by(12, i => 100 + 50 * i)
+  p = strokes_of("M 650 480 L 650 390 690 390 690 400 650 400")
+  tab = open_with(stems(places, 20, 110) + stems(places[..11], 390, 480) + p)
+  hold(tab, "Hold to pump", 4s)
+  expect tally(tab) == "24 letters, 1 hole"
+  tab.click("Save")
+  [hole] = holes_in(saved_file(tab, "Save the outlines")) else panic("there's one hole")
+  expect bounds_of(hole.points).height().is_near(8.5, 0.2)
+  (across, down) = clear_shares(hole, saved_file(tab, "Save a color guide"))
+  expect across >= 0.5 and down >= 0.5
+}
