@@ -1,10 +1,19 @@
 // What the color guide's ink leaves clear of each hole, read back from the files.
 import test_tabs
+import ./alphabet { all_glyphs }
+import ./arrangement { arrange }
+import ./banner { Banner }
+import ./colors { paints_of }
+import ./figure { figures_of }
 import ./geometry { Point, bounds_of }
 import ./gestures { hold, loops_in, open_with, paths_in, saved_file, tally }
 import ./lettering { strokes_of }
+import ./moves { resized }
 import ./outline { Loop }
-import ./pressing { is_inside, stems }
+import ./pressing { Pressure, is_inside, molds_of, stems }
+import ./spacing { stances_of }
+import ./stencil { Brush, Plan, Width, stencil_of }
+import ./stroke { Spot, Stroke }
 
 // A loop that's drawn in ink, with half the width of its line.
 data Inked { path: Loop, reach: F64 }
@@ -77,4 +86,61 @@ test "the small eye of a P is clear of the guide's ink" with test_tabs {
   expect bounds_of(hole.points).height().is_near(8.5, 0.2)
   (across, down) = clear_shares(hole, saved_file(tab, "Save a color guide"))
   expect across >= 0.5 and down >= 0.5
+}
+
+// The saved outlines and the color guide.
+fn files_of(strokes: [Stroke], pressure: Pressure, plan: Plan) -> (Text, Text) {
+  molds = molds_of(strokes)
+  figures = figures_of(molds, stances_of(molds, pressure.swells(molds.size)))
+  stencil = stencil_of(figures, plan) else panic("no letters")
+  (stencil.outlines_file(), stencil.colors_file(paints_of(molds.map(mold => mold.skeleton))))
+}
+
+// A glyph that has a hole, or a closed scribble, whose holes may be any shape.
+type Holed = glyph(u8) | scribble([(u8, u8); 5])
+
+fn Holed.strokes(self) -> List<Stroke> {
+  match self {
+    :glyph(choice) => {
+      glyphs = all_glyphs.filter(it => it.holes > 0)
+      strokes_of(
+        glyphs[Int(choice) % glyphs.size].path,
+        origin: Point { x: 520.0, y: 380.0 },
+        scale: 0.7,
+      )
+    }
+    :scribble(turns) => {
+      spots = turns.map(((x, y)) => Spot { x: 520 + Int(x) / 3, y: 380 + Int(y) / 3 })
+      [Stroke { spots: spots + [spots[0]] }]
+    }
+  }
+}
+
+test "every hole is half clear of ink, and every letter has a line, at any size, air and brush" (
+  letter: Holed,
+  presses: u8,
+  pressure: Pressure,
+  width: Width,
+  brush: Brush,
+) {
+  set_time_limit(120s)
+
+  // Small writing that's spread over the board gets the thickest line for its size.
+  strokes = letter.strokes().map(it => Stroke { ..it, pin: 0 })
+  others = stems([20, 50, 1180], 10, 80) + stems([490, 630], 400, 470)
+  var banner = Banner { strokes: strokes + others }
+  for _ in 0..Int(presses) % 8 {
+    arrange(edit banner, resized(:smaller, List.filled_by(strokes.size, i => i), banner.strokes))
+  }
+
+  (outlines, guide) = files_of(banner.strokes, pressure, Plan { width, brush })
+  for hole in holes_in(outlines) {
+    (across, down) = clear_shares(hole, guide)
+    expect across >= 0.5 and down >= 0.5
+  }
+
+  lines = lines_in(guide)
+  for edge in paths_in(outlines, "outline").flatten().filter(it => it.area() > 0.0) {
+    expect lines.any(it => it.path == edge and it.reach > 0.0)
+  }
 }
