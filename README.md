@@ -48,7 +48,11 @@ no hole, closes none, and joins no two pieces.
   that no piece or hole gets a second loop, and that the finished loops run the right way round and
   don't cross.
 - Only tested: how far a letter swells, and that a hole stays wide enough to see. A proved hole may
-  be a single cell, and the color guide's thick line can paint over a small one.
+  be a single cell.
+
+**The color guide shows every hole,** clear of ink for at least half of its width and half of its
+height. This is only tested, by reading the file back: on generated glyphs and scribbles, at any
+size, air, width and brush. So is that every letter still has a dark line round it.
 
 **Neighbors press together without overlapping.** This is only tested. Overlaps are looked for
 between all the finished outlines, at varied air and extra air: for every glyph, and for generated
@@ -243,6 +247,8 @@ work on to the next.
 - A letter's outline is never left out or counted, however small it is, and nor is a hole or the dot
   of an i. The name would lose a letter or a hole, and an e with no eye is another letter. So some
   of those may need a finer brush.
+- The color guide's dark line is thinner round a small hole, and round any outline that's near
+  enough to reach into one. A letter that's in another's hole, or is put over it, does cover it.
 - The browser keeps the brush with the width, and neither is a step of Undo.
 - Printing stops at 300 pages. The saved file has no such limit.
 - One banner is kept, in one browser. Undo's history goes with a reload, or a change in another tab,
@@ -258,7 +264,7 @@ It's all in site/src. The files in the first four rows have no vars or views.
 | Strokes into letters | stroke, handwriting, lining, grouping, banner, layout, lettering |
 | Letters into places | placement, cards, arrangement (the proofs about arranging), moves |
 | Letters into balloons | regions and skin (the proofs about holes), wrapping, folds, skeleton, mold, words, spacing, parting, bumping, swelling |
-| Balloons into drawings | geometry, field, outline, figure, colors, badges, stencil, tiling |
+| Balloons into drawings | geometry, field, outline, figure, colors, badges, inking, stencil, tiling |
 | State | studio, inflation |
 | Views | app, writing, tidying, arranging, pumping, pump, saving |
 

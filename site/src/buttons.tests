@@ -1,7 +1,7 @@
 // Arrange's buttons, followed from the board to the pump, the files and the printer.
 import test_tabs { BrowserTab, css, wait }
 import ./geometry { Bounds, bounds_of }
-import ./gestures { draw, hold, loops_in, outline_of, paths_in, saved_file, tally }
+import ./gestures { draw, hold, inked_in, loops_in, outline_of, paths_in, saved_file, tally }
 import ./handling { boxes, open_arranging, pick_by_key, picked, ring, stem, tap_at }
 import ./lettering { strokes_of }
 import ./outline { Loop }
@@ -91,14 +91,14 @@ test "a shrunken ring is still a letter, with a hole that shows on the page and 
   expect holes_in(shown[1]).map(hole => box_of([[hole]]).width() > 2.6) == [true]
 
   tab.click("Save")
-  guide = saved_file(tab, "Save a color guide").replace(`fill="none"`, `class="edge"`)
+  guide = saved_file(tab, "Save a color guide")
   printed = [1, 2, 3].map(
     number => loops_in(
       tab.attribute(css("#stencil .letter:nth-of-type({number}) .outline"), "d") else ""
     )
   )
   saved = paths_in(saved_file(tab, "Save the outlines"), "outline")
-  expect paths_in(guide, "edge") == saved and printed == saved
+  expect inked_in(guide) == saved and printed == saved
   scale = 1200.0 / box_of(shown).width()
   for i, loops in saved {
     expect loops.size == shown[i].size

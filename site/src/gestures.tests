@@ -75,3 +75,9 @@ pub fn paths_in(file: Str, class: Str) -> List<List<Loop>> {
     loops_in((rest else "").cut('"').0)
   })
 }
+
+// The loops that have a dark line in a color guide, for each letter.
+pub fn inked_in(guide: Str) -> List<List<Loop>> {
+  groups = guide.replace(`fill="none"`, `class="edge"`).split_text("<g id=").list()[1..].list()
+  groups.map(group => paths_in(group, "edge").flatten())
+}

@@ -84,8 +84,19 @@ test "the small eye of a P is clear of the guide's ink" with test_tabs {
   tab.click("Save")
   [hole] = holes_in(saved_file(tab, "Save the outlines")) else panic("there's one hole")
   expect bounds_of(hole.points).height().is_near(8.5, 0.2)
-  (across, down) = clear_shares(hole, saved_file(tab, "Save a color guide"))
+  guide = saved_file(tab, "Save a color guide")
+  (across, down) = clear_shares(hole, guide)
   expect across >= 0.5 and down >= 0.5
+
+  // The eye still has a line, and the letters' own are as thick as ever.
+  lines = lines_in(guide)
+  expect lines.map(it => it.path)
+    == paths_in(saved_file(tab, "Save the outlines"), "outline").flatten()
+  expect lines.all(it => if it.path == hole {
+    it.reach > 0.5
+  } else {
+    (2.0 * it.reach).is_near(13.33, 0.01)
+  })
 }
 
 // The saved outlines and the color guide.

@@ -1,7 +1,7 @@
 // Letters as people write them, followed from the board to the pump, the files and the printer.
 import test_tabs { css }
 import ./geometry { Point }
-import ./gestures { hold, loops_in, open_with, outline_of, paths_in, saved_file, tally }
+import ./gestures { hold, inked_in, loops_in, open_with, outline_of, paths_in, saved_file, tally }
 import ./lettering { strokes_of }
 import ./outline { Loop }
 import ./stroke { Stroke }
@@ -27,8 +27,7 @@ fn expect_strokes(strokes: [Stroke], letters: [(Int, Int)]) {
 
     tab.click("Save")
     expect paths_in(saved_file(tab, "Save the outlines"), "outline").map(counts) == letters
-    guide = saved_file(tab, "Save a color guide").replace(`fill="none"`, `class="edge"`)
-    expect paths_in(guide, "edge").map(counts) == letters
+    expect inked_in(saved_file(tab, "Save a color guide")).map(counts) == letters
     for i, letter in letters {
       printed = tab.attribute(css("#stencil .letter:nth-of-type({i + 1}) .outline"), "d")
       expect printed.map(it => counts(loops_in(it))) == letter

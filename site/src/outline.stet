@@ -168,3 +168,12 @@ pub fn path_along(line: [Point]) -> Text {
 }
 
 fn rounded(x: F64) -> Text { x.to_fixed(2) }
+
+// The loop as its path has it. In a name that's only a few centimeters wide, the rounding shows.
+pub fn Loop.as_saved(self) -> Loop {
+  Loop {
+    points: @points.map(
+      it => Point { x: (100.0 * it.x).round(), y: (100.0 * it.y).round() } / 100.0
+    ),
+  }
+}

@@ -6,6 +6,7 @@ import unicode
 import ./colors { Paint, ink }
 import ./figure { Figure }
 import ./geometry { Bounds, Point, bounds_of }
+import ./inking { Inking, inkings_of }
 import ./outline { Loop, path_of }
 
 pub table Unit | symbol: Str | millimeters: F64 {
@@ -196,6 +197,7 @@ pub fn Stencil.outlines_file(self) -> Text {
 
 // The same in flat colors, to paint from.
 pub fn Stencil.colors_file(self, paints: [Paint]) -> Text {
+  inkings = inkings_of(@letters.map(letter => letter.outline), @ink_width())
   @file(List.filled_by(@letters.size, i => {
     (letter, paint) = (@letters[i], paints[i])
     group: Html = """
@@ -204,11 +206,17 @@ pub fn Stencil.colors_file(self, paints: [Paint]) -> Text {
       <path fill="white" d="{path_of(letter.shines)}"/>
       <path fill="{paint.tint}" d="{path_of(letter.glints)}"/>
       <path fill="{ink}" d="{path_of(letter.creases)}"/>
-      <path fill="none" stroke="{ink}" stroke-width="{@ink_width().to_fixed(2)}" stroke-linejoin="round" d="{path_of(letter.outline)}"/>
-      </g>
+      {inkings[i].map(dark_line)}</g>
       """
     group
   }))
+}
+
+fn dark_line(inking: Inking) -> Html {
+  """
+    <path fill="none" stroke="{ink}" stroke-width="{inking.width.to_fixed(4)}" stroke-linejoin="round" d="{path_of(inking.loops)}"/>
+
+    """
 }
 
 fn Stencil.ink_width(self) -> F64 { min(min(@width, @height) / 90.0, 2.0 * border) }
