@@ -1,9 +1,13 @@
 // A name with a border round it.
+import ./alphabet { between, glyph_for, written_with }
 import ./geometry { bounds_of }
 import ./lettering { strokes_of }
 import ./outline { Loop }
-import ./pressing { is_inside, molds_of, outlines_of, overlaps_among, stems, words_among }
-import ./stroke { Stroke }
+import ./pressing {
+  Pressure, expect_kept_apart, is_inside, molds_of, outlines_of, overlaps_among, stems, words_among,
+}
+import ./spacing { stances_of }
+import ./stroke { Spot, Stroke }
 import ./swelling { full_swell }
 
 const box = "M 150 50 L 1050 50 1050 450 150 450 150 52"
@@ -26,4 +30,74 @@ test "letters in a box press together, and keep just the space that was written"
   expect words_inside(stems([450, 510, 570, 630, 690, 750], 170, 330) + strokes_of(box)) == [6]
   spaced = stems([350, 400, 600, 650, 700, 750, 800], 170, 330)
   expect words_inside(spaced + strokes_of(box)) == [2, 5]
+}
+
+// Ways to draw a border round the whole board.
+table Border | path: Str {
+  square     | "M 10 10 L 1190 10 1190 490 10 490 10 12"
+  four_lines | "M 10 10 L 1190 10 M 1190 10 L 1190 490 M 1190 490 L 10 490 M 10 490 L 10 10"
+  oval       | "M 600 5 C 1385 5 1385 495 600 495 C -185 495 -185 5 600 5"
+  left_open  | "M 640 10 L 1190 10 1190 490 10 490 10 10 580 10"
+}
+
+// A line of glyphs, which are pinned so that the border has no part in how they're grouped.
+data Line { choices: [u8; 3], gap: u8, space: Bool? }
+
+fn Line.strokes(self, left: Int, top: F64) -> List<Stroke> {
+  word = written_with(@choices.map(glyph_for), scale: 0.9, gap: between(30.0, 40.0, @gap), top: top)
+  after = if @space is some(is_late) {
+    if is_late { 2 } else { 1 }
+  } else {
+    3
+  }
+
+  List
+    .filled_by(3, at => word.letters[at].map(i => Stroke {
+      spots: word.strokes[i].spots.map(spot => Spot {
+        ..spot,
+        x: spot.x + left + (if at < after { 0 } else { 90 }),
+      }),
+      pin: 1000 * top.to_int_clamped() + at,
+    }))
+    .flatten()
+}
+
+test "with room, letters slide and part in any border just as they would without it" (
+  lines: (Line, Line?),
+  border: Border,
+  pressure: Pressure,
+) {
+  set_time_limit(120s)
+  name = lines.0.strokes(380, 130.0) + (lines.1.map(it => it.strokes(390, 275.0)) else [])
+  molds = molds_of(strokes_of(border.path).map(it => Stroke { ..it, pin: 0 }) + name)
+  frame = molds.max_by(it => it.skeleton.bounds.width()) else panic("no letters")
+  inside = List.filled_by(molds.size, i => i).filter(i => molds[i].skeleton != frame.skeleton)
+  swells = pressure.swells(molds.size).map(it => it / 2.0)
+  alone = stances_of(inside.map(i => molds[i]), inside.map(i => swells[i]))
+  framed = stances_of(molds, swells)
+  for at, i in inside { expect framed[i].shift.distance_to(alone[at].shift) < 0.01 }
+}
+
+test "however little room there is, letters stay in their border and overlap nothing" (
+  lines: (Line, Line?),
+  margins: [u8; 4],
+  has_neighbor: Bool,
+  pressure: Pressure,
+) {
+  set_time_limit(120s)
+  name = lines.0.strokes(300, 110.0) + (lines.1.map(it => it.strokes(310, 255.0)) else [])
+  tight = bounds_of(name.flat_map(it => it.path()))
+  [a, b, c, d] = margins.map(it => between(25.0, 100.0, it)) else panic("there are four")
+  (left, top, right, bottom) = (tight.left - a, tight.top - b, tight.right + c, tight.bottom + d)
+  border =
+    strokes_of("M {left} {top} L {right} {top} {right} {bottom} {left} {bottom} {left} {top}")
+  neighbor = if has_neighbor { stems([60], 100, 300) } else { [] }
+  molds = molds_of(border.map(it => Stroke { ..it, pin: 0 }) + name + neighbor)
+  swells = pressure.swells(molds.size)
+  expect_kept_apart(molds, swells)
+
+  outlines = outlines_of(molds, swells)
+  hole = (outlines.max_by(width_of) else panic("no letters")).filter(it => it.area() < 0.0)
+  outside = outlines.count(it => not is_inside(it[0].points[0], hole))
+  expect outside == 1 + neighbor.size
 }
