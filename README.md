@@ -84,6 +84,10 @@ different lines, may be alike.
 - Only tested, on generated words: measuring the gaps, that a line has the same spaces at any size
   and beside any other, and that the finished letters press within a word and not across a space.
 
+**Letters in a border move as they would without it, as far as there's room.** This is only tested,
+on generated lines in square, oval and open borders. So is that they stay inside and overlap nothing,
+in boxes that leave little room.
+
 **Two close lines part.** This is only tested, on generated pairs of lines: that each moves as a
 whole and without a jump, slides and presses as it would far from the other, and still presses on
 it. That the page, both files and the printed pages agree is tested on one such name.
@@ -221,6 +225,13 @@ work on to the next.
   are over both 60% of the height and three times the narrowest. So evenly spaced initials, such as
   "J R", are one word unless they're far apart, and a very loose word with one tight pair is split.
   Other lines have no part in this, so resizing a whole line leaves its spaces as they were.
+- A border is a shape that goes round a letter on every side, and is clear of it. It counts as a
+  letter, but isn't in the lines that it's round, in Arrange or anywhere else. Its pieces have to be
+  joined. If it slides, all that's in it goes along.
+- Letters in a border spread toward the side that has room. Where there isn't enough, the spaces get
+  it first, and the letters squash. A border with hardly any room can still squash a space shut.
+- A border counts toward the writing's height. So the letters in it are fatter, and those under
+  about a sixth of its height may be taken for dots, and need splitting in Tidy.
 - Two close lines part as they swell, one up and one down, until each can slide and press as if the
   other weren't there. At full air that leaves about a quarter of the height between their strokes,
   so they still press where they meet. Lines that have that much room already don't move up or down.
@@ -261,9 +272,9 @@ It's all in site/src. The files in the first four rows have no vars or views.
 
 | Job | Files |
 |-|-|
-| Strokes into letters | stroke, handwriting, lining, grouping, banner, layout, lettering |
+| Strokes into letters | stroke, handwriting, lining, borders, grouping, banner, layout, lettering |
 | Letters into places | placement, cards, arrangement (the proofs about arranging), moves |
-| Letters into balloons | regions and skin (the proofs about holes), wrapping, folds, skeleton, mold, words, spacing, parting, bumping, swelling |
+| Letters into balloons | regions and skin (the proofs about holes), wrapping, folds, skeleton, mold, words, spacing, parting, confining, bumping, swelling |
 | Balloons into drawings | geometry, field, outline, figure, colors, badges, inking, stencil, tiling |
 | State | studio, inflation |
 | Views | app, writing, tidying, arranging, pumping, pump, saving |

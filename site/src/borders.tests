@@ -1,10 +1,12 @@
 // A name with a border round it.
-import ./alphabet { between, glyph_for, written_with }
-import ./geometry { bounds_of }
+import ./alphabet { between, glyph_for, written, written_with }
+import ./geometry { Point, bounds_of }
+import ./grouping { letters_of }
 import ./lettering { strokes_of }
 import ./outline { Loop }
 import ./pressing {
   Pressure, expect_kept_apart, is_inside, molds_of, outlines_of, overlaps_among, stems, words_among,
+  words_in,
 }
 import ./spacing { stances_of }
 import ./stroke { Spot, Stroke }
@@ -100,4 +102,34 @@ test "however little room there is, letters stay in their border and overlap not
   hole = (outlines.max_by(width_of) else panic("no letters")).filter(it => it.area() < 0.0)
   outside = outlines.count(it => not is_inside(it[0].points[0], hole))
   expect outside == 1 + neighbor.size
+}
+
+test "a name that's near one side of its box spreads toward the other" {
+  expect words_inside(stems([230, 270, 310, 350, 390, 430], 170, 330) + strokes_of(box)) == [6]
+}
+
+test "where room is short, spaces are kept before letters spread" {
+  places = [250, 280, 310, 340, 370, 460, 490, 520, 550, 580, 610, 640, 730, 760, 790, 820, 850]
+  expect words_inside(stems(places, 180, 320) + strokes_of(box)) == [5, 7, 5]
+}
+
+test "a name in a box has the words that it has without one" {
+  name = written(each("Hannah", "Emma", "Ann Lee", "K"), scale: 1.6, gap: 20.0, top: 170.0).strokes
+  moved = name.map(it => Stroke { spots: it.spots.map(spot => Spot { ..spot, x: spot.x + 165 }) })
+  expect words_inside(moved + strokes_of(box)) == words_in(moved)
+}
+
+test "two lines in a border are read one after the other, and a full stop stays on its line" {
+  places = [400, 480, 560, 640, 720]
+  name = stems(places, 110, 230) + stems(places, 280, 400) + strokes_of("M 750 228")
+  border =
+    strokes_of(each(box, Border.oval.path, "M 750 40 L 1050 50 1050 450 150 450 150 50 750 40"))
+  expect letters_of(name + border).map(it => it.strokes)
+    == [[11], [0], [1], [2], [3], [4, 10], [5], [6], [7], [8], [9]]
+}
+
+test "a bar that's split from the middle of an H is in no border, so it can slide clear" {
+  lines = strokes_of("M 100 100 L 100 300 M 220 100 L 220 300 M 105 200 L 215 200")
+    .map(it => it.points(5.0))
+  expect borders_round([lines[0] + lines[1], lines[2]]) == [none, none]
 }

@@ -1,5 +1,6 @@
 // The colors that letters are painted in. They take them in turn, except where that would give one
 // color to two that press together.
+import ./borders { borders_round }
 import ./geometry { distance_to_line, rows_of }
 import ./skeleton { Skeleton }
 import ./spacing { shifts_of }
@@ -24,16 +25,21 @@ const bulge = 2.0
 // A skeleton has no air in it, so pumping can't change these.
 pub fn paints_of(skeletons: [Skeleton]) -> List<Paint> {
   claim result.size == skeletons.size
-  claim if rows_of(skeletons.map(it => it.bounds)).size <= 1 {
+  claim if is_one_line(skeletons) {
     every i, paint in result { paint == paints[i % 6] }
   }
 
-  is_one_line = rows_of(skeletons.map(it => it.bounds)).size <= 1
-  if is_one_line {
+  if is_one_line(skeletons) {
     return List.filled_by(skeletons.size, i => paints[turn_of(i)])
   }
 
   colors_for(neighbors_of(skeletons)).map(color => paints[color])
+}
+
+// A border can press on any letter, so it isn't part of the line that it's round.
+fn is_one_line(skeletons: [Skeleton]) -> Bool {
+  borders = borders_round(skeletons.map(it => it.bones))
+  rows_of(skeletons.map(it => it.bounds), borders: borders).size <= 1
 }
 
 fn turn_of(letter: Int) -> Int { letter.floor_mod(paints.size) }

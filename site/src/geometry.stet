@@ -153,12 +153,13 @@ pub fn union_of(boxes: [Bounds]) -> Bounds? {
 }
 
 // Sorts boxes into lines of writing, and gives their positions in the order that they'd be read.
-pub fn rows_of(boxes: [Bounds]) -> List<List<Int>> {
+// If `borders` says which border each is in, only those in the same one can share a line.
+pub fn rows_of(boxes: [Bounds], borders: [Int?] = []) -> List<List<Int>> {
   // Each box is in just one row, once.
   claim is_permutation(result.flat_map(row => row), range_list(0, boxes.size))
 
   var rows = List<(Bounds, List<Int>)>()
-  lines = lines_of(boxes)
+  lines = if borders.is_empty() { lines_of(boxes) } else { lines_within(boxes, borders) }
   positions = List.filled_by(boxes.size, i => i)
   prove positions == range_list(0, boxes.size)
   from_left = positions.sorted_by(i => boxes[i].middle().x)
@@ -193,6 +194,17 @@ pub fn rows_of(boxes: [Bounds]) -> List<List<Int>> {
 
 proof fn count_in_rows(rows: [List<Int>], x: Int) {
   claim rows.flat_map(row => row).count_of(x) == rows.sum(row => row.count_of(x))
+}
+
+fn lines_within(boxes: [Bounds], borders: [Int?]) -> List<Int> {
+  everyone = List.filled_by(boxes.size, i => i)
+  var lines = copy everyone
+  for border in Set.of(borders) {
+    members = everyone.filter(i => borders[i] == border)
+    for at, line in lines_of(members.map(i => boxes[i])) { lines[members[at]] = members[line] }
+  }
+
+  lines
 }
 
 // For each box, a number that it shares with the others in its line. A box joins the nearest one

@@ -1,4 +1,5 @@
 // Sorts strokes into letters. Their shapes suggest a grouping, and pins overrule it.
+import ./borders { borders_round }
 import ./geometry { Bounds, bounds_of, rows_of }
 import ./handwriting { Shape, host_of, joins_of, lines_of, shapes_of }
 import ./stroke { Stroke }
@@ -107,7 +108,7 @@ pub fn letters_of(strokes: [Stroke]) -> List<Letter> {
 
   owners = owners_of(strokes)
   letters = letters_by_owner(owners)
-  order = rows_of(letters.map(letter => bounds_of_letter(letter, strokes))).flatten()
+  order = rows_among(letters, strokes).flatten()
   in_order = order.map(i => letters[i])
   proof order_is_no_matter(letters, order, in_order, owners)
   proof together_by_owner(in_order, owners)
@@ -179,6 +180,15 @@ pub proof fn together_by_owner(letters: [Letter], owners: [Owner]) {
   claim every a in 0..owners.size {
     every b in 0..owners.size { are_together(letters, a, b) == (owners[a] == owners[b]) }
   }
+}
+
+// The positions of the letters in each line of writing. A border isn't in the lines that it's
+// round.
+pub fn rows_among(letters: [Letter], strokes: [Stroke]) -> List<List<Int>> {
+  claim is_permutation(result.flat_map(row => row), range_list(0, letters.size))
+
+  borders = borders_round(letters.map(it => it.strokes.flat_map(i => strokes[i].points(5.0))))
+  rows_of(letters.map(letter => bounds_of_letter(letter, strokes)), borders: borders)
 }
 
 pub fn bounds_of_letter(letter: Letter, strokes: [Stroke]) -> Bounds {

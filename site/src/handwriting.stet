@@ -1,5 +1,6 @@
 // Judges, from their shapes alone, which strokes belong together. Every distance here is a share of
 // the writing's typical height, so that small writing is read as large writing is.
+import ./borders { borders_round }
 import ./geometry { Bounds, Point, bounds_of, distance_to_line, length_of, rows_of }
 import ./lining { Line }
 import ./stroke { Stroke }
@@ -157,18 +158,20 @@ fn Shape.approach(self, other: Shape) -> (Point, F64) {
   (point, distance_to_line(point, other.points))
 }
 
-// The lines that the bodies are written on. A small letter that's all alone, such as an accent,
-// doesn't make one.
+// The lines that the bodies are written on. A border doesn't make one, and nor does a small letter
+// that's all alone, such as an accent.
 pub fn lines_of(shapes: [Shape], joins: [(Int, Int)]) -> List<Line> {
   boxes = joined_bounds(shapes, joins)
   bodies = List.filled_by(shapes.size, i => i).filter(i => shapes[i].kind == :body)
-  letters =
-    bodies.filter(i => bodies.first_where(j => boxes[j] == boxes[i]) == i).map(i => boxes[i])
-  marks = shapes.filter(shape => shape.is_speck()).map(shape => shape.bounds.middle())
-  rows_of(letters)
-    .map(row => row.map(i => letters[i]))
-    .filter(row => row.size > 1 or row[0].height() > 0.5)
-    .map(row => Line(bodies.filter(i => row.has(boxes[i])), row, marks))
+  firsts = bodies.filter(i => bodies.first_where(j => boxes[j] == boxes[i]) == i)
+  parts = firsts.map(i => bodies.filter(j => boxes[j] == boxes[i]))
+  letters = firsts.map(i => boxes[i])
+  borders = borders_round(parts.map(it => it.flat_map(i => shapes[i].points)))
+  dots = shapes.filter(shape => shape.is_speck()).map(shape => shape.bounds.middle())
+  rows_of(letters, borders: borders)
+    .map(row => row.filter(i => not borders.has(i)))
+    .filter(row => row.size > 1 or row.any(i => letters[i].height() > 0.5))
+    .map(row => Line(row.flat_map(i => parts[i]).sorted(), row.map(i => letters[i]), dots))
 }
 
 // A dot, or a bar that's short enough to be meant for one.

@@ -1,8 +1,8 @@
 // Works out what each of Arrange's gestures and buttons would do. Lengths are on the board, and
 // `picked` has all the strokes of the picked letters.
 import ./arrangement { Move, move_of }
-import ./geometry { Bounds, Point, bounds_of, distance_to_line, rows_of }
-import ./grouping { Letter }
+import ./geometry { Bounds, Point, bounds_of, distance_to_line }
+import ./grouping { Letter, rows_among }
 import ./handwriting { typical_of }
 import ./layout { Layout }
 import ./outline { trace }
@@ -69,7 +69,7 @@ pub fn resized(resizing: Resizing, picked: [Int], strokes: [Stroke]) -> List<Mov
 
 // The letters of each line, from the left.
 pub fn lines_of(letters: [Letter], strokes: [Stroke]) -> List<List<Letter>> {
-  rows_of(letters.map(it => box_of(it.strokes, strokes))).map(row => row.map(i => letters[i]))
+  rows_among(letters, strokes).map(row => row.map(i => letters[i]))
 }
 
 pub fn strokes_in(letters: [Letter]) -> List<Int> { letters.flat_map(it => it.strokes) }

@@ -1,13 +1,15 @@
 // Slides swelling letters along their row. Tight ones shoulder each other aside, and loose ones
 // huddle up, so that however a name was spaced, its letters end up fat and pressed together. Rows
 // that are in each other's way part.
+import ./borders { borders_round }
 import ./bumping { free_share }
-import ./geometry { Point, bounds_of, rows_of, union_of }
+import ./confining { confined }
+import ./geometry { Point, bounds_of, rows_of }
 import ./mold { Mold }
 import ./parting { partings_of }
 import ./skeleton { Skeleton, bulk_of }
 import ./swelling { Stance, full_swell }
-import ./words { spaces_among }
+import ./words { spaces_along }
 import ./wrapping { cells_high }
 
 // Neighbors are given this share of the room that they'd need to swell freely.
@@ -28,7 +30,53 @@ pub fn stances_of(molds: [Mold], swells: [F64]) -> List<Stance> {
   List.filled_by(molds.size, i => Stance { swell: swells[i], shift: shifts[i] })
 }
 
+// A border moves with all that's in it. Then those letters move as they would without it, as far as
+// there's room.
 pub fn shifts_of(skeletons: [Skeleton], swells: [F64]) -> List<Point> {
+  borders = borders_round(skeletons.map(it => it.bones))
+  everyone = List.filled_by(skeletons.size, i => i)
+  used = everyone.filter(i => borders.has(i)).sorted_by(i => -skeletons[i].bounds.width())
+  var shifts = skeletons.map(_ => Point {})
+  for border in [none] + used.map(i => some(i)) {
+    members = everyone.filter(i => borders[i] == border)
+    loads = members.map(i => everyone.filter(j => is_carried_by(j, i, borders)))
+    letters = List.filled_by(members.size, at => as_one(members[at], loads[at], skeletons, shifts))
+    var moves = free_shifts(letters, members.map(i => swells[i]))
+    if border is some(round) {
+      others = everyone.filter(i => not loads.any(load => load.has(i)))
+      berths = members.map(
+        i => squeeze * (skeletons[i].spread(swells[i]) + skeletons[round].spread(swells[round]))
+      )
+      moves = confined(letters, moves, as_one(round, others, skeletons, shifts), berths)
+    }
+
+    for at, load in loads {
+      for i in load { shifts[i] += moves[at] }
+    }
+  }
+
+  shifts
+}
+
+fn is_carried_by(letter: Int, carrier: Int, borders: [Int?]) -> Bool {
+  letter == carrier or (borders[letter] is some(border) and is_carried_by(border, carrier, borders))
+}
+
+// One letter's skeleton, with the lines of others added where they now are beside it.
+fn as_one(main: Int, parts: [Int], skeletons: [Skeleton], shifts: [Point]) -> Skeleton {
+  var whole = copy skeletons[main]
+  for i in parts {
+    if i == main { continue }
+    offset = shifts[i] - shifts[main]
+    whole.points.append(skeletons[i].points.map(point => point + offset))
+    whole.bones.append(skeletons[i].bones.map(bone => bone + offset))
+    whole.bounds = whole.bounds.union(skeletons[i].bounds.shifted(offset))
+  }
+
+  whole
+}
+
+fn free_shifts(skeletons: [Skeleton], swells: [F64]) -> List<Point> {
   rows = rows_of(skeletons.map(skeleton => skeleton.bounds))
   slides = slides_of(rows, skeletons, swells)
   (everyone, written) = (rows.flatten(), skeletons.map(_ => Point {}))
@@ -63,7 +111,8 @@ fn moved(shifts: [Point], moves: [Point], share: F64) -> List<Point> {
 fn slides_of(rows: [List<Int>], skeletons: [Skeleton], swells: [F64]) -> List<Point> {
   var slides = skeletons.map(_ => Point {})
   for row in rows {
-    shifts = shifts_along(row.map(i => Standing { skeleton: skeletons[i], swell: swells[i] }))
+    standings = row.map(i => Standing { skeleton: skeletons[i], swell: swells[i] })
+    shifts = shifts_along(standings, spaces_along(row, skeletons))
 
     // The row grows from its middle.
     for place, i in row { slides[i].x = shifts[place] - shifts[row.size - 1] / 2.0 }
@@ -74,8 +123,7 @@ fn slides_of(rows: [List<Int>], skeletons: [Skeleton], swells: [F64]) -> List<Po
 
 type Standing { skeleton: read Skeleton, swell: F64 }
 
-fn shifts_along(row: [Standing]) -> List<F64> {
-  spaces = spaces_among(gaps_in(row))
+fn shifts_along(row: [Standing], spaces: [Bool]) -> List<F64> {
   var shifts: List<F64> = [0.0]
   for i in 1..row.size {
     wanted =
@@ -92,19 +140,6 @@ fn shifts_along(row: [Standing]) -> List<F64> {
   }
 
   shifts
-}
-
-// The gaps between a row's letters, in thousandths of its own height, so that they're the same at
-// any size. Tall strokes count for more of that height, as they do in the whole name's.
-fn gaps_in(row: [Standing]) -> List<Int> {
-  heights = row.flat_map(it => it.skeleton.boxes).map(box => box.height())
-  height = max(heights.sum(it => it * it) / max(heights.sum(), 1.0), 1.0)
-  boxes = row.map(it => union_of(it.skeleton.boxes) else panic("a letter has no lines"))
-
-  // Without the hair, resizing could tip a gap that comes to a whole number.
-  List.filled_by(row.size - 1, i => {
-    (-1000.0 * boxes[i].shared_width(boxes[i + 1]) / height + 0.0001).floor().to_int_clamped()
-  })
 }
 
 // How far the right letter would have to move to be snug against the left one. It's none if they

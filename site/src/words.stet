@@ -1,8 +1,24 @@
 // Tells the spaces between a line's words from the gaps between its letters. A width here is in
 // thousandths of the line's height.
+import ./geometry { union_of }
+import ./skeleton { Skeleton }
+
+// Whether there's a space after each letter of a row but the last. Only the row's own height
+// counts, so its spaces are the same at any size.
+pub fn spaces_along(row: [Int], skeletons: [Skeleton]) -> List<Bool> {
+  // Tall strokes count for more, as they do in the whole name's height.
+  heights = row.flat_map(i => skeletons[i].boxes).map(box => box.height())
+  height = max(heights.sum(it => it * it) / max(heights.sum(), 1.0), 1.0)
+  boxes = row.map(i => union_of(skeletons[i].boxes) else panic("a letter has no lines"))
+
+  // Without the hair, resizing could tip a gap that comes to a whole number.
+  spaces_among(List.filled_by(row.size - 1, i => {
+    (-1000.0 * boxes[i].shared_width(boxes[i + 1]) / height + 0.0001).floor().to_int_clamped()
+  }))
+}
 
 // For each gap, whether it's a space.
-pub fn spaces_among(gaps: [Int]) -> List<Bool> {
+fn spaces_among(gaps: [Int]) -> List<Bool> {
   claim result.size == gaps.size
 
   // A clear space is kept, however many others there are, and however few letters are between them.

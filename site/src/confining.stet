@@ -1,0 +1,92 @@
+// Cuts down the moves of the letters in a border, to what there's room for.
+import ./bumping { free_share }
+import ./geometry { Point, rows_of }
+import ./skeleton { Skeleton }
+import ./words { spaces_along }
+
+// `wanted` is where the letters would go with no border. `wall` is all that's round them, and each
+// letter stops its `berth` sooner than it has to, which leaves it room to swell.
+pub fn confined(
+  letters: [Skeleton],
+  wanted: [Point],
+  wall: Skeleton,
+  berths: [F64],
+) -> List<Point> {
+  room = Room { skeletons: letters + [wall], berths: berths.list() }
+  (rows, written) = (rows_of(letters.map(it => it.bounds)), letters.map(_ => Point {}))
+  everyone = List.filled_by(letters.size, i => i)
+
+  var partings = copy written
+  if wanted.any(it => it.y != 0.0) {
+    leeways = everyone.map(i => room.leeway(i, Point {}, Point { y: 1.0 }))
+    partings = fitted(wanted.map(it => it.y), leeways).map(y => Point { y })
+  }
+
+  parting = free_share(everyone, letters, written, partings, :parting)
+  parted = partings.map(it => it * parting)
+
+  var slides = copy written
+  for row in rows {
+    leeways = row.map(i => room.leeway(i, parted[i], Point { x: 1.0 }))
+    along = fitted_along(row.map(i => wanted[i].x), spaces_along(row, letters), leeways)
+    for place, i in row { slides[i].x = along[place] }
+  }
+
+  sliding = free_share(everyone, letters, parted, slides, :sliding)
+  everyone.map(i => parted[i] + slides[i] * sliding)
+}
+
+// The wall is the last of the skeletons.
+data Room { skeletons: List<Skeleton>, berths: List<F64> }
+
+// How far a letter can go back, and how far forward.
+data Leeway { back: F64, forward: F64 }
+
+fn Room.leeway(self, letter: Int, start: Point, way: Point) -> Leeway {
+  Leeway { back: @reach(letter, start, -way), forward: @reach(letter, start, way) }
+}
+
+fn Room.reach(self, letter: Int, start: Point, way: Point) -> F64 {
+  wall = @skeletons.size - 1
+  far = @skeletons[wall].bounds.width() + @skeletons[wall].bounds.height()
+  shifts = List.filled_by(@skeletons.size, i => if i == letter { start } else { Point {} })
+  moves = List.filled_by(@skeletons.size, i => if i == letter { way * far } else { Point {} })
+  max(far * free_share([wall, letter], @skeletons, shifts, moves, :sliding) - @berths[letter], 0.0)
+}
+
+// Loose letters huddle up and spaces open first, and tight letters get the room that's left.
+fn fitted_along(wanted: [F64], spaces: [Bool], leeways: [Leeway]) -> List<F64> {
+  var urgent: List<F64> = [0.0]
+  for i, is_space in spaces {
+    push = wanted[i + 1] - wanted[i]
+    urgent.push(urgent[i] + (if is_space { push } else { min(push, 0.0) }))
+  }
+
+  centered = urgent.map(it => it - urgent[spaces.size] / 2.0)
+  first = fitted(centered, leeways)
+  left = List.filled_by(first.size, i => Leeway {
+    back: leeways[i].back + first[i],
+    forward: leeways[i].forward - first[i],
+  })
+
+  rest = fitted(List.filled_by(first.size, i => wanted[i] - centered[i]), left)
+  List.filled_by(first.size, i => first[i] + rest[i])
+}
+
+// As much of some moves as there's room for. If it's all on one side, they all shift that way.
+fn fitted(moves: [F64], leeways: [Leeway]) -> List<F64> {
+  var share = 1.0
+  for a, ahead in moves {
+    for b, behind in moves {
+      // Less than this is only rounding.
+      if ahead - behind > 1e-9 {
+        share = min(share, (leeways[a].forward + leeways[b].back) / (ahead - behind))
+      }
+    }
+  }
+
+  var shift = 0.0
+  for i, move in moves { shift = min(shift, leeways[i].forward - share * move) }
+  for i, move in moves { shift = max(shift, -leeways[i].back - share * move) }
+  moves.map(move => share * move + shift)
+}
