@@ -133,3 +133,8 @@ test "a bar that's split from the middle of an H is in no border, so it can slid
     .map(it => it.points(5.0))
   expect borders_round([lines[0] + lines[1], lines[2]]) == [none, none]
 }
+
+test "a space is kept in a box that has little room to spare" {
+  name = stems([250, 290, 330, 370, 465, 505, 545], 170, 330)
+  expect words_inside(name + strokes_of("M 180 50 L 615 50 615 450 180 450 180 52")) == [4, 3]
+}

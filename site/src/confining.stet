@@ -12,13 +12,13 @@ pub fn confined(
   wall: Skeleton,
   berths: [F64],
 ) -> List<Point> {
-  room = Room { skeletons: letters + [wall], berths: berths.list() }
+  walled = letters + [wall]
   (rows, written) = (rows_of(letters.map(it => it.bounds)), letters.map(_ => Point {}))
   everyone = List.filled_by(letters.size, i => i)
 
   var partings = copy written
   if wanted.any(it => it.y != 0.0) {
-    leeways = everyone.map(i => room.leeway(i, Point {}, Point { y: 1.0 }))
+    leeways = everyone.map(i => leeway_of(i, walled, Point {}, Point { y: 1.0 }).less(berths[i]))
     partings = fitted(wanted.map(it => it.y), leeways).map(y => Point { y })
   }
 
@@ -27,8 +27,13 @@ pub fn confined(
 
   var slides = copy written
   for row in rows {
-    leeways = row.map(i => room.leeway(i, parted[i], Point { x: 1.0 }))
-    along = fitted_along(row.map(i => wanted[i].x), spaces_along(row, letters), leeways)
+    leeways = row.map(i => leeway_of(i, walled, parted[i], Point { x: 1.0 }))
+    along = fitted_along(
+      row.map(i => wanted[i].x),
+      spaces_along(row, letters),
+      leeways,
+      row.map(i => berths[i]),
+    )
     for place, i in row { slides[i].x = along[place] }
   }
 
@@ -36,41 +41,46 @@ pub fn confined(
   everyone.map(i => parted[i] + slides[i] * sliding)
 }
 
-// The wall is the last of the skeletons.
-data Room { skeletons: List<Skeleton>, berths: List<F64> }
-
 // How far a letter can go back, and how far forward.
 data Leeway { back: F64, forward: F64 }
 
-fn Room.leeway(self, letter: Int, start: Point, way: Point) -> Leeway {
-  Leeway { back: @reach(letter, start, -way), forward: @reach(letter, start, way) }
+fn Leeway.less(self, berth: F64) -> Leeway {
+  Leeway { back: max(@back - berth, 0.0), forward: max(@forward - berth, 0.0) }
 }
 
-fn Room.reach(self, letter: Int, start: Point, way: Point) -> F64 {
-  wall = @skeletons.size - 1
-  far = @skeletons[wall].bounds.width() + @skeletons[wall].bounds.height()
-  shifts = List.filled_by(@skeletons.size, i => if i == letter { start } else { Point {} })
-  moves = List.filled_by(@skeletons.size, i => if i == letter { way * far } else { Point {} })
-  max(far * free_share([wall, letter], @skeletons, shifts, moves, :sliding) - @berths[letter], 0.0)
+// The wall is the last of the skeletons.
+fn leeway_of(letter: Int, walled: [Skeleton], start: Point, way: Point) -> Leeway {
+  Leeway { back: reach(letter, walled, start, -way), forward: reach(letter, walled, start, way) }
 }
 
-// Loose letters huddle up and spaces open first, and tight letters get the room that's left.
-fn fitted_along(wanted: [F64], spaces: [Bool], leeways: [Leeway]) -> List<F64> {
+fn reach(letter: Int, walled: [Skeleton], start: Point, way: Point) -> F64 {
+  wall = walled.size - 1
+  far = walled[wall].bounds.width() + walled[wall].bounds.height()
+  shifts = List.filled_by(walled.size, i => if i == letter { start } else { Point {} })
+  moves = List.filled_by(walled.size, i => if i == letter { way * far } else { Point {} })
+  far * free_share([wall, letter], walled, shifts, moves, :sliding)
+}
+
+// Loose letters huddle up and spaces open first, even if that takes most of the berths. Tight
+// letters get the room that's left.
+fn fitted_along(wanted: [F64], spaces: [Bool], leeways: [Leeway], berths: [F64]) -> List<F64> {
   var urgent: List<F64> = [0.0]
   for i, is_space in spaces {
     push = wanted[i + 1] - wanted[i]
     urgent.push(urgent[i] + (if is_space { push } else { min(push, 0.0) }))
   }
 
+  places = List.filled_by(wanted.size, i => i)
   centered = urgent.map(it => it - urgent[spaces.size] / 2.0)
-  first = fitted(centered, leeways)
-  left = List.filled_by(first.size, i => Leeway {
-    back: leeways[i].back + first[i],
-    forward: leeways[i].forward - first[i],
+  first = fitted(centered, places.map(i => leeways[i].less(berths[i] / 4.0)))
+  left = places.map(i => {
+    Leeway { back: leeways[i].back + first[i], forward: leeways[i].forward - first[i] }.less(
+      berths[i]
+    )
   })
 
-  rest = fitted(List.filled_by(first.size, i => wanted[i] - centered[i]), left)
-  List.filled_by(first.size, i => first[i] + rest[i])
+  rest = fitted(places.map(i => wanted[i] - centered[i]), left)
+  places.map(i => first[i] + rest[i])
 }
 
 // As much of some moves as there's room for. If it's all on one side, they all shift that way.
