@@ -29,7 +29,7 @@ It's written in Stet, whose pages are experimental. It has been tried only in Ch
 The proofs are about the shapes and lists that the page works out. That it shows, saves and prints
 them rightly is only tested, and so is that it never crashes or hangs. The tests write with 128
 glyphs, which are made-up handwriting with at least two ways to form each of the 52 letters.
-REVIEWS.md lists the bugs that are known.
+REVIEWS.md has what reviews have found.
 
 **Swelling never changes the number of letters, or the number of holes in any letter.**
 A letter's skin is a set of cells on a grid of its own, and it only takes a new cell if that opens
@@ -71,8 +71,9 @@ Each letter is wrapped on a card of its own, and arranging only moves and enlarg
 
 **Letters that press at full air have different colors.** Two that only meet through extra air, on
 different lines, may be alike.
-- Proved: a name that's read as one line takes the six colors in turn. On more lines, the choice of
-  one letter's color avoids those that its neighbors have so far, unless they have all six.
+- Proved: a name that's read as one line takes the six colors in turn. On more lines, or in a
+  border, the choice of one letter's color avoids those that its neighbors have so far, unless they
+  have all six.
 - Only tested: finding the neighbors, and that the finished colors differ, in generated names of two
   or three lines. That each step and the color guide show the same colors at any air.
 
@@ -85,8 +86,8 @@ different lines, may be alike.
   and beside any other, and that the finished letters press within a word and not across a space.
 
 **Letters in a border move as they would without it, as far as there's room.** This is only tested,
-on generated lines in square, oval and open borders. So is that they stay inside and overlap nothing,
-in boxes that leave little room.
+on generated lines in square, oval and open borders. So is that they stay inside and overlap
+nothing, in boxes that leave little room.
 
 **Two close lines part.** This is only tested, on generated pairs of lines: that each moves as a
 whole and without a jump, slides and presses as it would far from the other, and still presses on
@@ -191,7 +192,7 @@ work on to the next.
   letter of that line. Tails don't count as part of the line. Between two lines, a dot goes to the
   letter below unless it's twice as near to the line above. So a "!" whose dot is well below its
   line can still lose it, and an i can lose a dot that's up among the feet of the line above, or
-  beside a line of nothing but tails. A dot that touches a letter is that letter's.
+  beside a line of nothing but tails. A dot that all but touches a letter goes by its score alone.
 - A dash that floats over a letter, and reaches no other, is its dot or its tilde.
 - A dot stays apart from its stem, unless it's so near that their skins touch. A ring that's over
   three tenths of the height across needs a gap of an eighth. Pumping never closes a C into an O.
@@ -220,11 +221,12 @@ work on to the next.
   colors, as far as six allow. Pumping never changes a color, but writing and arranging can.
 - Letters slide along their line as they swell, until they press together. A clear space between
   words is kept.
-- A space is a gap that's over 2.2 times the line's usual one, and over 45% of the line's height.
-  A gap over twice that height is always one. The usual gap is the middle one, leaving out any that
-  are over both 60% of the height and three times the narrowest. So evenly spaced initials, such as
-  "J R", are one word unless they're far apart, and a very loose word with one tight pair is split.
-  Other lines have no part in this, so resizing a whole line leaves its spaces as they were.
+- A space is a gap between two letters' boxes that's over 2.2 times the line's usual one, and over
+  45% of the line's height. A gap over twice that height is always one. The usual gap is the middle
+  one, leaving out any that are over both 60% of the height and three times the narrowest. So evenly
+  spaced initials, such as "J R", are one word unless they're far apart, and a very loose word with
+  one tight pair is split. Other lines have no part in this, so resizing a whole line leaves its
+  spaces as they were.
 - A border is a shape that goes round a letter on every side, and is clear of it. It counts as a
   letter, but isn't in the lines that it's round, in Arrange or anywhere else. Its pieces have to be
   joined. If it slides, all that's in it goes along.

@@ -1,5 +1,7 @@
 # Reviews
 
+The five bugs below have been fixed. What's listed for the owner to decide is still open.
+
 ## 2027-01-09, of faaa0be
 
 Two bugs, both seen in the built page in Chromium. `written` is the helper in
