@@ -80,7 +80,7 @@ different lines, may be alike.
 **Pumping neither closes a clear space between words, nor opens one inside a word.**
 - Proved, of a line's gaps as they were measured: if they're all either narrow, or over three times
   that and over 60% of the height, the wide ones are spaces, however short the words are. If none is
-  over 2.2 times another, only one that's over twice the height is a space. A gap that's as wide as
+  over 2.2 times another, only one that's over three heights wide is a space. A gap that's as wide as
   a space is one too.
 - Only tested, on generated words: measuring the gaps, that a line has the same spaces at any size
   and beside any other, and that the finished letters press within a word and not across a space.
@@ -222,7 +222,7 @@ work on to the next.
 - Letters slide along their line as they swell, until they press together. A clear space between
   words is kept.
 - A space is a gap between two letters' boxes that's over 2.2 times the line's usual one, and over
-  45% of the line's height. A gap over twice that height is always one. The usual gap is the middle
+  45% of the line's height. A gap over three times that height is always one. The usual gap is the middle
   one, leaving out any that are over both 60% of the height and three times the narrowest. So evenly
   spaced initials, such as "J R", are one word unless they're far apart, and a very loose word with
   one tight pair is split. Other lines have no part in this, so resizing a whole line leaves its

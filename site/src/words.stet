@@ -23,12 +23,12 @@ fn spaces_among(gaps: [Int]) -> List<Bool> {
 
   // A clear space is kept, however many others there are, and however few letters are between them.
   claim every i, gap in gaps {
-    if gap > 2000 or is_clear_space(gap, gaps) { result[i] }
+    if gap > 3000 or is_clear_space(gap, gaps) { result[i] }
   }
 
   // A small gap is never a space. Nor is any in a word that's only loose or uneven.
   claim every i, gap in gaps {
-    if gap <= 450 or (gap <= 2000 and every other in gaps { 10 * gap <= 22 * other }) {
+    if gap <= 450 or (gap <= 3000 and every other in gaps { 10 * gap <= 22 * other }) {
       not result[i]
     }
   }
@@ -44,7 +44,7 @@ fn spaces_among(gaps: [Int]) -> List<Bool> {
   narrowest = gaps.min() else return []
   counted = gaps.filter(gap => gap <= max(3 * narrowest, 600)).sorted()
   usual = counted[(counted.size - 1) / 2]
-  gaps.map(gap => gap > 2000 or (gap > 450 and 10 * gap > 22 * usual))
+  gaps.map(gap => gap > 3000 or (gap > 450 and 10 * gap > 22 * usual))
 }
 
 // The line has wide gaps and narrow ones, with nothing in between, and this is one of the wide.

@@ -18,6 +18,14 @@ test "a word that's written loosely or unevenly presses together" {
   expect words_in(stems([200, 300, 440, 550, 700], 110, 390)) == [5]
 }
 
+test "so does one of short letters, which are twice their height apart" {
+  expect words_in(spaced([106; 5], [90.0, 45.0, 45.0, 45.0], 1.0, 100.0)) == [5]
+}
+
+test "initials that are far apart stay apart" {
+  expect words_in(stems([100, 560, 1020], 100, 250)) == [1, 1, 1]
+}
+
 // Any glyphs in a row, pinned so that small ones aren't dots. `gaps` are between their boxes, where
 // a capital is 100 high.
 fn spaced(choices: [u8], gaps: [F64], scale: F64, top: F64) -> List<Stroke> {
@@ -130,7 +138,7 @@ test "so does one whose gap is right on a limit" {
     [0, 20, 65, 85].list(),
     [0, 60, 120, 140].list(),
     [0, 90, 180, 210].list(),
-    [0, 200].list(),
+    [0, 300].list(),
   )
   line = stems(places.map(x => 400 + x), 110, 210)
   (resizing, words) = (each(Resizing.all), words_in(line + large_line()))
