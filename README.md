@@ -192,7 +192,8 @@ work on to the next.
   letter of that line. Tails don't count as part of the line. Between two lines, a dot goes to the
   letter below unless it's twice as near to the line above. So a "!" whose dot is well below its
   line can still lose it, and an i can lose a dot that's up among the feet of the line above, or
-  beside a line of nothing but tails. A dot that all but touches a letter goes by its score alone.
+  beside a line of nothing but tails. A dot that all but touches a letter goes by its score alone,
+  and so does one in two lines that are taken for one.
 - A dash that floats over a letter, and reaches no other, is its dot or its tilde.
 - A dot stays apart from its stem, unless it's so near that their skins touch. A ring that's over
   three tenths of the height across needs a gap of an eighth. Pumping never closes a C into an O.

@@ -3,7 +3,7 @@ import ./alphabet { Glyph, alphabet, between, drifting, glyph_for, written, writ
 import ./geometry { distance_to_line }
 import ./grouping { letters_of }
 import ./handling { ring }
-import ./handwriting { typical_height }
+import ./handwriting { joins_of, shapes_of, typical_height }
 import ./lettering { strokes_of }
 import ./stroke { Spot, Stroke }
 
@@ -60,6 +60,17 @@ fn are_clear(upper: [Stroke], lower: [Stroke]) -> Bool {
   lower.all(it => it.points(3.0).all(point => distance_to_line(point, above) >= clear))
 }
 
+// A tail that's further off can still join a letter under it, which no dot has any part in.
+fn are_joined_up(upper: [Stroke], lower: [Stroke]) -> Bool {
+  joins_of(shapes_of(upper + lower)).any(((a, b)) => (a < upper.size) != (b < upper.size))
+}
+
+fn expect_lines_kept(upper: [Stroke], lower: [Stroke]) {
+  for letter in groups(upper + lower) {
+    expect letter.all(i => i < upper.size) or letter.all(i => i >= upper.size)
+  }
+}
+
 test "no dot leaves its line, whatever is written over or under it" (
   lines: [Line; 2],
   drop: u8,
@@ -69,10 +80,42 @@ test "no dot leaves its line, whatever is written over or under it" (
   drift = between(-0.08, 0.08, slope)
   upper = drifting(lines[0].strokes(70.0), drift)
   lower = drifting(lines[1].strokes(between(215.0, 270.0, drop)), drift)
-  if not are_clear(upper, lower) { return }
-  for letter in groups(upper + lower) {
-    expect letter.all(i => i < upper.size) or letter.all(i => i >= upper.size)
-  }
+  if are_clear(upper, lower) and not are_joined_up(upper, lower) { expect_lines_kept(upper, lower) }
+}
+
+test "a low ! keeps its dot after a long f, on a line that runs downhill" {
+  upper = Line { choices: [3, 101, 0, 0], sign: :low_exclamation, place: 1, indent: 0 }
+  lower = Line { ..upper, choices: [0; 4] }
+  expect_lines_kept(drifting(upper.strokes(70.0), 0.064), drifting(lower.strokes(215.0), 0.064))
+}
+
+test "so does one after three tails of different lengths" {
+  upper = Line { choices: [18, 102, 102, 101], sign: :low_exclamation, place: 3, indent: 0 }
+  lower = Line { ..upper, choices: [0, 38, 38, 0], place: 2 }
+  expect_lines_kept(drifting(upper.strokes(70.0), 0.035), drifting(lower.strokes(215.0), 0.035))
+}
+
+test "a ! after a g is on its own line, under the long tail of another" {
+  upper = Line { choices: [0, 0, 0, 103], sign: :exclamation, place: 3, indent: 0 }
+  lower = Line { ..upper, choices: [0, 0, 0, 102] }
+  found = groups(drifting(upper.strokes(70.0) + lower.strokes(215.0), -0.08))
+  expect found.has([10, 11]) and found.has([22, 23])
+}
+
+test "a ! keeps its dot among letters whose strokes are all short" {
+  line = Line { choices: [24; 4], sign: :exclamation, place: 0, indent: 0 }
+  expect_lines_kept(drifting(line.strokes(70.0), -0.047), drifting(line.strokes(215.0), -0.047))
+}
+
+test "an A over the top bar of an I isn't taken for a !" {
+  upper = Line { choices: [0; 4], sign: :full_stop, place: 0, indent: 18 }
+  lower = Line { choices: [8, 0, 0, 0], sign: :exclamation, place: 0, indent: 0 }
+  expect_lines_kept(drifting(upper.strokes(70.0), -0.074), drifting(lower.strokes(215.0), -0.074))
+}
+
+test "a full stop stays with a wide E, though it's far from the stem" {
+  e = "M 100 40 L 100 190 M 100 40 L 230 40 M 100 115 L 220 115 M 100 190 L 230 190 M 265 187"
+  expect_lines_kept(strokes_of(e), strokes_of("M 180 260 L 180 410 M 265 260 L 265 410"))
 }
 
 test "an i or a j keeps its dot among the tails of the line above" {

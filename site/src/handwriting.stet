@@ -2,7 +2,7 @@
 // the writing's typical height, so that small writing is read as large writing is.
 import ./borders { borders_round }
 import ./geometry { Bounds, Point, bounds_of, distance_to_line, length_of, rows_of }
-import ./lining { Line }
+import ./lining { Line, down_to_dot }
 import ./stroke { Stroke }
 
 // A dot is anything small, such as an accent. A bar is flat. Both are marks, which need a body.
@@ -168,7 +168,7 @@ pub fn lines_of(shapes: [Shape], joins: [(Int, Int)]) -> List<Line> {
   letters = firsts.map(i => boxes[i])
   borders = borders_round(parts.map(it => it.flat_map(i => shapes[i].points)))
   dots = shapes.filter(shape => shape.is_speck()).map(shape => shape.bounds.middle())
-  rows_of(letters, borders: borders)
+  rows_of(letters.map(box => down_to_dot(box, letters, dots)), borders: borders)
     .map(row => row.filter(i => not borders.has(i)))
     .filter(row => row.size > 1 or row.any(i => letters[i].height() > 0.5))
     .map(row => Line(row.flat_map(i => parts[i]).sorted(), row.map(i => letters[i]), dots))

@@ -27,16 +27,28 @@ pub fn Line.new(take bodies: List<Int>, take letters: List<Bounds>, dots: [Point
 // there's an i below, but that's as long as the longest letter beside it.
 fn is_raised(box: Bounds, letters: [Bounds], dots: [Point]) -> Bool {
   longest = letters.filter(other => other != box).map(other => other.height()).max() else 0.0
-  box.width() < 0.7 * box.height()
-    and not (0.85 * box.height() < longest < 1.1 * box.height())
-    and dots.any(dot => aside(dot, box) < 0.1 and 0.0 < dot.y - box.bottom < 0.5)
+  dot_under(box, dots) is not none and not (0.85 * box.height() < longest < 1.1 * box.height())
+}
+
+fn dot_under(box: Bounds, dots: [Point]) -> Point? {
+  if box.width() >= 0.7 * box.height() { return none }
+  dots.first_where(dot => aside(dot, box) < 0.1 and 0.0 < dot.y - box.bottom < 0.6 * box.height())
+}
+
+// Without its dot, a "!" is hardly level with a y beside it, and could be put in another line. It
+// differs from a letter over the next line's dot, since the y is beside both its stem and its dot.
+pub fn down_to_dot(box: Bounds, letters: [Bounds], dots: [Point]) -> Bounds {
+  dot = dot_under(box, dots) else return box
+  is_spanned = letters.any(it => it.shared_height(box) > 0.3 * box.height() and it.bottom > dot.y)
+  if is_spanned { Bounds { ..box, bottom: dot.y } } else { box }
 }
 
 fn without_tails(letters: [Bounds], tallest: F64) -> List<Bounds> {
   (onward, back) = (tails_of(letters, tallest), tails_of(letters.reversed(), tallest).reversed())
-  List.filled_by(letters.size, i => Bounds {
-    ..letters[i],
-    bottom: letters[i].bottom - max(onward[i], back[i]),
+  List.filled_by(letters.size, i => {
+    // If it shows from both sides, the drift adds to one step what it takes from the other.
+    sides = if onward[i] > 0.0 and back[i] > 0.0 { 2.0 } else { 1.0 }
+    Bounds { ..letters[i], bottom: letters[i].bottom - (onward[i] + back[i]) / sides }
   })
 }
 
@@ -46,7 +58,9 @@ fn tails_of(letters: [Bounds], tallest: F64) -> List<F64> {
   for i in 1..letters.size {
     step = letters[i].bottom - letters[i - 1].bottom
     is_back_up = -step > tails[i - 1] / 3.0
-    tails.push(if step > 0.22 * tallest { step } else if is_back_up { 0.0 } else { tails[i - 1] })
+    tails.push(
+      if step > 0.2 * min(tallest, 1.0) { step } else if is_back_up { 0.0 } else { tails[i - 1] }
+    )
   }
 
   tails
@@ -56,13 +70,15 @@ fn aside(point: Point, box: Bounds) -> F64 {
   max(0.0, max(box.left - point.x, point.x - box.right))
 }
 
-pub fn Line.is_near(self, dot: Point) -> Bool { @letters.any(box => box.distance_to(dot) < 1.0) }
+// A letter's box leaves out its bars, so a full stop after an E is a long way from it.
+pub fn Line.is_near(self, dot: Point) -> Bool { @letters.any(box => box.distance_to(dot) < 1.3) }
 
 // How far a dot is off this line, if `host` is what it would join there. It's negative for one
 // that's among the letters. Dots usually go over letters, so that way counts for half.
 pub fn Line.miss(self, dot: Point, host: Bounds) -> F64 {
-  nearest = @standing.min_by(box => aside(dot, box)) else panic("a line has no letters")
-  below = dot.y - nearest.bottom
+  // Tails differ in length, so one letter's foot is only a guess.
+  feet = @standing.sorted_by(box => aside(dot, box)).first_items(2).map(box => box.bottom)
+  below = dot.y - (feet.max() else panic("a line has no letters"))
   is_under_top = @letters.any(box => box.top + steepest_drift * aside(dot, box) < dot.y)
   if is_under_top { below } else { max(below, max((host.top - dot.y) / 2.0, slack)) }
 }
