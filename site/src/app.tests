@@ -1,5 +1,8 @@
+import json
 import test_tabs { BrowserTab, css, open_blank_tab, open_tab }
+import ./banner { Banner }
 import ./gestures { draw, open_sample, tally }
+import ./lettering { strokes_of }
 
 with test_tabs
 
@@ -131,6 +134,13 @@ test "a lone dot, or a stroke that runs off the board, goes through every step" 
   tab.click("Get the outlines")
   tab.click("Save the outlines")
   expect tally(tab) == "1 letter, 0 holes" and not tab.downloads()[0].text().contains("NaN")
+}
+
+test "a stroke that runs off the board ends at its edge" {
+  tab = empty_board()
+  draw(tab, [(1100.0, 300.0), (1150.0, 400.0), (1230.0, 530.0)])
+  kept = json.decode<Banner>(tab.stored(:local, "banner") else panic("nothing was kept"))
+  expect kept.strokes == strokes_of("M 1100 300 L 1150 400 1200 500")
 }
 
 test "random use breaks nothing" {

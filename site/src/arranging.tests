@@ -88,6 +88,15 @@ test "a letter follows a finger, which a second can't disturb, and goes back if 
   expect lefts(tab) == [if is_finished { 400.0 } else { 300.0 }, 500.0, 700.0]
 }
 
+test "the mouse takes over from a palm that's resting on another letter" {
+  tab = open_arranging(strokes_of(three_stems))
+  tab.finger_down(css(".board"), 700.0, 200.0)
+  draw(tab, [(300.0, 200.0), (400.0, 200.0)])
+  tab.finger_move(css(".board"), 900.0, 200.0)
+  tab.finger_up()
+  expect lefts(tab) == [400.0, 500.0, 700.0]
+}
+
 test "Escape or Undo in the middle of a drag calls it off" {
   tab = open_arranging(strokes_of(three_stems))
   draw(tab, [(700.0, 200.0), (800.0, 200.0)])

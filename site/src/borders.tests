@@ -138,3 +138,37 @@ test "a space is kept in a box that has little room to spare" {
   name = stems([250, 290, 330, 370, 465, 505, 545], 170, 330)
   expect words_inside(name + strokes_of("M 180 50 L 615 50 615 450 180 450 180 52")) == [4, 3]
 }
+
+// A box in one stroke, which stops just short of where it began.
+fn box_from(left: Int, top: Int, right: Int, bottom: Int) -> List<Stroke> {
+  strokes_of("M {left} {top} L {right} {top} {right} {bottom} {left} {bottom} {left} {top + 2}")
+}
+
+fn is_in_hole_of(border: [Loop], letter: [Loop]) -> Bool {
+  holes = border.filter(it => it.area() < 0.0)
+  letter.all(edge => edge.points.all(point => is_inside(point, holes)))
+}
+
+test "letters press together in a box that's in another" {
+  boxes = box_from(350, 100, 850, 400) + box_from(100, 10, 1100, 490)
+  strokes = stems([540, 600, 660], 180, 320) + boxes
+  expect letters_of(strokes).map(it => it.strokes) == [[4], [3], [0], [1], [2]]
+  molds = molds_of(strokes)
+  outlines = outlines_of(molds, molds.map(_ => full_swell))
+  expect outlines.map(it => it.count(edge => edge.area() < 0.0)) == [1, 1, 0, 0, 0]
+  expect words_among(outlines[2..]) == [3] and overlaps_among(outlines) == []
+  expect is_in_hole_of(outlines[0], outlines[1])
+  expect outlines[2..].all(it => is_in_hole_of(outlines[1], it))
+}
+
+test "a box slides up to a letter beside it, and takes its own letters along" {
+  inside = stems([650, 710, 770], 170, 330)
+  strokes = stems([150], 100, 400) + inside + box_from(400, 50, 1020, 450)
+  expect letters_of(strokes).map(it => it.strokes) == [[0], [4], [1], [2], [3]]
+  molds = molds_of(strokes)
+  outlines = outlines_of(molds, molds.map(_ => full_swell))
+  expect outlines.map(it => it.count(edge => edge.area() < 0.0)) == [0, 1, 0, 0, 0]
+  expect words_among(outlines[..2]) == [2] and not is_in_hole_of(outlines[1], outlines[0])
+  expect words_among(outlines[2..]) == [3] and overlaps_among(outlines) == []
+  expect outlines[2..].all(it => is_in_hole_of(outlines[1], it))
+}

@@ -5,6 +5,7 @@ import ./grouping { letters_of }
 import ./handling { ring }
 import ./handwriting { joins_of, shapes_of, typical_height }
 import ./lettering { strokes_of }
+import ./pressing { molds_of }
 import ./stroke { Spot, Stroke }
 
 fn groups(strokes: [Stroke]) -> List<List<Int>> { letters_of(strokes).map(it => it.strokes) }
@@ -28,6 +29,14 @@ test "an i keeps its dot when the line above is close" {
   upper = "{two_stems} M 260 40 L 260 190"
   lower = "M 100 225 L 100 375 M 180 225 L 180 375 M 260 294 L 260 375 M 260 255"
   expect groups(strokes_of("{upper} {lower}")) == [[0], [1], [2], [3], [4], [5, 6]]
+}
+
+test "both dots of an umlaut stay with their ring, under the stems of the line above" {
+  upper = strokes_of("{two_stems} M 260 40 L 260 190")
+  umlaut = [ring(220.0, 370.0, 40.0)] + strokes_of("M 205 295 M 235 295")
+  strokes = upper + strokes_of("M 100 260 L 100 410") + umlaut + strokes_of("M 340 260 L 340 410")
+  expect groups(strokes) == [[0], [1], [2], [3], [4, 5, 6], [7]]
+  expect molds_of(strokes).map(it => it.wrapped.skin.hole_count()) == [0, 0, 0, 0, 1, 0]
 }
 
 // Things that have a dot, or are one.

@@ -26,6 +26,16 @@ test "initials that are far apart stay apart" {
   expect words_in(stems([100, 560, 1020], 100, 250)) == [1, 1, 1]
 }
 
+test "a gap is a space once it's over 45% of the height, and 2.2 times the usual one" {
+  expect words_in(stems([400, 420, 465, 485], 200, 300)) == [4]
+  expect words_in(stems([400, 420, 466, 486], 200, 300)) == [2, 2]
+}
+
+test "a line's only gap is a space once it's over three heights" {
+  expect words_in(stems([400, 700], 200, 300)) == [2]
+  expect words_in(stems([400, 701], 200, 300)) == [1, 1]
+}
+
 // Any glyphs in a row, pinned so that small ones aren't dots. `gaps` are between their boxes, where
 // a capital is 100 high.
 fn spaced(choices: [u8], gaps: [F64], scale: F64, top: F64) -> List<Stroke> {
