@@ -143,7 +143,7 @@ view Handle(number: Int, letter: Letter, carried: Point) {
 
 pub view Controls() {
   live strokes = studio.banner.strokes
-  live lines = moves.lines_of(studio.letters, @strokes)
+  live lines = moves.letters_by_line(studio.letters, @strokes)
   live holes = moves.holes_of(studio.laid_out)
 
   <div class="tools">

@@ -1,7 +1,7 @@
 // The colors that letters are painted in. They take them in turn, except where that would give one
 // color to two that press together.
-import ./borders { borders_round }
-import ./geometry { distance_to_line, rows_of }
+import ./geometry { distance_to_line }
+import ./lines { reading_of }
 import ./skeleton { Skeleton }
 import ./spacing { shifts_of }
 import ./swelling { full_swell }
@@ -38,8 +38,7 @@ pub fn paints_of(skeletons: [Skeleton]) -> List<Paint> {
 
 // A border can press on any letter, so it isn't part of the line that it's round.
 fn is_one_line(skeletons: [Skeleton]) -> Bool {
-  borders = borders_round(skeletons.map(it => it.bones))
-  rows_of(skeletons.map(it => it.bounds), borders: borders).size <= 1
+  reading_of(skeletons.map(it => it.bounds), skeletons.map(it => it.bones)).lines.size <= 1
 }
 
 fn turn_of(letter: Int) -> Int { letter.floor_mod(paints.size) }

@@ -1,6 +1,7 @@
 // Cuts down the moves of the letters in a border, to what there's room for.
 import ./bumping { free_share }
-import ./geometry { Point, rows_of }
+import ./geometry { Point }
+import ./lines { lines_of }
 import ./skeleton { Skeleton }
 import ./words { spaces_along }
 
@@ -13,7 +14,7 @@ pub fn confined(
   berths: [F64],
 ) -> List<Point> {
   walled = letters + [wall]
-  (rows, written) = (rows_of(letters.map(it => it.bounds)), letters.map(_ => Point {}))
+  (lines, written) = (lines_of(letters.map(it => it.bounds)), letters.map(_ => Point {}))
   everyone = List.filled_by(letters.size, i => i)
 
   var partings = copy written
@@ -26,15 +27,15 @@ pub fn confined(
   parted = partings.map(it => it * parting)
 
   var slides = copy written
-  for row in rows {
-    leeways = row.map(i => leeway_of(i, walled, parted[i], Point { x: 1.0 }))
+  for line in lines {
+    leeways = line.map(i => leeway_of(i, walled, parted[i], Point { x: 1.0 }))
     along = fitted_along(
-      row.map(i => wanted[i].x),
-      spaces_along(row, letters),
+      line.map(i => wanted[i].x),
+      spaces_along(line, letters),
       leeways,
-      row.map(i => berths[i]),
+      line.map(i => berths[i]),
     )
-    for place, i in row { slides[i].x = along[place] }
+    for place, i in line { slides[i].x = along[place] }
   }
 
   sliding = free_share(everyone, letters, parted, slides, :sliding)

@@ -1,4 +1,4 @@
-// Points, boxes and lines in the plane, with y pointing down.
+// Points, boxes and chains of points in the plane, with y pointing down.
 
 pub data Point { x: F64 = 0.0, y: F64 = 0.0 }
 pub Point is vector
@@ -93,11 +93,6 @@ pub fn Bounds.shared_height(self, other: Bounds) -> F64 {
   min(@bottom, other.bottom) - max(@top, other.top)
 }
 
-// Whether the boxes share enough of their height to be on one line of writing.
-pub fn Bounds.is_level_with(self, other: Bounds) -> Bool {
-  @shared_height(other) >= 0.4 * min(@height(), other.height())
-}
-
 pub fn Bounds.meets(self, other: Bounds) -> Bool {
   @shared_width(other) >= 0.0 and @shared_height(other) >= 0.0
 }
@@ -150,102 +145,4 @@ pub fn union_of(boxes: [Bounds]) -> Bounds? {
   var all = try boxes.first()
   for box in boxes { all = all.union(box) }
   all
-}
-
-// Sorts boxes into lines of writing, and gives their positions in the order that they'd be read.
-// If `borders` says which border each is in, only those in the same one can share a line.
-pub fn rows_of(boxes: [Bounds], borders: [Int?] = []) -> List<List<Int>> {
-  // Each box is in just one row, once.
-  claim is_permutation(result.flat_map(row => row), range_list(0, boxes.size))
-
-  var rows = List<(Bounds, List<Int>)>()
-  lines = if borders.is_empty() { lines_of(boxes) } else { lines_within(boxes, borders) }
-  positions = List.filled_by(boxes.size, i => i)
-  prove positions == range_list(0, boxes.size)
-  from_left = positions.sorted_by(i => boxes[i].middle().x)
-  for at, i in from_left {
-    invariant every x: Int {
-      rows.sum(row => row.1.count_of(x)) == from_left[..at].count_of(x)
-    }
-
-    if edit rows.first_where(row => lines[row.1[0]] == lines[i]) is some(row) {
-      row.1.push(i)
-    } else {
-      rows.push((boxes[i], [i]))
-    }
-  }
-
-  // The proof counts how often each position occurs, which no sort changes.
-  downward = rows.sorted_by(row => row.0.top)
-  prove every x: Int {
-    downward.sum(row => row.1.count_of(x)) == from_left.count_of(x)
-  }
-
-  read_out = downward.map(row => row.1)
-  prove every x: Int {
-    read_out.flat_map(row => row).count_of(x) == from_left.count_of(x)
-  } by {
-    count_in_rows(read_out, x)
-  }
-
-  prove is_permutation(read_out.flat_map(row => row), from_left)
-  read_out
-}
-
-proof fn count_in_rows(rows: [List<Int>], x: Int) {
-  claim rows.flat_map(row => row).count_of(x) == rows.sum(row => row.count_of(x))
-}
-
-fn lines_within(boxes: [Bounds], borders: [Int?]) -> List<Int> {
-  everyone = List.filled_by(boxes.size, i => i)
-  var lines = copy everyone
-  for border in Set.of(borders) {
-    members = everyone.filter(i => borders[i] == border)
-    for at, line in lines_of(members.map(i => boxes[i])) { lines[members[at]] = members[line] }
-  }
-
-  lines
-}
-
-// For each box, a number that it shares with the others in its line. A box joins the nearest one
-// that it's beside, so a line goes where the hand drifts.
-fn lines_of(boxes: [Bounds]) -> List<Int> {
-  var lines = List.filled_by(boxes.size, i => i)
-
-  // Small boxes go last, since a dot between two lines can be level with both.
-  tallest = boxes.map(box => box.height()).max() else 0.0
-  in_turn = lines.sorted_by(i => (boxes[i].height() < 0.3 * tallest, boxes[i].middle().x))
-  for at, i in in_turn {
-    nearest = in_turn[..at]
-      .filter(j => could_share_line(boxes[i], boxes[j], boxes))
-      .min_by(j => remoteness(boxes[i], boxes[j]))
-    if nearest is some(j) { lines[i] = lines[j] }
-  }
-
-  lines
-}
-
-// The less level two boxes are, the further apart they count as being. So a tail that hangs deep
-// into the next line stays in its own.
-fn remoteness(a: Bounds, b: Bounds) -> F64 {
-  shorter = min(a.height(), b.height())
-  stray = (shorter - a.shared_height(b)) / max(shorter, 1.0)
-  a.middle().distance_to(b.middle()) * (1.0 + 2.0 * min(stray, 0.75))
-}
-
-// On a steep drift, a tail can hang too low to be level with its neighbor. That looks like a tail
-// that hangs into a second line, except that there's no other writing over or under them.
-fn could_share_line(a: Bounds, b: Bounds, boxes: [Bounds]) -> Bool {
-  if a.shared_height(b) >= 0.5 * min(a.height(), b.height()) { return true }
-  a.shared_height(b) > 0.0
-    and (a.is_level_with(b) or a.grown(a.height()).meets(b))
-    and not boxes.any(
-      other => (other.is_level_with(a) and is_stacked_on(other, b))
-        or (other.is_level_with(b) and is_stacked_on(other, a))
-    )
-}
-
-// It's wholly above or below the box, and near it.
-fn is_stacked_on(other: Bounds, box: Bounds) -> Bool {
-  other.shared_height(box) < 0.0 and box.grown(box.height()).meets(other)
 }

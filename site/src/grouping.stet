@@ -1,7 +1,7 @@
 // Sorts strokes into letters. Their shapes suggest a grouping, and pins overrule it.
-import ./borders { borders_round }
-import ./geometry { Bounds, bounds_of, rows_of }
-import ./handwriting { Shape, host_of, joins_of, lines_of, shapes_of }
+import ./geometry { Bounds, bounds_of }
+import ./handwriting { Shape, host_of, joins_of, measured_lines, shapes_of }
+import ./lines { reading_of }
 import ./stroke { Stroke }
 
 // Two strokes are in the same letter if they have the same owner.
@@ -35,7 +35,7 @@ pub fn owners_of(strokes: [Stroke]) -> List<Owner> {
   var owners = List.filled_by(strokes.size, i => first_owner(strokes[i], i))
   joins = joins_of(shapes)
   for (a, b) in joins { merge(edit owners, a, b) }
-  lines = lines_of(shapes, joins)
+  lines = measured_lines(shapes, joins)
   for i, shape in shapes {
     if shape.kind == :body or strokes[i].pin is not none { continue }
     if host_of(shapes, lines, shape) is some(host) { owners[i] = owners[host] }
@@ -46,7 +46,7 @@ pub fn owners_of(strokes: [Stroke]) -> List<Owner> {
 
 // The body that `owners_of` finds for a mark, for claims to speak of.
 pub fn host_among(shapes: [Shape], mark: Shape) -> Int? {
-  host_of(shapes, lines_of(shapes, joins_of(shapes)), mark)
+  host_of(shapes, measured_lines(shapes, joins_of(shapes)), mark)
 }
 
 fn first_owner(stroke: Stroke, index: Int) -> Owner {
@@ -108,7 +108,7 @@ pub fn letters_of(strokes: [Stroke]) -> List<Letter> {
 
   owners = owners_of(strokes)
   letters = letters_by_owner(owners)
-  order = rows_among(letters, strokes).flatten()
+  order = lines_among(letters, strokes).flatten()
   in_order = order.map(i => letters[i])
   proof order_is_no_matter(letters, order, in_order, owners)
   proof together_by_owner(in_order, owners)
@@ -184,11 +184,11 @@ pub proof fn together_by_owner(letters: [Letter], owners: [Owner]) {
 
 // The positions of the letters in each line of writing. A border isn't in the lines that it's
 // round.
-pub fn rows_among(letters: [Letter], strokes: [Stroke]) -> List<List<Int>> {
-  claim is_permutation(result.flat_map(row => row), range_list(0, letters.size))
+pub fn lines_among(letters: [Letter], strokes: [Stroke]) -> List<List<Int>> {
+  claim is_permutation(result.flat_map(line => line), range_list(0, letters.size))
 
-  borders = borders_round(letters.map(it => it.strokes.flat_map(i => strokes[i].points(5.0))))
-  rows_of(letters.map(letter => bounds_of_letter(letter, strokes)), borders: borders)
+  inks = letters.map(it => it.strokes.flat_map(i => strokes[i].points(5.0)))
+  reading_of(letters.map(letter => bounds_of_letter(letter, strokes)), inks).lines
 }
 
 pub fn bounds_of_letter(letter: Letter, strokes: [Stroke]) -> Bounds {

@@ -359,46 +359,9 @@ test "a name that drifts uphill is still read from left to right" {
   expect groups(drifting(name.strokes, -0.13)) == name.letters
 }
 
-test "one line or two are told apart, however they drift or sag" (
-  lines: ([u8; 8], [u8; 8]?),
-  gap: u8,
-  drift: (u8, u8),
-) {
-  (slope, sag) = (between(-0.15, 0.15, drift.0), between(-20.0, 20.0, drift.1))
-  var boxes = List<Bounds>(), rows = List<List<Int>>()
-  for i, line in [some(lines.0), lines.1] {
-    glyphs = (line else continue).map(glyph_for)
-    top = 110.0 + 150.0 * F64(i) - 500.0 * slope
-    word = written_with(glyphs, scale: 0.9, gap: between(14.0, 50.0, gap), top: top)
-    strokes = drifting(word.strokes, slope, sag: sag)
-    rows.push(List.filled_by(8, place => boxes.size + place))
-    for letter in word.letters {
-      boxes.push(bounds_of_letter(Letter { strokes: letter, is_pinned: false }, strokes))
-    }
-  }
-
-  expect rows_of(boxes) == rows
-}
-
-test "a dot that's a letter of its own is in the line beside it, and ties no two lines together" {
-  strokes = strokes_of(
-    "M 10 30 M 40 60 L 40 110 M 70 10 L 70 150 M 140 60 L 140 110 M 90 140 M 110 130 L 110 230"
-  )
-  boxes = strokes.map(stroke => bounds_of(stroke.spots.map(spot => spot.point())))
-  expect rows_of(boxes) == [[0, 1, 2, 3], [4, 5]]
-}
-
 test "a tail that hangs into the next line doesn't make one line of the two" {
   upper = "M 0 0 L 0 100 M 30 45 L 30 135 M 90 45 L 90 100"
   expect groups_in("{upper} M 60 103 L 60 203 M 120 148 L 120 203") == [[0], [1], [2], [3], [4]]
-}
-
-test "nor does one that hangs halfway down it, wherever that line begins" {
-  upper = "M 0 0 L 0 100 M 130 0 L 130 100 M 260 0 L 260 {each(165, 174)}"
-  left = each(20, 130, 200, 240)
-  lower = [0, 110, 220].map(x => "M {left + x} 125 L {left + x} 225").join(" ")
-  boxes = strokes_of("{upper} {lower}").map(it => bounds_of(it.spots.map(spot => spot.point())))
-  expect rows_of(boxes) == [[0, 1, 2], [3, 4, 5]]
 }
 
 test "an H stays one letter when a stem is gone over again" {

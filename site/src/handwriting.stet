@@ -1,7 +1,7 @@
 // Judges, from their shapes alone, which strokes belong together. Every distance here is a share of
 // the writing's typical height, so that small writing is read as large writing is.
-import ./borders { borders_round }
-import ./geometry { Bounds, Point, bounds_of, distance_to_line, length_of, rows_of }
+import ./geometry { Bounds, Point, bounds_of, distance_to_line, length_of }
+import ./lines { are_level, reading_of }
 import ./lining { Line, down_to_dot }
 import ./stroke { Stroke }
 
@@ -160,18 +160,19 @@ fn Shape.approach(self, other: Shape) -> (Point, F64) {
 
 // The lines that the bodies are written on. A border doesn't make one, and nor does a small letter
 // that's all alone, such as an accent.
-pub fn lines_of(shapes: [Shape], joins: [(Int, Int)]) -> List<Line> {
+pub fn measured_lines(shapes: [Shape], joins: [(Int, Int)]) -> List<Line> {
   boxes = joined_bounds(shapes, joins)
   bodies = List.filled_by(shapes.size, i => i).filter(i => shapes[i].kind == :body)
   firsts = bodies.filter(i => bodies.first_where(j => boxes[j] == boxes[i]) == i)
   parts = firsts.map(i => bodies.filter(j => boxes[j] == boxes[i]))
   letters = firsts.map(i => boxes[i])
-  borders = borders_round(parts.map(it => it.flat_map(i => shapes[i].points)))
+  inks = parts.map(it => it.flat_map(i => shapes[i].points))
   dots = shapes.filter(shape => shape.is_speck()).map(shape => shape.bounds.middle())
-  rows_of(letters.map(box => down_to_dot(box, letters, dots)), borders: borders)
-    .map(row => row.filter(i => not borders.has(i)))
-    .filter(row => row.size > 1 or row.any(i => letters[i].height() > 0.5))
-    .map(row => Line(row.flat_map(i => parts[i]).sorted(), row.map(i => letters[i]), dots))
+  reading = reading_of(letters.map(box => down_to_dot(box, letters, dots)), inks)
+  reading.lines
+    .map(line => line.filter(i => not reading.borders.has(i)))
+    .filter(line => line.size > 1 or line.any(i => letters[i].height() > 0.5))
+    .map(line => Line(line.flat_map(i => parts[i]).sorted(), line.map(i => letters[i]), dots))
 }
 
 // A dot, or a bar that's short enough to be meant for one.
@@ -319,7 +320,7 @@ fn are_on_two_lines(a: Bounds, b: Bounds, bodies: [Bounds]) -> Bool {
 
 // Two that are both small may just be the rings over two i's.
 fn are_in_line(a: Bounds, b: Bounds) -> Bool {
-  a.is_level_with(b) and max(a.height(), b.height()) > 0.5
+  are_level(a, b) and max(a.height(), b.height()) > 0.5
 }
 
 fn are_one_letter(a: Shape, b: Shape, shapes: [Shape]) -> Bool {

@@ -6,11 +6,11 @@ const points_in_curve = 16
 
 // Reads a path such as "M 0 0 L 0 9 C 5 9 5 0 0 0", where each M begins a stroke.
 pub fn strokes_of(path: Str, origin: Point = Point {}, scale: F64 = 1.0) -> List<Stroke> {
-  lines_of(path)
+  points_along(path)
     .map(line => Stroke { spots: line.map(point => Spot.nearest(origin + point * scale)) })
 }
 
-fn lines_of(path: Str) -> List<List<Point>> {
+fn points_along(path: Str) -> List<List<Point>> {
   var lines = List<List<Point>>(), command = "M", given = List<Point>(), x: F64? = none
   for word in path.words() {
     number = word.to_float() else {

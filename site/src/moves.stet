@@ -2,7 +2,7 @@
 // `picked` has all the strokes of the picked letters.
 import ./arrangement { Move, move_of }
 import ./geometry { Bounds, Point, bounds_of, distance_to_line }
-import ./grouping { Letter, rows_among }
+import ./grouping { Letter, lines_among }
 import ./handwriting { typical_of }
 import ./layout { Layout }
 import ./outline { trace }
@@ -68,8 +68,8 @@ pub fn resized(resizing: Resizing, picked: [Int], strokes: [Stroke]) -> List<Mov
 }
 
 // The letters of each line, from the left.
-pub fn lines_of(letters: [Letter], strokes: [Stroke]) -> List<List<Letter>> {
-  rows_among(letters, strokes).map(row => row.map(i => letters[i]))
+pub fn letters_by_line(letters: [Letter], strokes: [Stroke]) -> List<List<Letter>> {
+  lines_among(letters, strokes).map(line => line.map(i => letters[i]))
 }
 
 pub fn strokes_in(letters: [Letter]) -> List<Int> { letters.flat_map(it => it.strokes) }

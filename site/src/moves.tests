@@ -21,7 +21,7 @@ fn presses_until_off(edit banner: Banner, resizing: Resizing, picked: [Int]) -> 
 }
 
 fn lines_in(banner: Banner) -> List<List<Letter>> {
-  lines_of(layout_of(writing_of(banner)).letters, banner.strokes)
+  letters_by_line(layout_of(writing_of(banner)).letters, banner.strokes)
 }
 
 fn ring_between_stems(radius: F64) -> Banner {

@@ -12,13 +12,13 @@ const squeeze = 0.25
 // would jump as a tail slid by.
 const steepness = 3.0
 
-// For each letter, the move that takes its whole row clear of the others. The top row is first.
-pub fn partings_of(rows: [List<Int>], skeletons: [Skeleton], stances: [Stance]) -> List<Point> {
+// For each letter, the move that takes its whole line clear of the others. The top line is first.
+pub fn partings_of(lines: [List<Int>], skeletons: [Skeleton], stances: [Stance]) -> List<Point> {
   // Either line could give way, so each goes half as far as it would have to alone.
-  var downs = rows.map(_ => 0.0), ups = rows.map(_ => 0.0)
+  var downs = lines.map(_ => 0.0), ups = lines.map(_ => 0.0)
   pushes = List.filled_by(
-    rows.size,
-    lower => rows[..lower].map(upper => push_between(upper, rows[lower], skeletons, stances)),
+    lines.size,
+    lower => lines[..lower].map(upper => push_between(upper, lines[lower], skeletons, stances)),
   )
   for lower, from_above in pushes {
     for upper, push in from_above { downs[lower] = max(downs[lower], downs[upper] + push) }
@@ -29,14 +29,14 @@ pub fn partings_of(rows: [List<Int>], skeletons: [Skeleton], stances: [Stance]) 
   }
 
   var partings = skeletons.map(_ => Point {})
-  for level, row in rows {
-    for i in row { partings[i].y = (downs[level] - ups[level]) / 2.0 }
+  for level, line in lines {
+    for i in line { partings[i].y = (downs[level] - ups[level]) / 2.0 }
   }
 
   partings
 }
 
-// How far the lower row would have to move down. It's negative if there's room to spare.
+// How far the lower line would have to move down. It's negative if there's room to spare.
 fn push_between(upper: [Int], lower: [Int], skeletons: [Skeleton], stances: [Stance]) -> F64 {
   var push = -F64.infinity()
   for i in upper {

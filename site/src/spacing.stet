@@ -1,10 +1,11 @@
-// Slides swelling letters along their row. Tight ones shoulder each other aside, and loose ones
-// huddle up, so that however a name was spaced, its letters end up fat and pressed together. Rows
+// Slides swelling letters along their line. Tight ones shoulder each other aside, and loose ones
+// huddle up, so that however a name was spaced, its letters end up fat and pressed together. Lines
 // that are in each other's way part.
 import ./borders { borders_round }
 import ./bumping { free_share }
 import ./confining { confined }
-import ./geometry { Point, bounds_of, rows_of }
+import ./geometry { Point, bounds_of }
+import ./lines { lines_of }
 import ./mold { Mold }
 import ./parting { partings_of }
 import ./skeleton { Skeleton, bulk_of }
@@ -62,7 +63,7 @@ fn is_carried_by(letter: Int, carrier: Int, borders: [Int?]) -> Bool {
   letter == carrier or (borders[letter] is some(border) and is_carried_by(border, carrier, borders))
 }
 
-// One letter's skeleton, with the lines of others added where they now are beside it.
+// One letter's skeleton, with the strokes of others added where they now are beside it.
 fn as_one(main: Int, parts: [Int], skeletons: [Skeleton], shifts: [Point]) -> Skeleton {
   var whole = copy skeletons[main]
   for i in parts {
@@ -77,13 +78,13 @@ fn as_one(main: Int, parts: [Int], skeletons: [Skeleton], shifts: [Point]) -> Sk
 }
 
 fn free_shifts(skeletons: [Skeleton], swells: [F64]) -> List<Point> {
-  rows = rows_of(skeletons.map(skeleton => skeleton.bounds))
-  slides = slides_of(rows, skeletons, swells)
-  (everyone, written) = (rows.flatten(), skeletons.map(_ => Point {}))
+  lines = lines_of(skeletons.map(skeleton => skeleton.bounds))
+  slides = slides_of(lines, skeletons, swells)
+  (everyone, written) = (lines.flatten(), skeletons.map(_ => Point {}))
 
   // Where a tail hangs into the next line, the first third of the air draws it out, and the second
   // catches up on the sliding.
-  way_out = partings_of(rows, skeletons, skeletons.map(_ => Stance { swell: 0.0 }))
+  way_out = partings_of(lines, skeletons, skeletons.map(_ => Stance { swell: 0.0 }))
   thirds = if way_out == written { 3.0 } else { 3.0 * (swells.max() else 0.0) / full_swell }
   (parting, sliding) = (min(thirds, 1.0), (thirds - 1.0).clamp(0.0, 1.0))
 
@@ -96,11 +97,11 @@ fn free_shifts(skeletons: [Skeleton], swells: [F64]) -> List<Point> {
     return moved(parted, slides, min(sliding, room_to_slide))
   }
 
-  // The rows make way for each other, so a letter can only bump into one of its own row.
-  share = rows.map(row => free_share(row, skeletons, written, slides, :sliding)).min() else 1.0
+  // The lines make way for each other, so a letter can only bump into one of its own line.
+  share = lines.map(line => free_share(line, skeletons, written, slides, :sliding)).min() else 1.0
   slid = moved(written, slides, min(sliding, share))
   stances = List.filled_by(skeletons.size, i => Stance { swell: swells[i], shift: slid[i] })
-  moved(slid, partings_of(rows, skeletons, stances), parting)
+  moved(slid, partings_of(lines, skeletons, stances), parting)
 }
 
 fn moved(shifts: [Point], moves: [Point], share: F64) -> List<Point> {
@@ -108,14 +109,14 @@ fn moved(shifts: [Point], moves: [Point], share: F64) -> List<Point> {
 }
 
 // For each letter, the slide that it would make with nothing in its way.
-fn slides_of(rows: [List<Int>], skeletons: [Skeleton], swells: [F64]) -> List<Point> {
+fn slides_of(lines: [List<Int>], skeletons: [Skeleton], swells: [F64]) -> List<Point> {
   var slides = skeletons.map(_ => Point {})
-  for row in rows {
-    standings = row.map(i => Standing { skeleton: skeletons[i], swell: swells[i] })
-    shifts = shifts_along(standings, spaces_along(row, skeletons))
+  for line in lines {
+    standings = line.map(i => Standing { skeleton: skeletons[i], swell: swells[i] })
+    shifts = shifts_along(standings, spaces_along(line, skeletons))
 
-    // The row grows from its middle.
-    for place, i in row { slides[i].x = shifts[place] - shifts[row.size - 1] / 2.0 }
+    // The line grows from its middle.
+    for place, i in line { slides[i].x = shifts[place] - shifts[line.size - 1] / 2.0 }
   }
 
   slides
@@ -123,17 +124,17 @@ fn slides_of(rows: [List<Int>], skeletons: [Skeleton], swells: [F64]) -> List<Po
 
 type Standing { skeleton: read Skeleton, swell: F64 }
 
-fn shifts_along(row: [Standing], spaces: [Bool]) -> List<F64> {
+fn shifts_along(line: [Standing], spaces: [Bool]) -> List<F64> {
   var shifts: List<F64> = [0.0]
-  for i in 1..row.size {
+  for i in 1..line.size {
     wanted =
-      (push_between(row[i - 1], row[i]) else 0.0) + (if spaces[i - 1] { word_space } else { 0.0 })
-    var shift = shifts[i - 1] + wanted * firmness(row[i - 1], row[i])
+      (push_between(line[i - 1], line[i]) else 0.0) + (if spaces[i - 1] { word_space } else { 0.0 })
+    var shift = shifts[i - 1] + wanted * firmness(line[i - 1], line[i])
 
     // It has to clear earlier letters too, such as a T that overhangs its neighbor.
     for earlier in 0..i - 1 {
-      push = push_between(row[earlier], row[i]) else continue
-      shift = max(shift, shifts[earlier] + min(push, push * firmness(row[earlier], row[i])))
+      push = push_between(line[earlier], line[i]) else continue
+      shift = max(shift, shifts[earlier] + min(push, push * firmness(line[earlier], line[i])))
     }
 
     shifts.push(shift)

@@ -3,16 +3,16 @@
 import ./geometry { union_of }
 import ./skeleton { Skeleton }
 
-// Whether there's a space after each letter of a row but the last. Only the row's own height
+// Whether there's a space after each letter of a line but the last. Only the line's own height
 // counts, so its spaces are the same at any size.
-pub fn spaces_along(row: [Int], skeletons: [Skeleton]) -> List<Bool> {
+pub fn spaces_along(line: [Int], skeletons: [Skeleton]) -> List<Bool> {
   // Tall strokes count for more, as they do in the whole name's height.
-  heights = row.flat_map(i => skeletons[i].boxes).map(box => box.height())
+  heights = line.flat_map(i => skeletons[i].boxes).map(box => box.height())
   height = max(heights.sum(it => it * it) / max(heights.sum(), 1.0), 1.0)
-  boxes = row.map(i => union_of(skeletons[i].boxes) else panic("a letter has no lines"))
+  boxes = line.map(i => union_of(skeletons[i].boxes) else panic("a letter has no strokes"))
 
   // Without the hair, resizing could tip a gap that comes to a whole number.
-  spaces_among(List.filled_by(row.size - 1, i => {
+  spaces_among(List.filled_by(line.size - 1, i => {
     (-1000.0 * boxes[i].shared_width(boxes[i + 1]) / height + 0.0001).floor().to_int_clamped()
   }))
 }

@@ -1,0 +1,83 @@
+// Two close lines, followed from the board to the pump, the files and the printer.
+import test_tabs { BrowserTab, css }
+import ./geometry { Bounds, bounds_of }
+import ./gestures { hold, loops_in, open_with, outline_of, paths_in, saved_file, tally }
+import ./lettering { strokes_of }
+import ./outline { Loop }
+import ./pressing { overlaps_among, presses_on }
+
+with test_tabs
+
+fn ring(x: F64) -> Text {
+  points = List.filled_by(49, i => {
+    angle = 6.2832 * F64(i) / 48.0
+    "{x + 70.0 * angle.sin()} {330.0 - 70.0 * angle.cos()}"
+  })
+
+  "M {points[0]} L {points[1..].join(" ")}"
+}
+
+// The second of three stems runs into a ring on the line below, and is split from it in Tidy.
+fn open_split() -> BrowserTab {
+  stems = "M 300 50 L 300 200 M 400 50 L 400 270 M 500 50 L 500 200"
+  tab = open_with(strokes_of("{stems} {ring(240.0)} {ring(400.0)} {ring(560.0)}"))
+  tab.click("Tidy")
+  tab.press_in(css(".handle:nth-of-type(2)"), "enter")
+  tab.click("Make a new letter")
+  tab
+}
+
+fn fill(tab: BrowserTab) {
+  tab.click("Pump")
+  hold(tab, "Hold to pump", 4s)
+}
+
+const numbers = [1, 2, 3, 4, 5, 6]
+
+fn box_of(loops: [Loop]) -> Bounds { bounds_of(loops.flat_map(it => it.points)) }
+
+// Where each letter is, as a share of the name's width, so that sizes can be compared.
+fn places(outlines: [List<Loop>]) -> List<F64> {
+  name = box_of(outlines.flatten())
+  outlines.map(box_of)
+    .flat_map(box => [box.left - name.left, box.top - name.top].map(it => it / name.width()))
+}
+
+test "a tail that crossed a ring presses on it at full air, on the page, in files and on paper" {
+  tab = open_split()
+  fill(tab)
+  shown = numbers.map(number => outline_of(tab, number))
+  expect tally(tab) == "6 letters, 3 holes" and shown.map(it => it.size) == [1, 1, 1, 2, 2, 2]
+  expect overlaps_among(shown) == [] and presses_on(shown[1], shown[4])
+
+  tab.click("Save")
+  saved = paths_in(saved_file(tab, "Save the outlines"), "outline")
+  guide = saved_file(tab, "Save a color guide").replace(`fill="none"`, `class="edge"`)
+  printed = numbers.map(number => {
+    loops_in(tab.attribute(css("#stencil .letter:nth-of-type({number}) .outline"), "d") else "")
+  })
+
+  expect paths_in(guide, "edge") == saved and printed == saved and overlaps_among(saved) == []
+  for i, place in places(saved) { expect place.is_near(places(shown)[i], 0.001) }
+}
+
+fn skins(tab: BrowserTab) -> List<Text?> {
+  numbers.map(number => tab.attribute(css(".letter:nth-of-type({number}) .skin"), "d"))
+}
+
+test "Write and Tidy still show parted lines where they were written" {
+  tab = open_split()
+  written = skins(tab)
+  fill(tab)
+  tab.click(each("Write", "Tidy"))
+  expect skins(tab) == written and not written.has(none)
+}
+
+test "parted lines are still all on the paper" {
+  tab = open_split()
+  fill(tab)
+  view_box = (tab.attribute(css(".board"), "viewBox") else "").words().list()
+  [_, top, _, height] = view_box.filter_map(it => it.to_float()) else panic("no viewBox")
+  name = box_of(numbers.flat_map(number => outline_of(tab, number)))
+  expect top + 5.0 < name.top and name.bottom < top + height - 5.0
+}
