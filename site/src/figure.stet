@@ -2,7 +2,7 @@
 // creases and a glint wherever a neighbor presses on it.
 import ./geometry { Point, length_of, smoothed }
 import ./mold { Mold }
-import ./outline { Loop, borders_of, trace }
+import ./outline { Loop, contours_of, trace }
 import ./swelling { Balloon, Stance, own_swell, swell_all }
 import ./wrapping { snug_radius }
 
@@ -25,9 +25,9 @@ const deepest_dent = 0.8
 pub fn figures_of(molds: [Mold], stances: [Stance]) -> List<Figure> {
   claim result.size == molds.size
 
-  // A letter's outline has a loop for each border of its swollen skin.
+  // A letter's outline has a loop for each contour of its swollen skin.
   claim every i, balloon in swell_all(molds, stances) {
-    result[i].outline.size == borders_of(balloon.skin).size
+    result[i].outline.size == contours_of(balloon.skin).size
   }
 
   balloons = swell_all(molds, stances)
@@ -35,7 +35,7 @@ pub fn figures_of(molds: [Mold], stances: [Stance]) -> List<Figure> {
 }
 
 fn figure_of(own: Int, balloon: Balloon, molds: [Mold], stances: [Stance]) -> Figure {
-  claim result.outline.size == borders_of(balloon.skin).size
+  claim result.outline.size == contours_of(balloon.skin).size
 
   mold = molds[own]
   var figure = Figure { thickness: mold.skeleton.thickness(balloon.stance.swell) }

@@ -14,57 +14,58 @@ pub data Loop { points: List<Point> }
 // The skin decides which loops there are, and the depth just where each passes between two cells.
 pub fn trace(skin: Skin, depth: Field) -> List<Loop> {
   proved require is_depth_of(skin, depth)
-  claim result.size == borders_of(skin).size
+  claim result.size == contours_of(skin).size
 
-  borders_of(skin).map(border => Loop { points: border.map(edge => crossing(depth, edge)) })
+  contours_of(skin).map(contour => Loop { points: contour.map(edge => crossing(depth, edge)) })
 }
 
 // A cell of skin, and a cell of air that touches it.
 pub data Edge { inside: Int, outside: Int }
 
-// The ways round a skin's pieces and holes. The skin mustn't reach the rim of its sheet.
-pub fn borders_of(skin: Skin) -> List<List<Edge>> {
-  claim every border in result { is_border(skin, border) }
+// A contour is the way round one of a skin's pieces or holes. The skin mustn't reach the rim of its
+// sheet.
+pub fn contours_of(skin: Skin) -> List<List<Edge>> {
+  claim every contour in result { is_contour(skin, contour) }
 
-  // Every hole gets a border, and so does every piece. The sheet's corners are in the air outside.
+  // Every hole gets a contour, and so does every piece. The sheet's corners are in the air outside.
   claim every cell, is_skin in skin.cells {
     skin.numbers[cell] == skin.numbers[if is_skin { skin.cells.size - 1 } else { 0 }]
-      or is_bordered(skin, result, skin.numbers[cell])
+      or has_contour(skin, result, skin.numbers[cell])
   }
 
   // None starts where an earlier one has been.
-  claim every later, border in result {
+  claim every later, contour in result {
     every earlier in 0..later {
-      border.first() is some(start) and not result[earlier].has(start)
+      contour.first() is some(start) and not result[earlier].has(start)
     }
   }
 
-  var borders = List<List<Edge>>(), is_traced = List.filled(skin.cells.size, false)
+  var contours = List<List<Edge>>(), is_traced = List.filled(skin.cells.size, false)
 
-  // Every border passes somewhere between a cell inside it and the next cell on the right.
+  // Every contour passes somewhere between a cell inside it and the next cell on the right.
   for cell in 0..skin.cells.size - 1 {
-    invariant every border in borders { is_border(skin, border) }
+    invariant every contour in contours { is_contour(skin, contour) }
     invariant every a in 0..skin.cells.size {
-      is_traced[a] == any border in borders { border.has(Edge { inside: a, outside: a + 1 }) }
+      is_traced[a] == any contour in contours { contour.has(Edge { inside: a, outside: a + 1 }) }
     }
 
     invariant every a, is_skin in skin.cells {
       a > cell
         or skin.numbers[a] == skin.numbers[if is_skin { cell } else { 0 }]
-        or is_bordered(skin, borders, skin.numbers[a])
+        or has_contour(skin, contours, skin.numbers[a])
     }
 
     if skin.cells[cell] and not skin.cells[cell + 1] and not is_traced[cell] {
-      borders.push(follow(skin, cell, edit is_traced))
+      contours.push(follow(skin, cell, edit is_traced))
     }
   }
 
-  borders
+  contours
 }
 
 // It runs between skin and air all the way, and keeps to one piece and to one region of air.
-spec fn is_border(skin: Skin, border: [Edge]) -> Bool {
-  border.first() is some(start) and every edge in border { is_along(skin, start, edge) }
+spec fn is_contour(skin: Skin, contour: [Edge]) -> Bool {
+  contour.first() is some(start) and every edge in contour { is_along(skin, start, edge) }
 }
 
 spec fn is_along(skin: Skin, start: Edge, edge: Edge) -> Bool {
@@ -75,9 +76,9 @@ spec fn is_along(skin: Skin, start: Edge, edge: Edge) -> Bool {
     and skin.numbers.get(edge.outside) == skin.numbers.get(start.outside)
 }
 
-spec fn is_bordered(skin: Skin, borders: [List<Edge>], region: Int) -> Bool {
-  any border in borders {
-    border.first() is some(start)
+spec fn has_contour(skin: Skin, contours: [List<Edge>], region: Int) -> Bool {
+  any contour in contours {
+    contour.first() is some(start)
       and (skin.numbers.get(start.inside) == region or skin.numbers.get(start.outside) == region)
   }
 }
@@ -85,11 +86,11 @@ spec fn is_bordered(skin: Skin, borders: [List<Edge>], region: Int) -> Bool {
 // Walks with one hand on a cell inside, and the other on a neighbor of it that's outside.
 fn follow(skin: Skin, start: Size, edit is_traced: List<Bool>) -> List<Edge> {
   proved require start + 1 < skin.cells.size and skin.cells[start] and not skin.cells[start + 1]
-  claim is_border(skin, result) and result.first() == Edge { inside: start, outside: start + 1 }
+  claim is_contour(skin, result) and result.first() == Edge { inside: start, outside: start + 1 }
   claim is_marking(result, old is_traced, is_traced)
 
   steps = ring(skin.width, 0)
-  var border = List<Edge>(), inside: Int = start, side = 0
+  var contour = List<Edge>(), inside: Int = start, side = 0
   loop {
     // A hand only moves to a cell of its own kind that it touches, so it never leaves its region.
     invariant is_along(
@@ -97,16 +98,16 @@ fn follow(skin: Skin, start: Size, edit is_traced: List<Bool>) -> List<Edge> {
       Edge { inside: start, outside: start + 1 },
       Edge { inside, outside: inside + steps[side] },
     )
-    invariant if border.is_empty() {
+    invariant if contour.is_empty() {
       inside == start and side == 0
     } else {
-      border[0] == Edge { inside: start, outside: start + 1 }
+      contour[0] == Edge { inside: start, outside: start + 1 }
     }
 
-    invariant is_marking(border, old is_traced, is_traced)
+    invariant is_marking(contour, old is_traced, is_traced)
 
     if side == 0 { is_traced[inside] = true }
-    border.push(Edge { inside, outside: inside + steps[side] })
+    contour.push(Edge { inside, outside: inside + steps[side] })
     ahead = inside + steps[(side + 1) % 6]
 
     if skin.cells[ahead] {
@@ -116,14 +117,14 @@ fn follow(skin: Skin, start: Size, edit is_traced: List<Bool>) -> List<Edge> {
       side = (side + 1) % 6
     }
 
-    if inside == start and side == 0 { return border }
+    if inside == start and side == 0 { return contour }
   }
 }
 
-// All that has changed is that each cell with the border on its right is now marked.
-spec fn is_marking(border: [Edge], before: [Bool], after: [Bool]) -> Bool {
+// All that has changed is that each cell with the contour on its right is now marked.
+spec fn is_marking(contour: [Edge], before: [Bool], after: [Bool]) -> Bool {
   after.size == before.size and every cell in 0..before.size {
-    after[cell] == (before[cell] or border.has(Edge { inside: cell, outside: cell + 1 }))
+    after[cell] == (before[cell] or contour.has(Edge { inside: cell, outside: cell + 1 }))
   }
 }
 

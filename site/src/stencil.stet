@@ -68,8 +68,8 @@ pub fn Unit.measure(self, millimeters: F64) -> Text {
   "{(millimeters / @millimeters).to_fixed(0)} {@symbol}"
 }
 
-// A file has a border, so that the outermost lines aren't cut in half.
-const border = 10.0
+// A file has a margin, so that the outermost lines aren't cut in half.
+const margin = 10.0
 
 // `left_out` counts the shapes that were too small for the brush.
 pub data Stencil { width: F64, height: F64, letters: List<Figure>, left_out: Int }
@@ -219,10 +219,10 @@ fn dark_line(inking: Inking) -> Html {
     """
 }
 
-fn Stencil.ink_width(self) -> F64 { min(min(@width, @height) / 90.0, 2.0 * border) }
+fn Stencil.ink_width(self) -> F64 { min(min(@width, @height) / 90.0, 2.0 * margin) }
 
 fn Stencil.file(self, groups: [Html]) -> Text {
-  page = Bounds { left: 0.0, top: 0.0, right: @width, bottom: @height }.grown(border)
+  page = Bounds { left: 0.0, top: 0.0, right: @width, bottom: @height }.grown(margin)
   svg: Html = """
     <svg xmlns="http://www.w3.org/2000/svg" width="{page.width().to_fixed(2)}mm" height="{page.height().to_fixed(2)}mm" viewBox="{page.view_box()}">
     {groups}
