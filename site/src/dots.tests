@@ -3,7 +3,8 @@ import ./alphabet { Glyph, alphabet, between, drifting, glyph_for, written, writ
 import ./geometry { distance_to_line }
 import ./grouping { letters_of }
 import ./handling { ring }
-import ./handwriting { joins_of, shapes_of, typical_height }
+import ./handwriting { shapes_of, typical_height }
+import ./joining { joins_of }
 import ./lettering { strokes_of }
 import ./pressing { molds_of }
 import ./stroke { Spot, Stroke }
