@@ -54,9 +54,9 @@ table Sign        | path: Str {
 }
 
 // A capital, a sign, and three other letters, of which `place` says how many come before the sign.
-data Line { choices: [u8; 4], sign: Sign, place: u8, indent: u8 }
+data SignedLine { choices: [u8; 4], sign: Sign, place: u8, indent: u8 }
 
-fn Line.strokes(self, top: F64) -> List<Stroke> {
+fn SignedLine.strokes(self, top: F64) -> List<Stroke> {
   var glyphs = [alphabet[Int(@choices[0]) % 26]] + @choices[1..].map(glyph_for)
   glyphs.insert(1 + Int(@place) % 4, Glyph { name: '!', holes: 0, path: @sign.path })
   written_with(glyphs, scale: 1.2, gap: 22.0, top: top).strokes.map(stroke => Stroke {
@@ -82,7 +82,7 @@ fn expect_lines_kept(upper: [Stroke], lower: [Stroke]) {
 }
 
 test "no dot leaves its line, whatever is written over or under it" (
-  lines: [Line; 2],
+  lines: [SignedLine; 2],
   drop: u8,
   slope: u8,
 ) {
@@ -94,32 +94,32 @@ test "no dot leaves its line, whatever is written over or under it" (
 }
 
 test "a low ! keeps its dot after a long f, on a line that runs downhill" {
-  upper = Line { choices: [3, 101, 0, 0], sign: :low_exclamation, place: 1, indent: 0 }
-  lower = Line { ..upper, choices: [0; 4] }
+  upper = SignedLine { choices: [3, 101, 0, 0], sign: :low_exclamation, place: 1, indent: 0 }
+  lower = SignedLine { ..upper, choices: [0; 4] }
   expect_lines_kept(drifting(upper.strokes(70.0), 0.064), drifting(lower.strokes(215.0), 0.064))
 }
 
 test "so does one after three tails of different lengths" {
-  upper = Line { choices: [18, 102, 102, 101], sign: :low_exclamation, place: 3, indent: 0 }
-  lower = Line { ..upper, choices: [0, 38, 38, 0], place: 2 }
+  upper = SignedLine { choices: [18, 102, 102, 101], sign: :low_exclamation, place: 3, indent: 0 }
+  lower = SignedLine { ..upper, choices: [0, 38, 38, 0], place: 2 }
   expect_lines_kept(drifting(upper.strokes(70.0), 0.035), drifting(lower.strokes(215.0), 0.035))
 }
 
 test "a ! after a g is on its own line, under the long tail of another" {
-  upper = Line { choices: [0, 0, 0, 103], sign: :exclamation, place: 3, indent: 0 }
-  lower = Line { ..upper, choices: [0, 0, 0, 102] }
+  upper = SignedLine { choices: [0, 0, 0, 103], sign: :exclamation, place: 3, indent: 0 }
+  lower = SignedLine { ..upper, choices: [0, 0, 0, 102] }
   found = groups(drifting(upper.strokes(70.0) + lower.strokes(215.0), -0.08))
   expect found.has([10, 11]) and found.has([22, 23])
 }
 
 test "a ! keeps its dot among letters whose strokes are all short" {
-  line = Line { choices: [24; 4], sign: :exclamation, place: 0, indent: 0 }
+  line = SignedLine { choices: [24; 4], sign: :exclamation, place: 0, indent: 0 }
   expect_lines_kept(drifting(line.strokes(70.0), -0.047), drifting(line.strokes(215.0), -0.047))
 }
 
 test "an A over the top bar of an I isn't taken for a !" {
-  upper = Line { choices: [0; 4], sign: :full_stop, place: 0, indent: 18 }
-  lower = Line { choices: [8, 0, 0, 0], sign: :exclamation, place: 0, indent: 0 }
+  upper = SignedLine { choices: [0; 4], sign: :full_stop, place: 0, indent: 18 }
+  lower = SignedLine { choices: [8, 0, 0, 0], sign: :exclamation, place: 0, indent: 0 }
   expect_lines_kept(drifting(upper.strokes(70.0), -0.074), drifting(lower.strokes(215.0), -0.074))
 }
 

@@ -1,6 +1,8 @@
 // Sorts strokes into letters. Their shapes suggest a grouping, and pins overrule it.
+import ./dots { measured_lines }
 import ./geometry { Bounds, bounds_of }
-import ./handwriting { Shape, host_of, measured_lines, shapes_of }
+import ./handwriting { Shape, shapes_of }
+import ./hosts { host_of }
 import ./joining { joins_of }
 import ./lines { reading_of }
 import ./stroke { Stroke }

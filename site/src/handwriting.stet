@@ -1,8 +1,7 @@
-// Judges, from their shapes alone, which strokes belong together. Every distance here is a share of
-// the writing's typical height, so that small writing is read as large writing is.
+// Measures strokes: how tall the writing is, and the kind and shape of each. Every distance in a
+// shape is a share of that height, so that small writing is read as large writing is.
 import ./geometry { Bounds, Point, bounds_of, distance_to_line, length_of }
-import ./lines { are_level, reading_of }
-import ./lining { Line, down_to_dot }
+import ./lines { are_level }
 import ./stroke { Stroke }
 
 // A dot is anything small, such as an accent. A bar is flat. Both are marks, which need a body.
@@ -17,7 +16,7 @@ pub const widest_stem = 0.3
 pub const touching = 0.11
 
 // However narrow the writing is, strokes that are this near are as good as touching.
-const least_reach = 0.05
+pub const least_reach = 0.05
 
 // Tall strokes count for more, so dots and crossbars hardly change the answer.
 pub fn typical_height(strokes: [Stroke]) -> F64 {
@@ -157,123 +156,8 @@ pub fn Shape.approach(self, other: Shape) -> (Point, F64) {
   (point, distance_to_line(point, other.points))
 }
 
-// The lines that the bodies are written on. A border doesn't make one, and nor does a small letter
-// that's all alone, such as an accent.
-pub fn measured_lines(shapes: [Shape], joins: [(Int, Int)]) -> List<Line> {
-  boxes = joined_bounds(shapes, joins)
-  bodies = List.filled_by(shapes.size, i => i).filter(i => shapes[i].kind == :body)
-  firsts = bodies.filter(i => bodies.first_where(j => boxes[j] == boxes[i]) == i)
-  parts = firsts.map(i => bodies.filter(j => boxes[j] == boxes[i]))
-  letters = firsts.map(i => boxes[i])
-  inks = parts.map(it => it.flat_map(i => shapes[i].points))
-  dots = shapes.filter(shape => shape.is_speck()).map(shape => shape.bounds.middle())
-  reading = reading_of(letters.map(box => down_to_dot(box, letters, dots)), inks)
-  reading.lines
-    .map(line => line.filter(i => not reading.borders.has(i)))
-    .filter(line => line.size > 1 or line.any(i => letters[i].height() > 0.5))
-    .map(line => Line(line.flat_map(i => parts[i]).sorted(), line.map(i => letters[i]), dots))
-}
-
-// A dot, or a bar that's short enough to be meant for one.
-fn Shape.is_speck(self) -> Bool { @kind == :dot or (@kind == :bar and @bounds.width() < 0.45) }
-
-// The body that a mark most plausibly belongs to.
-pub fn host_of(shapes: [Shape], lines: [Line], mark: Shape) -> Int? {
-  claim (result is none) == not shapes.any(shape => shape.kind == :body)
-  claim if result is some(host) { 0 <= host < shapes.size and shapes[host].kind == :body }
-
-  // One that's on a line stays on it, however well a body on another would score.
-  spec own = line_of(mark, shapes, lines)
-  claim if result is some(host) {
-    every i, shape in shapes {
-      if shape.kind == :body and own.has(i) { own.has(host) }
-    }
-  }
-
-  // Apart from that, no body scores better.
-  claim if result is some(host) {
-    every i, shape in shapes {
-      if shape.kind == :body and (own.has(i) or not own.has(host)) {
-        doubt(mark, shapes[host]) <= doubt(mark, shape)
-      }
-    }
-  }
-
-  best_of(line_of(mark, shapes, lines), shapes, mark)
-    else best_of(List.filled_by(shapes.size, i => i), shapes, mark)
-}
-
-fn best_of(choices: [Int], shapes: [Shape], mark: Shape) -> Int? {
-  choices.filter(i => shapes[i].kind == :body).min_by(i => doubt(mark, shapes[i]))
-}
-
-// The bodies of the line that a dot is on. There are none if it's far from every line, or is stuck
-// to a body, since then it's part of that.
-pub fn line_of(mark: Shape, shapes: [Shape], lines: [Line]) -> List<Int> {
-  if not mark.is_speck() or shapes.any(it => it.kind == :body and mark.is_stuck_to(it)) {
-    return []
-  }
-
-  dot = mark.bounds.middle()
-  near = lines.filter(line => line.is_near(dot))
-  nearest = near.min_by(line => {
-    host = best_of(line.bodies, shapes, mark) else panic("a line has no bodies")
-    line.miss(dot, shapes[host].bounds)
-  }) else return []
-
-  nearest.bodies
-}
-
-// A spot has to all but touch.
-fn Shape.is_stuck_to(self, body: Shape) -> Bool {
-  @bounds.grown(touching).meets(body.bounds)
-    and @approach(body).1 < (if @kind == :dot and @is_spot() { least_reach } else { touching })
-}
-
-// How unlikely it is that a mark was meant for this body, in thousandths of the writing's height.
-pub fn doubt(mark: Shape, body: Shape) -> Int {
-  (point, gap) = mark.approach(body)
-  as_dot = doubt_of_dot(mark.bounds.middle(), body)
-  share = if mark.kind == :bar {
-    // One that's out of reach doesn't touch, however near it is.
-    miss = if gap < mark.reach { gap } else { max(gap, touching) }
-    miss + doubt_along_bar((point.x - mark.bounds.left) / mark.bounds.width(), miss)
-  } else if gap >= touching {
-    touching + as_dot
-  } else if mark.is_spot() {
-    // Unless it all but touches, being near counts for less than being over a stem.
-    min(5.0 * gap, touching + as_dot)
-  } else {
-    gap
-  }
-
-  (share * 1000.0).to_int_clamped()
-}
-
-// A speck or a ring ends about where it began. A tail or a serif doesn't.
-fn Shape.is_spot(self) -> Bool { @ends()[0].distance_to(@ends()[1]) < touching }
-
-// A bar usually crosses its letter, as in a t, or starts from it, as in an E. If only its far end
-// reaches a body, it has probably just run into the next letter. Passing under one is no better.
-fn doubt_along_bar(share: F64, gap: F64) -> F64 {
-  if share < 0.15 { 0.05 } else if share > 0.85 or gap >= touching { 0.14 } else { 0.0 }
-}
-
-// A dot belongs over the top of something, and for choice over something narrow. A tall neighbor
-// is often nearer than its own i, but rises past it.
-fn doubt_of_dot(dot: Point, body: Shape) -> F64 {
-  top = body.top()
-
-  // Only the upper half counts, since a hook can reach in under the letter before.
-  middle = body.bounds.middle()
-  head = bounds_of(body.points.filter(point => point.y <= middle.y))
-  aside = max(0.0, max(head.left - dot.x, dot.x - head.right))
-  above = top.y - dot.y
-  below = dot.y - body.bounds.bottom
-  upright = if above > 0.0 { 0.2 * above } else { 0.4 + 0.2 * max(below, 0.0) }
-  is_narrow = body.bounds.width() < 0.55 * body.bounds.height()
-  0.7 * aside + 0.3 * (top.x - dot.x).abs() + upright + (if is_narrow { 0.0 } else { 0.25 })
-}
+// A tap or a ring ends about where it began. A tail or a serif doesn't.
+pub fn Shape.is_spot(self) -> Bool { @ends()[0].distance_to(@ends()[1]) < touching }
 
 // For each shape, the box round all that it's joined to.
 pub fn joined_bounds(shapes: [Shape], joins: [(Int, Int)]) -> List<Bounds> {
