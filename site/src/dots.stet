@@ -32,9 +32,11 @@ pub fn own_line_of(mark: Shape, shapes: [Shape], lines: [Line]) -> List<Int> {
   nearest.bodies
 }
 
+const widest_dash = 0.45
+
 // A dot, or a bar that's short enough to be meant for one.
 fn is_like_dot(mark: Shape) -> Bool {
-  mark.kind == :dot or (mark.kind == :bar and mark.bounds.width() < 0.45)
+  mark.kind == :dot or (mark.kind == :bar and mark.bounds.width() < widest_dash)
 }
 
 // A spot has to all but touch.
@@ -44,15 +46,19 @@ fn is_stuck_to(mark: Shape, body: Shape) -> Bool {
 }
 
 // A letter's box leaves out its bars, so a full stop after an E is a long way from it.
-fn Line.is_near(self, dot: Point) -> Bool { @letters.any(box => box.distance_to(dot) < 1.3) }
+const furthest_dot = 1.3
+
+fn Line.is_near(self, dot: Point) -> Bool {
+  @letters.any(box => box.distance_to(dot) < furthest_dot)
+}
 
 // How far a dot is off this line, if `host` is what it would join there. It's negative for one
 // that's among the letters. Dots usually go over letters, so that way counts for half.
 fn Line.miss(self, dot: Point, host: Bounds) -> F64 {
   // Tails differ in length, so one letter's foot is only a guess.
-  feet = @standing.sorted_by(box => aside(dot, box)).first_items(2).map(box => box.bottom)
+  feet = @standing.sorted_by(box => box.distance_across(dot)).first_items(2).map(box => box.bottom)
   below = dot.y - (feet.max() else panic("a line has no letters"))
-  is_under_top = @letters.any(box => box.top + steepest_drift * aside(dot, box) < dot.y)
+  is_under_top = @letters.any(box => box.top + steepest_drift * box.distance_across(dot) < dot.y)
   if is_under_top { below } else { max(below, max((host.top - dot.y) / 2.0, slack)) }
 }
 
@@ -84,16 +90,31 @@ fn Line.new(take bodies: List<Int>, take letters: List<Bounds>, dots: [Point]) -
   }
 }
 
+// A letter is about as long as another if that one has between these shares of its height.
+const least_match = 0.85
+const most_match = 1.1
+
 // The stem of a "!" or a "?" is narrow, and has a dot just under it. So may the I of "Iggy", if
 // there's an i below, but that's as long as the longest letter beside it.
 fn is_raised(box: Bounds, letters: [Bounds], dots: [Point]) -> Bool {
   longest = letters.filter(other => other != box).map(other => other.height()).max() else 0.0
-  dot_under(box, dots) is not none and not (0.85 * box.height() < longest < 1.1 * box.height())
+  is_as_long = least_match * box.height() < longest < most_match * box.height()
+  dot_under(box, dots) is not none and not is_as_long
 }
 
+// These are shares of a raised stem's own height: how wide it may be, and how far over its dot.
+const widest_raised = 0.7
+const highest_raised = 0.6
+
+// Its dot may be this far to one side.
+const furthest_aside = 0.1
+
 fn dot_under(box: Bounds, dots: [Point]) -> Point? {
-  if box.width() >= 0.7 * box.height() { return none }
-  dots.first_where(dot => aside(dot, box) < 0.1 and 0.0 < dot.y - box.bottom < 0.6 * box.height())
+  if box.width() >= widest_raised * box.height() { return none }
+  dots.first_where(dot => {
+    box.distance_across(dot) < furthest_aside
+      and 0.0 < dot.y - box.bottom < highest_raised * box.height()
+  })
 }
 
 // Without its dot, a "!" is hardly level with a y beside it, and could be put in another line. It
@@ -125,8 +146,4 @@ fn tails_of(letters: [Bounds], tallest: F64) -> List<F64> {
   }
 
   tails
-}
-
-fn aside(point: Point, box: Bounds) -> F64 {
-  max(0.0, max(box.left - point.x, point.x - box.right))
 }

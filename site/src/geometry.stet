@@ -84,6 +84,11 @@ pub fn Bounds.distance_to(self, point: Point) -> F64 {
   point.distance_to(Point { x: point.x.clamp(@left, @right), y: point.y.clamp(@top, @bottom) })
 }
 
+// How far a point is to the left or the right of the box, at any height.
+pub fn Bounds.distance_across(self, point: Point) -> F64 {
+  max(0.0, max(@left - point.x, point.x - @right))
+}
+
 // These are negative if there's a gap between the boxes.
 pub fn Bounds.shared_width(self, other: Bounds) -> F64 {
   min(@right, other.right) - max(@left, other.left)

@@ -60,7 +60,7 @@ pub fn resized(resizing: Resizing, picked: [Int], strokes: [Stroke]) -> List<Mov
   if picked.is_empty() { return [] }
   box = box_of(picked, strokes)
 
-  // A lone speck has no size to change.
+  // A lone tap has no size to change.
   if max(box.width(), box.height()) < hair { return [] }
   (steps, scale) = if resizing == :bigger { (1, growth) } else { (-1, 1.0 / growth) }
   shift = Point { x: box.middle().x, y: box.bottom } * (1.0 - scale)
@@ -152,7 +152,7 @@ pub fn is_allowed(moves: [Move], strokes: [Stroke], holes: [Hole]) -> Bool {
 }
 
 // A letter isn't shrunk until a hole is smaller than the pump would leave it. One that's only
-// outgrown by the others has until the outline's own width would hide the hole, or a speck of a
+// outgrown by the others has until the outline's own width would hide the hole, or one tiny
 // loop could keep every other letter from growing.
 fn stays_open(depth: F64, change: F64, is_shrunk: Bool) -> Bool {
   change > 1.0 - hair or depth * change >= least_hole_depth / (if is_shrunk { 1.0 } else { 2.0 })

@@ -120,9 +120,9 @@ pub fn stencil_of(figures: [Figure], plan: Plan) -> Stencil? {
 
 // The outline stays however small its loops are, or the name could lose a letter, a hole or a dot.
 fn paintable(letter: Figure, brush: Brush) -> Figure {
-  claim identical(result.shines, without_specks(letter.shines, brush))
-  claim identical(result.glints, without_specks(letter.glints, brush))
-  claim identical(result.creases, without_specks(letter.creases, brush))
+  claim identical(result.shines, large_enough(letter.shines, brush))
+  claim identical(result.glints, large_enough(letter.glints, brush))
+  claim identical(result.creases, large_enough(letter.creases, brush))
 
   Figure {
     ..letter,
@@ -137,7 +137,7 @@ fn detail_count(letters: [Figure]) -> Int {
 }
 
 // What a brush changes, beside the same plan with "Any".
-pub proof fn brush_takes_only_specks(figures: [Figure], plan: Plan) {
+pub proof fn brush_takes_only_small_details(figures: [Figure], plan: Plan) {
   spec chosen = stencil_of(figures, plan)
   spec unchosen = stencil_of(figures, Plan { ..plan, brush: :any_size })
 
@@ -148,12 +148,12 @@ pub proof fn brush_takes_only_specks(figures: [Figure], plan: Plan) {
       and every i, letter in whole.letters { identical(stencil.letters[i].outline, letter.outline) }
   }
 
-  // Just the specks go, and the other shapes stay as they were.
+  // Just the small details go, and the other shapes stay as they were.
   claim if chosen is some(stencil) and unchosen is some(whole) {
     every i, letter in whole.letters {
-      identical(stencil.letters[i].shines, without_specks(letter.shines, plan.brush))
-        and identical(stencil.letters[i].glints, without_specks(letter.glints, plan.brush))
-        and identical(stencil.letters[i].creases, without_specks(letter.creases, plan.brush))
+      identical(stencil.letters[i].shines, large_enough(letter.shines, plan.brush))
+        and identical(stencil.letters[i].glints, large_enough(letter.glints, plan.brush))
+        and identical(stencil.letters[i].creases, large_enough(letter.creases, plan.brush))
     }
   }
 
@@ -163,12 +163,12 @@ pub proof fn brush_takes_only_specks(figures: [Figure], plan: Plan) {
   }
 }
 
-spec fn without_specks(shapes: [Loop], brush: Brush) -> [Loop] {
+spec fn large_enough(shapes: [Loop], brush: Brush) -> [Loop] {
   least = brush.millimeters else return shapes
-  shapes.filter(shape => not is_speck(bounds_of(shape.points), least))
+  shapes.filter(shape => not is_finer_than(bounds_of(shape.points), least))
 }
 
-spec fn is_speck(box: Bounds, least: F64) -> Bool {
+spec fn is_finer_than(box: Bounds, least: F64) -> Bool {
   box.right - box.left < least and box.bottom - box.top < least
 }
 

@@ -97,7 +97,7 @@ fn pen_path(stroke: [Point], cell_size: F64) -> List<Point> {
 }
 
 // A hand often stops just short, as at the top of an O. So an end that nearly reaches another part
-// of its letter is tied to it. A speck is meant to float, and is never tied.
+// of its letter is tied to it. A dot is meant to float, and is never tied.
 fn ties(lines: [List<Point>]) -> List<List<Point>> {
   long = lines.filter(line => length_of(line) > 2.0 * longest_tie)
   var found = List<List<Point>>()
@@ -161,16 +161,16 @@ fn stamp(edit depth: Field, point: Point) {
   }
 }
 
-// Going back over a line leaves specks of air that nobody meant as holes.
+// Going back over a line leaves pinholes of air that nobody meant.
 fn fill_pinholes(edit depth: Field, least_depth: F64) {
   skin = skin_of(depth)
-  var is_speck = skin.regions.map(region => not region.is_skin)
+  var is_pinhole = skin.regions.map(region => not region.is_skin)
   for cell, number in skin.numbers {
-    if depth.values[cell] < -least_depth { is_speck[number] = false }
+    if depth.values[cell] < -least_depth { is_pinhole[number] = false }
   }
 
   for cell, number in skin.numbers {
-    if is_speck[number] { depth.values[cell] = 1.0 }
+    if is_pinhole[number] { depth.values[cell] = 1.0 }
   }
 }
 
