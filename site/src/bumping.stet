@@ -31,18 +31,28 @@ pub fn free_share(
   var share = 1.0
   for at, a in letters {
     for b in letters[..at] {
-      move = moves[a] - moves[b]
-      if move == Point {} { continue }
-      bulk = bulk_of(skeletons[a], skeletons[b])
-      mover =
-        points_in(swept(skeletons[b].bounds, -move, bulk), skeletons[a], shifts[a] - shifts[b])
-      if mover.is_empty() { continue }
-      other = points_in(swept(bounds_of(mover), move, bulk), skeletons[b], Point {})
-      share = min(share, share_until_bump(mover, other, move, motion, bulk))
+      (shift, move) = (shifts[a] - shifts[b], moves[a] - moves[b])
+      share = min(share, free_share_past(skeletons[a], skeletons[b], shift, move, motion))
     }
   }
 
   share
+}
+
+// How much of its move one letter can make from `shift`, while the other stays where it is.
+pub fn free_share_past(
+  letter: Skeleton,
+  still: Skeleton,
+  shift: Point,
+  move: Point,
+  motion: Motion,
+) -> F64 {
+  if move == Point {} { return 1.0 }
+  bulk = bulk_of(letter, still)
+  mover = points_in(swept(still.bounds, -move, bulk), letter, shift)
+  if mover.is_empty() { return 1.0 }
+  other = points_in(swept(bounds_of(mover), move, bulk), still, Point {})
+  share_until_bump(mover, other, move, motion, bulk)
 }
 
 // All that a box comes near as it moves. There's a cell to spare, as a skeleton's box is only

@@ -1,25 +1,22 @@
 // Cuts down the moves of the letters in a border, to what there's room for.
-import ./bumping { free_share }
+import ./bumping { free_share, free_share_past }
 import ./geometry { Point }
 import ./lines { lines_of }
 import ./skeleton { Skeleton }
 import ./words { spaces_along }
 
-// `wanted` is where the letters would go with no border. `wall` is all that's round them, and each
-// letter stops its `berth` sooner than it has to, which leaves it room to swell.
-pub fn confined(
-  letters: [Skeleton],
-  wanted: [Point],
-  wall: Skeleton,
-  berths: [F64],
-) -> List<Point> {
-  walled = letters + [wall]
+// All that's round some letters. Each of them stops its berth sooner than it has to, which leaves
+// it room to swell.
+pub data Wall { skeleton: Skeleton, berths: List<F64> }
+
+// `wanted` is where the letters would go with no border.
+pub fn confined(letters: [Skeleton], wanted: [Point], wall: Wall) -> List<Point> {
   (lines, written) = (lines_of(letters.map(it => it.bounds)), letters.map(_ => Point {}))
   everyone = List.filled_by(letters.size, i => i)
 
   var partings = copy written
   if wanted.any(it => it.y != 0.0) {
-    leeways = everyone.map(i => leeway_of(i, walled, Point {}, Point { y: 1.0 }).less(berths[i]))
+    leeways = everyone.map(i => wall.leeway(letters[i], Point {}, Point { y: 1.0 }).less(wall.berths[i]))
     partings = fitted(wanted.map(it => it.y), leeways).map(y => Point { y })
   }
 
@@ -28,12 +25,12 @@ pub fn confined(
 
   var slides = copy written
   for line in lines {
-    leeways = line.map(i => leeway_of(i, walled, parted[i], Point { x: 1.0 }))
+    leeways = line.map(i => wall.leeway(letters[i], parted[i], Point { x: 1.0 }))
     along = fitted_along(
       line.map(i => wanted[i].x),
       spaces_along(line, letters),
       leeways,
-      line.map(i => berths[i]),
+      line.map(i => wall.berths[i]),
     )
     for place, i in line { slides[i].x = along[place] }
   }
@@ -49,17 +46,14 @@ fn Leeway.less(self, berth: F64) -> Leeway {
   Leeway { back: max(@back - berth, 0.0), forward: max(@forward - berth, 0.0) }
 }
 
-// The wall is the last of the skeletons.
-fn leeway_of(letter: Int, walled: [Skeleton], start: Point, way: Point) -> Leeway {
-  Leeway { back: reach(letter, walled, start, -way), forward: reach(letter, walled, start, way) }
+fn Wall.leeway(self, letter: Skeleton, start: Point, way: Point) -> Leeway {
+  Leeway { back: @distance(letter, start, -way), forward: @distance(letter, start, way) }
 }
 
-fn reach(letter: Int, walled: [Skeleton], start: Point, way: Point) -> F64 {
-  wall = walled.size - 1
-  far = walled[wall].bounds.width() + walled[wall].bounds.height()
-  shifts = List.filled_by(walled.size, i => if i == letter { start } else { Point {} })
-  moves = List.filled_by(walled.size, i => if i == letter { way * far } else { Point {} })
-  far * free_share([wall, letter], walled, shifts, moves, :sliding)
+// How far a letter that's shifted to `start` can go one way, before it bumps into the wall.
+fn Wall.distance(self, letter: Skeleton, start: Point, way: Point) -> F64 {
+  far = @skeleton.bounds.width() + @skeleton.bounds.height()
+  far * free_share_past(letter, @skeleton, start, way * far, :sliding)
 }
 
 // Loose letters huddle up and spaces open first, even if that takes most of the berths. Tight

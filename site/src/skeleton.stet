@@ -7,22 +7,30 @@ import ./placement { Placement }
 import ./swelling { full_swell }
 import ./wrapping { Wrapped, snug_radius }
 
-// `points` are close together along its lines. `bones` are a few of them, and `bounds` their box.
-// `boxes` are exact, and there's one for each line. `place` takes a point from the letter's own
-// cells to the name's.
+// `points` are close together along its strokes, and any that are attached to it. `bones` are a few
+// of them, and `bounds` their box. `own_boxes` are exact, and there's one for each of the letter's
+// own strokes. `place` takes a point from the letter's own cells to the name's.
 pub data Skeleton {
   points: List<Point>,
   bones: List<Point>,
   bounds: Bounds,
-  boxes: List<Bounds>,
+  own_boxes: List<Bounds>,
   place: Placement,
 }
 
 pub fn skeleton_of(wrapped: Wrapped, place: Placement) -> Skeleton {
   bones = wrapped.lines.flat_map(line => resampled(line, 3.0)).map(point => place.put(point))
   points = wrapped.lines.flatten().map(point => place.put(point))
-  boxes = wrapped.boxes.map(box => place.put_box(box))
-  Skeleton { points, bones, bounds: bounds_of(bones), boxes, place }
+  own_boxes = wrapped.boxes.map(box => place.put_box(box))
+  Skeleton { points, bones, bounds: bounds_of(bones), own_boxes, place }
+}
+
+// Makes another letter part of this one, for sliding and bumping. A space is still measured by this
+// one's own strokes, so the name in a border has no part in the spaces beside that border.
+pub fn Skeleton.attach(edit self, other: Skeleton, offset: Point) {
+  @points.append(other.points.map(point => point + offset))
+  @bones.append(other.bones.map(bone => bone + offset))
+  @bounds = @bounds.union(other.bounds.shifted(offset))
 }
 
 // How many of its own cells it swells by, for each that it's given. That makes every full letter as

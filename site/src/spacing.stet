@@ -1,21 +1,15 @@
-// Slides swelling letters along their line. Tight ones shoulder each other aside, and loose ones
-// huddle up, so that however a name was spaced, its letters end up fat and pressed together. Lines
-// that are in each other's way part.
-import ./borders { borders_round }
+// Finds where each letter goes as it swells. Its shift is made of a slide along its line, and a
+// parting, which takes the whole line up or down. Both stop short of a bump.
 import ./bumping { free_share }
 import ./confining { confined }
+import ./enclosures { enclosures_of }
 import ./geometry { Point, bounds_of }
 import ./lines { lines_of }
 import ./mold { Mold }
 import ./parting { partings_of }
-import ./skeleton { Skeleton, bulk_of }
+import ./skeleton { Skeleton }
+import ./sliding { wanted_slides }
 import ./swelling { Stance, full_swell }
-import ./words { spaces_along }
-import ./wrapping { cells_high }
-
-// Neighbors are given this share of the room that they'd need to swell freely.
-const squeeze = 0.54
-const word_space = 0.45 * cells_high
 
 // A caught hook stops this much sooner than it has to, which leaves it a little room to slide.
 const hook_slack = 2.5
@@ -32,54 +26,26 @@ pub fn stances_of(molds: [Mold], swells: [F64]) -> List<Stance> {
 }
 
 // A border moves with all that's in it. Then those letters move as they would without it, as far as
-// there's room.
+// there's room. A name with no border is one enclosure, which has no wall.
 pub fn shifts_of(skeletons: [Skeleton], swells: [F64]) -> List<Point> {
-  borders = borders_round(skeletons.map(it => it.bones))
-  everyone = List.filled_by(skeletons.size, i => i)
-  used = everyone.filter(i => borders.has(i)).sorted_by(i => -skeletons[i].bounds.width())
   var shifts = skeletons.map(_ => Point {})
-  for border in [none] + used.map(i => some(i)) {
-    members = everyone.filter(i => borders[i] == border)
-    loads = members.map(i => everyone.filter(j => is_carried_by(j, i, borders)))
-    letters = List.filled_by(members.size, at => as_one(members[at], loads[at], skeletons, shifts))
-    var moves = free_shifts(letters, members.map(i => swells[i]))
-    if border is some(round) {
-      others = everyone.filter(i => not loads.any(load => load.has(i)))
-      berths = members.map(
-        i => squeeze * (skeletons[i].spread(swells[i]) + skeletons[round].spread(swells[round]))
-      )
-      moves = confined(letters, moves, as_one(round, others, skeletons, shifts), berths)
+  for enclosure in enclosures_of(skeletons) {
+    letters = enclosure.letters(skeletons, shifts)
+    var moves = slide_and_part(letters, enclosure.members.map(i => swells[i]))
+    if enclosure.wall(skeletons, swells, shifts) is some(wall) {
+      moves = confined(letters, moves, wall)
     }
 
-    for at, load in loads {
-      for i in load { shifts[i] += moves[at] }
-    }
+    enclosure.carry(edit shifts, moves)
   }
 
   shifts
 }
 
-fn is_carried_by(letter: Int, carrier: Int, borders: [Int?]) -> Bool {
-  letter == carrier or (borders[letter] is some(border) and is_carried_by(border, carrier, borders))
-}
-
-// One letter's skeleton, with the strokes of others added where they now are beside it.
-fn as_one(main: Int, parts: [Int], skeletons: [Skeleton], shifts: [Point]) -> Skeleton {
-  var whole = copy skeletons[main]
-  for i in parts {
-    if i == main { continue }
-    offset = shifts[i] - shifts[main]
-    whole.points.append(skeletons[i].points.map(point => point + offset))
-    whole.bones.append(skeletons[i].bones.map(bone => bone + offset))
-    whole.bounds = whole.bounds.union(skeletons[i].bounds.shifted(offset))
-  }
-
-  whole
-}
-
-fn free_shifts(skeletons: [Skeleton], swells: [F64]) -> List<Point> {
+// The moves of letters that have nothing round them, and only one another in their way.
+fn slide_and_part(skeletons: [Skeleton], swells: [F64]) -> List<Point> {
   lines = lines_of(skeletons.map(skeleton => skeleton.bounds))
-  slides = slides_of(lines, skeletons, swells)
+  slides = wanted_slides(lines, skeletons, swells)
   (everyone, written) = (lines.flatten(), skeletons.map(_ => Point {}))
 
   // Where a tail hangs into the next line, the first third of the air draws it out, and the second
@@ -106,65 +72,4 @@ fn free_shifts(skeletons: [Skeleton], swells: [F64]) -> List<Point> {
 
 fn moved(shifts: [Point], moves: [Point], share: F64) -> List<Point> {
   List.filled_by(shifts.size, i => shifts[i] + moves[i] * share)
-}
-
-// For each letter, the slide that it would make with nothing in its way.
-fn slides_of(lines: [List<Int>], skeletons: [Skeleton], swells: [F64]) -> List<Point> {
-  var slides = skeletons.map(_ => Point {})
-  for line in lines {
-    standings = line.map(i => Standing { skeleton: skeletons[i], swell: swells[i] })
-    shifts = shifts_along(standings, spaces_along(line, skeletons))
-
-    // The line grows from its middle.
-    for place, i in line { slides[i].x = shifts[place] - shifts[line.size - 1] / 2.0 }
-  }
-
-  slides
-}
-
-type Standing { skeleton: read Skeleton, swell: F64 }
-
-fn shifts_along(line: [Standing], spaces: [Bool]) -> List<F64> {
-  var shifts: List<F64> = [0.0]
-  for i in 1..line.size {
-    wanted =
-      (push_between(line[i - 1], line[i]) else 0.0) + (if spaces[i - 1] { word_space } else { 0.0 })
-    var shift = shifts[i - 1] + wanted * firmness(line[i - 1], line[i])
-
-    // It has to clear earlier letters too, such as a T that overhangs its neighbor.
-    for earlier in 0..i - 1 {
-      push = push_between(line[earlier], line[i]) else continue
-      shift = max(shift, shifts[earlier] + min(push, push * firmness(line[earlier], line[i])))
-    }
-
-    shifts.push(shift)
-  }
-
-  shifts
-}
-
-// How far the right letter would have to move to be snug against the left one. It's none if they
-// pass over each other.
-fn push_between(left: Standing, right: Standing) -> F64? {
-  // A fuller letter is given only some of the extra room that it needs, and squashes its neighbor.
-  (first, second) = (left.skeleton.spread(left.swell), right.skeleton.spread(right.swell))
-  extra = (first - second).abs()
-  apart = squeeze * (first + second - 0.35 * extra) + 7.0 * bulk_of(left.skeleton, right.skeleton)
-  var push = -F64.infinity()
-  for a in left.skeleton.bones {
-    for b in right.skeleton.bones {
-      down = a.y - b.y
-      if down.abs() < apart {
-        push = max(push, a.x - b.x + (apart * apart - down * down).sqrt())
-      }
-    }
-  }
-
-  if push.is_finite() { push } else { none }
-}
-
-// With no air, letters stay where they were written. This rises quickly from that 0 to 1.
-fn firmness(a: Standing, b: Standing) -> F64 {
-  slack = 1.0 - min(1.0, (a.swell + b.swell) / (2.0 * full_swell))
-  1.0 - slack * slack * slack
 }

@@ -7,9 +7,9 @@ import ./skeleton { Skeleton }
 // counts, so its spaces are the same at any size.
 pub fn spaces_along(line: [Int], skeletons: [Skeleton]) -> List<Bool> {
   // Tall strokes count for more, as they do in the whole name's height.
-  heights = line.flat_map(i => skeletons[i].boxes).map(box => box.height())
+  heights = line.flat_map(i => skeletons[i].own_boxes).map(box => box.height())
   height = max(heights.sum(it => it * it) / max(heights.sum(), 1.0), 1.0)
-  boxes = line.map(i => union_of(skeletons[i].boxes) else panic("a letter has no strokes"))
+  boxes = line.map(i => union_of(skeletons[i].own_boxes) else panic("a letter has no strokes"))
 
   // Without the hair, resizing could tip a gap that comes to a whole number.
   spaces_among(List.filled_by(line.size - 1, i => {
