@@ -18,13 +18,15 @@ pub const touching = 0.11
 // However narrow the writing is, strokes that are this near are as good as touching.
 pub const least_reach = 0.05
 
-// Tall strokes count for more, so dots and crossbars hardly change the answer.
 pub fn typical_height(strokes: [Stroke]) -> F64 {
   typical_of(strokes.map(stroke => bounds_of(stroke.path()).height()))
 }
 
-pub fn typical_of(heights: [F64]) -> F64 {
-  (heights.sum(height => height * height) / max(heights.sum(), 1.0)).clamp(60.0, 400.0)
+pub fn typical_of(heights: [F64]) -> F64 { weighted_height(heights).clamp(60.0, 400.0) }
+
+// Tall strokes count for more, so dots and crossbars hardly change the answer.
+pub fn weighted_height(heights: [F64]) -> F64 {
+  heights.sum(height => height * height) / max(heights.sum(), 1.0)
 }
 
 pub fn shapes_of(strokes: [Stroke]) -> List<Shape> {

@@ -1,14 +1,25 @@
 // Tells the spaces between a line's words from the gaps between its letters. A width here is in
 // thousandths of the line's height.
 import ./geometry { union_of }
+import ./handwriting { weighted_height }
 import ./skeleton { Skeleton }
+
+// A gap over the first of these is always a space, and one that isn't over the second never is.
+const widest_letter_gap = 3000
+const widest_small_gap = 450
+
+// In between, a space is over this many tenths of the line's usual gap.
+const tenths_of_usual = 22
+
+// A gap is plainly wide if it's over both this width and this many times the narrowest.
+const plainly_wide = 600
+const times_narrowest = 3
 
 // Whether there's a space after each letter of a line but the last. Only the line's own height
 // counts, so its spaces are the same at any size.
 pub fn spaces_along(line: [Int], skeletons: [Skeleton]) -> List<Bool> {
-  // Tall strokes count for more, as they do in the whole name's height.
   heights = line.flat_map(i => skeletons[i].own_boxes).map(box => box.height())
-  height = max(heights.sum(it => it * it) / max(heights.sum(), 1.0), 1.0)
+  height = max(weighted_height(heights), 1.0)
   boxes = line.map(i => union_of(skeletons[i].own_boxes) else panic("a letter has no strokes"))
 
   // Without the hair, resizing could tip a gap that comes to a whole number.
@@ -17,7 +28,7 @@ pub fn spaces_along(line: [Int], skeletons: [Skeleton]) -> List<Bool> {
   }))
 }
 
-// For each gap, whether it's a space.
+// For each gap, whether it's a space. The claims spell out the limits, so a slip in one is caught.
 fn spaces_among(gaps: [Int]) -> List<Bool> {
   claim result.size == gaps.size
 
@@ -42,9 +53,11 @@ fn spaces_among(gaps: [Int]) -> List<Bool> {
 
   // Where words are short, most of the gaps are spaces, so the plainly wide ones aren't counted.
   narrowest = gaps.min() else return []
-  counted = gaps.filter(gap => gap <= max(3 * narrowest, 600)).sorted()
+  counted = gaps.filter(gap => gap <= max(times_narrowest * narrowest, plainly_wide)).sorted()
   usual = counted[(counted.size - 1) / 2]
-  gaps.map(gap => gap > 3000 or (gap > 450 and 10 * gap > 22 * usual))
+  gaps.map(gap => {
+    gap > widest_letter_gap or (gap > widest_small_gap and 10 * gap > tenths_of_usual * usual)
+  })
 }
 
 // The line has wide gaps and narrow ones, with nothing in between, and this is one of the wide.
