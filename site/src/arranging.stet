@@ -5,9 +5,10 @@ import ./geometry { Point }
 import ./grouping { Letter }
 import ./moves { Hole, is_allowed, is_picked, letter_at, shifted, within_board }
 import ./outline { path_along }
+import ./pointer { Pointer, point_of, pointer_of, takes_board, units_a_pixel }
+import ./skins { Skins }
 import ./stroke { board_height, board_width }
 import ./studio
-import ./writing { Skins }
 
 const arrow_step = 5.0
 
@@ -44,14 +45,7 @@ pub fn press_arrow(event: KeyEvent) {
 }
 
 // A pointer that came down on a letter. Until it has `dragged`, it's a tap.
-data Grip { pointer: Int, is_touch: Bool, from: Point, dragged: Point? = none }
-
-fn units_a_pixel(event: PointerEvent) -> F64 { F64(board_width) / event.width }
-
-// It may be off the board, so that a letter can be taken right to the edge.
-fn point_of(event: PointerEvent) -> Point {
-  Point { x: event.x, y: event.y } * units_a_pixel(event)
-}
+data Grip { pointer: Pointer, from: Point, dragged: Point? = none }
 
 fn letter_under(point: Point, event: PointerEvent) -> Letter? {
   reach = pointer_reach * units_a_pixel(event)
@@ -65,10 +59,8 @@ pub view Board() {
   live carried = if @grip?.dragged is some(wanted) { allowed(wanted) } else { Point {} }
 
   fn put_down(event: PointerEvent) {
-    // As in writing, a pen or a mouse takes over from a resting palm.
-    is_free = if @grip is some(held) { held.is_touch and not event.touch } else { true }
-    if event.button == 0 and is_free and letter_under(point_of(event), event) is not none {
-      @grip = Grip { pointer: event.id, is_touch: event.touch, from: point_of(event) }
+    if takes_board(event, @grip?.pointer) and letter_under(point_of(event), event) is not none {
+      @grip = Grip { pointer: pointer_of(event), from: point_of(event) }
 
       // The row of steps would take the arrow keys, if it kept the focus.
       Window.focus("letters")
@@ -77,7 +69,7 @@ pub view Board() {
 
   fn move(event: PointerEvent) {
     held = copy @grip else return
-    if held.pointer != event.id { return }
+    if held.pointer.id != event.id { return }
     way = point_of(event) - held.from
     if held.dragged is none {
       slop = if event.touch or event.pen { finger_slop } else { mouse_slop }
@@ -92,7 +84,7 @@ pub view Board() {
   fn lift(event: PointerEvent, is_kept: Bool) {
     @lifted_at = event.time_stamp
     held = copy @grip else return
-    if held.pointer != event.id { return }
+    if held.pointer.id != event.id { return }
     @grip = none
     if not is_kept { return }
     if held.dragged is some(wanted) {

@@ -2,9 +2,10 @@
 import icons { Icon }
 import ./badges { Badge, Ink, badges_for }
 import ./outline { path_along }
+import ./pointer { spot_of }
+import ./skins { Skins }
 import ./stroke { board_height, board_width, stroke_at }
 import ./studio
-import ./writing { Skins, spot_of }
 
 live picked_letter = if studio.picked.first() is some(stroke) { letter_with(stroke) } else { none }
 
