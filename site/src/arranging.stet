@@ -4,7 +4,7 @@ import ./arrangement { Move }
 import ./geometry { Point }
 import ./grouping { Letter }
 import ./moves { Hole, is_allowed, is_picked, letter_at, shifted, within_board }
-import ./outline { path_along }
+import ./outline { handle_path }
 import ./pointer { Pointer, point_of, pointer_of, takes_board, units_a_pixel }
 import ./skins { Skins }
 import ./stroke { board_height, board_width }
@@ -116,7 +116,7 @@ pub view Board() {
 }
 
 view Handle(number: Int, letter: Letter, carried: Point) {
-  live ink = letter.strokes.map(i => "{path_along(studio.banner.strokes[i].path())}h0.01").join("")
+  live ink = letter.strokes.map(i => handle_path(studio.banner.strokes[i].path())).join("")
   live is_held = is_picked(letter, studio.picked)
 
   <path

@@ -16,7 +16,8 @@ pub fn confined(letters: [Skeleton], wanted: [Point], wall: Wall) -> List<Point>
 
   var partings = copy written
   if wanted.any(it => it.y != 0.0) {
-    leeways = everyone.map(i => wall.leeway(letters[i], Point {}, Point { y: 1.0 }).less(wall.berths[i]))
+    leeways =
+      everyone.map(i => wall.leeway(letters[i], Point {}, Point { y: 1.0 }).less(wall.berths[i]))
     partings = fitted(wanted.map(it => it.y), leeways).map(y => Point { y })
   }
 

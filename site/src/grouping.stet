@@ -1,11 +1,10 @@
 // Sorts strokes into letters. Their shapes suggest a grouping, and pins overrule it.
 import ./dots { measured_lines }
-import ./geometry { Bounds, bounds_of }
 import ./handwriting { Shape, shapes_of }
 import ./hosts { host_of }
 import ./joining { joins_of }
 import ./lines { reading_of }
-import ./stroke { Stroke }
+import ./stroke { Stroke, bounds_of_strokes }
 
 // Two strokes are in the same letter if they have the same owner.
 pub type Owner = pinned(Int) | guessed(Int)
@@ -191,9 +190,5 @@ pub fn lines_among(letters: [Letter], strokes: [Stroke]) -> List<List<Int>> {
   claim is_permutation(result.flat_map(line => line), range_list(0, letters.size))
 
   inks = letters.map(it => it.strokes.flat_map(i => strokes[i].points(5.0)))
-  reading_of(letters.map(letter => bounds_of_letter(letter, strokes)), inks).lines
-}
-
-pub fn bounds_of_letter(letter: Letter, strokes: [Stroke]) -> Bounds {
-  bounds_of(letter.strokes.flat_map(index => strokes[index].path()))
+  reading_of(letters.map(letter => bounds_of_strokes(letter.strokes, strokes)), inks).lines
 }

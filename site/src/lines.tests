@@ -1,7 +1,7 @@
 import ./alphabet { between, drifting, glyph_for, written_with }
 import ./geometry { bounds_of }
-import ./grouping { Letter, bounds_of_letter }
 import ./lettering { strokes_of }
+import ./stroke { bounds_of_strokes }
 
 test "one line or two are told apart, however they drift or sag" (
   lines: ([u8; 8], [u8; 8]?),
@@ -16,9 +16,7 @@ test "one line or two are told apart, however they drift or sag" (
     word = written_with(glyphs, scale: 0.9, gap: between(14.0, 50.0, gap), top: top)
     strokes = drifting(word.strokes, slope, sag: sag)
     expected.push(List.filled_by(8, place => boxes.size + place))
-    for letter in word.letters {
-      boxes.push(bounds_of_letter(Letter { strokes: letter, is_pinned: false }, strokes))
-    }
+    for letter in word.letters { boxes.push(bounds_of_strokes(letter, strokes)) }
   }
 
   expect lines_of(boxes) == expected

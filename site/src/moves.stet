@@ -7,7 +7,7 @@ import ./handwriting { typical_of }
 import ./layout { Layout }
 import ./outline { trace }
 import ./placement { Placement }
-import ./stroke { Steps, Stroke, board_height, board_width, tap_blur }
+import ./stroke { Steps, Stroke, board_height, board_width, bounds_of_strokes, tap_blur }
 import ./swelling { least_hole_depth }
 import ./wrapping { Wrapped }
 
@@ -19,10 +19,6 @@ const board = Bounds { left: 0.0, top: 0.0, right: F64(board_width), bottom: F64
 
 pub fn is_picked(letter: Letter, picked: [Int]) -> Bool { letter.strokes.any(i => picked.has(i)) }
 
-fn box_of(indexes: [Int], strokes: [Stroke]) -> Bounds {
-  bounds_of(indexes.flat_map(i => strokes[i].path()))
-}
-
 // The nearest letter of those whose boxes are within `reach`, so the middle of an O will do. Of
 // several that the point is on, it's a picked one, or else the one with the least ink.
 pub fn letter_at(
@@ -32,7 +28,8 @@ pub fn letter_at(
   strokes: [Stroke],
   picked: [Int],
 ) -> Letter? {
-  letters.filter(it => box_of(it.strokes, strokes).distance_to(point) <= reach).min_by(letter => {
+  near = letters.filter(it => bounds_of_strokes(it.strokes, strokes).distance_to(point) <= reach)
+  near.min_by(letter => {
     ink = letter.strokes.flat_map(i => strokes[i].points(1.0))
     (max(distance_to_line(point, ink), tap_blur), not is_picked(letter, picked), ink.size)
   })
@@ -41,7 +38,7 @@ pub fn letter_at(
 // As much of a move as keeps all the picked strokes on the board.
 pub fn within_board(wanted: Point, picked: [Int], strokes: [Stroke]) -> Point {
   if picked.is_empty() { return Point {} }
-  box = box_of(picked, strokes)
+  box = bounds_of_strokes(picked, strokes)
   Point {
     x: wanted.x.clamp(min(-box.left, 0.0), max(board.right - box.right, 0.0)),
     y: wanted.y.clamp(min(-box.top, 0.0), max(board.bottom - box.bottom, 0.0)),
@@ -58,7 +55,7 @@ pub type Resizing = bigger | smaller
 // The picked letters grow or shrink about the middle of their box's bottom edge.
 pub fn resized(resizing: Resizing, picked: [Int], strokes: [Stroke]) -> List<Move> {
   if picked.is_empty() { return [] }
-  box = box_of(picked, strokes)
+  box = bounds_of_strokes(picked, strokes)
 
   // A lone tap has no size to change.
   if max(box.width(), box.height()) < hair { return [] }
@@ -83,10 +80,10 @@ pub fn leveled(lines: [List<Letter>], picked: [Int], strokes: [Stroke]) -> List<
   for line in lines {
     letters = line.filter(it => is_picked(it, picked))
     leftmost = letters.first() else continue
-    floor = box_of(leftmost.strokes, strokes).bottom
+    floor = bounds_of_strokes(leftmost.strokes, strokes).bottom
     for letter in letters {
       moves.append(shifted(letter.strokes, Point {
-        y: floor - box_of(letter.strokes, strokes).bottom,
+        y: floor - bounds_of_strokes(letter.strokes, strokes).bottom,
       }))
     }
   }
@@ -96,7 +93,7 @@ pub fn leveled(lines: [List<Letter>], picked: [Int], strokes: [Stroke]) -> List<
 
 pub fn centered(lines: [List<Letter>], strokes: [Stroke]) -> List<Move> {
   lines.map(strokes_in).flat_map(line => shifted(line, Point {
-    x: board.middle().x - box_of(line, strokes).middle().x,
+    x: board.middle().x - bounds_of_strokes(line, strokes).middle().x,
   }))
 }
 

@@ -168,6 +168,14 @@ pub fn path_along(line: [Point]) -> Text {
   path
 }
 
+// A pen's line. A tap is a single point, and SVG only draws its round cap if the path goes on from
+// there, so this ends with a step of no length.
+pub fn ink_path(line: [Point]) -> Text { "{path_along(line)}h0" }
+
+// The same for a handle, which is a button. Its last step has a little length, so that even the box
+// round a tap or an upright stem has some width.
+pub fn handle_path(line: [Point]) -> Text { "{path_along(line)}h0.01" }
+
 fn rounded(x: F64) -> Text { x.to_fixed(2) }
 
 // The loop as its path has it. In a name that's only a few centimeters wide, the rounding shows.

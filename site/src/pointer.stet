@@ -4,7 +4,9 @@ import ./stroke { Spot, board_width }
 
 pub data Pointer { id: Int, is_touch: Bool }
 
-pub fn pointer_of(event: PointerEvent) -> Pointer { Pointer { id: event.id, is_touch: event.touch } }
+pub fn pointer_of(event: PointerEvent) -> Pointer {
+  Pointer { id: event.id, is_touch: event.touch }
+}
 
 // Whether a pointer that has just come down gets the board, which another may be holding. A touch
 // that's there when a pen or a mouse comes down is a resting palm, and gives way.

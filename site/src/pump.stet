@@ -32,6 +32,8 @@ pub view HoldButton(direction: Direction, children: view(), ...button) {
     @is_key_down = false
   }
 
+  // With an on.pointermove, even an empty one, the button hears the pointer lift anywhere. Air
+  // would otherwise go on flowing after a hand slid off it.
   <button
     ...
     on.pointerdown={if event.button == 0 { press(none, direction) }}

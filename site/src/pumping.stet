@@ -3,7 +3,7 @@ import icons { Icon }
 import ./figure { Figure }
 import ./grouping { Letter }
 import ./inflation
-import ./outline { path_along, path_of }
+import ./outline { ink_path, path_of }
 import ./pump { HoldButton, Pump }
 import ./studio { Flow }
 
@@ -19,6 +19,7 @@ pub view Board() {
       <feGaussianBlur stdDeviation="1.9"/>
     </filter>
     for index, figure in inflation.figures key index {
+      // With an on.pointermove, even an empty one, a letter hears the pointer lift anywhere.
       <g
         class="letter"
         on.pointerdown={if event.button == 0 { pump.press(studio.letters[index], :inward) }}
@@ -95,7 +96,7 @@ view Favor(index: Int, letter: Letter) {
       <svg viewBox={mold.skeleton.bounds.grown(7.0).view_box()} aria-hidden="true">
         for i, line in mold.wrapped.lines key i {
           <path
-            d="{path_along(line.map(point => mold.skeleton.place.put(point)))}h0"
+            d={ink_path(line.map(point => mold.skeleton.place.put(point)))}
             stroke={studio.paints[index].shade}
           />
         }

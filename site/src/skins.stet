@@ -1,7 +1,7 @@
 // The picture that Write, Tidy and Arrange all have on their boards.
 import ./geometry { Point }
 import ./moves { is_picked }
-import ./outline { path_along, path_of, trace }
+import ./outline { ink_path, path_of, trace }
 import ./placement { Placement }
 import ./studio
 
@@ -17,7 +17,7 @@ pub view Skins(carried: Point = Point {}) {
           fill={studio.paints[index].tint}
           stroke={studio.paints[index].shade}
         />
-        for i, line in letter.lines key i { <path class="line" d="{path_along(line)}h0"/> }
+        for i, line in letter.lines key i { <path class="line" d={ink_path(line)}/> }
       </g>
     }
   </g>

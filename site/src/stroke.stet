@@ -1,6 +1,6 @@
 // One line of the pen, from where it touched the board to where it was lifted.
 import json { Json }
-import ./geometry { Point, distance_to_line, resampled }
+import ./geometry { Bounds, Point, bounds_of, distance_to_line, resampled }
 import ./placement { Placement }
 
 pub const board_width = 1200
@@ -61,6 +61,11 @@ pub fn Stroke.path_at(self, place: Placement) -> List<Point> {
 pub fn Stroke.path(self) -> List<Point> { @path_at(@placement()) }
 
 pub fn Stroke.points(self, step: F64) -> List<Point> { resampled(@path(), step) }
+
+// The box round some of the strokes, such as a letter's, where they now are.
+pub fn bounds_of_strokes(indexes: [Int], strokes: [Stroke]) -> Bounds {
+  bounds_of(indexes.flat_map(i => strokes[i].path()))
+}
 
 // A tap has to be within `tap_reach` of a stroke. One within `tap_blur` is as good as on it.
 const tap_reach = 17.0

@@ -1,7 +1,7 @@
 // The step in which strokes are moved between letters by hand.
 import icons { Icon }
 import ./badges { Badge, Ink, badges_for }
-import ./outline { path_along }
+import ./outline { handle_path }
 import ./pointer { spot_of }
 import ./skins { Skins }
 import ./stroke { board_height, board_width, stroke_at }
@@ -54,7 +54,7 @@ pub view Board() {
         <path
           class="handle"
           class.hovered={@hovered == index}
-          d="{path_along(stroke.path())}h0.01"
+          d={handle_path(stroke.path())}
           role="button"
           tabindex="0"
           aria-label="Stroke {index + 1}, in letter {(letter_with(index) else 0) + 1}"

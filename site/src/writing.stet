@@ -1,6 +1,6 @@
 // The first step: writing the name.
 import icons { Icon }
-import ./outline { path_along }
+import ./outline { ink_path }
 import ./pointer { Pointer, pointer_of, spot_of, takes_board }
 import ./skins { Skins }
 import ./stroke { Spot, board_height, board_width }
@@ -50,7 +50,7 @@ pub view Board() {
     }
     <Skins/>
     if @pen is some(held) {
-      <path class="wet-ink" d="{path_along(held.spots.map(spot => spot.point()))}h0"/>
+      <path class="wet-ink" d={ink_path(held.spots.map(spot => spot.point()))}/>
     }
   </svg>
 }
