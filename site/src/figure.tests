@@ -4,8 +4,9 @@ import ./geometry { bounds_of }
 import ./layout { layout_of, writing_of }
 import ./lettering { strokes_of }
 import ./mold { mold_of }
+import ./plan { Plan }
 import ./spacing { stances_of }
-import ./stencil { Plan, stencil_of }
+import ./stencil { stencil_of }
 import ./stroke { Spot, Stroke }
 import ./wrapping { wrap }
 

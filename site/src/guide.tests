@@ -3,6 +3,7 @@ import test_tabs
 import ./alphabet { all_glyphs }
 import ./arrangement { arrange }
 import ./banner { Banner }
+import ./brush { Brush }
 import ./colors { paints_of }
 import ./figure { figures_of }
 import ./geometry { Point, bounds_of }
@@ -10,10 +11,13 @@ import ./gestures { hold, loops_in, open_with, paths_in, saved_file, tally }
 import ./lettering { strokes_of }
 import ./moves { resized }
 import ./outline { Loop }
+import ./plan { Plan }
 import ./pressing { Pressure, is_inside, molds_of, stems }
 import ./spacing { stances_of }
-import ./stencil { Brush, Plan, Width, stencil_of }
+import ./stencil { stencil_of }
 import ./stroke { Spot, Stroke }
+import ./svg_files { colors_file, outlines_file }
+import ./width { Width }
 
 // A loop that's drawn in ink, with half the width of its line.
 data Inked { path: Loop, reach: F64 }
@@ -104,7 +108,7 @@ fn files_of(strokes: [Stroke], pressure: Pressure, plan: Plan) -> (Text, Text) {
   molds = molds_of(strokes)
   figures = figures_of(molds, stances_of(molds, pressure.swells(molds.size)))
   stencil = stencil_of(figures, plan) else panic("no letters")
-  (stencil.outlines_file(), stencil.colors_file(paints_of(molds.map(mold => mold.skeleton))))
+  (outlines_file(stencil), colors_file(stencil, paints_of(molds.map(mold => mold.skeleton))))
 }
 
 // A glyph that has a hole, or a closed scribble, whose holes may be any shape.

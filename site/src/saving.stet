@@ -1,13 +1,17 @@
 // The last step: taking the outlines away to paint.
 import icons { Icon }
 import storage
+import ./brush { Brush }
 import ./geometry { Bounds }
 import ./inflation
 import ./outline { path_of }
-import ./stencil { Brush, Plan, Stencil, Unit, stencil_of, width_advice, width_in }
+import ./plan { Plan }
+import ./stencil { Stencil, stencil_of }
 import ./stroke { board_height, board_width }
 import ./studio
+import ./svg_files { colors_file, outlines_file }
 import ./tiling { most_pages, page_height, page_width, tiles_for }
+import ./width { Unit, width_advice, width_in }
 
 live kept = storage.slot("plan", Plan {})
 
@@ -166,10 +170,10 @@ pub view Controls() {
         "Over {most_pages} pages to print"
       }
     </button>
-    <button on.click={download("name-colors.svg", stencil.colors_file(studio.paints))}>
+    <button on.click={download("name-colors.svg", colors_file(stencil, studio.paints))}>
       <Icon name={icons.palette}/>"Save a color guide"
     </button>
-    <button class="primary" on.click={download("name-outlines.svg", stencil.outlines_file())}>
+    <button class="primary" on.click={download("name-outlines.svg", outlines_file(stencil))}>
       <Icon name={icons.download}/>"Save the outlines"
     </button>
   </div>

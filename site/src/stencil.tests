@@ -1,4 +1,6 @@
 // The stencils here are made from boxes and scrawls, whose sizes are known exactly.
+import ./brush { Brush }
+import ./width { Unit }
 
 fn patch(width: F64, height: F64) -> Loop {
   corners = [(0.0, 0.0), (width, 0.0), (width, height), (0.0, height)]
