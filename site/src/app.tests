@@ -1,7 +1,7 @@
 import json
 import test_tabs { BrowserTab, css, open_blank_tab, open_tab }
 import ./banner { Banner }
-import ./gestures { draw, open_sample, tally }
+import ./helpers/page { draw, open_sample, tally }
 import ./lettering { strokes_of }
 
 with test_tabs

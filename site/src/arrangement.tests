@@ -1,7 +1,7 @@
 import json
 import random
-import ./alphabet { between, careless, glyph_for, written_with }
 import ./geometry { Point, bounds_of }
+import ./helpers/alphabet { between, careless, glyph_for, written_with }
 import ./layout { layout_of }
 import ./lettering { sample_name, strokes_of }
 import ./stroke { Spot }

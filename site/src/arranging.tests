@@ -1,8 +1,10 @@
 import test_tabs { BrowserTab, css, wait }
-import ./gestures { draw, hold, open_with, outline_of, tally }
-import ./handling { boxes, open_arranging, picked, stem, tap_at, pick_by_key }
+import ./helpers/outlines { overlaps_among }
+import ./helpers/page {
+  boxes, draw, hold, open_arranging, open_with, outline_of, pick_by_key, picked, stem, tally,
+  tap_at,
+}
 import ./lettering { sample_name, strokes_of }
-import ./pressing { overlaps_among }
 
 with test_tabs
 

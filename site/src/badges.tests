@@ -1,4 +1,4 @@
-import ./alphabet { between, glyph_for, written_with }
+import ./helpers/alphabet { between, glyph_for, written_with }
 
 fn inks(choices: [u8], scale: F64, top: F64) -> List<Ink> {
   word = written_with(choices.map(glyph_for), scale: scale, gap: 14.0, top: top)

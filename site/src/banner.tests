@@ -1,4 +1,4 @@
-import ./alphabet { glyph_for, written, written_with }
+import ./helpers/alphabet { glyph_for, written, written_with }
 import ./lettering { sample_name, strokes_of }
 
 fn groups(banner: Banner) -> List<List<Int>> {

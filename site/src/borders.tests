@@ -1,13 +1,14 @@
 // A name with a border round it.
-import ./alphabet { between, glyph_for, written, written_with }
 import ./geometry { Point, bounds_of }
 import ./grouping { letters_of }
-import ./lettering { strokes_of }
-import ./outline { Loop }
-import ./pressing {
-  Pressure, expect_kept_apart, is_inside, molds_of, outlines_of, overlaps_among, stems, words_among,
+import ./helpers/alphabet { between, glyph_for, written, written_with }
+import ./helpers/outlines {
+  Pressure, expect_kept_apart, is_inside, molds_of, outlines_of, overlaps_among, words_among,
   words_in,
 }
+import ./helpers/strokes { stems }
+import ./lettering { strokes_of }
+import ./outline { Loop }
 import ./spacing { stances_of }
 import ./stroke { Spot, Stroke }
 import ./swelling { full_swell }

@@ -3,7 +3,8 @@ import json
 import test_tabs { BrowserTab, css, open_blank_tab, open_tab, wait }
 import ./banner { Banner }
 import ./geometry { bounds_of }
-import ./gestures { loops_in, open_sample, paths_in, saved_file }
+import ./helpers/files { loops_in, paths_in }
+import ./helpers/page { open_sample, saved_file }
 import ./lettering { strokes_of }
 import ./outline { Loop }
 import ./stroke { full_air }

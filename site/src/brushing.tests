@@ -1,13 +1,13 @@
 // Letters that are dragged up to one another until they all but touch.
 import random
-import ./alphabet { all_glyphs, written_with }
 import ./arrangement { arrange }
 import ./banner { Banner }
 import ./geometry { Point, distance_to_line }
+import ./helpers/alphabet { all_glyphs, written_with }
+import ./helpers/outlines { overlaps }
 import ./layout { layout_of, writing_of }
 import ./mold { Mold }
 import ./moves { resized, shifted }
-import ./pressing { overlaps }
 
 // Three letters, of which two have snug skins that just meet, or just miss.
 fn brushing(is_resized: Bool, edit rng: random.Rng) -> List<Mold> {

@@ -1,8 +1,12 @@
 // Arrange's buttons, followed from the board to the pump, the files and the printer.
 import test_tabs { BrowserTab, css, wait }
 import ./geometry { Bounds, bounds_of }
-import ./gestures { draw, hold, inked_in, loops_in, outline_of, paths_in, saved_file, tally }
-import ./handling { boxes, open_arranging, pick_by_key, picked, ring, stem, tap_at }
+import ./helpers/files { inked_in, loops_in, paths_in }
+import ./helpers/page {
+  boxes, draw, hold, open_arranging, outline_of, pick_by_key, picked, saved_file, stem, tally,
+  tap_at,
+}
+import ./helpers/strokes { ring }
 import ./lettering { strokes_of }
 import ./outline { Loop }
 

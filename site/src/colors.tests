@@ -1,9 +1,9 @@
 import random
 import test_tabs { BrowserTab, css }
-import ./alphabet { between, glyph_for, written_with }
-import ./gestures { hold, open_with, outline_of, saved_file }
+import ./helpers/alphabet { between, glyph_for, written_with }
+import ./helpers/outlines { molds_of, outlines_of, presses_on }
+import ./helpers/page { hold, open_with, outline_of, saved_file }
 import ./lettering { strokes_of }
-import ./pressing { molds_of, outlines_of, presses_on }
 import ./stroke { Stroke }
 
 fn stems(count: Size, top: Int) -> List<Stroke> {

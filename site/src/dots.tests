@@ -1,12 +1,12 @@
 // Dots, in writing that has more than one line.
-import ./alphabet { Glyph, alphabet, between, drifting, glyph_for, written, written_with }
 import ./geometry { distance_to_line }
 import ./grouping { letters_of }
-import ./handling { ring }
 import ./handwriting { shapes_of, typical_height }
+import ./helpers/alphabet { Glyph, alphabet, between, drifting, glyph_for, written, written_with }
+import ./helpers/outlines { molds_of }
+import ./helpers/strokes { ring }
 import ./joining { joins_of }
 import ./lettering { strokes_of }
-import ./pressing { molds_of }
 import ./stroke { Spot, Stroke }
 
 fn groups(strokes: [Stroke]) -> List<List<Int>> { letters_of(strokes).map(it => it.strokes) }

@@ -1,6 +1,6 @@
-import ./alphabet { all_glyphs }
 import ./banner { Banner }
 import ./geometry { bounds_of }
+import ./helpers/alphabet { all_glyphs }
 import ./layout { layout_of, writing_of }
 import ./lettering { strokes_of }
 import ./mold { mold_of }

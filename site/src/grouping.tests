@@ -1,9 +1,9 @@
 import random
-import ./alphabet {
-  Glyph, all_glyphs, alphabet, between, careless, drifting, glyph_for, written, written_with,
-}
 import ./geometry { Point, distance_to_line }
 import ./handwriting { typical_height }
+import ./helpers/alphabet {
+  Glyph, all_glyphs, alphabet, between, careless, drifting, glyph_for, written, written_with,
+}
 import ./lettering { sample_name, strokes_of }
 import ./stroke { Spot }
 import ./wrapping { cells_high, wrap }

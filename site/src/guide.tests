@@ -1,18 +1,20 @@
 // What the color guide's ink leaves clear of each hole, read back from the files.
 import test_tabs
-import ./alphabet { all_glyphs }
 import ./arrangement { arrange }
 import ./banner { Banner }
 import ./brush { Brush }
 import ./colors { paints_of }
 import ./figure { figures_of }
 import ./geometry { Point, bounds_of }
-import ./gestures { hold, loops_in, open_with, paths_in, saved_file, tally }
+import ./helpers/alphabet { all_glyphs }
+import ./helpers/files { loops_in, paths_in }
+import ./helpers/outlines { Pressure, is_inside, molds_of }
+import ./helpers/page { hold, open_with, saved_file, tally }
+import ./helpers/strokes { stems }
 import ./lettering { strokes_of }
 import ./moves { resized }
 import ./outline { Loop }
 import ./plan { Plan }
-import ./pressing { Pressure, is_inside, molds_of, stems }
 import ./spacing { stances_of }
 import ./stencil { stencil_of }
 import ./stroke { Spot, Stroke }

@@ -1,5 +1,5 @@
 import random
-import ./alphabet { Glyph, all_glyphs, between, careless, glyph_for, written_with }
+import ./helpers/alphabet { Glyph, all_glyphs, between, careless, glyph_for, written_with }
 
 // Each stroke misses by up to 2% of the writing's height. With the gaps that the glyphs have of
 // their own, that keeps a gap under the tenth that the page promises to close.

@@ -1,7 +1,8 @@
 // Letters as people write them, followed from the board to the pump, the files and the printer.
 import test_tabs { css }
 import ./geometry { Point }
-import ./gestures { hold, inked_in, loops_in, open_with, outline_of, paths_in, saved_file, tally }
+import ./helpers/files { inked_in, loops_in, paths_in }
+import ./helpers/page { hold, open_with, outline_of, saved_file, tally }
 import ./lettering { strokes_of }
 import ./outline { Loop }
 import ./stroke { Stroke }

@@ -1,5 +1,5 @@
-import ./alphabet { between, drifting, glyph_for, written_with }
 import ./geometry { bounds_of }
+import ./helpers/alphabet { between, drifting, glyph_for, written_with }
 import ./lettering { strokes_of }
 import ./stroke { bounds_of_strokes }
 

@@ -1,8 +1,8 @@
 // Letters that were wrapped at one size, and swell at another.
-import ./alphabet { between, glyph_for }
 import ./geometry { bounds_of }
+import ./helpers/alphabet { between, glyph_for }
+import ./helpers/outlines { Pressure, expect_kept_apart, outlines_of, overlaps_among, presses_on }
 import ./lettering { strokes_of }
-import ./pressing { Pressure, expect_kept_apart, outlines_of, overlaps_among, presses_on }
 import ./wrapping { wrap }
 
 // A path that's 100 high at a scale of 1, with the middle of its box at `middle`.

@@ -1,10 +1,10 @@
-import ./alphabet { between, glyph_for, written_with }
 import ./arrangement { arrange }
 import ./banner { Banner }
-import ./handling { ring }
+import ./helpers/alphabet { between, glyph_for, written_with }
+import ./helpers/outlines { Pressure, expect_kept_apart, molds_of, outlines_of }
+import ./helpers/strokes { ring }
 import ./layout { layout_of, writing_of }
 import ./lettering { strokes_of }
-import ./pressing { Pressure, expect_kept_apart, molds_of, outlines_of }
 import ./swelling { extra_swell, full_swell }
 
 // Presses a button, and says whether it was on.

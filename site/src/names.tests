@@ -1,10 +1,13 @@
 // Dots, spaces and borders, followed from the board to the pump and the saved outlines.
 import test_tabs { BrowserTab, css }
-import ./gestures { hold, open_with, outline_of, paths_in, saved_file, tally }
-import ./handling { open_arranging, pick_by_key, picked }
+import ./helpers/files { paths_in }
+import ./helpers/outlines { overlaps_among, words_among }
+import ./helpers/page {
+  hold, open_arranging, open_with, outline_of, pick_by_key, picked, saved_file, tally,
+}
+import ./helpers/strokes { stems }
 import ./lettering { strokes_of }
 import ./outline { Loop }
-import ./pressing { overlaps_among, stems, words_among }
 
 with test_tabs
 

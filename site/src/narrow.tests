@@ -1,9 +1,9 @@
 // Capitals as tall as the guide lines, and narrow enough for a long name to fit on the board.
 import random
-import ./alphabet { Glyph, Writing, all_glyphs, between }
 import ./geometry { Bounds, Point, bounds_of }
 import ./grouping { letters_of }
 import ./handwriting { typical_height }
+import ./helpers/alphabet { Glyph, Writing, all_glyphs, between }
 import ./lettering { strokes_of }
 import ./stroke { Spot, Stroke }
 

@@ -1,9 +1,9 @@
-import ./alphabet { alphabet, between, drifting, glyph_for, written, written_with }
-import ./lettering { strokes_of }
-import ./mold { Mold, mold_of }
-import ./pressing {
+import ./helpers/alphabet { alphabet, between, drifting, glyph_for, written, written_with }
+import ./helpers/outlines {
   Pressure, expect_kept_apart, molds_of, outlines_of, overlaps, overlaps_among, presses_on,
 }
+import ./lettering { strokes_of }
+import ./mold { Mold, mold_of }
 import ./spacing { stances_of }
 import ./stroke { Spot, Stroke }
 import ./swelling { full_swell }

@@ -1,10 +1,11 @@
 // Two close lines, followed from the board to the pump, the files and the printer.
 import test_tabs { BrowserTab, css }
 import ./geometry { Bounds, bounds_of }
-import ./gestures { hold, loops_in, open_with, outline_of, paths_in, saved_file, tally }
+import ./helpers/files { loops_in, paths_in }
+import ./helpers/outlines { overlaps_among, presses_on }
+import ./helpers/page { hold, open_with, outline_of, saved_file, tally }
 import ./lettering { strokes_of }
 import ./outline { Loop }
-import ./pressing { overlaps_among, presses_on }
 
 with test_tabs
 

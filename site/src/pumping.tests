@@ -1,6 +1,7 @@
 import test_tabs { BrowserTab, css, wait }
 import ./geometry { bounds_of }
-import ./gestures { draw, hold, loops_in, open_sample, outline_of, tally }
+import ./helpers/files { loops_in }
+import ./helpers/page { draw, hold, open_sample, outline_of, tally }
 
 with test_tabs
 

@@ -1,4 +1,4 @@
-import ./sheets { sheet }
+import ./helpers/sheets { sheet }
 
 fn kinds(rows: [Str]) -> List<Bool> {
   take_census(sheet(rows), rows[0].size).regions.map(region => region.is_skin)

@@ -1,6 +1,7 @@
 import test_tabs { BrowserTab, css }
 import ./geometry { bounds_of }
-import ./gestures { open_sample, open_with, outline_of, paths_in, saved_file }
+import ./helpers/files { paths_in }
+import ./helpers/page { open_sample, open_with, outline_of, saved_file }
 import ./lettering { strokes_of }
 import ./outline { Loop }
 

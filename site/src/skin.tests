@@ -1,4 +1,4 @@
-import ./sheets { sheet }
+import ./helpers/sheets { sheet }
 
 fn skin_of(rows: [Str]) -> Skin { Skin(sheet(rows), rows[0].size) }
 

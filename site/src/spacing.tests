@@ -1,9 +1,9 @@
 // Neighbors must never overlap. These tests compare the finished outlines of every two letters.
 import random
-import ./alphabet { all_glyphs, between, careless, glyph_for, written_with }
+import ./helpers/alphabet { all_glyphs, between, careless, glyph_for, written_with }
+import ./helpers/outlines { Pressure, expect_kept_apart, molds_of, overlaps }
 import ./lettering { strokes_of }
 import ./mold { mold_of }
-import ./pressing { Pressure, expect_kept_apart, molds_of, overlaps }
 import ./stroke { Spot, Stroke }
 import ./swelling { extra_swell }
 import ./wrapping { wrap }

@@ -1,7 +1,7 @@
-import ./alphabet { alphabet, drifting, variants, written, written_with }
 import ./geometry { bounds_of, distance_to_line }
 import ./grouping { letters_of }
 import ./handwriting { typical_height }
+import ./helpers/alphabet { alphabet, drifting, variants, written, written_with }
 import ./lettering { sample_name, strokes_of }
 import ./mold { mold_of }
 import ./outline { Loop, trace }

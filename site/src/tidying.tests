@@ -1,8 +1,8 @@
 import random
 import test_tabs { BrowserTab, css, wait }
-import ./alphabet { all_glyphs, written, written_with }
 import ./geometry { Point, distance_to_line }
-import ./gestures { draw, hold, open_sample, open_with, outline_of, tally }
+import ./helpers/alphabet { all_glyphs, written, written_with }
+import ./helpers/page { draw, hold, open_sample, open_with, outline_of, tally }
 import ./lettering { strokes_of }
 import ./stroke { Spot, Stroke }
 

@@ -1,10 +1,11 @@
 // The spaces between words, as they are in the finished outlines.
-import ./alphabet { between, glyph_for, written_with }
 import ./arrangement { arrange }
 import ./banner { Banner }
 import ./geometry { distance_to_line }
+import ./helpers/alphabet { between, glyph_for, written_with }
+import ./helpers/outlines { molds_of, outlines_of, presses_on, words_in }
+import ./helpers/strokes { stems }
 import ./moves { Resizing, resized }
-import ./pressing { molds_of, outlines_of, presses_on, stems, words_in }
 import ./stroke { Spot, Stroke }
 import ./swelling { extra_swell, full_swell }
 

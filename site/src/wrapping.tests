@@ -1,4 +1,4 @@
-import ./alphabet { all_glyphs, between }
+import ./helpers/alphabet { all_glyphs, between }
 import ./lettering { strokes_of }
 import ./stroke { Spot, Stroke }
 

@@ -1,9 +1,9 @@
 // Print letters for the tests to write with, stroke by stroke as a person would. A capital runs
 // from 0 down to 100, and each letter starts at an x of 0. The holes were counted by eye.
 import random
-import ./geometry { Point }
-import ./lettering { strokes_of }
-import ./stroke { Spot, Stroke }
+import ../geometry { Point }
+import ../lettering { strokes_of }
+import ../stroke { Spot, Stroke }
 
 pub data Glyph { name: Char, holes: Int, path: Text }
 

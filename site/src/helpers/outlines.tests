@@ -1,15 +1,14 @@
 // How tests swell a name, and see which of its finished outlines press or overlap.
+import ../banner { Banner }
+import ../figure { figures_of }
+import ../geometry { Point, bounds_of, distance_to_line }
+import ../layout { layout_of, writing_of }
+import ../mold { Mold }
+import ../outline { Loop }
+import ../spacing { stances_of }
+import ../stroke { Stroke }
+import ../swelling { extra_swell, full_swell }
 import ./alphabet { between }
-import ./banner { Banner }
-import ./figure { figures_of }
-import ./geometry { Point, bounds_of, distance_to_line }
-import ./layout { layout_of, writing_of }
-import ./lettering { strokes_of }
-import ./mold { Mold }
-import ./outline { Loop }
-import ./spacing { stances_of }
-import ./stroke { Stroke }
-import ./swelling { extra_swell, full_swell }
 
 pub fn molds_of(strokes: [Stroke]) -> List<Mold> {
   layout_of(writing_of(Banner { strokes })).molds()
@@ -85,11 +84,6 @@ pub fn expect_kept_apart(molds: [Mold], swells: [F64]) {
 fn are_written_apart(a: Mold, b: Mold) -> Bool {
   least = 4.85 * (a.skeleton.place.scale + b.skeleton.place.scale) / 2.0
   a.skeleton.points.all(point => distance_to_line(point, b.skeleton.points) >= least)
-}
-
-// Upright strokes, side by side.
-pub fn stems(places: [Int], top: Int, bottom: Int) -> List<Stroke> {
-  places.flat_map(x => strokes_of("M {x} {top} L {x} {bottom}"))
 }
 
 // How many letters are in each word at full air, in reading order.

@@ -1,10 +1,11 @@
-// What the page tests do with a pointer, and read back from the page.
+// How the page tests open the page, work it, and read back what it shows.
 import json
 import test_tabs { BrowserTab, css, open_blank_tab, wait }
-import ./banner { Banner }
-import ./geometry { Point }
-import ./outline { Loop }
-import ./stroke { Stroke }
+import ../banner { Banner }
+import ../geometry { bounds_of }
+import ../outline { Loop }
+import ../stroke { Stroke }
+import ./files { loops_in }
 
 // Draws through these points of the board.
 pub fn draw(tab: BrowserTab, points: [(F64, F64)]) {
@@ -44,18 +45,6 @@ pub fn hold(tab: BrowserTab, target: Str, time: Duration) {
   tab.pointer_up()
 }
 
-// Reads the `d` of a path that's made of closed loops of straight lines.
-pub fn loops_in(path: Str) -> List<Loop> {
-  path.split('Z').list().filter(it => not it.is_empty()).map(it => {
-    Loop { points: it.replace("M", "").split('L').list().map(point_in) }
-  })
-}
-
-fn point_in(pair: Str) -> Point {
-  [x, y] = pair.words().list().filter_map(word => word.to_float()) else panic("not a point")
-  Point { x, y }
-}
-
 // The outline of the nth swollen letter, counting from 1.
 pub fn outline_of(tab: BrowserTab, number: Int) -> List<Loop> {
   loops_in(
@@ -68,16 +57,30 @@ pub fn saved_file(tab: BrowserTab, button: Str) -> Text {
   tab.downloads().last()?.text() else panic("nothing was saved")
 }
 
-// The loops of each path in a file that has this class.
-pub fn paths_in(file: Str, class: Str) -> List<List<Loop>> {
-  file.lines().filter(line => line.contains(`class="` + class)).map(line => {
-    (_, rest) = line.cut_text(` d="`)
-    loops_in((rest else "").cut('"').0)
+pub fn open_arranging(strokes: [Stroke]) -> BrowserTab {
+  tab = open_with(strokes)
+  tab.click("Arrange")
+  tab
+}
+
+pub fn tap_at(tab: BrowserTab, x: F64, y: F64) { draw(tab, [(x, y)]) }
+
+// Picks a letter or lets it go, from the keyboard.
+pub fn pick_by_key(tab: BrowserTab, number: Int) { tab.press_in("Letter {number}", "enter") }
+
+// The numbers of the picked letters.
+pub fn picked(tab: BrowserTab) -> List<Int> {
+  numbers = List.filled_by(tab.count(css(".handle")), i => i + 1)
+  numbers.filter(number => tab.attribute("Letter {number}", "aria-pressed") == "true")
+}
+
+// The box round each handle, to the nearest unit: its left, top, right and bottom.
+pub fn boxes(tab: BrowserTab) -> List<(F64, F64, F64, F64)> {
+  List.filled_by(tab.count(css(".handle")), i => {
+    path = tab.attribute(css(".handle:nth-of-type({i + 1})"), "d") else panic("no handle")
+    box = bounds_of(loops_in(path.replace("h0.01", "Z")).flat_map(it => it.points))
+    (box.left.round(), box.top.round(), box.right.round(), box.bottom.round())
   })
 }
 
-// The loops that have a dark line in a color guide, for each letter.
-pub fn inked_in(guide: Str) -> List<List<Loop>> {
-  groups = guide.replace(`fill="none"`, `class="edge"`).split_text("<g id=").list()[1..].list()
-  groups.map(group => paths_in(group, "edge").flatten())
-}
+pub fn stem(x: F64, top: F64, bottom: F64) -> (F64, F64, F64, F64) { (x, top, x, bottom) }
