@@ -1,16 +1,13 @@
 import ./helpers/alphabet { glyph_for, written, written_with }
+import ./helpers/strokes { groups }
 import ./lettering { sample_name, strokes_of }
-
-fn groups(banner: Banner) -> List<List<Int>> {
-  letters_of(banner.strokes).map(letter => letter.strokes)
-}
 
 fn katie() -> Banner { Banner { strokes: sample_name() } }
 
 test "a dot can be given to another letter, and only those two letters are pinned" {
   var banner = katie()
   banner.regroup([7], 8)
-  expect groups(banner) == [[0, 1], [2, 3], [4, 5], [6], [7, 8]]
+  expect groups(banner.strokes) == [[0, 1], [2, 3], [4, 5], [6], [7, 8]]
   expect letters_of(banner.strokes).map(letter => letter.is_pinned)
     == [false, false, false, true, true]
   banner.unpin()
@@ -21,7 +18,7 @@ test "a stroke that's split off stays apart, even when a new stroke ties it to i
   var banner = katie()
   banner.regroup([1], none)
   banner.strokes.extend(strokes_of("M 205 105 L 338 112 L 300 20"))
-  expect groups(banner)[..2] == [[0, 9], [1]]
+  expect groups(banner.strokes)[..2] == [[0, 9], [1]]
 }
 
 test "a dot that was moved by hand ignores a better stem that's written later" {
@@ -29,13 +26,13 @@ test "a dot that was moved by hand ignores a better stem that's written later" {
   banner.regroup([7], 8)
   banner.rub_out([6])
   banner.strokes.extend(strokes_of("M 793 200 L 793 392"))
-  expect groups(banner)[3..] == [[8], [6, 7]]
+  expect groups(banner.strokes)[3..] == [[8], [6, 7]]
 }
 
 type Place = Int where 0 <= it < 12
 
 fn are_together(banner: Banner, a: Int, b: Int) -> Bool {
-  groups(banner).any(group => group.has(a) and group.has(b))
+  groups(banner.strokes).any(group => group.has(a) and group.has(b))
 }
 
 test "a correction moves the stroke that was picked, and no other" (moves: [(Place, Place?); 3]) {
@@ -53,7 +50,7 @@ test "a correction moves the stroke that was picked, and no other" (moves: [(Pla
     if target is some(other) {
       expect are_together(banner, picked, other)
     } else {
-      expect groups(banner).has([picked])
+      expect groups(banner.strokes).has([picked])
     }
   }
 }
@@ -132,5 +129,5 @@ test "a third stem has no extra air, until it's moved to a letter that has" {
   expect banner.strokes.map(stroke => stroke.extra_air) == [1000, 0, 0]
   banner.regroup([2], 0)
   expect banner.strokes.map(stroke => stroke.extra_air) == [1000, 0, 1000]
-  expect groups(banner).has([0, 2]) and airs_shown(banner) == [1000, 0, 1000]
+  expect groups(banner.strokes).has([0, 2]) and airs_shown(banner) == [1000, 0, 1000]
 }

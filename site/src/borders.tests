@@ -1,16 +1,15 @@
 // A name with a border round it.
-import ./geometry { Point, bounds_of }
-import ./grouping { letters_of }
+import ./geometry { bounds_of }
 import ./helpers/alphabet { between, glyph_for, written, written_with }
 import ./helpers/outlines {
   Pressure, expect_kept_apart, is_inside, molds_of, outlines_of, overlaps_among, words_among,
   words_in,
 }
-import ./helpers/strokes { stems }
+import ./helpers/strokes { box_of_strokes, groups, moved_by, pinned, stems }
 import ./lettering { strokes_of }
 import ./outline { Loop }
 import ./spacing { stances_of }
-import ./stroke { Spot, Stroke }
+import ./stroke { Stroke }
 import ./swelling { full_swell }
 
 const box = "M 150 50 L 1050 50 1050 450 150 450 150 52"
@@ -54,15 +53,12 @@ fn Line.strokes(self, left: Int, top: F64) -> List<Stroke> {
     3
   }
 
-  List
-    .filled_by(3, at => word.letters[at].map(i => Stroke {
-      spots: word.strokes[i].spots.map(spot => Spot {
-        ..spot,
-        x: spot.x + left + (if at < after { 0 } else { 90 }),
-      }),
-      pin: 1000 * top.to_int_clamped() + at,
-    }))
-    .flatten()
+  letters = List.filled_by(3, at => {
+    across = left + (if at < after { 0 } else { 90 })
+    pinned(moved_by(word.strokes_of(at), across), 1000 * top.to_int_clamped() + at)
+  })
+
+  letters.flatten()
 }
 
 test "with room, letters slide and part in any border just as they would without it" (
@@ -72,7 +68,7 @@ test "with room, letters slide and part in any border just as they would without
 ) {
   set_time_limit(120s)
   name = lines.0.strokes(380, 130.0) + (lines.1.map(it => it.strokes(390, 275.0)) else [])
-  molds = molds_of(strokes_of(border.path).map(it => Stroke { ..it, pin: 0 }) + name)
+  molds = molds_of(pinned(strokes_of(border.path), 0) + name)
   frame = molds.max_by(it => it.skeleton.bounds.width()) else panic("no letters")
   inside = List.filled_by(molds.size, i => i).filter(i => molds[i].skeleton != frame.skeleton)
   swells = pressure.swells(molds.size).map(it => it / 2.0)
@@ -89,13 +85,13 @@ test "however little room there is, letters stay in their border and overlap not
 ) {
   set_time_limit(120s)
   name = lines.0.strokes(300, 110.0) + (lines.1.map(it => it.strokes(310, 255.0)) else [])
-  tight = bounds_of(name.flat_map(it => it.path()))
+  tight = box_of_strokes(name)
   [a, b, c, d] = margins.map(it => between(25.0, 100.0, it)) else panic("there are four")
   (left, top, right, bottom) = (tight.left - a, tight.top - b, tight.right + c, tight.bottom + d)
   border =
     strokes_of("M {left} {top} L {right} {top} {right} {bottom} {left} {bottom} {left} {top}")
   neighbor = if has_neighbor { stems([60], 100, 300) } else { [] }
-  molds = molds_of(border.map(it => Stroke { ..it, pin: 0 }) + name + neighbor)
+  molds = molds_of(pinned(border, 0) + name + neighbor)
   swells = pressure.swells(molds.size)
   expect_kept_apart(molds, swells)
 
@@ -116,7 +112,7 @@ test "where room is short, spaces are kept before letters spread" {
 
 test "a name in a box has the words that it has without one" {
   name = written(each("Hannah", "Emma", "Ann Lee", "K"), scale: 1.6, gap: 20.0, top: 170.0).strokes
-  moved = name.map(it => Stroke { spots: it.spots.map(spot => Spot { ..spot, x: spot.x + 165 }) })
+  moved = moved_by(name, 165)
   expect words_inside(moved + strokes_of(box)) == words_in(moved)
 }
 
@@ -125,8 +121,7 @@ test "two lines in a border are read one after the other, and a full stop stays 
   name = stems(places, 110, 230) + stems(places, 280, 400) + strokes_of("M 750 228")
   border =
     strokes_of(each(box, Border.oval.path, "M 750 40 L 1050 50 1050 450 150 450 150 50 750 40"))
-  expect letters_of(name + border).map(it => it.strokes)
-    == [[11], [0], [1], [2], [3], [4, 10], [5], [6], [7], [8], [9]]
+  expect groups(name + border) == [[11], [0], [1], [2], [3], [4, 10], [5], [6], [7], [8], [9]]
 }
 
 test "a bar that's split from the middle of an H is in no border, so it can slide clear" {
@@ -153,7 +148,7 @@ fn is_in_hole_of(border: [Loop], letter: [Loop]) -> Bool {
 test "letters press together in a box that's in another" {
   boxes = box_from(350, 100, 850, 400) + box_from(100, 10, 1100, 490)
   strokes = stems([540, 600, 660], 180, 320) + boxes
-  expect letters_of(strokes).map(it => it.strokes) == [[4], [3], [0], [1], [2]]
+  expect groups(strokes) == [[4], [3], [0], [1], [2]]
   molds = molds_of(strokes)
   outlines = outlines_of(molds, molds.map(_ => full_swell))
   expect outlines.map(it => it.count(edge => edge.area() < 0.0)) == [1, 1, 0, 0, 0]
@@ -165,7 +160,7 @@ test "letters press together in a box that's in another" {
 test "a box slides up to a letter beside it, and takes its own letters along" {
   inside = stems([650, 710, 770], 170, 330)
   strokes = stems([150], 100, 400) + inside + box_from(400, 50, 1020, 450)
-  expect letters_of(strokes).map(it => it.strokes) == [[0], [4], [1], [2], [3]]
+  expect groups(strokes) == [[0], [4], [1], [2], [3]]
   molds = molds_of(strokes)
   outlines = outlines_of(molds, molds.map(_ => full_swell))
   expect outlines.map(it => it.count(edge => edge.area() < 0.0)) == [0, 1, 0, 0, 0]

@@ -3,13 +3,11 @@ import test_tabs { BrowserTab, css }
 import ./helpers/alphabet { between, glyph_for, written_with }
 import ./helpers/outlines { molds_of, outlines_of, presses_on }
 import ./helpers/page { hold, open_with, outline_of, saved_file }
-import ./lettering { strokes_of }
+import ./helpers/strokes { stems }
 import ./stroke { Stroke }
 
-fn stems(count: Size, top: Int) -> List<Stroke> {
-  List
-    .filled_by(count, i => strokes_of("M {300 + 100 * i} {top} L {300 + 100 * i} {top + 160}"))
-    .flatten()
+fn line_of_stems(count: Size, top: Int) -> List<Stroke> {
+  stems(List.filled_by(count, i => 300 + 100 * i), top, top + 160)
 }
 
 fn paints_for(strokes: [Stroke]) -> List<Paint> {
@@ -17,8 +15,8 @@ fn paints_for(strokes: [Stroke]) -> List<Paint> {
 }
 
 test "letters take the colors in turn on one line, and on two that never meet" {
-  expect paints_for(stems(8, 60)) == paints + paints[..2]
-  expect paints_for(stems(6, 0) + stems(6, 340)) == paints + paints
+  expect paints_for(line_of_stems(8, 60)) == paints + paints[..2]
+  expect paints_for(line_of_stems(6, 0) + line_of_stems(6, 340)) == paints + paints
 }
 
 test "no letters that press have one color, in any two or three lines" (
@@ -82,7 +80,7 @@ fn each_has(tab: BrowserTab, part: Str, attribute: Str) -> List<Text> {
 
 test "six stems over six more press on no stem of their own color, in any step" with test_tabs {
   set_time_limit(120s)
-  tab = open_with(stems(6, 60) + stems(6, 260))
+  tab = open_with(line_of_stems(6, 60) + line_of_stems(6, 260))
   fills = each_has(tab, ".letter:nth-of-type(#) > path[fill]", "fill")
   hold(tab, "Hold to pump", 4s)
   expect each_has(tab, ".letter:nth-of-type(#) > path[fill]", "fill") == fills

@@ -1,15 +1,12 @@
 // Dots, in writing that has more than one line.
 import ./geometry { distance_to_line }
-import ./grouping { letters_of }
 import ./handwriting { shapes_of, typical_height }
 import ./helpers/alphabet { Glyph, alphabet, between, drifting, glyph_for, written, written_with }
 import ./helpers/outlines { molds_of }
-import ./helpers/strokes { ring }
+import ./helpers/strokes { groups, moved_by, ring }
 import ./joining { joins_of }
 import ./lettering { strokes_of }
-import ./stroke { Spot, Stroke }
-
-fn groups(strokes: [Stroke]) -> List<List<Int>> { letters_of(strokes).map(it => it.strokes) }
+import ./stroke { Stroke }
 
 const two_stems = "M 100 40 L 100 190 M 180 40 L 180 190"
 
@@ -59,9 +56,7 @@ data SignedLine { choices: [u8; 4], sign: Sign, place: u8, indent: u8 }
 fn SignedLine.strokes(self, top: F64) -> List<Stroke> {
   var glyphs = [alphabet[Int(@choices[0]) % 26]] + @choices[1..].map(glyph_for)
   glyphs.insert(1 + Int(@place) % 4, Glyph { name: '!', holes: 0, path: @sign.path })
-  written_with(glyphs, scale: 1.2, gap: 22.0, top: top).strokes.map(stroke => Stroke {
-    spots: stroke.spots.map(spot => Spot { ..spot, x: spot.x + Int(@indent) / 2 }),
-  })
+  moved_by(written_with(glyphs, scale: 1.2, gap: 22.0, top: top).strokes, Int(@indent) / 2)
 }
 
 // Lines that all but touch may be joined up.
@@ -132,10 +127,7 @@ test "an i or a j keeps its dot among the tails of the line above" {
   upper = written(each("Amy", "Peggy", "Iggy", "Ty", "Happy"), scale: 1.5, top: 40.0)
   lower = written(each("mia", "iris", "jo"), scale: 1.5, top: 200.0)
   for across in 0..200 by 20 {
-    strokes = lower.strokes.map(stroke => Stroke {
-      spots: stroke.spots.map(spot => Spot { ..spot, x: spot.x + across }),
-    })
-
+    strokes = moved_by(lower.strokes, across)
     if are_clear(upper.strokes, strokes) {
       expect groups(strokes + upper.strokes).filter(it => it[0] < strokes.size).sorted()
         == lower.letters

@@ -4,13 +4,10 @@ import ./handwriting { typical_height }
 import ./helpers/alphabet {
   Glyph, all_glyphs, alphabet, between, careless, drifting, glyph_for, written, written_with,
 }
+import ./helpers/strokes { groups, moved_by }
 import ./lettering { sample_name, strokes_of }
 import ./stroke { Spot }
 import ./wrapping { cells_high, wrap }
-
-fn groups(strokes: [Stroke]) -> List<List<Int>> {
-  letters_of(strokes).map(letter => letter.strokes)
-}
 
 fn groups_in(path: Str) -> List<List<Int>> {
   groups(strokes_of(path, origin: Point { x: 50.0, y: 50.0 }, scale: 2.0))
@@ -338,7 +335,7 @@ test "two lines that are clear of each other are read as if they were far apart"
   upper = line_of(choices[0], short, 100.0, 10.0)
   far = line_of(choices[1], short, left, 280.0)
   rise = 90 + Int(drop) / 10
-  near = far.map(it => Stroke { spots: it.spots.map(spot => Spot { ..spot, y: spot.y - rise }) })
+  near = moved_by(far, 0, down: -rise)
 
   (above, clear) = (upper.flat_map(it => it.points(3.0)), typical_height(upper + far) / 8.0)
   if near.any(it => it.points(3.0).any(point => distance_to_line(point, above) < clear)) { return }
@@ -376,9 +373,9 @@ test "going over any stroke of any glyph changes no letter" {
     var expected = copy word.letters
     expected[1].push(word.strokes.size)
     for i in word.letters[1] {
-      for miss in [-3.0, 3.0] {
-        spots = word.strokes[i].spots.map(spot => Spot.nearest(spot.point() + Point { x: miss }))
-        if groups(word.strokes + [Stroke { spots }]) != expected { misread.push("{glyph.name}") }
+      for miss in [-3, 3] {
+        again = moved_by([word.strokes[i]], miss)
+        if groups(word.strokes + again) != expected { misread.push("{glyph.name}") }
       }
     }
   }

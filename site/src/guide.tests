@@ -10,7 +10,7 @@ import ./helpers/alphabet { all_glyphs }
 import ./helpers/files { loops_in, paths_in }
 import ./helpers/outlines { Pressure, is_inside, molds_of }
 import ./helpers/page { hold, open_with, saved_file, tally }
-import ./helpers/strokes { stems }
+import ./helpers/strokes { pinned, stems }
 import ./lettering { strokes_of }
 import ./moves { resized }
 import ./outline { Loop }
@@ -143,7 +143,7 @@ test "every hole is half clear of ink, and every letter has a line, at any size,
   set_time_limit(120s)
 
   // Small writing that's spread over the board gets the thickest line for its size.
-  strokes = letter.strokes().map(it => Stroke { ..it, pin: 0 })
+  strokes = pinned(letter.strokes(), 0)
   others = stems([20, 50, 1180], 10, 80) + stems([490, 630], 400, 470)
   var banner = Banner { strokes: strokes + others }
   for _ in 0..Int(presses) % 8 {

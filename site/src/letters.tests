@@ -3,6 +3,7 @@ import test_tabs { css }
 import ./geometry { Point }
 import ./helpers/files { inked_in, loops_in, paths_in }
 import ./helpers/page { hold, open_with, outline_of, saved_file, tally }
+import ./helpers/strokes { ring, stems }
 import ./lettering { strokes_of }
 import ./outline { Loop }
 import ./stroke { Stroke }
@@ -67,14 +68,9 @@ test "a Y is one letter in one piece, whichever arm is short, and if that stops 
   )
 }
 
-// A circle with a radius of 75, begun at its top.
-fn circle(x: Int) -> Text {
-  "M {x} 240 C {x + 41} 240 {x + 75} 274 {x + 75} 315 C {x + 75} 356 {x + 41} 390 {x} 390 "
-    + "C {x - 41} 390 {x - 75} 356 {x - 75} 315 C {x - 75} 274 {x - 41} 240 {x} 240"
-}
-
 test "two round letters that brush sides are still two" {
-  expect_letters("M 150 110 L 150 390 {circle(300)} {circle(450)}", [(1, 0), (1, 1), (1, 1)])
+  rings = [300.0, 450.0].map(x => ring(x, 315.0, 75.0))
+  expect_strokes(stems([150], 110, 390) + rings, [(1, 0), (1, 1), (1, 1)])
 }
 
 test "a narrow V and M have no holes" {

@@ -1,9 +1,9 @@
 // Capitals as tall as the guide lines, and narrow enough for a long name to fit on the board.
 import random
-import ./geometry { Bounds, Point, bounds_of }
-import ./grouping { letters_of }
+import ./geometry { Point }
 import ./handwriting { typical_height }
 import ./helpers/alphabet { Glyph, Writing, all_glyphs, between }
+import ./helpers/strokes { box_of_strokes, groups, moved_by }
 import ./lettering { strokes_of }
 import ./stroke { Spot, Stroke }
 
@@ -14,35 +14,25 @@ fn capital_for(choice: u8) -> Glyph { capitals[Int(choice) % capitals.size] }
 // A letter that's squeezed to this width, unless it's a bare stem.
 fn squeezed(glyph: Glyph, width: F64) -> List<Stroke> {
   strokes = strokes_of(glyph.path, origin: Point { y: 110.0 }, scale: 2.8)
-  scale = width / max(box_of(strokes).right, 1.0)
+  scale = width / max(box_of_strokes(strokes).right, 1.0)
   strokes.map(stroke => Stroke {
     spots: stroke.spots.map(spot => Spot.nearest(Point { x: F64(spot.x) * scale, y: F64(spot.y) })),
   })
 }
 
-fn box_of(strokes: [Stroke]) -> Bounds {
-  bounds_of(strokes.flat_map(stroke => stroke.spots.map(spot => spot.point())))
-}
-
 fn side_by_side(letters: [List<Stroke>], gap: F64) -> Writing {
   var writing = Writing {}, left = 5.0
   for strokes in letters {
-    box = box_of(strokes)
+    box = box_of_strokes(strokes)
     writing.letters.push(List.filled_by(strokes.size, i => writing.strokes.size + i))
-    for stroke in strokes {
-      spots = stroke.spots.map(spot => Spot.nearest(spot.point() + Point { x: left - box.left }))
-      writing.strokes.push(Stroke { spots })
-    }
-
+    writing.strokes.extend(moved_by(strokes, (left - box.left).round().to_int_clamped()))
     left += box.width() + gap
   }
 
   writing
 }
 
-fn is_read(writing: Writing) -> Bool {
-  letters_of(writing.strokes).map(letter => letter.strokes) == writing.letters
-}
+fn is_read(writing: Writing) -> Bool { groups(writing.strokes) == writing.letters }
 
 test "any two narrow capitals in a long name are told apart, and neither falls to pieces" {
   set_time_limit(120s)

@@ -2,10 +2,11 @@ import ./helpers/alphabet { alphabet, between, drifting, glyph_for, written, wri
 import ./helpers/outlines {
   Pressure, expect_kept_apart, molds_of, outlines_of, overlaps, overlaps_among, presses_on,
 }
+import ./helpers/strokes { moved_by, pinned }
 import ./lettering { strokes_of }
 import ./mold { Mold, mold_of }
 import ./spacing { stances_of }
-import ./stroke { Spot, Stroke }
+import ./stroke { Stroke }
 import ./swelling { full_swell }
 import ./wrapping { wrap }
 
@@ -77,11 +78,8 @@ fn TwoLines.molds(self, further: Int = 0) -> List<Mold> {
     glyphs = [alphabet[Int(choices[0]) % 26]] + choices[1..].map(glyph_for)
     word = written_with(glyphs, scale: 1.2, gap: between(14.0, 60.0, @gap), top: 20.0)
     (across, down) = if line == 0 { (40, 0) } else { (@indent / 3, 130 + @drop / 6 + further) }
-    for place, letter in word.letters {
-      for i in letter {
-        spots = word.strokes[i].spots.map(spot => Spot { x: spot.x + across, y: spot.y + down })
-        strokes.push(Stroke { spots, pin: 3 * line + place })
-      }
+    for place in 0..3 {
+      strokes.extend(pinned(moved_by(word.strokes_of(place), across, down: down), 3 * line + place))
     }
   }
 

@@ -4,24 +4,16 @@ import ./geometry { Bounds, bounds_of }
 import ./helpers/files { loops_in, paths_in }
 import ./helpers/outlines { overlaps_among, presses_on }
 import ./helpers/page { hold, open_with, outline_of, saved_file, tally }
+import ./helpers/strokes { ring }
 import ./lettering { strokes_of }
 import ./outline { Loop }
 
 with test_tabs
 
-fn ring(x: F64) -> Text {
-  points = List.filled_by(49, i => {
-    angle = 6.2832 * F64(i) / 48.0
-    "{x + 70.0 * angle.sin()} {330.0 - 70.0 * angle.cos()}"
-  })
-
-  "M {points[0]} L {points[1..].join(" ")}"
-}
-
 // The second of three stems runs into a ring on the line below, and is split from it in Tidy.
 fn open_split() -> BrowserTab {
-  stems = "M 300 50 L 300 200 M 400 50 L 400 270 M 500 50 L 500 200"
-  tab = open_with(strokes_of("{stems} {ring(240.0)} {ring(400.0)} {ring(560.0)}"))
+  upper = strokes_of("M 300 50 L 300 200 M 400 50 L 400 270 M 500 50 L 500 200")
+  tab = open_with(upper + [240.0, 400.0, 560.0].map(x => ring(x, 330.0, 70.0)))
   tab.click("Tidy")
   tab.press_in(css(".handle:nth-of-type(2)"), "enter")
   tab.click("Make a new letter")

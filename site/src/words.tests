@@ -4,9 +4,9 @@ import ./banner { Banner }
 import ./geometry { distance_to_line }
 import ./helpers/alphabet { between, glyph_for, written_with }
 import ./helpers/outlines { molds_of, outlines_of, presses_on, words_in }
-import ./helpers/strokes { stems }
+import ./helpers/strokes { moved_by, pinned, stems }
 import ./moves { Resizing, resized }
-import ./stroke { Spot, Stroke }
+import ./stroke { Stroke }
 import ./swelling { extra_swell, full_swell }
 
 test "spaces are kept between words of one letter" {
@@ -47,10 +47,7 @@ fn spaced(choices: [u8], gaps: [F64], scale: F64, top: F64) -> List<Stroke> {
     gap = if i == 0 { 0 } else { (gaps[i - 1] * scale).round().to_int_clamped() }
     shift = right + gap - (places.min() else panic("no spots"))
     right = shift + (places.max() else panic("no spots"))
-    strokes.extend(letter.map(it => Stroke {
-      spots: it.spots.map(spot => Spot { ..spot, x: spot.x + shift }),
-      pin: i,
-    }))
+    strokes.extend(pinned(moved_by(letter, shift), i))
   }
 
   strokes

@@ -186,6 +186,10 @@ pub data Writing {
   holes: List<Int> = [],
 }
 
+pub fn Writing.strokes_of(self, letter: Int) -> List<Stroke> {
+  @letters[letter].map(i => @strokes[i])
+}
+
 pub fn written(word: Str, scale: F64 = 2.0, gap: F64 = 18.0, top: F64 = 60.0) -> Writing {
   var glyphs = List<Glyph>()
   for name in word.chars {
