@@ -1,9 +1,8 @@
 // A name with a border round it.
-import ./geometry { bounds_of }
 import ./helpers/alphabet { between, glyph_for, written, written_with }
 import ./helpers/outlines {
-  Pressure, expect_kept_apart, is_inside, molds_of, outlines_of, overlaps_among, words_among,
-  words_in,
+  Pressure, box_of, expect_kept_apart, holes_in, is_inside, molds_of, outlines_of, overlaps_among,
+  words_among, words_in,
 }
 import ./helpers/strokes { box_of_strokes, groups, moved_by, pinned, stems }
 import ./lettering { strokes_of }
@@ -14,7 +13,7 @@ import ./swelling { full_swell }
 
 const box = "M 150 50 L 1050 50 1050 450 150 450 150 52"
 
-fn width_of(outline: [Loop]) -> F64 { bounds_of(outline.flat_map(it => it.points)).width() }
+fn width_of(outline: [Loop]) -> F64 { box_of(outline).width() }
 
 // The words in the widest shape's hole. They must all be in it, and nothing may overlap.
 fn words_inside(strokes: [Stroke]) -> List<Int> {
@@ -22,7 +21,7 @@ fn words_inside(strokes: [Stroke]) -> List<Int> {
   outlines = outlines_of(molds, molds.map(_ => full_swell))
   border = outlines.max_by(width_of) else panic("no letters")
   letters = outlines.filter(it => it != border)
-  holes = border.filter(it => it.area() < 0.0)
+  holes = holes_in(border)
   expect holes.size == 1 and overlaps_among(outlines) == []
   expect letters.flatten().all(it => is_inside(it.points[0], holes))
   words_among(letters)
@@ -96,7 +95,7 @@ test "however little room there is, letters stay in their border and overlap not
   expect_kept_apart(molds, swells)
 
   outlines = outlines_of(molds, swells)
-  hole = (outlines.max_by(width_of) else panic("no letters")).filter(it => it.area() < 0.0)
+  hole = holes_in(outlines.max_by(width_of) else panic("no letters"))
   outside = outlines.count(it => not is_inside(it[0].points[0], hole))
   expect outside == 1 + neighbor.size
 }
@@ -141,7 +140,7 @@ fn box_from(left: Int, top: Int, right: Int, bottom: Int) -> List<Stroke> {
 }
 
 fn is_in_hole_of(border: [Loop], letter: [Loop]) -> Bool {
-  holes = border.filter(it => it.area() < 0.0)
+  holes = holes_in(border)
   letter.all(edge => edge.points.all(point => is_inside(point, holes)))
 }
 
@@ -151,7 +150,7 @@ test "letters press together in a box that's in another" {
   expect groups(strokes) == [[4], [3], [0], [1], [2]]
   molds = molds_of(strokes)
   outlines = outlines_of(molds, molds.map(_ => full_swell))
-  expect outlines.map(it => it.count(edge => edge.area() < 0.0)) == [1, 1, 0, 0, 0]
+  expect outlines.map(it => holes_in(it).size) == [1, 1, 0, 0, 0]
   expect words_among(outlines[2..]) == [3] and overlaps_among(outlines) == []
   expect is_in_hole_of(outlines[0], outlines[1])
   expect outlines[2..].all(it => is_in_hole_of(outlines[1], it))
@@ -163,7 +162,7 @@ test "a box slides up to a letter beside it, and takes its own letters along" {
   expect groups(strokes) == [[0], [4], [1], [2], [3]]
   molds = molds_of(strokes)
   outlines = outlines_of(molds, molds.map(_ => full_swell))
-  expect outlines.map(it => it.count(edge => edge.area() < 0.0)) == [0, 1, 0, 0, 0]
+  expect outlines.map(it => holes_in(it).size) == [0, 1, 0, 0, 0]
   expect words_among(outlines[..2]) == [2] and not is_in_hole_of(outlines[1], outlines[0])
   expect words_among(outlines[2..]) == [3] and overlaps_among(outlines) == []
   expect outlines[2..].all(it => is_in_hole_of(outlines[1], it))

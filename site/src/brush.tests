@@ -3,8 +3,8 @@ import json
 import test_tabs { BrowserTab, css, open_blank_tab, open_tab, wait }
 import ./banner { Banner }
 import ./geometry { bounds_of }
-import ./helpers/files { loops_in, paths_in }
-import ./helpers/page { open_sample, saved_file }
+import ./helpers/files { paths_in }
+import ./helpers/page { drawn, open_sample, saved_file }
 import ./lettering { strokes_of }
 import ./outline { Loop }
 import ./stroke { full_air }
@@ -24,15 +24,6 @@ fn open_stems() -> BrowserTab {
 }
 
 fn line(tab: BrowserTab) -> Text { tab.texts(css("#left-out")).join("") }
-
-fn drawn(tab: BrowserTab, inside: Str, class: Str) -> List<List<Loop>> {
-  List.filled_by(tab.count(css("{inside} .letter")), i => {
-    loops_in(
-      tab.attribute(css("{inside} .letter:nth-of-type({i + 1}) .{class}"), "d")
-        else panic("no path")
-    )
-  })
-}
 
 // Each letter's shapes in the saved outlines. The picture, the color guide and the printed pages
 // have to have the very same ones.

@@ -1,30 +1,18 @@
 // Arrange's buttons, followed from the board to the pump, the files and the printer.
 import test_tabs { BrowserTab, css, wait }
-import ./geometry { Bounds, bounds_of }
-import ./helpers/files { inked_in, loops_in, paths_in }
+import ./helpers/files { inked_in }
+import ./helpers/outlines { box_of, holes_in }
 import ./helpers/page {
-  boxes, draw, hold, open_arranging, outline_of, pick_by_key, picked, saved_file, stem, tally,
-  tap_at,
+  boxes, draw, fill, open_arranging, outline_of, pick_by_key, picked, printed_outlines, saved_file,
+  saved_outlines, shown_outlines, stem, tally, tap_at,
 }
 import ./helpers/strokes { ring }
 import ./lettering { strokes_of }
-import ./outline { Loop }
 
 with test_tabs
 
 fn press(tab: BrowserTab, button: Str, times: Int) {
   for _ in 0..times { tab.click(button) }
-}
-
-fn fill(tab: BrowserTab) {
-  tab.click("Pump")
-  hold(tab, "Hold to pump", 4s)
-}
-
-fn holes_in(loops: [Loop]) -> List<Loop> { loops.filter(it => it.area() < 0.0) }
-
-fn box_of(letters: [List<Loop>]) -> Bounds {
-  bounds_of(letters.flatten().flat_map(it => it.points))
 }
 
 test "a ring goes seven steps each way from its foot, and comes back as it was written" {
@@ -91,19 +79,14 @@ test "a shrunken ring is still a letter, with a hole that shows on the page and 
   fill(tab)
 
   // The outline is 1.3 wide, so this leaves some paper to see.
-  shown = [1, 2, 3].map(number => outline_of(tab, number))
-  expect holes_in(shown[1]).map(hole => box_of([[hole]]).width() > 2.6) == [true]
+  shown = shown_outlines(tab, 3)
+  expect holes_in(shown[1]).map(hole => box_of([hole]).width() > 2.6) == [true]
 
   tab.click("Save")
   guide = saved_file(tab, "Save a color guide")
-  printed = [1, 2, 3].map(
-    number => loops_in(
-      tab.attribute(css("#stencil .letter:nth-of-type({number}) .outline"), "d") else ""
-    )
-  )
-  saved = paths_in(saved_file(tab, "Save the outlines"), "outline")
-  expect inked_in(guide) == saved and printed == saved
-  scale = 1200.0 / box_of(shown).width()
+  saved = saved_outlines(tab)
+  expect inked_in(guide) == saved and printed_outlines(tab) == saved
+  scale = 1200.0 / box_of(shown.flatten()).width()
   for i, loops in saved {
     expect loops.size == shown[i].size
     for j, it in loops {
@@ -144,8 +127,10 @@ test "lines are centered on the board, and still are at full air" {
   expect tab.is_disabled("Center the lines")
   fill(tab)
   tab.click("Save")
-  saved = paths_in(saved_file(tab, "Save the outlines"), "outline")
-  expect box_of(saved[..3]).middle().x.is_near(box_of(saved[3..]).middle().x, 12.0)
+  saved = saved_outlines(tab)
+  expect box_of(saved[..3].flatten())
+    .middle().x
+    .is_near(box_of(saved[3..].flatten()).middle().x, 12.0)
 }
 
 test "a letter that's dragged to another line belongs to that one" {

@@ -7,9 +7,9 @@ import ./colors { paints_of }
 import ./figure { figures_of }
 import ./geometry { Point, bounds_of }
 import ./helpers/alphabet { all_glyphs }
-import ./helpers/files { loops_in, paths_in }
-import ./helpers/outlines { Pressure, is_inside, molds_of }
-import ./helpers/page { hold, open_with, saved_file, tally }
+import ./helpers/files { attribute_in, dark_lines_in, loops_in, paths_in }
+import ./helpers/outlines { Pressure, holes_in, is_inside, molds_of }
+import ./helpers/page { hold, open_with, saved_file, saved_outlines, tally }
 import ./helpers/strokes { pinned, stems }
 import ./lettering { strokes_of }
 import ./moves { resized }
@@ -24,15 +24,10 @@ import ./width { Width }
 // A loop that's drawn in ink, with half the width of its line.
 data Inked { path: Loop, reach: F64 }
 
-fn attribute(line: Str, name: Str) -> Text {
-  (line.cut_text(" {name}=\"").1 else panic("no {name}")).cut('"').0
-}
-
 fn lines_in(guide: Str) -> List<Inked> {
-  guide.lines().filter(line => line.contains(`stroke="#351431"`)).flat_map(line => {
-    width = attribute(line, "stroke-width").to_float() else panic("no width")
-    loops_in(attribute(line, "d")).map(path => Inked { path, reach: width / 2.0 })
-  })
+  dark_lines_in(guide)
+    .flatten()
+    .flat_map(it => it.loops.map(path => Inked { path, reach: it.width / 2.0 }))
 }
 
 fn Inked.covers(self, point: Point) -> Bool {
@@ -54,7 +49,7 @@ fn clear_shares(hole: Loop, guide: Str) -> (F64, F64) {
   lines = lines_in(guide).filter(it => bounds_of(it.path.points).grown(it.reach).meets(box))
   creases = guide.lines()
     .filter(line => line.contains(`fill="#351431"`))
-    .flat_map(line => loops_in(attribute(line, "d")))
+    .flat_map(line => loops_in(attribute_in(line, "d")))
     .filter(it => bounds_of(it.points).meets(box))
   var columns = Set<Int>(), rows = Set<Int>()
   for column in 0..samples {
@@ -76,10 +71,6 @@ fn clear_shares(hole: Loop, guide: Str) -> (F64, F64) {
   (F64(columns.size) / F64(samples), F64(rows.size) / F64(samples))
 }
 
-fn holes_in(outlines: Str) -> List<Loop> {
-  paths_in(outlines, "outline").flatten().filter(it => it.area() < 0.0)
-}
-
 test "the small eye of a P is clear of the guide's ink" with test_tabs {
   set_time_limit(120s)
   places = List.filled_by(12, i => 100 + 50 * i)
@@ -88,7 +79,7 @@ test "the small eye of a P is clear of the guide's ink" with test_tabs {
   hold(tab, "Hold to pump", 4s)
   expect tally(tab) == "24 letters, 1 hole"
   tab.click("Save")
-  [hole] = holes_in(saved_file(tab, "Save the outlines")) else panic("there's one hole")
+  [hole] = holes_in(saved_outlines(tab).flatten()) else panic("there's one hole")
   expect bounds_of(hole.points).height().is_near(8.5, 0.2)
   guide = saved_file(tab, "Save a color guide")
   (across, down) = clear_shares(hole, guide)
@@ -96,8 +87,7 @@ test "the small eye of a P is clear of the guide's ink" with test_tabs {
 
   // The eye still has a line, and the letters' own are as thick as ever.
   lines = lines_in(guide)
-  expect lines.map(it => it.path)
-    == paths_in(saved_file(tab, "Save the outlines"), "outline").flatten()
+  expect lines.map(it => it.path) == saved_outlines(tab).flatten()
   expect lines.all(it => if it.path == hole {
     it.reach > 0.5
   } else {
@@ -151,7 +141,7 @@ test "every hole is half clear of ink, and every letter has a line, at any size,
   }
 
   (outlines, guide) = files_of(banner.strokes, pressure, Plan { width, brush })
-  for hole in holes_in(outlines) {
+  for hole in holes_in(paths_in(outlines, "outline").flatten()) {
     (across, down) = clear_shares(hole, guide)
     expect across >= 0.5 and down >= 0.5
   }

@@ -1,20 +1,18 @@
 // Letters as people write them, followed from the board to the pump, the files and the printer.
 import test_tabs { css }
 import ./geometry { Point }
-import ./helpers/files { inked_in, loops_in, paths_in }
-import ./helpers/page { hold, open_with, outline_of, saved_file, tally }
+import ./helpers/files { inked_in }
+import ./helpers/outlines { counts_of }
+import ./helpers/page {
+  fill, open_with, printed_outlines, saved_file, saved_outlines, shown_outlines, tally,
+}
 import ./helpers/strokes { ring, stems }
 import ./lettering { strokes_of }
-import ./outline { Loop }
 import ./stroke { Stroke }
 
 with test_tabs
 
 const stem = "M 300 110 L 300 390"
-
-fn counts(loops: [Loop]) -> (Int, Int) {
-  (loops.count(it => it.area() > 0.0), loops.count(it => it.area() < 0.0))
-}
 
 fn expect_letters(path: Str, letters: [(Int, Int)]) { expect_strokes(strokes_of(path), letters) }
 
@@ -25,18 +23,13 @@ fn expect_strokes(strokes: [Stroke], letters: [(Int, Int)]) {
   for air in ["0%", "100%"] {
     expect tab.texts(css("output")) == [air]
     expect tally(tab) == "{letters.size.with_noun("letter", "letters")}, {holes}"
-    expect List.filled_by(letters.size, i => counts(outline_of(tab, i + 1))) == letters
+    expect shown_outlines(tab, letters.size).map(counts_of) == letters
 
     tab.click("Save")
-    expect paths_in(saved_file(tab, "Save the outlines"), "outline").map(counts) == letters
-    expect inked_in(saved_file(tab, "Save a color guide")).map(counts) == letters
-    for i, letter in letters {
-      printed = tab.attribute(css("#stencil .letter:nth-of-type({i + 1}) .outline"), "d")
-      expect printed.map(it => counts(loops_in(it))) == letter
-    }
-
-    tab.click("Pump")
-    hold(tab, "Hold to pump", 4s)
+    expect saved_outlines(tab).map(counts_of) == letters
+    expect inked_in(saved_file(tab, "Save a color guide")).map(counts_of) == letters
+    expect printed_outlines(tab).map(counts_of) == letters
+    fill(tab)
   }
 }
 

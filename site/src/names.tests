@@ -1,42 +1,28 @@
 // Dots, spaces and borders, followed from the board to the pump and the saved outlines.
-import test_tabs { BrowserTab, css }
-import ./helpers/files { paths_in }
+import test_tabs { css }
 import ./helpers/outlines { overlaps_among, words_among }
 import ./helpers/page {
-  hold, open_arranging, open_with, outline_of, pick_by_key, picked, saved_file, tally,
+  fill, open_arranging, open_with, pick_by_key, picked, saved_outlines, shown_outlines, tally,
 }
 import ./helpers/strokes { stems }
 import ./lettering { strokes_of }
-import ./outline { Loop }
 
 with test_tabs
-
-fn fill(tab: BrowserTab) {
-  tab.click("Pump")
-  hold(tab, "Hold to pump", 4s)
-}
-
-fn shown(tab: BrowserTab, count: Size) -> List<List<Loop>> {
-  List.filled_by(count, i => outline_of(tab, i + 1))
-}
-
-fn saved(tab: BrowserTab) -> List<List<Loop>> {
-  tab.click("Save")
-  paths_in(saved_file(tab, "Save the outlines"), "outline")
-}
 
 test "a ! and the i under it are saved with a dot each, until one is moved by hand" {
   set_time_limit(120s)
   upper = stems([100, 180], 40, 190) + strokes_of("M 260 40 L 260 148 M 260 187")
   tab = open_with(upper + stems([100, 180], 260, 410) + strokes_of("M 260 329 L 260 410 M 260 290"))
   fill(tab)
-  expect saved(tab).map(it => it.size) == [1, 1, 2, 1, 1, 2]
+  tab.click("Save")
+  expect saved_outlines(tab).map(it => it.size) == [1, 1, 2, 1, 1, 2]
 
   tab.click("Tidy")
   tab.press_in(css(".handle:nth-of-type(4)"), "enter")
   tab.press_in(css(".handle:nth-of-type(7)"), "enter")
   tab.reload()
-  expect saved(tab).map(it => it.size) == [1, 1, 1, 1, 1, 3]
+  tab.click("Save")
+  expect saved_outlines(tab).map(it => it.size) == [1, 1, 1, 1, 1, 3]
 }
 
 test "a line that was made smaller pumps up with its words, after a reload too" {
@@ -48,7 +34,7 @@ test "a line that was made smaller pumps up with its words, after a reload too" 
   for _ in 0..7 { tab.click("Smaller") }
   tab.reload()
   fill(tab)
-  expect words_among(shown(tab, 15)) == [3, 3, 3, 6]
+  expect words_among(shown_outlines(tab, 15)) == [3, 3, 3, 6]
 }
 
 test "a box is a letter of its own, and isn't in the line that it's round" {
@@ -59,7 +45,8 @@ test "a box is a letter of its own, and isn't in the line that it's round" {
   tab.click("Pick the line")
   expect tally(tab) == "7 letters, 1 hole" and picked(tab) == [2, 3, 4, 5, 6, 7]
   fill(tab)
-  expect words_among(shown(tab, 7)[1..]) == [6]
-  outlines = saved(tab)
+  expect words_among(shown_outlines(tab, 7)[1..]) == [6]
+  tab.click("Save")
+  outlines = saved_outlines(tab)
   expect outlines.map(it => it.size) == [2, 1, 1, 1, 1, 1, 1] and overlaps_among(outlines) == []
 }

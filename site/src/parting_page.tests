@@ -1,9 +1,10 @@
 // Two close lines, followed from the board to the pump, the files and the printer.
 import test_tabs { BrowserTab, css }
-import ./geometry { Bounds, bounds_of }
-import ./helpers/files { loops_in, paths_in }
-import ./helpers/outlines { overlaps_among, presses_on }
-import ./helpers/page { hold, open_with, outline_of, saved_file, tally }
+import ./helpers/files { dark_lines_in }
+import ./helpers/outlines { box_of, overlaps_among, presses_on }
+import ./helpers/page {
+  fill, open_with, printed_outlines, saved_file, saved_outlines, shown_outlines, tally,
+}
 import ./helpers/strokes { ring }
 import ./lettering { strokes_of }
 import ./outline { Loop }
@@ -20,15 +21,6 @@ fn open_split() -> BrowserTab {
   tab
 }
 
-fn fill(tab: BrowserTab) {
-  tab.click("Pump")
-  hold(tab, "Hold to pump", 4s)
-}
-
-const numbers = [1, 2, 3, 4, 5, 6]
-
-fn box_of(loops: [Loop]) -> Bounds { bounds_of(loops.flat_map(it => it.points)) }
-
 // Where each letter is, as a share of the name's width, so that sizes can be compared.
 fn places(outlines: [List<Loop>]) -> List<F64> {
   name = box_of(outlines.flatten())
@@ -39,23 +31,19 @@ fn places(outlines: [List<Loop>]) -> List<F64> {
 test "a tail that crossed a ring presses on it at full air, on the page, in files and on paper" {
   tab = open_split()
   fill(tab)
-  shown = numbers.map(number => outline_of(tab, number))
+  shown = shown_outlines(tab, 6)
   expect tally(tab) == "6 letters, 3 holes" and shown.map(it => it.size) == [1, 1, 1, 2, 2, 2]
   expect overlaps_among(shown) == [] and presses_on(shown[1], shown[4])
 
   tab.click("Save")
-  saved = paths_in(saved_file(tab, "Save the outlines"), "outline")
-  guide = saved_file(tab, "Save a color guide").replace(`fill="none"`, `class="edge"`)
-  printed = numbers.map(number => {
-    loops_in(tab.attribute(css("#stencil .letter:nth-of-type({number}) .outline"), "d") else "")
-  })
-
-  expect paths_in(guide, "edge") == saved and printed == saved and overlaps_among(saved) == []
+  saved = saved_outlines(tab)
+  inked = dark_lines_in(saved_file(tab, "Save a color guide")).flatten().map(it => it.loops)
+  expect inked == saved and printed_outlines(tab) == saved and overlaps_among(saved) == []
   for i, place in places(saved) { expect place.is_near(places(shown)[i], 0.001) }
 }
 
 fn skins(tab: BrowserTab) -> List<Text?> {
-  numbers.map(number => tab.attribute(css(".letter:nth-of-type({number}) .skin"), "d"))
+  [1, 2, 3, 4, 5, 6].map(number => tab.attribute(css(".letter:nth-of-type({number}) .skin"), "d"))
 }
 
 test "Write and Tidy still show parted lines where they were written" {
@@ -71,6 +59,6 @@ test "parted lines are still all on the paper" {
   fill(tab)
   view_box = (tab.attribute(css(".board"), "viewBox") else "").words().list()
   [_, top, _, height] = view_box.filter_map(it => it.to_float()) else panic("no viewBox")
-  name = box_of(numbers.flat_map(number => outline_of(tab, number)))
+  name = box_of(shown_outlines(tab, 6).flatten())
   expect top + 5.0 < name.top and name.bottom < top + height - 5.0
 }

@@ -1,7 +1,8 @@
 import test_tabs { BrowserTab, css, wait }
 import ./geometry { bounds_of }
 import ./helpers/files { loops_in }
-import ./helpers/page { draw, hold, open_sample, outline_of, tally }
+import ./helpers/outlines { box_of, counts_of }
+import ./helpers/page { draw, hold, open_sample, outline_of, shown_outlines, tally }
 
 with test_tabs
 
@@ -12,12 +13,7 @@ fn air(tab: BrowserTab) -> Int {
 fn area(tab: BrowserTab, number: Int) -> F64 { outline_of(tab, number).sum(it => it.area()) }
 
 // The pieces and the holes of each letter of "Katie", as they're drawn.
-fn drawn_counts(tab: BrowserTab) -> List<(Int, Int)> {
-  [1, 2, 3, 4, 5].map(number => {
-    loops = outline_of(tab, number)
-    (loops.count(it => it.area() > 0.0), loops.count(it => it.area() < 0.0))
-  })
-}
+fn drawn_counts(tab: BrowserTab) -> List<(Int, Int)> { shown_outlines(tab, 5).map(counts_of) }
 
 const katie: List<(Int, Int)> = [(1, 0), (1, 1), (1, 0), (2, 0), (1, 1)]
 
@@ -119,7 +115,7 @@ test "the fullest name is still all on the paper" {
   for number in 1..=5 { tab.type("Extra air for letter {number}", "100") }
   view_box = (tab.attribute(css(".board"), "viewBox") else "").words().list()
   [left, top, width, height] = view_box.filter_map(it => it.to_float()) else panic("no viewBox")
-  name = bounds_of([1, 2, 3, 4, 5].flat_map(n => outline_of(tab, n).flat_map(it => it.points)))
+  name = box_of(shown_outlines(tab, 5).flatten())
   expect left < name.left and name.right < left + width
   expect top < name.top and name.bottom < top + height and name.height() > 0.8 * height
 }

@@ -1,9 +1,8 @@
 import test_tabs { BrowserTab, css }
-import ./geometry { bounds_of }
 import ./helpers/files { paths_in }
+import ./helpers/outlines { box_of }
 import ./helpers/page { open_sample, open_with, outline_of, saved_file }
 import ./lettering { strokes_of }
-import ./outline { Loop }
 
 with test_tabs
 
@@ -12,8 +11,6 @@ fn open_saving() -> BrowserTab {
   tab.click("Get the outlines")
   tab
 }
-
-fn box_of(loops: [Loop]) -> Bounds { bounds_of(loops.flat_map(it => it.points)) }
 
 test "the saved outlines are the swollen letters, at the width that was asked for" {
   tab = open_sample()

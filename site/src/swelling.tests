@@ -1,21 +1,14 @@
 import ./geometry { bounds_of, distance_to_line }
-import ./grouping { letters_of }
-import ./handwriting { typical_height }
 import ./helpers/alphabet { alphabet, drifting, variants, written, written_with }
+import ./helpers/outlines { molds_of }
 import ./lettering { sample_name, strokes_of }
 import ./mold { mold_of }
 import ./outline { Loop, trace }
 import ./spacing { stances_of }
 import ./stroke { Spot, Stroke }
-import ./wrapping { cells_high, wrap }
+import ./wrapping { wrap }
 
 const fullest = full_swell + extra_swell
-
-fn molds_of(strokes: [Stroke]) -> List<Mold> {
-  cell_size = typical_height(strokes) / cells_high
-  letters_of(strokes)
-    .map(letter => mold_of(wrap(letter.strokes.map(i => strokes[i].path()), cell_size)))
-}
 
 fn swollen(molds: [Mold], swells: [F64]) -> List<Balloon> {
   swell_all(molds, stances_of(molds, swells))

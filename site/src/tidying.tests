@@ -2,7 +2,7 @@ import random
 import test_tabs { BrowserTab, css, wait }
 import ./geometry { Point, distance_to_line }
 import ./helpers/alphabet { all_glyphs, written, written_with }
-import ./helpers/page { draw, hold, open_sample, open_with, outline_of, tally }
+import ./helpers/page { draw, hold, open_sample, open_with, outline_of, tally, tap_at }
 import ./lettering { strokes_of }
 import ./stroke { Spot, Stroke }
 
@@ -13,8 +13,6 @@ fn open_tidying() -> BrowserTab {
   tab.click("Tidy")
   tab
 }
-
-fn tap_at(tab: BrowserTab, x: F64, y: F64) { draw(tab, [(x, y)]) }
 
 fn tap_stroke(tab: BrowserTab, number: Int) {
   tab.press_in(css(".handle:nth-of-type({number})"), "enter")

@@ -14,16 +14,34 @@ fn point_in(pair: Str) -> Point {
   Point { x, y }
 }
 
+// The value of an attribute, in a line of a file that has one element.
+pub fn attribute_in(line: Str, name: Str) -> Text {
+  (line.cut_text(" {name}=\"").1 else panic("no {name}")).cut('"').0
+}
+
 // The loops of each path in a file that has this class.
 pub fn paths_in(file: Str, class: Str) -> List<List<Loop>> {
-  file.lines().filter(line => line.contains(`class="` + class)).map(line => {
-    (_, rest) = line.cut_text(` d="`)
-    loops_in((rest else "").cut('"').0)
+  paths = file.lines().filter(line => line.contains(`class="` + class))
+  paths.map(line => loops_in(attribute_in(line, "d")))
+}
+
+// One path of a color guide's dark line.
+pub data DarkLine { loops: List<Loop>, width: F64 }
+
+// For each letter of a color guide, the paths that are drawn as lines. They must be ink, and
+// hollow.
+pub fn dark_lines_in(guide: Str) -> List<List<DarkLine>> {
+  guide.split_text("<g id=").list()[1..].map(letter => {
+    paths = letter.lines().filter(line => line.contains(`fill="none"`) or line.contains("stroke="))
+    paths.map(line => {
+      expect attribute_in(line, "fill") == "none" and attribute_in(line, "stroke") == "#351431"
+      width = attribute_in(line, "stroke-width").to_float() else panic("no width")
+      DarkLine { loops: loops_in(attribute_in(line, "d")), width }
+    })
   })
 }
 
-// The loops that have a dark line in a color guide, for each letter.
+// For each letter of a color guide, the loops that have a dark line.
 pub fn inked_in(guide: Str) -> List<List<Loop>> {
-  groups = guide.replace(`fill="none"`, `class="edge"`).split_text("<g id=").list()[1..].list()
-  groups.map(group => paths_in(group, "edge").flatten())
+  dark_lines_in(guide).map(paths => paths.flat_map(it => it.loops))
 }

@@ -1,7 +1,7 @@
 // How tests swell a name, and see which of its finished outlines press or overlap.
 import ../banner { Banner }
 import ../figure { figures_of }
-import ../geometry { Point, bounds_of, distance_to_line }
+import ../geometry { Bounds, Point, bounds_of, distance_to_line }
 import ../layout { layout_of, writing_of }
 import ../mold { Mold }
 import ../outline { Loop }
@@ -16,6 +16,15 @@ pub fn molds_of(strokes: [Stroke]) -> List<Mold> {
 
 pub fn outlines_of(molds: [Mold], swells: [F64]) -> List<List<Loop>> {
   figures_of(molds, stances_of(molds, swells)).map(figure => figure.outline)
+}
+
+pub fn box_of(loops: [Loop]) -> Bounds { bounds_of(loops.flat_map(it => it.points)) }
+
+pub fn holes_in(outline: [Loop]) -> List<Loop> { outline.filter(it => it.area() < 0.0) }
+
+// How many pieces an outline has, and how many holes.
+pub fn counts_of(outline: [Loop]) -> (Int, Int) {
+  (outline.count(it => it.area() > 0.0), holes_in(outline).size)
 }
 
 // A ray from a point inside crosses the outline an odd number of times.
@@ -94,7 +103,7 @@ pub fn words_in(strokes: [Stroke]) -> List<Int> {
 
 // A word goes on for as long as each letter presses on the next one along.
 pub fn words_among(outlines: [List<Loop>]) -> List<Int> {
-  middles = outlines.map(outline => bounds_of(outline.flat_map(it => it.points)).middle())
+  middles = outlines.map(outline => box_of(outline).middle())
   var words: List<Int> = [1]
   for i in 1..outlines.size {
     if middles[i - 1].x < middles[i].x and presses_on(outlines[i - 1], outlines[i]) {

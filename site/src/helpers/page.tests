@@ -5,7 +5,7 @@ import ../banner { Banner }
 import ../geometry { bounds_of }
 import ../outline { Loop }
 import ../stroke { Stroke }
-import ./files { loops_in }
+import ./files { loops_in, paths_in }
 
 // Draws through these points of the board.
 pub fn draw(tab: BrowserTab, points: [(F64, F64)]) {
@@ -16,6 +16,8 @@ pub fn draw(tab: BrowserTab, points: [(F64, F64)]) {
 
   tab.pointer_up()
 }
+
+pub fn tap_at(tab: BrowserTab, x: F64, y: F64) { draw(tab, [(x, y)]) }
 
 pub fn tally(tab: BrowserTab) -> Text { tab.texts(css(".tally")).join("") }
 
@@ -45,6 +47,12 @@ pub fn hold(tab: BrowserTab, target: Str, time: Duration) {
   tab.pointer_up()
 }
 
+// Goes to Pump, and holds it until the name is full.
+pub fn fill(tab: BrowserTab) {
+  tab.click("Pump")
+  hold(tab, "Hold to pump", 4s)
+}
+
 // The outline of the nth swollen letter, counting from 1.
 pub fn outline_of(tab: BrowserTab, number: Int) -> List<Loop> {
   loops_in(
@@ -52,18 +60,38 @@ pub fn outline_of(tab: BrowserTab, number: Int) -> List<Loop> {
   )
 }
 
+pub fn shown_outlines(tab: BrowserTab, count: Size) -> List<List<Loop>> {
+  List.filled_by(count, i => outline_of(tab, i + 1))
+}
+
+// Each letter's path of this class, in the part of the page that `inside` selects.
+pub fn drawn(tab: BrowserTab, inside: Str, class: Str) -> List<List<Loop>> {
+  List.filled_by(tab.count(css("{inside} .letter")), i => {
+    loops_in(
+      tab.attribute(css("{inside} .letter:nth-of-type({i + 1}) .{class}"), "d")
+        else panic("no path")
+    )
+  })
+}
+
+pub fn printed_outlines(tab: BrowserTab) -> List<List<Loop>> { drawn(tab, "#stencil", "outline") }
+
+pub fn saved_outlines(tab: BrowserTab) -> List<List<Loop>> {
+  paths_in(saved_file(tab, "Save the outlines"), "outline")
+}
+
 pub fn saved_file(tab: BrowserTab, button: Str) -> Text {
   tab.click(button)
   tab.downloads().last()?.text() else panic("nothing was saved")
 }
+
+// The rest are for Arrange.
 
 pub fn open_arranging(strokes: [Stroke]) -> BrowserTab {
   tab = open_with(strokes)
   tab.click("Arrange")
   tab
 }
-
-pub fn tap_at(tab: BrowserTab, x: F64, y: F64) { draw(tab, [(x, y)]) }
 
 // Picks a letter or lets it go, from the keyboard.
 pub fn pick_by_key(tab: BrowserTab, number: Int) { tab.press_in("Letter {number}", "enter") }
