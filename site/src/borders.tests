@@ -1,8 +1,12 @@
 // A name with a border round it.
+import test_tabs
 import ./helpers/alphabet { between, glyph_for, written, written_with }
 import ./helpers/outlines {
   Pressure, box_of, expect_kept_apart, holes_in, is_inside, molds_of, outlines_of, overlaps_among,
   words_among, words_in,
+}
+import ./helpers/page {
+  fill, open_arranging, pick_by_key, picked, saved_outlines, shown_outlines, tally,
 }
 import ./helpers/strokes { box_of_strokes, groups, moved_by, pinned, stems }
 import ./lettering { strokes_of }
@@ -166,4 +170,17 @@ test "a box slides up to a letter beside it, and takes its own letters along" {
   expect words_among(outlines[..2]) == [2] and not is_in_hole_of(outlines[1], outlines[0])
   expect words_among(outlines[2..]) == [3] and overlaps_among(outlines) == []
   expect outlines[2..].all(it => is_in_hole_of(outlines[1], it))
+}
+
+test "a box is a letter of its own, and isn't in the line that it's round" with test_tabs {
+  set_time_limit(120s)
+  tab = open_arranging(stems([450, 510, 570, 630, 690, 750], 170, 330) + strokes_of(box))
+  pick_by_key(tab, 2)
+  tab.click("Pick the line")
+  expect tally(tab) == "7 letters, 1 hole" and picked(tab) == [2, 3, 4, 5, 6, 7]
+  fill(tab)
+  expect words_among(shown_outlines(tab, 7)[1..]) == [6]
+  tab.click("Save")
+  outlines = saved_outlines(tab)
+  expect outlines.map(it => it.size) == [2, 1, 1, 1, 1, 1, 1] and overlaps_among(outlines) == []
 }

@@ -1,9 +1,11 @@
 // Dots, in writing that has more than one line.
+import test_tabs { css }
 import ./geometry { distance_to_line }
 import ./handwriting { shapes_of, typical_height }
 import ./helpers/alphabet { Glyph, alphabet, between, drifting, glyph_for, written, written_with }
 import ./helpers/outlines { molds_of }
-import ./helpers/strokes { groups, moved_by, ring }
+import ./helpers/page { fill, open_with, saved_outlines }
+import ./helpers/strokes { groups, moved_by, ring, stems }
 import ./joining { joins_of }
 import ./lettering { strokes_of }
 import ./stroke { Stroke }
@@ -133,4 +135,20 @@ test "an i or a j keeps its dot among the tails of the line above" {
         == lower.letters
     }
   }
+}
+
+test "a ! and the i under it are saved with a dot each, until one is moved by hand" with test_tabs {
+  set_time_limit(120s)
+  upper = stems([100, 180], 40, 190) + strokes_of("M 260 40 L 260 148 M 260 187")
+  tab = open_with(upper + stems([100, 180], 260, 410) + strokes_of("M 260 329 L 260 410 M 260 290"))
+  fill(tab)
+  tab.click("Save")
+  expect saved_outlines(tab).map(it => it.size) == [1, 1, 2, 1, 1, 2]
+
+  tab.click("Tidy")
+  tab.press_in(css(".handle:nth-of-type(4)"), "enter")
+  tab.press_in(css(".handle:nth-of-type(7)"), "enter")
+  tab.reload()
+  tab.click("Save")
+  expect saved_outlines(tab).map(it => it.size) == [1, 1, 1, 1, 1, 3]
 }

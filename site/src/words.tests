@@ -1,9 +1,11 @@
 // The spaces between words, as they are in the finished outlines.
+import test_tabs
 import ./arrangement { arrange }
 import ./banner { Banner }
 import ./geometry { distance_to_line }
 import ./helpers/alphabet { between, glyph_for, written_with }
-import ./helpers/outlines { molds_of, outlines_of, presses_on, words_in }
+import ./helpers/outlines { molds_of, outlines_of, presses_on, words_among, words_in }
+import ./helpers/page { fill, open_arranging, pick_by_key, shown_outlines }
 import ./helpers/strokes { moved_by, pinned, stems }
 import ./moves { Resizing, resized }
 import ./stroke { Stroke }
@@ -165,4 +167,16 @@ test "a line that's written small beside a large one has the words that it has a
   for gap in gaps { places.push(places[places.size - 1] + 35 + Int(gap) / 2) }
   line = stems(places, 10, 10 + tall)
   expect words_in(line + stems([100, 200, 300, 400], 250, 490)) == words_in(line) + [4]
+}
+
+test "a line that was made smaller pumps up with its words, after a reload too" with test_tabs {
+  set_time_limit(120s)
+  upper = stems([100, 130, 160, 260, 290, 320, 420, 450, 480], 40, 170)
+  tab = open_arranging(upper + stems([100, 200, 300, 400, 500, 600], 230, 470))
+  pick_by_key(tab, 1)
+  tab.click("Pick the line")
+  for _ in 0..7 { tab.click("Smaller") }
+  tab.reload()
+  fill(tab)
+  expect words_among(shown_outlines(tab, 15)) == [3, 3, 3, 6]
 }

@@ -10,7 +10,7 @@ import ./mold { Mold }
 import ./moves { resized, shifted }
 
 // Three letters, of which two have snug skins that just meet, or just miss.
-fn brushing(is_resized: Bool, edit rng: random.Rng) -> List<Mold> {
+fn near_miss(is_resized: Bool, edit rng: random.Rng) -> List<Mold> {
   glyphs = List.filled_by(3, _ => all_glyphs[rng.below(all_glyphs.size)])
   word = written_with(glyphs, scale: 1.5, top: 200.0)
   var banner = Banner { strokes: word.strokes }
@@ -49,7 +49,7 @@ fn close_up(edit banner: Banner, mover: [Int], other: [Int], gap: F64) {
 
 fn expect_still_clear(seed: Int, is_resized: Bool) {
   var rng = random.new(seed)
-  molds = brushing(is_resized, edit rng)
+  molds = near_miss(is_resized, edit rng)
   at_first = overlaps(molds, [0.0; 3])
   for air in [0.3, 1.0, 3.0, 8.0, 16.0] {
     swells = List.filled_by(3, _ => air + (if rng.below(4) == 0 { 8.0 * rng.float() } else { 0.0 }))
