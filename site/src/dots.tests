@@ -2,7 +2,9 @@
 import test_tabs { css }
 import ./geometry { distance_to_line }
 import ./handwriting { shapes_of, typical_height }
-import ./helpers/alphabet { Glyph, alphabet, between, drifting, glyph_for, written, written_with }
+import ./helpers/alphabet {
+  Glyph, alphabet, between, drifting, glyph_for, glyphs_of, variant_of, written, written_with,
+}
 import ./helpers/outlines { molds_of }
 import ./helpers/page { fill, open_with, saved_outlines }
 import ./helpers/strokes { groups, moved_by, ring, stems }
@@ -52,13 +54,19 @@ table Sign        | path: Str {
   comma           | "M 4 92 L 0 106"
 }
 
+fn Sign.glyph(self, name: Char) -> Glyph { Glyph { name, holes: 0, path: @path } }
+
+fn line_of(glyphs: [Glyph], top: F64) -> List<Stroke> {
+  written_with(glyphs, scale: 1.2, gap: 22.0, top: top).strokes
+}
+
 // A capital, a sign, and three other letters, of which `place` says how many come before the sign.
 data SignedLine { choices: [u8; 4], sign: Sign, place: u8, indent: u8 }
 
 fn SignedLine.strokes(self, top: F64) -> List<Stroke> {
   var glyphs = [alphabet[Int(@choices[0]) % 26]] + @choices[1..].map(glyph_for)
-  glyphs.insert(1 + Int(@place) % 4, Glyph { name: '!', holes: 0, path: @sign.path })
-  moved_by(written_with(glyphs, scale: 1.2, gap: 22.0, top: top).strokes, Int(@indent) / 2)
+  glyphs.insert(1 + Int(@place) % 4, @sign.glyph('!'))
+  moved_by(line_of(glyphs, top), Int(@indent) / 2)
 }
 
 // Lines that all but touch may be joined up.
@@ -90,34 +98,44 @@ test "no dot leaves its line, whatever is written over or under it" (
   if are_clear(upper, lower) and not are_joined_up(upper, lower) { expect_lines_kept(upper, lower) }
 }
 
+const marks: List<Glyph> = [Sign.exclamation.glyph('!'), Sign.full_stop.glyph('.')]
+const low_exclamation = Sign.low_exclamation.glyph('!')
+const long_f = variant_of('f', 0)
+const hooked_g = variant_of('g', 0)
+const looped_g = variant_of('g', 1)
+
+// Any `forms` take the place of the usual ones.
+fn spelled(text: Str, top: F64, forms: [Glyph] = []) -> List<Stroke> {
+  line_of(glyphs_of(text, forms + marks + alphabet), top)
+}
+
 test "a low ! keeps its dot after a long f, on a line that runs downhill" {
-  upper = SignedLine { choices: [3, 101, 0, 0], sign: :low_exclamation, place: 1, indent: 0 }
-  lower = SignedLine { ..upper, choices: [0; 4] }
-  expect_lines_kept(drifting(upper.strokes(70.0), 0.064), drifting(lower.strokes(215.0), 0.064))
+  upper = spelled("Df!AA", 70.0, forms: [long_f, low_exclamation])
+  lower = spelled("AA!AA", 215.0, forms: [low_exclamation])
+  expect_lines_kept(drifting(upper, 0.064), drifting(lower, 0.064))
 }
 
 test "so does one after three tails of different lengths" {
-  upper = SignedLine { choices: [18, 102, 102, 101], sign: :low_exclamation, place: 3, indent: 0 }
-  lower = SignedLine { ..upper, choices: [0, 38, 38, 0], place: 2 }
-  expect_lines_kept(drifting(upper.strokes(70.0), 0.035), drifting(lower.strokes(215.0), 0.035))
+  upper = spelled("Sggf!", 70.0, forms: [hooked_g, long_f, low_exclamation])
+  lower = spelled("Amm!A", 215.0, forms: [low_exclamation])
+  expect_lines_kept(drifting(upper, 0.035), drifting(lower, 0.035))
 }
 
 test "a ! after a g is on its own line, under the long tail of another" {
-  upper = SignedLine { choices: [0, 0, 0, 103], sign: :exclamation, place: 3, indent: 0 }
-  lower = SignedLine { ..upper, choices: [0, 0, 0, 102] }
-  found = groups(drifting(upper.strokes(70.0) + lower.strokes(215.0), -0.08))
+  upper = spelled("AAAg!", 70.0, forms: [looped_g])
+  lower = spelled("AAAg!", 215.0, forms: [hooked_g])
+  found = groups(drifting(upper + lower, -0.08))
   expect found.has([10, 11]) and found.has([22, 23])
 }
 
 test "a ! keeps its dot among letters whose strokes are all short" {
-  line = SignedLine { choices: [24; 4], sign: :exclamation, place: 0, indent: 0 }
-  expect_lines_kept(drifting(line.strokes(70.0), -0.047), drifting(line.strokes(215.0), -0.047))
+  (upper, lower) = (spelled("Y!YYY", 70.0), spelled("Y!YYY", 215.0))
+  expect_lines_kept(drifting(upper, -0.047), drifting(lower, -0.047))
 }
 
 test "an A over the top bar of an I isn't taken for a !" {
-  upper = SignedLine { choices: [0; 4], sign: :full_stop, place: 0, indent: 18 }
-  lower = SignedLine { choices: [8, 0, 0, 0], sign: :exclamation, place: 0, indent: 0 }
-  expect_lines_kept(drifting(upper.strokes(70.0), -0.074), drifting(lower.strokes(215.0), -0.074))
+  (upper, lower) = (moved_by(spelled("A.AAA", 70.0), 9), spelled("I!AAA", 215.0))
+  expect_lines_kept(drifting(upper, -0.074), drifting(lower, -0.074))
 }
 
 test "a full stop stays with a wide E, though it's far from the stem" {

@@ -190,13 +190,13 @@ pub fn Writing.strokes_of(self, letter: Int) -> List<Stroke> {
   @letters[letter].map(i => @strokes[i])
 }
 
-pub fn written(word: Str, scale: F64 = 2.0, gap: F64 = 18.0, top: F64 = 60.0) -> Writing {
-  var glyphs = List<Glyph>()
-  for name in word.chars {
-    glyphs.push(alphabet.first_where(it => it.name == name) else glyph(name, 0, ""))
-  }
+// The first of the `forms` for each character, or a space if there's none.
+pub fn glyphs_of(word: Str, forms: [Glyph]) -> List<Glyph> {
+  word.chars.list().map(name => forms.first_where(it => it.name == name) else glyph(name, 0, ""))
+}
 
-  written_with(glyphs, scale: scale, gap: gap, top: top)
+pub fn written(word: Str, scale: F64 = 2.0, gap: F64 = 18.0, top: F64 = 60.0) -> Writing {
+  written_with(glyphs_of(word, alphabet), scale: scale, gap: gap, top: top)
 }
 
 // A glyph with no path is a space.
@@ -246,6 +246,9 @@ pub fn drifting(strokes: [Stroke], slope: F64, sag: F64 = 0.0) -> List<Stroke> {
     }),
   })
 }
+
+// One of a letter's variants, counting from 0.
+pub fn variant_of(name: Char, which: Int) -> Glyph { variants.filter(it => it.name == name)[which] }
 
 // Any glyph, from a generated byte.
 pub fn glyph_for(choice: u8) -> Glyph { all_glyphs[Int(choice) % all_glyphs.size] }
