@@ -1,7 +1,8 @@
 import json
 import test_tabs { BrowserTab, css, open_blank_tab, open_tab }
 import ./banner { Banner }
-import ./helpers/page { draw, open_sample, tally }
+import ./helpers/outlines { box_of, counts_of }
+import ./helpers/page { draw, hold, open_sample, saved_outlines, tally, tap_at }
 import ./lettering { strokes_of }
 
 with test_tabs
@@ -10,6 +11,26 @@ fn empty_board() -> BrowserTab {
   tab = open_tab("/")
   tab.click("Write your own name")
   tab
+}
+
+test "the README's example goes from a written name to saved outlines" {
+  set_time_limit(120s)
+  tab = empty_board()
+  draw(tab, [(400.0, 110.0), (400.0, 390.0)])
+  draw(tab, [(400.0, 110.0), (560.0, 180.0), (560.0, 320.0), (400.0, 390.0)])
+  draw(tab, [(660.0, 240.0), (660.0, 390.0)])
+  tap_at(tab, 660.0, 160.0)
+  expect tally(tab) == "2 letters, 1 hole"
+
+  tab.click("Pump it up")
+  hold(tab, "Hold to pump", 4s)
+  expect tab.texts(css("output")) == ["100%"] and tally(tab) == "2 letters, 1 hole"
+
+  tab.click("Get the outlines")
+  tab.type("Width of the name", "90")
+  outlines = saved_outlines(tab)
+  expect tab.downloads().map(it => it.name) == ["name-outlines.svg"]
+  expect outlines.map(counts_of) == [(1, 1), (2, 0)] and box_of(outlines.flatten()).width() == 900.0
 }
 
 test "strokes become letters as they're written" {
